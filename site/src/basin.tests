@@ -1,0 +1,41 @@
+import math { pi }
+
+fn at(width: Width, x: F64, y: F64, degrees: F64 = 0.0) -> Basin {
+  Basin { width, center: vec2(x, y), angle: degrees.to_radians() }
+}
+
+test "a basin is as wide as its number says" (width: Width) {
+  rims = at(width, 100.0, 0.0).outline()
+  expect (rims[5].x - rims[0].x + thickness).is_near(F64(width), 0.001)
+}
+
+test "the top follows the basin as it turns" {
+  // A 50 is 16 deep, with its center 4.8 above its floor, and the metal adds 0.8.
+  expect at(50, 0.0, 100.0).top().is_near(112.0, 0.001)
+  expect at(50, 0.0, 100.0, degrees: 180.0).top().is_near(105.6, 0.001)
+  expect at(50, 0.0, 100.0, degrees: 90.0).top().is_near(125.0, 0.001)
+}
+
+test "whole turns don't change which way up a basin is" {
+  upright = at(60, 0.0, 0.0)
+  expect at(40, 0.0, 0.0, degrees: each(0.0, 44.0, -44.0, 360.0, -700.0)).is_same_way_up(upright)
+  expect not at(40, 0.0, 0.0, degrees: each(46.0, -46.0, 180.0, 540.0)).is_same_way_up(upright)
+  expect Basin { ..upright, angle: 3.0 * pi }.is_upside_down() and not upright.is_upside_down()
+}
+
+test "a basin is inside another only when all of its foot is" {
+  host = at(60, 0.0, 0.0)
+  expect at(40, 0.0, 0.5).is_inside(host)
+  expect not at(40, 0.0, 18.0).is_inside(host)
+  expect not at(40, 20.0, 10.0).is_inside(host)
+  expect not at(40, 0.0, -4.0).is_inside(host)
+}
+
+test "a lid is upside down, wider and on top" {
+  pot = at(40, 0.0, 0.0)
+  expect at(60, 3.0, 8.0, degrees: 180.0).covers(pot)
+  expect not at(60, 3.0, 8.0).covers(pot)
+  expect not at(32, 3.0, 8.0, degrees: 180.0).covers(pot)
+  expect not at(60, 3.0, -8.0, degrees: 180.0).covers(pot)
+  expect not at(60, 55.0, 8.0, degrees: 180.0).covers(pot)
+}

@@ -1,0 +1,50 @@
+// Finds where two outlines touch, or nearly do.
+import ./basin { Point, thickness }
+
+// Things this close count as touching once they've come to rest.
+const touching = 0.3
+
+// The space between a corner of one outline and an edge of the other. `normal` is the way that the
+// first outline would be pushed, and `size` is below zero where they overlap. `id` names the corner
+// and the edge, so that a gap can be followed from one moment to the next.
+pub data Gap { id: Int, point: Point, normal: Point, size: F64 }
+
+// Two lines that don't cross are closest at a corner of one of them, so only corners are tried.
+pub fn between(first: [Point], second: [Point], within: F64) -> List<Gap> {
+  var found = from_corners(first, second, within)
+  for gap in from_corners(second, first, within) {
+    found.push(Gap { ..gap, id: -1 - gap.id, normal: -gap.normal })
+  }
+
+  found
+}
+
+fn from_corners(corners: [Point], edges: [Point], within: F64) -> List<Gap> {
+  reach = thickness + within
+  var found = List<Gap>()
+  for i, corner in corners {
+    for j in 1..edges.size {
+      away = corner - nearest_point(edges[j - 1], edges[j], corner)
+      if away.length_squared() > reach * reach { continue }
+      normal = away.normalize() else continue
+      point = corner - away / 2.0
+      found.push(Gap { id: i * edges.size + j, point, normal, size: away.length() - thickness })
+    }
+  }
+
+  found
+}
+
+fn nearest_point(from: Point, to: Point, target: Point) -> Point {
+  edge = to - from
+  from + edge * ((target - from).dot(edge) / edge.length_squared()).clamp(0.0, 1.0)
+}
+
+pub fn touches(first: [Point], second: [Point]) -> Bool {
+  not between(first, second, touching).is_empty()
+}
+
+// Whether the two touch somewhere that holds `upper` up.
+pub fn rests_on(upper: [Point], lower: [Point]) -> Bool {
+  between(upper, lower, touching).any(gap => gap.normal.y > 0.05)
+}
