@@ -1,0 +1,222 @@
+// The rules of nesting. A survey looks at nothing but where the basins lie, and says which stack
+// each is in, what part it plays there, and how high it reaches.
+import ./basin { Basin, Width }
+import ./gaps
+import ./stall { Mat }
+
+// `host` is a position in the list of basins.
+pub type Role = base | nested(host: Int) | lid | perched
+
+// A basin has one place, so it can't be in two stacks, or both stacked and spilled.
+pub type Place = spilled | stacked(mat: Mat, role: Role)
+
+// `top` is in millimeters above the mats.
+pub data Finding { width: Width, place: Place, top: Int }
+
+pub fn Finding.is_on(self, mat: Mat) -> Bool { @place is :stacked(found, _) and found == mat }
+pub fn Finding.is_spilled(self) -> Bool { @place is :spilled }
+pub fn Finding.is_nested(self) -> Bool { @place is :stacked(_, :nested(_)) }
+
+// It has a finding for each basin, in the order that they were tossed.
+pub type Survey { pub readonly findings: List<Finding> }
+
+pub fn Survey.new(basins: [Basin]) -> Survey {
+  claim result.findings.size == basins.size
+  claim every i, found in result.findings {
+    found.width == basins[i].width and found.top == top_of(basins[i])
+  }
+
+  // A basin counts as nested only when it rests inside a wider one, the same way up.
+  claim every i, found in result.findings {
+    if found.place is :stacked(mat, :nested(host)) {
+      0 <= host < basins.size
+        and result.findings[host].is_on(mat)
+        and fits_in(basins[i], basins[host])
+    }
+  }
+
+  // One that does is counted, unless it's also sitting on a narrower one.
+  claim every i, found in result.findings {
+    if sits_on_narrower(basins[i], basins) {
+      not found.is_nested()
+    } else {
+      every j, host in result.findings {
+        if found.place is :stacked(mat, _) and host.is_on(mat) and fits_in(basins[i], basins[j]) {
+          found.is_nested()
+        }
+      }
+    }
+  }
+
+  // A basin on the ground is never in a stack, and one that's on a mat alone is never spilled.
+  claim every i, found in result.findings {
+    if is_on_ground(basins[i]) {
+      found.is_spilled()
+    } else {
+      if mat_beneath(basins[i]) is some(mat) { found.is_on(mat) }
+    }
+  }
+
+  mats = find_mats(basins)
+  var findings = List<Finding>()
+  for i, basin in basins {
+    invariant findings.size == i
+    invariant every j, found in findings { found.place == place_of(j, basins, mats) }
+
+    findings.push(Finding {
+      width: basin.width,
+      place: place_of(i, basins, mats),
+      top: top_of(basin),
+    })
+  }
+
+  prove every j, found in findings {
+    every mat: Mat { found.is_on(mat) == (mats[j] == mat) }
+  }
+
+  Survey { findings }
+}
+
+pub fn Survey.stack(self, mat: Mat) -> List<Finding> { @findings.filter(found => found.is_on(mat)) }
+
+pub fn Survey.spilled(self) -> List<Finding> { @findings.filter(found => found.is_spilled()) }
+
+// Counting the three stacks and the ground counts each basin exactly once.
+pub proof fn every_basin_is_counted_once(survey: Survey) {
+  claim every found in survey.findings {
+    Mat.all.count(mat => found.is_on(mat)) == if found.is_spilled() { 0 } else { 1 }
+  }
+
+  claim survey.findings.size
+    == survey.stack(:near).size
+      + survey.stack(:middle).size
+      + survey.stack(:far).size
+      + survey.spilled().size
+}
+
+// The height of a stack in millimeters, which is that of its highest point.
+pub fn Survey.height(self, mat: Mat) -> Int {
+  claim every found in @findings {
+    if found.is_on(mat) { found.top <= result }
+  }
+
+  claim result == 0 or any found in @findings { found.is_on(mat) and found.top == result }
+
+  var highest = 0
+  for found in @findings {
+    if found.is_on(mat) { highest = max(highest, found.top) }
+  }
+
+  highest
+}
+
+fn top_of(basin: Basin) -> Int {
+  ((basin.top() - stall.mat_level) * 10.0).round().to_int_clamped()
+}
+
+fn rests_on(upper: Basin, lower: Basin) -> Bool { gaps.rests_on(upper.outline(), lower.outline()) }
+
+fn is_on_ground(basin: Basin) -> Bool { gaps.touches(basin.outline(), stall.ground) }
+
+// A basin that bridges two mats belongs to the one that's nearer its center.
+fn mat_beneath(basin: Basin) -> Mat? {
+  beneath = Mat.all.filter(mat => gaps.rests_on(basin.outline(), mat.outline()))
+  beneath.min_by(mat => (mat.x - basin.center.x).abs())
+}
+
+// A basin belongs to the mat that it rests on, or else to the mat of a basin that holds it up.
+fn find_mats(basins: [Basin]) -> List<Mat?> {
+  claim result.size == basins.size
+  claim every i, basin in basins {
+    if is_on_ground(basin) {
+      result[i] is none
+    } else {
+      mat_beneath(basin) is none or result[i] == mat_beneath(basin)
+    }
+  }
+
+  var mats = basins.map(basin => if is_on_ground(basin) { none } else { mat_beneath(basin) })
+
+  // Each pass climbs at least one basin further up every pile.
+  for _ in 1..basins.size {
+    for i, basin in basins {
+      if mats[i] is none and not is_on_ground(basin) {
+        mats[i] = mat_of_support(basin, basins, mats)
+      }
+    }
+  }
+
+  mats
+}
+
+fn mat_of_support(upper: Basin, basins: [Basin], mats: [Mat?]) -> Mat? {
+  for i, lower in basins {
+    if mats[i] is not none and rests_on(upper, lower) { return mats[i] }
+  }
+
+  none
+}
+
+fn place_of(index: Int, basins: [Basin], mats: [Mat?]) -> Place {
+  require mats.size == basins.size
+
+  claim if result is :stacked(mat, _) { mats[index] == mat } else { mats[index] is none }
+  claim if result is :stacked(_, role) {
+    if role is :nested(host) {
+      find_host(index, basins, mats) == host
+    } else {
+      find_host(index, basins, mats) is none
+    }
+  }
+
+  mat = mats[index] else return :spilled
+  if find_host(index, basins, mats) is some(host) { return :stacked(mat, :nested(host)) }
+  if is_lid(index, basins, mats) { return :stacked(mat, :lid) }
+  :stacked(mat, if mat_beneath(basins[index]) is none { :perched } else { :base })
+}
+
+fn is_lid(index: Int, basins: [Basin], mats: [Mat?]) -> Bool {
+  for i, other in basins {
+    if mats[i] == mats[index] and basins[index].covers(other) { return true }
+  }
+
+  false
+}
+
+fn find_host(index: Int, basins: [Basin], mats: [Mat?]) -> Int? {
+  require mats.size == basins.size
+
+  claim if result is some(host) {
+    0 <= host < basins.size and mats[host] == mats[index] and fits_in(basins[index], basins[host])
+  }
+
+  claim if sits_on_narrower(basins[index], basins) {
+    result is none
+  } else {
+    result is not none
+      or every i, host in basins { mats[i] != mats[index] or not fits_in(basins[index], host) }
+  }
+
+  basin = basins[index]
+  if sits_on_narrower(basin, basins) { return none }
+  for i, host in basins {
+    if mats[i] == mats[index] and fits_in(basin, host) { return i }
+  }
+
+  none
+}
+
+// Such a basin wastes space, even if a wider one surrounds them both.
+fn sits_on_narrower(basin: Basin, basins: [Basin]) -> Bool {
+  basins.any(other => other.width < basin.width and rests_on(basin, other))
+}
+
+fn fits_in(inner: Basin, outer: Basin) -> Bool {
+  claim if result { outer.width > inner.width and rests_on(inner, outer) }
+  claim if result { inner.is_inside(outer) and inner.is_same_way_up(outer) }
+
+  inner.width < outer.width
+    and inner.is_same_way_up(outer)
+    and inner.is_inside(outer)
+    and rests_on(inner, outer)
+}

@@ -1,0 +1,75 @@
+import math { pi }
+import vectors { vec2 }
+import ./basin { depth, thickness }
+
+// An upright basin whose underside is `lift` above the mats.
+fn upright(width: Width, x: F64, lift: F64) -> Basin {
+  Basin { width, center: vec2(x, stall.mat_level + lift + thickness / 2.0 + 0.3 * depth(width)) }
+}
+
+// An upside-down basin whose rim is `lift` above the mats.
+fn upturned(width: Width, x: F64, lift: F64) -> Basin {
+  y = stall.mat_level + lift + thickness / 2.0 + 0.7 * depth(width)
+  Basin { width, center: vec2(x, y), angle: pi }
+}
+
+fn places(basins: [Basin]) -> List<Place> { Survey(basins).findings.map(found => found.place) }
+
+const middle: F64 = Mat.middle.x
+
+test "an empty stall has no stacks" {
+  survey = Survey([])
+  expect survey.spilled().is_empty()
+  expect Mat.all.all(mat => survey.stack(mat).is_empty() and survey.height(mat) == 0)
+}
+
+test "each basin nests in the one that it rests in, whatever their order in the list" {
+  basins = [upright(30, middle, 3.2), upright(50, middle, 1.6), upright(60, middle, 0.0)]
+  expect places(basins)
+    == [:stacked(:middle, :nested(1)), :stacked(:middle, :nested(2)), :stacked(:middle, :base)]
+
+  // The 60 is 18.2 deep and 1.6 thick, and the others end below its rim.
+  expect Survey(basins).height(:middle) == 198
+  expect Survey(basins).height(:near) == 0
+}
+
+test "a big basin on a small one is perched, and their heights add up" {
+  basins = [upright(30, middle, 0.0), upright(60, middle, 13.2)]
+  expect places(basins) == [:stacked(:middle, :base), :stacked(:middle, :perched)]
+  expect Survey(basins).height(:middle) == 132 + 198
+}
+
+test "a basin isn't nested in one of its own width" {
+  expect places([upright(50, middle, 0.0), upright(50, middle, 3.9)])[1]
+    == :stacked(:middle, :perched)
+}
+
+test "a basin that's upside down in a wider one isn't nested" {
+  expect places([upright(68, middle, 0.0), upturned(30, middle, 1.6)])[1]
+    == :stacked(:middle, :perched)
+}
+
+test "a basin on a smaller one isn't nested in the big one around them both" {
+  basins = [upright(68, middle, 0.0), upright(24, middle, 1.6), upright(44, middle, 13.5)]
+  expect basins[2].is_inside(basins[0])
+  expect places(basins)[2] == :stacked(:middle, :perched)
+}
+
+test "a wide basin upside down over a narrow one is a lid, and nests nothing" {
+  basins = [upright(30, middle, 0.0), upturned(60, middle, 0.0)]
+  expect places(basins) == [:stacked(:middle, :base), :stacked(:middle, :lid)]
+  expect places([upturned(30, middle, 0.0), upturned(60, middle, 0.0)]) == places(basins)
+}
+
+test "basins on the ground are spilled, even one inside another" {
+  basins = [upright(60, middle, -stall.mat_level), upright(40, middle, 1.6 - stall.mat_level)]
+  expect places(basins) == [:spilled, :spilled]
+  expect Survey(basins).spilled().size == 2 and Survey(basins).height(:middle) == 0
+}
+
+test "a basin that bridges two mats is in the nearer stack, with all that it holds" {
+  between = (Mat.near.x + middle) / 2.0
+  expect places([upright(68, between + 2.0, 0.0), upright(24, between - 3.0, 1.6)])
+    == [:stacked(:middle, :base), :stacked(:middle, :nested(0))]
+  expect places([upright(68, between - 2.0, 0.0)]) == [:stacked(:near, :base)]
+}
