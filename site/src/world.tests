@@ -1,0 +1,68 @@
+import ./survey { Place, Survey }
+
+// Lets a basin go above the middle mat, and runs the world until it has settled.
+fn World.drop(edit self, width: Width, aside: F64 = 0.0, degrees: F64 = 0.0) {
+  center = vec2(Mat.middle.x + aside, 130.0)
+  @add(Body { basin: Basin { width, center, angle: degrees.to_radians() } })
+  for _ in 0..6 * ticks_a_second {
+    _ = @tick()
+    if @is_settled() { return }
+  }
+
+  panic("the basins didn't settle")
+}
+
+fn World.places(self) -> List<Place> { Survey(@basins()).findings.map(found => found.place) }
+
+test "a dropped basin comes to rest on the mat, as tall as it's made" {
+  var world = World()
+  world.drop(50, degrees: each(0.0, 20.0, 180.0))
+  expect world.places() == [:stacked(:middle, :base)]
+  expect 175 <= Survey(world.basins()).height(:middle) <= 176
+}
+
+test "a basin that misses the mats falls to the ground" {
+  var world = World()
+  world.drop(40, aside: 190.0)
+  expect world.places() == [:spilled]
+}
+
+test "a basin that catches the rim slides in" {
+  var world = World()
+  world.drop(64)
+  world.drop(48, aside: each(-13.0, 13.0))
+  expect world.places()[1] == :stacked(:middle, :nested(0))
+}
+
+test "all twelve sizes nest, largest first" {
+  var world = World()
+  for i in 0..12 { world.drop(68 - 4 * i, aside: 2.0) }
+  for i in 1..12 {
+    expect world.places()[i] == :stacked(:middle, :nested(i - 1))
+  }
+}
+
+test "a big basin on a small one wastes space, or makes a lid" {
+  var perched = World(), lidded = World()
+  perched.drop(36)
+  perched.drop(64)
+  expect perched.places()[1] == :stacked(:middle, :perched)
+  expect Survey(perched.basins()).height(:middle) > 340
+
+  lidded.drop(36)
+  lidded.drop(64, degrees: 180.0)
+  expect lidded.places()[1] == :stacked(:middle, :lid)
+  expect Survey(lidded.basins()).height(:middle) < 210
+}
+
+test "a landing is heard, and a basin at rest is silent" {
+  var world = World(), knocks = List<Knock>()
+  world.drop(60)
+  expect world.tick() is none
+  world.add(Body { basin: Basin { width: 40, center: vec2(Mat.middle.x, 130.0) } })
+  while not world.is_settled() {
+    if world.tick() is some(knock) { knocks.push(knock) }
+  }
+
+  expect knocks[0].width == 40 and knocks[0].is_on_metal and knocks[0].speed > 250.0
+}
