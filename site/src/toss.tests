@@ -1,0 +1,52 @@
+import ./world { World }
+
+test "an arc peaks at the height that was chosen, and comes down where it was aimed" (aim: Aim) {
+  centers =
+    List.filled_by(400, i => in_the_air(Pick { width: 40 }, aim, F64(i) * tick_seconds).center)
+  peak = centers.max_by(center => center.y) else panic("there are 400")
+  landing = centers.first_where(center => center.y < target_level) else panic("it never came down")
+  expect peak.y.is_near(F64(aim.arc), 0.01)
+  expect landing.x.is_near(F64(aim.reach), 2.5)
+}
+
+test "a tossed basin follows the flight that was shown, and then hits something" (
+  aim: Aim,
+  width: Width,
+  tilt: i8,
+) {
+  pick = Pick { width, tilt }
+  path = flight(pick, aim, [])
+  var world = World()
+  world.add(launch(pick, aim))
+  for shown in path[1..] {
+    expect world.tick() is none
+    actual = world.basins()[0]
+    expect (actual.center - shown.center).length() < 0.01
+      and actual.angle.is_near(shown.angle, 0.001)
+  }
+
+  // It may only graze the end of a mat, but it's never far from what stopped the flight.
+  last = path[path.size - 1].outline()
+  nearby = Mat.all.map(mat => mat.outline()) + [stall.ground]
+  expect nearby.any(other => not gaps.between(last, other, 4.0).is_empty())
+}
+
+test "a flight ends where it grazes the end of a mat" {
+  path = flight(Pick { width: 35 }, Aim(398, 135, 0), [])
+  expect path[path.size - 1].center.y > stall.mat_level
+}
+
+test "a flight ends at a basin that's in its way" {
+  (pick, aim) = (Pick { width: 40 }, Aim(254, 200, 0))
+  blocker = Basin { width: 60, center: vec2(240.0, 110.0) }
+  expect flight(pick, aim, [blocker]).size < flight(pick, aim, []).size - 20
+}
+
+test "spin is clockwise, in degrees a second" {
+  expect in_the_air(Pick { width: 40, tilt: 30 }, Aim(254, 200, 120), 0.5).angle
+    .to_degrees()
+    .is_near(-90.0, 0.001)
+}
+
+expect Aim(0, 999, -999) == Aim { reach: 110, arc: 205, spin: -360 }
+expect Aim(214, 180, 0).mat() == Mat.middle and Aim(213, 180, 0).mat() is none
