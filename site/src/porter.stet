@@ -1,0 +1,47 @@
+// How the porter moves a mat when he tries a stack.
+import math { pi, tau }
+import vectors { vec2 }
+import ./solver { tick_seconds, ticks_a_second }
+import ./stall { Mat }
+import ./world { Hold }
+
+// He walks up, raises the mat, rocks it and lowers it. These are the seconds at which each ends.
+const walked = 0.6
+const raised = 1.1
+const rocked = 2.6
+const lowered = 3.1
+
+pub const lift_ticks = ticks_a_second * 32 / 10
+
+const lift_height = 34.0
+const steepest_tilt = 0.3
+
+// Where the mat is, so many ticks after he set out for it.
+pub fn hold(mat: Mat, ticks: Int) -> Hold {
+  now = F64(ticks) * tick_seconds
+  next = now + tick_seconds
+  Hold {
+    mat,
+    center: mat.center() + vec2(0.0, rise(now)),
+    angle: tilt(now),
+    velocity: vec2(0.0, (rise(next) - rise(now)) / tick_seconds),
+    spin: (tilt(next) - tilt(now)) / tick_seconds,
+  }
+}
+
+fn rise(seconds: F64) -> F64 {
+  lift_height
+    * (eased(progress(seconds, walked, raised)) - eased(progress(seconds, rocked, lowered)))
+}
+
+// The rocking swells and fades, so that it doesn't start or stop with a jerk.
+fn tilt(seconds: F64) -> F64 {
+  part = progress(seconds, raised, rocked)
+  steepest_tilt * (part * pi).sin() * (2.0 * part * tau).sin()
+}
+
+fn progress(seconds: F64, from: F64, to: F64) -> F64 {
+  ((seconds - from) / (to - from)).clamp(0.0, 1.0)
+}
+
+fn eased(part: F64) -> F64 { part * part * (3.0 - 2.0 * part) }
