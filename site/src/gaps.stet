@@ -40,10 +40,6 @@ fn nearest_point(from: Point, to: Point, target: Point) -> Point {
   from + edge * ((target - from).dot(edge) / edge.length_squared()).clamp(0.0, 1.0)
 }
 
-pub fn touches(first: [Point], second: [Point]) -> Bool {
-  not between(first, second, touching).is_empty()
-}
-
 // Whether the two touch somewhere that holds `upper` up.
 pub fn rests_on(upper: [Point], lower: [Point]) -> Bool {
   between(upper, lower, touching).any(gap => gap.normal.y > 0.05)

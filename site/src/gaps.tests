@@ -15,5 +15,5 @@ test "a gap is measured between surfaces, and pushes the first outline away" {
 test "a thing rests only on what touches it from below" {
   expect rests_on(plank(1.6), shelf)
   expect not rests_on(plank(2.6), shelf)
-  expect touches(plank(-1.6), shelf) and not rests_on(plank(-1.6), shelf)
+  expect between(plank(-1.6), shelf, touching).size == 2 and not rests_on(plank(-1.6), shelf)
 }

@@ -8,13 +8,13 @@ import ./world { Hold }
 // He walks up, raises the mat, rocks it and lowers it. These are the seconds at which each ends.
 const walked = 0.6
 const raised = 1.1
-const rocked = 2.6
-const lowered = 3.1
+const rocked = 2.8
+const lowered = 3.3
 
-pub const lift_ticks = ticks_a_second * 32 / 10
+pub const lift_ticks = ticks_a_second * 34 / 10
 
 const lift_height = 34.0
-const steepest_tilt = 0.3
+const rocking_angle = 0.48
 
 // Where the mat is, so many ticks after he set out for it.
 pub fn hold(mat: Mat, ticks: Int) -> Hold {
@@ -37,7 +37,7 @@ fn rise(seconds: F64) -> F64 {
 // The rocking swells and fades, so that it doesn't start or stop with a jerk.
 fn tilt(seconds: F64) -> F64 {
   part = progress(seconds, raised, rocked)
-  steepest_tilt * (part * pi).sin() * (2.0 * part * tau).sin()
+  rocking_angle * (part * pi).sin() * (part * tau).sin()
 }
 
 fn progress(seconds: F64, from: F64, to: F64) -> F64 {

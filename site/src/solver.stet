@@ -27,6 +27,12 @@ pub fn Mover.velocity_at(self, point: Point) -> Point {
   @velocity + (point - @center).perpendicular() * @spin
 }
 
+pub fn Mover.slow(edit self, part_a_second: F64) {
+  kept = 1.0 - part_a_second * tick_seconds
+  @velocity = @velocity * kept
+  @spin *= kept
+}
+
 fn Mover.push(edit self, point: Point, impulse: Point) {
   @velocity += impulse * @inverse_mass
   @spin += (point - @center).cross(impulse) * @inverse_inertia
@@ -64,11 +70,18 @@ pub fn solve(edit movers: [Mover], edit contacts: [Contact]) {
   }
 }
 
+// After a knock, each push is given again in part. Unlike aiming for a speed of rebound, this can't
+// add energy, however tightly things are wedged.
+pub fn rebound(edit movers: [Mover], contacts: [Contact], bounce: F64) {
+  for contact in contacts {
+    contact.apply(edit movers, Push { apart: contact.push.apart * bounce })
+  }
+}
+
 // Across an open gap this is negative: the two may close it, but go no further. So even a fast
 // basin can't pass through a thin wall between ticks.
 fn Contact.least_parting_speed(self, movers: [Mover]) -> F64 {
-  impact = @impact(movers)
-  if impact > 0.0 { return impact * @surface.bounce }
+  if @impact(movers) > 0.0 { return 0.0 }
   if @gap.size > 0.0 { return -@gap.size / tick_seconds }
   0.1 * max(-@gap.size - allowed_overlap, 0.0) / tick_seconds
 }

@@ -48,9 +48,9 @@ pub fn Survey.new(basins: [Basin]) -> Survey {
     }
   }
 
-  // A basin on the ground is never in a stack, and one that's on a mat alone is never spilled.
+  // A basin that has fallen is never in a stack, and any other that rests on a mat is in its stack.
   claim every i, found in result.findings {
-    if is_on_ground(basins[i]) {
+    if has_fallen(basins[i]) {
       found.is_spilled()
     } else {
       if mat_beneath(basins[i]) is some(mat) { found.is_on(mat) }
@@ -116,7 +116,8 @@ fn top_of(basin: Basin) -> Int {
 
 fn rests_on(upper: Basin, lower: Basin) -> Bool { gaps.rests_on(upper.outline(), lower.outline()) }
 
-fn is_on_ground(basin: Basin) -> Bool { gaps.touches(basin.outline(), stall.ground) }
+// Its center is below the mats, so it's on the ground or on other fallen basins.
+fn has_fallen(basin: Basin) -> Bool { basin.center.y < stall.mat_level }
 
 // A basin that bridges two mats belongs to the one that's nearer its center.
 fn mat_beneath(basin: Basin) -> Mat? {
@@ -128,21 +129,19 @@ fn mat_beneath(basin: Basin) -> Mat? {
 fn find_mats(basins: [Basin]) -> List<Mat?> {
   claim result.size == basins.size
   claim every i, basin in basins {
-    if is_on_ground(basin) {
+    if has_fallen(basin) {
       result[i] is none
     } else {
       mat_beneath(basin) is none or result[i] == mat_beneath(basin)
     }
   }
 
-  var mats = basins.map(basin => if is_on_ground(basin) { none } else { mat_beneath(basin) })
+  var mats = basins.map(basin => if has_fallen(basin) { none } else { mat_beneath(basin) })
 
   // Each pass climbs at least one basin further up every pile.
   for _ in 1..basins.size {
     for i, basin in basins {
-      if mats[i] is none and not is_on_ground(basin) {
-        mats[i] = mat_of_support(basin, basins, mats)
-      }
+      if mats[i] is none and not has_fallen(basin) { mats[i] = mat_of_support(basin, basins, mats) }
     }
   }
 

@@ -77,8 +77,8 @@ fn in_the_air(pick: Pick, aim: Aim, seconds: F64) -> Basin {
   }
 }
 
-// No rim moves more than about 3 cm in a tick, so with that margin a graze isn't missed.
+// No rim moves more than about 3.5 cm in a tick, so with that margin a graze isn't missed.
 fn is_blocked(basin: Basin, obstacles: [List<Point>]) -> Bool {
   outline = basin.outline()
-  obstacles.any(other => not gaps.between(outline, other, 3.0).is_empty())
+  obstacles.any(other => not gaps.between(outline, other, 3.5).is_empty())
 }

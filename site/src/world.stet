@@ -8,9 +8,16 @@ import ./stall { Mat }
 // This is gentler than real gravity, so that the eye can follow a toss. It's in cm/s².
 pub const gravity = 620.0
 
-const enamel = Surface { friction: 0.14, bounce: 0.3 }
+const enamel = Surface { friction: 0.17, bounce: 0.25 }
 const straw = Surface { friction: 0.8, bounce: 0.1 }
 const cobbles = Surface { friction: 0.6, bounce: 0.35 }
+
+// The part of its speed that a rattling basin loses in a second.
+const rattle_loss = 8.0
+
+// No toss or fall is this fast. They keep a basin that's been pinched from shooting out of sight.
+const top_speed = 720.0
+const top_spin = 30.0
 
 // Everything has settled once no rim has moved faster than this, in cm/s, for this long.
 const still_speed = 1.0
@@ -23,12 +30,14 @@ pub data Body { basin: Basin, velocity: Point = Point.zero(), spin: F64 = 0.0 }
 pub data Hold { mat: Mat, center: Point, angle: F64, velocity: Point, spin: F64 }
 
 // The hardest hit of a tick, with its speed in cm/s.
-pub data Knock { width: Width, speed: F64, is_on_metal: Bool }
+pub data Knock { width: Width, speed: F64, surface: Surface }
+
+pub fn Knock.is_on_metal(self) -> Bool { @surface == enamel }
 
 pub type World {
   pub readonly bodies: List<Body> = [],
   pushes: Map<(Int, Int, Int), Push> = Map(),
-  still_ticks: Int = 0,
+  still_ticks: Int = ticks_to_settle,
 }
 
 pub fn World.new() -> World { World {} }
@@ -47,19 +56,36 @@ pub fn World.tick(edit self, hold: Hold? = none) -> Knock? {
   var movers = solids.map(solid => solid.mover)
   var contacts = @find_contacts(solids)
   knock = @hardest_knock(contacts, movers)
+  if hold is none { @rattle(edit movers, contacts) }
   solver.solve(edit movers, edit contacts)
 
-  @pushes =
-    Map.of(contacts, contact => ((contact.first, contact.second, contact.gap.id), contact.push))
+  // A knock's pushes are far too large to be a good guess at the next tick's.
+  if knock is some(hit) {
+    solver.rebound(edit movers, contacts, hit.surface.bounce)
+  } else {
+    @pushes = Map.of(contacts, it => ((it.first, it.second, it.gap.id), it.push))
+  }
+
   for i in 0..@bodies.size { @bodies[i].move(movers[i]) }
   is_still = hold is none and @bodies.all(body => body.rim_speed() < still_speed)
   @still_ticks = if is_still { @still_ticks + 1 } else { 0 }
   knock
 }
 
+// Thin metal rings away its energy while it scrapes along something. Without this, a good toss
+// would skate out over the far rim, and a basin could rock for minutes.
+fn World.rattle(self, edit movers: [Mover], contacts: [Contact]) {
+  scrapes = contacts.filter(contact => contact.gap.size < 1.5)
+  for i in 0..@bodies.size {
+    if scrapes.any(contact => contact.first == i or contact.second == i) {
+      movers[i].slow(rattle_loss)
+    }
+  }
+}
+
 fn Body.move(edit self, mover: Mover) {
-  @velocity = mover.velocity
-  @spin = mover.spin
+  @velocity = mover.velocity * min(1.0, top_speed / mover.velocity.length())
+  @spin = mover.spin.clamp(-top_spin, top_spin)
   @basin.center += @velocity * tick_seconds
   @basin.angle += @spin * tick_seconds
 }
@@ -67,7 +93,13 @@ fn Body.move(edit self, mover: Mover) {
 fn Body.rim_speed(self) -> F64 { @velocity.length() + @spin.abs() * F64(@basin.width) / 2.0 }
 
 // A basin, a mat or the ground, as it is in one tick. All of it is within `radius` of its center.
-data Solid { mover: Mover, outline: List<Point>, radius: F64, surface: Surface }
+data Solid {
+  mover: Mover,
+  outline: List<Point>,
+  radius: F64,
+  surface: Surface,
+  is_mat: Bool = false,
+}
 
 // The mover has this tick's gravity already.
 fn Body.solid(self) -> Solid {
@@ -106,6 +138,7 @@ fn Hold.solid(self) -> Solid {
     outline: [@center - half, @center + half],
     radius: stall.mat_width / 2.0,
     surface: straw,
+    is_mat: true,
   }
 }
 
@@ -121,7 +154,12 @@ fn World.find_contacts(self, solids: [Solid]) -> List<Contact> {
         continue
       }
 
+      // A basin that has dropped below a mat passes in front of it.
+      if other.is_mat and one.mover.center.y < other.mover.center.y { continue }
+
       for gap in gaps.between(one.outline, other.outline, within) {
+        // A mat only ever pushes up, or else the porter could crush a basin against the next one.
+        if other.is_mat and gap.normal.y < 0.2 { continue }
         push = @pushes.get((first, second, gap.id)) else Push {}
         contacts.push(Contact { first, second, gap, surface: other.surface, push })
       }
@@ -137,7 +175,6 @@ fn World.hardest_knock(self, contacts: [Contact], movers: [Mover]) -> Knock? {
   if speed == 0.0 { return none }
 
   // Of two basins, the one that was tossed later is the one that's heard.
-  is_on_metal = hardest.second < @bodies.size
-  ringing = if is_on_metal { hardest.second } else { hardest.first }
-  Knock { width: @bodies[ringing].basin.width, speed, is_on_metal }
+  ringing = if hardest.second < @bodies.size { hardest.second } else { hardest.first }
+  Knock { width: @bodies[ringing].basin.width, speed, surface: hardest.surface }
 }

@@ -64,5 +64,5 @@ test "a landing is heard, and a basin at rest is silent" {
     if world.tick() is some(knock) { knocks.push(knock) }
   }
 
-  expect knocks[0].width == 40 and knocks[0].is_on_metal and knocks[0].speed > 250.0
+  expect knocks[0].width == 40 and knocks[0].is_on_metal() and knocks[0].speed > 250.0
 }

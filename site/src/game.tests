@@ -1,0 +1,107 @@
+import random
+import ./basin { Basin, depth }
+import ./gaps
+import ./solver { ticks_a_second }
+
+fn Game.settle(edit self) {
+  for _ in 0..60 * ticks_a_second {
+    if not @phase.is_moving() { return }
+    _ = @tick()
+  }
+
+  panic("the basins never settled")
+}
+
+fn played(day: Day, aims: [Aim]) -> Game {
+  var game = Game(day, 1)
+  for aim in aims {
+    game.toss(aim)
+    game.settle()
+  }
+
+  game.call_porter()
+  game.settle()
+  game
+}
+
+// Each toss is at the middle of a mat, counted from 0, and with the given spin.
+fn aims(mats: [Int], spins: [Int]) -> List<Aim> {
+  List.filled_by(mats.size, i => Aim(152 + 102 * mats[i], 190, spins[i]))
+}
+
+fn solution(day: Day) -> List<Aim> {
+  match day {
+    :monday => aims([0, 0, 1, 0, 1], [0, 0, 0, 0, 0])
+    :tuesday => aims([0, 0, 1, 1, 0, 1], [60, -80, -160, 105, -170, -55])
+    :wednesday => aims([0, 1, 0, 2, 1, 0, 2, 1], [0, -160, 50, -40, 85, -140, 0, 125])
+    :thursday => aims([0, 1, 0, 2, 1, 0, 2], [-25, 80, -160, 0, -110, -165, 40])
+    :friday => aims([0, 0, 1, 0, 2, 1, 0, 2], [0, 40, -80, -170, 80, -40, 125, -170])
+    :saturday => aims(
+      [0, 1, 0, 2, 1, 0, 2, 1, 0, 2, 1, 2],
+      [80, 0, -120, -160, 40, -80, 125, -40, -165, -170, 55, -110],
+    )
+    :sunday => aims([0, 1, 0, 0, 1, 1, 0, 1, 1], [120, 0, 0, -40, 40, 0, 85, 0, -125])
+  }
+}
+
+test "every evening can be won with three stars" {
+  set_time_limit(2m)
+  for day in Day.all {
+    expect played(day, solution(day)).tally()?.stars(day.nests_wanted) == 3
+  }
+}
+
+test "a second toss, or an early porter, changes nothing" {
+  var game = Game(:monday, 0)
+  game.call_porter()
+  expect game.phase == :aiming
+  game.toss(Aim(254, 190, 0))
+  game.toss(Aim(152, 190, 0))
+  expect game.waiting().size == 4 and game.in_hand() is none
+  game.settle()
+  expect game.in_hand()?.width == 44 and game.verdict(:middle) is none
+}
+
+test "the porter has nothing to lift when everything was spilled" {
+  game = played(:monday, List.filled(5, Aim(400, 135, 0)))
+  expect game.tally() == Tally { carried: 0, left: 0, spilled: 5, nested: 0 }
+  expect game.tried.is_empty()
+}
+
+fn wild_game(seed: Int) -> Game {
+  var rng = random.new(seed)
+  (low, high) = if seed % 2 == 0 { (110, 400) } else { (235, 275) }
+  played(
+    :saturday,
+    List.filled_by(
+      12,
+      _ => Aim(rng.between(low, high), rng.between(135, 205), rng.between(-360, 360)),
+    ),
+  )
+}
+
+// In the named games, the porter once crushed a basin between two mats and sent it flying.
+test "wild tosses all come to rest, apart, in sight and as tall as the survey says" {
+  set_time_limit(3m)
+  for seed in [1, 2, 3, 4, 144, 299, 379, 827, 1629] {
+    game = wild_game(seed)
+    basins = game.world.basins()
+    expect game.tally()?.total() == 12
+    for i, basin in basins {
+      expect basin.outline().all(corner => corner.y > 0.5) and basin.center.x.abs() < 700.0
+      for other in basins[..i] {
+        expect gaps.between(basin.outline(), other.outline(), 0.0).all(gap => gap.size > -0.2)
+      }
+
+      expect F64(game.survey.findings[i].top).is_near(plain_top(basin), 0.51)
+    }
+  }
+}
+
+// The top in millimeters above the mats, worked out without the basin's own outline.
+fn plain_top(basin: Basin) -> F64 {
+  (across, deep) = (F64(basin.width), depth(basin.width))
+  corners = [(across / 2.0 - 0.8, 0.7), (0.38 * across, -0.05), (0.3 * across, -0.3)]
+  rises = corners.map(((x, y)) => x * basin.angle.sin().abs() + y * deep * basin.angle.cos())
+  10.0 * (basin.center.y + (rises.max() else 0.0) + 0.8 - 58.0)
+}
