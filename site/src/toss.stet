@@ -11,6 +11,7 @@ pub const farthest_reach = 400
 pub const lowest_arc = 135
 pub const highest_arc = 205
 pub const fastest_spin = 360
+pub const spin_step = 5
 
 // An arc is aimed at a point a little above the mats, about where a basin's center comes to rest.
 pub const target_level = stall.mat_level + 10.0

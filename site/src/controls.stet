@@ -1,0 +1,81 @@
+// The sliders that aim a toss, and the button that makes it.
+import ./session
+import ./toss
+
+pub view Controls() {
+  live aim = session.aim
+
+  <section class="controls" aria-label="Your toss">
+    <Slider
+      label="Reach"
+      amount={@aim.reach}
+      low={toss.nearest_reach}
+      high={toss.farthest_reach}
+      reading={reach_words(@aim)}
+      on.slide={session.set_aim(reach: value)}
+    />
+    <Slider
+      label="Arc"
+      amount={@aim.arc}
+      low={toss.lowest_arc}
+      high={toss.highest_arc}
+      reading="{@aim.arc} cm high"
+      on.slide={session.set_aim(arc: value)}
+    />
+    <Slider
+      label="Spin"
+      amount={@aim.spin}
+      low={-toss.fastest_spin}
+      high={toss.fastest_spin}
+      step={toss.spin_step}
+      reading={spin_words(@aim.spin)}
+      on.slide={session.set_aim(spin: value)}
+    />
+    <button
+      id="go"
+      class="primary"
+      aria-disabled={not session.can_aim}
+      on.click={session.toss_basin()}
+    >
+      "Toss"
+    </button>
+  </section>
+}
+
+view Slider(
+  label: Str,
+  amount: Int,
+  low: Int,
+  high: Int,
+  step: Int = 1,
+  reading: Str,
+  on.slide: Int,
+) {
+  <label class="slider">
+    <span>{label}</span>
+    <input
+      type="range"
+      aria-label={label}
+      aria-valuetext={reading}
+      min={low}
+      max={high}
+      step={step}
+      disabled={not session.can_aim}
+      value={amount}
+      on.input={on.slide(value)}
+    />
+    <span class="reading">{reading}</span>
+  </label>
+}
+
+fn reach_words(aim: toss.Aim) -> Text {
+  mat = aim.mat() else return "off the mats"
+  offset = aim.reach - mat.x.to_int_clamped()
+  if offset == 0 { return "{mat.name} mat" }
+  "{mat.name}, {offset.abs()} cm {if offset > 0 { "long" } else { "short" }}"
+}
+
+fn spin_words(spin: Int) -> Text {
+  if spin == 0 { return "none" }
+  "{spin.abs()}°/s {if spin > 0 { "forward" } else { "back" }}"
+}

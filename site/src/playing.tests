@@ -1,0 +1,31 @@
+// What the page tests share.
+import test_tabs { BrowserTab, becomes_true, css, open_tab }
+
+pub fn open_stall() -> BrowserTab {
+  tab = open_tab("/")
+  tab.set_frame_rate(10)
+  tab
+}
+
+pub fn wait_for_turn(tab: BrowserTab) {
+  expect becomes_true(30s, () => tab.count(css("#go[aria-disabled=true]")) == 0)
+}
+
+// Tosses the basin in hand with the sliders, and waits for it to settle.
+pub fn toss_at(tab: BrowserTab, reach: Int, spin: Int = 0) {
+  tab.type("Reach", "{reach}")
+  tab.type("Spin", "{spin}")
+  tab.click("Toss")
+  wait_for_turn(tab)
+}
+
+// The x, the height and the clockwise degrees in a transform such as "translate(1,-2) rotate(3)".
+pub fn drawn_pose(tab: BrowserTab, selector: Str) -> (F64, F64, F64) {
+  transform = tab.attribute(css(selector), "transform") else panic("it has no transform")
+  numbers = transform.replace("translate(", "").replace(") rotate(", ",").replace(")", "")
+  [x, y, degrees] = numbers.split(',').list().filter_map(part => part.to_float()) else {
+    panic("the transform has another form")
+  }
+
+  (x, -y, degrees)
+}

@@ -1,0 +1,13 @@
+.scene { display: block; width: 100%; border-radius: 0.9rem; background: #2b2f63; user-select: none }
+
+.stool rect { fill: #9a5b34 }
+.stool path { fill: none; stroke-linecap: round }
+.legs { stroke: #7c4526; stroke-width: 3.6 }
+.far-legs { stroke: #4d2b20; stroke-width: 3 }
+
+.mat rect { fill: #ecc873 }
+.mat path { stroke: #b5562f; stroke-width: 1.4; stroke-dasharray: 2.5 2 }
+
+.in-hand { animation: arrive 0.25s ease-out }
+@keyframes arrive { from { opacity: 0; translate: -10px 22px } }
+@media (prefers-reduced-motion: reduce) { .in-hand { animation: none } }

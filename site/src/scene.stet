@@ -1,0 +1,57 @@
+// The picture of the stall.
+import ./enamel { Enamel, Sheen, placement }
+import ./guide { Guide }
+import ./session
+import ./stall { Mat, mat_level, mat_width }
+import ./toss
+import ./world { Hold }
+
+// The part of the world that's in view.
+const left = -14.0
+const top = 250.0
+const width = 428.0
+const height = 268.0
+
+pub view Scene() {
+  live basins = session.game.world.basins()
+  live hold = session.game.hold()
+
+  <svg class="scene" viewBox="{left} {-top} {width} {height}" role="img" aria-label="The stall">
+    <defs><Sheen/></defs>
+    for mat in Mat.all {
+      <Stool x={mat.x}/>
+      <StrawMat mat={mat} hold={@hold}/>
+    }
+
+    // The widest are drawn first, so that they don't hide what they hold.
+    <g class="tossed">
+      for basin in @basins.sorted_by(basin => -basin.width) key basin.width {
+        <Enamel basin={basin}/>
+      }
+    </g>
+    if session.game.in_hand() is some(pick) {
+      <Guide flight={toss.flight(pick, session.aim, @basins)} is_dusk={session.game.day.is_dusk}/>
+      <g class="in-hand" key={pick.width}><Enamel basin={pick.in_hand()}/></g>
+    }
+  </svg>
+}
+
+view Stool(x: F64) {
+  <g class="stool" transform="translate({x} {-mat_level})">
+    <path class="far-legs" d="M -17 6 L -20 55 M 17 6 L 20 55"/>
+    <path class="legs" d="M -27 6 L -33 57 M 27 6 L 33 57 M -30.5 38 H 30.5"/>
+    <rect x="-37" y="1.8" width="74" height="6" rx="1.5"/>
+  </g>
+}
+
+view StrawMat(mat: Mat, hold: Hold?) {
+  live transform = match hold {
+    some(held) if held.mat == mat => placement(held.center, held.angle)
+    else => placement(mat.center(), 0.0)
+  }
+
+  <g class="mat mat-{mat.name}" transform={@transform}>
+    <rect x={-mat_width / 2.0} y="-0.8" width={mat_width} height="2.8" rx="1.2"/>
+    <path d="M {1.5 - mat_width / 2.0} 0.6 h {mat_width - 3.0}"/>
+  </g>
+}

@@ -1,0 +1,45 @@
+// The game that's on the screen, the player's aim, and the clock that drives them.
+import ./evening { Day }
+import ./game { Game }
+import ./solver { tick_seconds }
+import ./stall { Mat }
+import ./toss { Aim }
+
+const first_aim = Aim(Mat.middle.x.to_int_clamped(), 190, 0)
+
+pub var game = Game(Day.monday, 0)
+pub var aim = first_aim
+
+pub live can_aim = @game.phase == :aiming
+
+pub fn set_aim(reach: Int? = none, arc: Int? = none, spin: Int? = none) {
+  if @can_aim {
+    @aim = Aim(reach else @aim.reach, arc else @aim.arc, spin else @aim.spin)
+  }
+}
+
+pub fn toss_basin() {
+  if not @can_aim { return }
+  @game.toss(@aim)
+
+  // The next basin comes at an angle of its own, so this one's spin is no use to it.
+  @aim.spin = 0
+}
+
+// The world moves in ticks of a fixed length, so a toss lands the same way on every screen.
+task run_clock {
+  run while @game.phase.is_moving()
+
+  var last_frame = await Window.next_frame(), owed = 0.0
+  loop {
+    now = await Window.next_frame()
+
+    // A hidden tab gets no frames, so a long gap counts as a short one.
+    owed += min(now - last_frame, 100.0) / 1000.0
+    last_frame = now
+    while owed >= tick_seconds {
+      owed -= tick_seconds
+      _ = @game.tick()
+    }
+  }
+}
