@@ -14,7 +14,7 @@
   --bad: #ff8f7d;
 }
 
-body { background: var(--night); color: var(--cream) }
+:root:has(.game), body { background: var(--night); color: var(--cream) }
 
 /* The scene's width is limited by the window's height, so that all of the game shows at once. */
 .game {
@@ -35,6 +35,8 @@ body { background: var(--night); color: var(--cream) }
 .game > header { grid-area: header; display: flex; flex-wrap: wrap; align-items: center; gap: 0.5rem 1rem }
 .game h1 { margin: 0 auto 0 0; font-size: 1.6rem; color: var(--lamp); letter-spacing: 0 }
 .stage { grid-area: stage; display: grid; gap: 0.5rem; align-content: start }
+.picture { position: relative }
+.commentary { position: absolute; inset: auto 0 0.8%; margin: 0; text-align: center; font-weight: 600; pointer-events: none }
 .controls { grid-area: controls }
 
 /* Each size has its own glaze. */
@@ -53,4 +55,5 @@ body { background: var(--night); color: var(--cream) }
 
 @media (max-width: 56rem) {
   .game { grid-template: "header" "stage" "controls" "brief" / minmax(0, 1fr); padding: 0.5rem }
+  .commentary { position: static; padding-top: 0.4rem }
 }

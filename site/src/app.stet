@@ -1,11 +1,20 @@
 // A game of tossing enamel basins so that they settle inside one another.
 import ./controls { Controls }
 import ./scene { Scene }
+import ./session
+import ./stacks { Stacks }
+import ./words
 
 view Page() {
   <main class="game dark">
     <header><h1>"Nest the Basins"</h1></header>
-    <div class="stage"><Scene/></div>
+    <div class="stage">
+      <div class="picture">
+        <Scene/>
+        <p class="commentary" role="status">{words.commentary(session.game)}</p>
+      </div>
+      <Stacks/>
+    </div>
     <Controls/>
   </main>
 }

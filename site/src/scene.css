@@ -8,6 +8,13 @@
 .mat rect { fill: #ecc873 }
 .mat path { stroke: #b5562f; stroke-width: 1.4; stroke-dasharray: 2.5 2 }
 
+.gauge { color: var(--cream) }
+.gauge.over { color: var(--bad) }
+.gauge path { fill: none; stroke: currentColor }
+.gauge text { fill: currentColor; font-size: 5.5px; font-weight: 600 }
+.limit { stroke-width: 0.5; stroke-dasharray: 2.5 2; opacity: 0.7 }
+.rod { stroke-width: 0.9 }
+
 .in-hand { animation: arrive 0.25s ease-out }
 @keyframes arrive { from { opacity: 0; translate: -10px 22px } }
 @media (prefers-reduced-motion: reduce) { .in-hand { animation: none } }

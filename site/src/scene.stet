@@ -20,6 +20,7 @@ pub view Scene() {
     <defs><Sheen/></defs>
     for mat in Mat.all {
       <Stool x={mat.x}/>
+      <Gauge mat={mat}/>
       <StrawMat mat={mat} hold={@hold}/>
     }
 
@@ -41,6 +42,24 @@ view Stool(x: F64) {
     <path class="far-legs" d="M -17 6 L -20 55 M 17 6 L 20 55"/>
     <path class="legs" d="M -27 6 L -33 57 M 27 6 L 33 57 M -30.5 38 H 30.5"/>
     <rect x="-37" y="1.8" width="74" height="6" rx="1.5"/>
+  </g>
+}
+
+// A dashed line at the porter's limit, and a rod that's as tall as the stack was when it settled.
+view Gauge(mat: Mat) {
+  live limit = F64(session.game.day.limit) / 10.0
+  live measured = F64(session.game.survey.height(mat)) / 10.0
+
+  <g
+    class="gauge gauge-{mat.name}"
+    class.over={@measured > @limit}
+    transform="translate({mat.x + mat_width / 2.0} {-mat_level})"
+  >
+    <path class="limit" d="M {-mat_width} {-@limit} H 5"/>
+    if @measured > 0.0 { <path class="rod" d="M 3 0 V {-@measured} m -2 0 h 4"/> }
+    if mat == :near {
+      <text x={-mat_width} y={-@limit - 2.0}>"{session.game.day.limit / 10} cm"</text>
+    }
   </g>
 }
 

@@ -18,6 +18,8 @@ pub fn set_aim(reach: Int? = none, arc: Int? = none, spin: Int? = none) {
   }
 }
 
+pub fn aim_at(mat: Mat) { set_aim(reach: mat.x.to_int_clamped()) }
+
 pub fn toss_basin() {
   if not @can_aim { return }
   @game.toss(@aim)

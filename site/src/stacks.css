@@ -1,0 +1,41 @@
+/* The columns line up with the helper and the three stools above them. */
+.stacks { display: grid; grid-template-columns: 1.12fr 1fr 1fr 1.07fr; gap: 0.5rem }
+
+section {
+  position: relative;
+  display: grid;
+  grid-template-columns: 1fr auto;
+  align-content: start;
+  align-items: baseline;
+  gap: 0.35rem;
+  min-width: 0;
+  min-height: 6.1rem;
+  padding: 0.5rem 0.65rem;
+  border: 2px solid transparent;
+  border-radius: 0.7rem;
+  background: var(--panel);
+}
+
+section:has(button:enabled:hover) { border-color: var(--line) }
+section.aimed:has(button) { border-color: var(--lamp) }
+.spilled { background: none; border: 2px dashed var(--panel) }
+h2, h2 button { margin: 0; font: 600 0.95rem var(--font-sans); color: inherit; opacity: 1; background: none }
+
+/* A press anywhere on the card counts as a press of its button. */
+h2 button { position: static }
+h2 button::after { content: ""; position: absolute; inset: 0 }
+
+.height { margin: 0; color: var(--dim); font-variant-numeric: tabular-nums }
+.height.over { color: var(--bad); font-weight: 700 }
+
+ul { grid-column: 1 / -1; display: flex; flex-wrap: wrap; gap: 0.25rem; margin: 0; padding: 0; list-style: none }
+li { margin: 0; padding: 0 0.4rem; border: 1.5px solid var(--enamel); border-radius: 0.2rem 0.2rem 0.6rem 0.6rem; font-size: 0.8rem }
+li small { color: inherit; font-size: 0.72rem }
+li.nested { background: color-mix(in oklab, var(--enamel) 40%, #fffaf0); color: #1d2a6b }
+li.nothing { padding: 0; border: 0; color: var(--dim) }
+
+@media (max-width: 40rem) {
+  .stacks { grid-template-columns: repeat(3, 1fr); gap: 0.35rem }
+  section { grid-template-columns: 1fr; gap: 0.15rem; min-height: 5.2rem; padding: 0.35rem 0.45rem }
+  .spilled { order: 1; grid-column: 1 / -1; display: flex; gap: 0.6rem; min-height: 0 }
+}

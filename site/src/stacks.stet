@@ -1,0 +1,58 @@
+// The cards under the picture, which list what's in each stack and what's been spilled.
+import ./session
+import ./stall { Mat }
+import ./survey { Finding, Role }
+import ./words { centimeters }
+
+pub view Stacks() {
+  <div class="stacks">
+    <section class="spilled">
+      <h2>"Spilled"</h2>
+      <Chips findings={session.game.survey.spilled()} when_empty="Nothing"/>
+    </section>
+    for mat in Mat.all { <StackCard mat={mat}/> }
+  </div>
+}
+
+view StackCard(mat: Mat) {
+  live height = session.game.survey.height(mat)
+  live is_aimed_at = session.can_aim and session.aim.mat() == mat
+
+  <section class="on-{mat.name}" class.aimed={@is_aimed_at}>
+    <h2>
+      <button
+        class="plain"
+        aria-pressed={@is_aimed_at}
+        disabled={not session.can_aim}
+        on.click={session.aim_at(mat)}
+      >
+        "{mat.label} mat"
+      </button>
+    </h2>
+    if @height > 0 {
+      <p class="height" class.over={@height > session.game.day.limit}>{centimeters(@height)}</p>
+    }
+    <Chips findings={session.game.survey.stack(mat)} when_empty="Empty"/>
+  </section>
+}
+
+view Chips(findings: [Finding], when_empty: Str) {
+  <ul>
+    for found in findings key found.width {
+      <li class="size-{found.width}" class.nested={found.is_nested()}>
+        <b>"{found.width}"</b>
+        if found.place is :stacked(_, role) and role != :base {
+          <small>" {role_word(role)}"</small>
+        }
+      </li>
+    }
+    if findings.is_empty() { <li class="nothing">{when_empty}</li> }
+  </ul>
+}
+
+table role_word(role: Role) -> Str {
+  :base      => "base"
+  :nested(_) => "nested"
+  :lid       => "lid"
+  :perched   => "loose"
+}

@@ -1,0 +1,54 @@
+import test_tabs { BrowserTab, css, role }
+import ./playing { open_stall, toss_at }
+
+with test_tabs
+
+fn said(tab: BrowserTab) -> List<Text> { tab.texts(css(".commentary")) }
+
+test "the cards start empty, and pressing one aims at its mat" {
+  tab = open_stall()
+  expect tab.texts(css(".stacks li")) == ["Nothing", "Empty", "Empty", "Empty"]
+  tab.click("Far mat")
+  expect tab.value("Reach") == "356"
+    and tab.texts(css("[aria-pressed=true]", text: "Far mat")).size == 1
+  expect tab.attribute("Middle mat", "aria-pressed") == "false"
+}
+
+test "each basin is listed once, where it settled, with the stack's height" {
+  tab = open_stall()
+  toss_at(tab, 152)
+  expect said(tab) == ["The 60 sits on the near mat."]
+  toss_at(tab, 152)
+  expect said(tab) == ["The 44 nests in the 60."]
+  toss_at(tab, 356)
+  toss_at(tab, 400)
+  expect said(tab) == ["The 32 is spilled."]
+
+  expect tab.texts(css(".stacks li")) == ["32", "60", "44 nested", "Empty", "68"]
+  expect tab.texts(css(".spilled li")) == ["32"] and tab.texts(css(".on-far li")) == ["68"]
+
+  // A basin stands 5 + 0.22 × its width, and 1.6 more for the metal.
+  expect tab.texts(css(".height")) == ["19.8 cm", "21.6 cm"]
+  expect tab.attribute(css(".gauge-far .rod"), "d") == "M 3 0 V -21.6 m -2 0 h 4"
+  expect tab.attribute(css(".gauge-far .limit"), "d") == "M -80 -38 H 5"
+  expect tab.count(css(".over")) == 0
+}
+
+test "a big basin on a smaller one is loose, and the player is warned of the height" {
+  tab = open_stall()
+  toss_at(tab, 356)
+  toss_at(tab, 152)
+  toss_at(tab, 158)
+  expect tab.texts(css(".on-near li")) == ["44", "68 loose"]
+  expect said(tab) == ["The 68 is loose, not nested. That stack is too tall to carry."]
+  expect tab.count(css(".on-near .over")) == 1 and tab.count(css(".gauge.over")) == 1
+}
+
+test "a big basin that's flipped over a smaller one is a lid" {
+  tab = open_stall()
+  toss_at(tab, 356)
+  toss_at(tab, 152)
+  toss_at(tab, 152, spin: 165)
+  expect said(tab) == ["The 68 makes a lid."]
+  expect tab.texts(css(".on-near li")) == ["44", "68 lid"]
+}

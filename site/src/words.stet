@@ -1,0 +1,31 @@
+// Puts the state of a game into words.
+import ./game { Game }
+import ./survey { Finding, Survey }
+
+pub fn centimeters(millimeters: Int) -> Text { "{(F64(millimeters) / 10.0).to_fixed(1)} cm" }
+
+pub fn commentary(game: Game) -> Text {
+  match game.phase {
+    :aiming | :ready => last_toss(game)
+    :flying => "Here it comes…"
+    :lifting(mat, _) => "The porter tries the {mat.name} stack."
+    :finished => "The stall is closed."
+  }
+}
+
+fn last_toss(game: Game) -> Text {
+  found = game.survey.findings.last() else return "Pick a mat, shape the arc, and toss."
+  is_too_tall = found.place is :stacked(mat, _) and game.survey.height(mat) > game.day.limit
+  warning = if is_too_tall { " That stack is too tall to carry." } else { "" }
+  "The {found.width} {fate(found, game.survey)}.{warning}"
+}
+
+fn fate(found: Finding, survey: Survey) -> Text {
+  match found.place {
+    :spilled => "is spilled"
+    :stacked(mat, :base) => "sits on the {mat.name} mat"
+    :stacked(_, :nested(host)) => "nests in the {survey.findings[host].width}"
+    :stacked(_, :lid) => "makes a lid"
+    :stacked(_, :perched) => "is loose, not nested"
+  }
+}
