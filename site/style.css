@@ -37,7 +37,7 @@
 .stage { grid-area: stage; display: grid; gap: 0.5rem; align-content: start }
 .picture { position: relative }
 .commentary { position: absolute; inset: auto 0 0.8%; margin: 0; text-align: center; font-weight: 600; pointer-events: none }
-.controls { grid-area: controls }
+.panel { grid-area: controls }
 
 /* Each size has its own glaze. */
 .size-24 { --enamel: #e8589a }

@@ -1,5 +1,6 @@
 // A game of tossing enamel basins so that they settle inside one another.
 import ./controls { Controls }
+import ./report { Report }
 import ./scene { Scene }
 import ./session
 import ./stacks { Stacks }
@@ -15,6 +16,8 @@ view Page() {
       </div>
       <Stacks/>
     </div>
-    <Controls/>
+    <div class="panel">
+      if session.game.tally() is some(tally) { <Report tally={tally}/> } else { <Controls/> }
+    </div>
   </main>
 }

@@ -34,10 +34,14 @@ pub view Controls() {
     <button
       id="go"
       class="primary"
-      aria-disabled={not session.can_aim}
-      on.click={session.toss_basin()}
+      aria-disabled={session.game.phase.is_moving()}
+      on.click={session.go()}
     >
-      "Toss"
+      match session.game.phase {
+        :aiming | :flying => "Toss"
+        :ready => "Call the porter"
+        else => "Will they hold?"
+      }
     </button>
   </section>
 }

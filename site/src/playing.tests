@@ -29,3 +29,13 @@ pub fn drawn_pose(tab: BrowserTab, selector: Str) -> (F64, F64, F64) {
 
   (x, -y, degrees)
 }
+
+// Nests Monday's five basins on the near and middle mats.
+pub fn toss_monday_well(tab: BrowserTab) {
+  for reach in [152, 152, 254, 152, 254] { toss_at(tab, reach) }
+}
+
+pub fn call_porter(tab: BrowserTab) {
+  tab.click("Call the porter")
+  expect becomes_true(60s, () => tab.count(css(".report")) == 1)
+}

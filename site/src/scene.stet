@@ -1,6 +1,7 @@
 // The picture of the stall.
 import ./enamel { Enamel, Sheen, placement }
 import ./guide { Guide }
+import ./people { Helper, Porter }
 import ./session
 import ./stall { Mat, mat_level, mat_width }
 import ./toss
@@ -18,6 +19,8 @@ pub view Scene() {
 
   <svg class="scene" viewBox="{left} {-top} {width} {height}" role="img" aria-label="The stall">
     <defs><Sheen/></defs>
+    <Porter at={if session.game.phase is :lifting(mat, _) { mat } else { none }} hold={@hold}/>
+    <Helper held={session.game.in_hand()?.in_hand()} is_tossing={session.game.phase == :flying}/>
     for mat in Mat.all {
       <Stool x={mat.x}/>
       <Gauge mat={mat}/>

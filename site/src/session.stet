@@ -12,6 +12,11 @@ pub var aim = first_aim
 
 pub live can_aim = @game.phase == :aiming
 
+pub fn start(day: Day) {
+  @game = Game(day, Random.below(1_000_000_000))
+  @aim = first_aim
+}
+
 pub fn set_aim(reach: Int? = none, arc: Int? = none, spin: Int? = none) {
   if @can_aim {
     @aim = Aim(reach else @aim.reach, arc else @aim.arc, spin else @aim.spin)
@@ -20,8 +25,12 @@ pub fn set_aim(reach: Int? = none, arc: Int? = none, spin: Int? = none) {
 
 pub fn aim_at(mat: Mat) { set_aim(reach: mat.x.to_int_clamped()) }
 
-pub fn toss_basin() {
-  if not @can_aim { return }
+// Tosses the basin in hand or, when there are none left, calls the porter.
+pub fn go() {
+  if @can_aim { toss_basin() } else { @game.call_porter() }
+}
+
+fn toss_basin() {
   @game.toss(@aim)
 
   // The next basin comes at an angle of its own, so this one's spin is no use to it.

@@ -28,6 +28,25 @@ h2 button::after { content: ""; position: absolute; inset: 0 }
 .height { margin: 0; color: var(--dim); font-variant-numeric: tabular-nums }
 .height.over { color: var(--bad); font-weight: 700 }
 
+/* The porter's word is stamped above the card, on the legs of its stool. */
+.verdict {
+  position: absolute;
+  bottom: calc(100% + min(5vw, 3.9rem));
+  left: 50%;
+  margin: 0;
+  padding: 0.1em 0.6em;
+  border-radius: 0.3em;
+  background: var(--bad);
+  color: var(--night);
+  font-size: clamp(0.7rem, 1.5vw, 1.15rem);
+  font-weight: 800;
+  white-space: nowrap;
+  translate: -50%;
+  rotate: -4deg;
+}
+
+.verdict.passed { background: var(--good) }
+
 ul { grid-column: 1 / -1; display: flex; flex-wrap: wrap; gap: 0.25rem; margin: 0; padding: 0; list-style: none }
 li { margin: 0; padding: 0 0.4rem; border: 1.5px solid var(--enamel); border-radius: 0.2rem 0.2rem 0.6rem 0.6rem; font-size: 0.8rem }
 li small { color: inherit; font-size: 0.72rem }
@@ -37,5 +56,6 @@ li.nothing { padding: 0; border: 0; color: var(--dim) }
 @media (max-width: 40rem) {
   .stacks { grid-template-columns: repeat(3, 1fr); gap: 0.35rem }
   section { grid-template-columns: 1fr; gap: 0.15rem; min-height: 5.2rem; padding: 0.35rem 0.45rem }
+  .verdict { position: static; justify-self: start; translate: none; rotate: none }
   .spilled { order: 1; grid-column: 1 / -1; display: flex; gap: 0.6rem; min-height: 0 }
 }

@@ -2,6 +2,7 @@
 import ./session
 import ./stall { Mat }
 import ./survey { Finding, Role }
+import ./verdict { Verdict }
 import ./words { centimeters }
 
 pub view Stacks() {
@@ -33,6 +34,9 @@ view StackCard(mat: Mat) {
       <p class="height" class.over={@height > session.game.day.limit}>{centimeters(@height)}</p>
     }
     <Chips findings={session.game.survey.stack(mat)} when_empty="Empty"/>
+    if session.game.verdict(mat) is some(verdict) and verdict != :empty {
+      <p class="verdict" class.passed={verdict == :carried}>{verdict_words(verdict)}</p>
+    }
   </section>
 }
 
@@ -48,6 +52,13 @@ view Chips(findings: [Finding], when_empty: Str) {
     }
     if findings.is_empty() { <li class="nothing">{when_empty}</li> }
   </ul>
+}
+
+table verdict_words(verdict: Verdict) -> Str {
+  :empty      => "Nothing to carry"
+  :fell_apart => "Fell apart"
+  :too_tall   => "Too tall"
+  :carried    => "It holds!"
 }
 
 table role_word(role: Role) -> Str {

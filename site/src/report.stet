@@ -1,0 +1,40 @@
+// What the player is told once the porter has finished.
+import icons { Icon }
+import ./session
+import ./verdict { Stars, Tally }
+
+pub view Report(tally: Tally) {
+  live day = session.game.day
+  live stars = tally.stars(@day.nests_wanted)
+
+  <section class="report" aria-label="The porter's report">
+    <StarRow stars={@stars}/>
+    <h2>{headline(@stars)}</h2>
+    <dl>
+      <Figure label="Carried" amount={tally.carried}/>
+      <Figure label="Left" amount={tally.left}/>
+      <Figure label="Spilled" amount={tally.spilled}/>
+    </dl>
+    <p>"{tally.nested} went nested, and the aim was {@day.nests_wanted}."</p>
+    <footer>
+      <button autofocus class="primary" on.click={session.start(@day)}>"Play again"</button>
+    </footer>
+  </section>
+}
+
+view Figure(label: Str, amount: Int) {
+  <div><dt>{label}</dt><dd>"{amount}"</dd></div>
+}
+
+pub view StarRow(stars: Stars) {
+  <span class="stars" role="img" aria-label={stars.with_noun("star", "stars")}>
+    for place in 0..3 { <Icon name={icons.star} class.won={place < stars}/> }
+  </span>
+}
+
+table headline(stars: Stars) -> Str {
+  0    => "A noisy night"
+  1    => "Some got home"
+  2    => "All carried home"
+  else => "A perfect closing"
+}

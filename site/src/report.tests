@@ -1,0 +1,48 @@
+import test_tabs { BrowserTab, css, wait }
+import ./playing { call_porter, drawn_pose, open_stall, toss_at, toss_monday_well }
+
+with test_tabs
+
+// How many were carried, left and spilled.
+fn figures(tab: BrowserTab) -> List<Text> { tab.texts(css(".report dd")) }
+
+fn stars_shown(tab: BrowserTab) -> Int { tab.count(css(".report .won")) }
+
+test "the porter lifts each stack in turn, with its basins, and then reports" {
+  tab = open_stall()
+  toss_monday_well(tab)
+  tab.click("Call the porter")
+  wait(1300ms)
+  expect tab.is_visible("The porter tries the near stack.") and tab.count(css(".verdict")) == 0
+  expect drawn_pose(tab, ".mat-near").1 == 91.2 and drawn_pose(tab, ".mat-middle").1 == 57.2
+  expect drawn_pose(tab, ".tossed .size-60").1 > 95.0
+
+  wait(3s)
+  expect tab.is_visible("The porter tries the middle stack.")
+  expect tab.texts(css(".on-near .verdict")) == ["It holds!"] and tab.count(css(".verdict")) == 1
+
+  wait(4s)
+  expect figures(tab) == ["5", "0", "0"] and stars_shown(tab) == 3
+  expect tab.is_visible("3 went nested, and the aim was 3.")
+}
+
+test "a stack that the porter refuses is left, and its nests don't count" {
+  tab = open_stall()
+  for reach in [152, 152, 158, 356, 400] { toss_at(tab, reach) }
+  call_porter(tab)
+  expect tab.texts(css(".on-near li")) == ["60", "44 nested", "68 loose"]
+  expect tab.texts(css(".verdict")) == ["Too tall", "It holds!"]
+  expect figures(tab) == ["1", "3", "1"] and stars_shown(tab) == 0
+  expect tab.is_visible("0 went nested, and the aim was 3.")
+}
+
+test "carrying everything in too few nests earns two stars" {
+  tab = open_stall()
+  for reach in [152, 152, 254, 356, 254] { toss_at(tab, reach) }
+  call_porter(tab)
+  expect figures(tab) == ["5", "0", "0"] and stars_shown(tab) == 2
+  expect tab.is_visible("2 went nested, and the aim was 3.")
+
+  tab.click("Play again")
+  expect tab.count(css(".tossed .basin")) == 0 and tab.count(css(".verdict")) == 0
+}
