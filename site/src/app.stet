@@ -4,11 +4,12 @@ import ./report { Report }
 import ./scene { Scene }
 import ./session
 import ./stacks { Stacks }
+import ./week { Brief, Week }
 import ./words
 
 view Page() {
   <main class="game dark">
-    <header><h1>"Nest the Basins"</h1></header>
+    <header><h1>"Nest the Basins"</h1><Week/></header>
     <div class="stage">
       <div class="picture">
         <Scene/>
@@ -16,6 +17,7 @@ view Page() {
       </div>
       <Stacks/>
     </div>
+    <Brief/>
     <div class="panel">
       if session.game.tally() is some(tally) { <Report tally={tally}/> } else { <Controls/> }
     </div>

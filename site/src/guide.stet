@@ -15,10 +15,10 @@ pub view Guide(flight: [Basin], is_dusk: Bool) {
   <g class="guide">
     <polyline class="arc" points={svg_points(@dots)}/>
     for tick in ticks_between_outlines..@lit by ticks_between_outlines {
-      <polyline class="ghost" points={svg_points(flight[tick].outline())}/>
+      <polyline class="outline" points={svg_points(flight[tick].outline())}/>
     }
     if not is_dusk and flight.last() is some(landing) {
-      <polyline class="ghost landing" points={svg_points(landing.outline())}/>
+      <polyline class="outline landing" points={svg_points(landing.outline())}/>
     }
   </g>
 }

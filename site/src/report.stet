@@ -17,7 +17,14 @@ pub view Report(tally: Tally) {
     </dl>
     <p>"{tally.nested} went nested, and the aim was {@day.nests_wanted}."</p>
     <footer>
-      <button autofocus class="primary" on.click={session.start(@day)}>"Play again"</button>
+      if @stars > 0 and @day.next() is some(next) {
+        <button on.click={session.start(@day)}>"Play again"</button>
+        <button autofocus class="primary" on.click={session.start(next)}>
+          "On to {next.label}"
+        </button>
+      } else {
+        <button autofocus class="primary" on.click={session.start(@day)}>"Play again"</button>
+      }
     </footer>
   </section>
 }

@@ -1,20 +1,28 @@
 // The game that's on the screen, the player's aim, and the clock that drives them.
 import ./evening { Day }
 import ./game { Game }
+import ./saved
 import ./solver { tick_seconds }
 import ./stall { Mat }
 import ./toss { Aim }
 
 const first_aim = Aim(Mat.middle.x.to_int_clamped(), 190, 0)
 
-pub var game = Game(Day.monday, 0)
+pub var game = new_game(saved.day_to_resume())
 pub var aim = first_aim
 
 pub live can_aim = @game.phase == :aiming
 
+fn new_game(day: Day) -> Game { Game(day, Random.below(1_000_000_000)) }
+
 pub fn start(day: Day) {
-  @game = Game(day, Random.below(1_000_000_000))
+  @game = new_game(day)
   @aim = first_aim
+}
+
+// Choosing the evening that's already under way doesn't throw it away.
+pub fn visit(day: Day) {
+  if day != @game.day or @game.phase == :finished { start(day) }
 }
 
 pub fn set_aim(reach: Int? = none, arc: Int? = none, spin: Int? = none) {
@@ -52,5 +60,7 @@ task run_clock {
       owed -= tick_seconds
       _ = @game.tick()
     }
+
+    if @game.tally() is some(tally) { saved.record(@game.day, tally.stars(@game.day.nests_wanted)) }
   }
 }

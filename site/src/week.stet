@@ -1,0 +1,60 @@
+// The choice of evening, and the brief for the one that's being played.
+import ./basin { Basin, Point }
+import ./enamel { Enamel }
+import ./evening { Day }
+import ./report { StarRow }
+import ./saved
+import ./session
+import ./toss { Pick }
+
+// The helper can see this many basins beyond the one in her hands.
+const basins_in_sight = 3
+
+pub view Week() {
+  <nav class="week" aria-label="Evenings">
+    for day in Day.all {
+      <button
+        class="ghost day-{day.name}"
+        aria-label="{day.label}, {saved.best_stars(day).with_noun("star", "stars")}"
+        aria-pressed={day == session.game.day}
+        on.click={session.visit(day)}
+      >
+        {day.label.first_bytes(3)}
+        <StarRow stars={saved.best_stars(day)}/>
+      </button>
+    }
+  </nav>
+}
+
+pub view Brief() {
+  live day = session.game.day
+  live to_come = session.game.waiting()[(if session.can_aim { 1 } else { 0 })..].list()
+
+  <section class="brief">
+    <h2><small>"{@day.label} evening"</small>{@day.title}</h2>
+    <p>{evening.hint(@day)}</p>
+    <ol class="goals">
+      <li><StarRow stars={1}/>"Half of them carried"</li>
+      <li>
+        <StarRow stars={2}/>"All {session.game.order.size}, in stacks up to {@day.limit / 10} cm"
+      </li>
+      <li><StarRow stars={3}/>"…with {@day.nests_wanted} nested"</li>
+    </ol>
+    if not @to_come.is_empty() { <Queue picks={@to_come}/> }
+  </section>
+}
+
+view Queue(picks: [Pick]) {
+  <div class="queue">
+    <h3>"Coming next " <small>"{picks.size} more"</small></h3>
+    <ol>
+      for pick in picks[..min(picks.size, basins_in_sight)] key pick.width {
+        <li>
+          <svg viewBox="-36 -17 72 25" role="img" aria-label="{pick.width} cm">
+            <Enamel basin={Basin { width: pick.width, center: Point.zero() }}/>
+          </svg>
+        </li>
+      }
+    </ol>
+  </div>
+}

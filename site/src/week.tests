@@ -1,0 +1,64 @@
+import test_tabs { BrowserTab, css, wait }
+import ./playing { call_porter, open_stall, toss_at, toss_monday_well }
+
+with test_tabs
+
+fn queue(tab: BrowserTab) -> List<Text> { tab.texts(css(".queue text")) }
+
+test "the queue shows the next three basins, and shortens as they're tossed" {
+  tab = open_stall()
+  expect queue(tab) == ["44", "68", "32"] and tab.texts(css(".queue small")) == ["4 more"]
+  tab.click("Toss")
+  expect queue(tab) == ["44", "68", "32"]
+  wait(5s)
+  expect queue(tab) == ["68", "32", "52"] and tab.texts(css(".queue small")) == ["3 more"]
+  for _ in 0..3 { toss_at(tab, 400) }
+  expect tab.count(css(".queue")) == 0 and tab.texts(css(".in-hand text")) == ["52"]
+}
+
+test "another evening starts afresh, even with a basin in the air" {
+  tab = open_stall()
+  tab.click("Toss")
+  wait(500ms)
+  tab.click("Wednesday, 0 stars")
+  wait(3s)
+  expect tab.count(css(".tossed .basin")) == 0 and tab.texts(css(".in-hand text")) == ["48"]
+  expect tab.texts(css(".goals li"))
+    == ["Half of them carried", "All 8, in stacks up to 26 cm", "…with 5 nested"]
+}
+
+test "choosing the evening that's under way keeps its basins" {
+  tab = open_stall()
+  toss_at(tab, 152)
+  tab.click("Monday, 0 stars")
+  expect tab.texts(css(".on-near li")) == ["60"]
+}
+
+test "the landing is outlined by daylight, and not at dusk" {
+  tab = open_stall()
+  expect tab.count(css(".landing")) == 1
+  tab.click("Friday, 0 stars")
+  expect tab.count(css(".landing")) == 0 and tab.count(css(".outline")) == 3
+}
+
+test "the best stars outlast a worse game and a reload, which resumes at the next evening" {
+  tab = open_stall()
+  toss_monday_well(tab)
+  call_porter(tab)
+  expect tab.is_focused("On to Tuesday")
+  tab.click("Play again")
+  for _ in 0..5 { toss_at(tab, 400) }
+  call_porter(tab)
+  expect tab.is_visible("A noisy night") and not tab.is_visible("On to Tuesday")
+
+  tab.reload()
+  expect tab.count(css(".day-monday .won")) == 3 and tab.count(css(".week .won")) == 3
+  expect tab.attribute("Tuesday, 0 stars", "aria-pressed") == "true"
+}
+
+test "a damaged save starts the week over" {
+  tab = open_stall()
+  tab.store(:local, "nest-the-basins.best", `{"stars":{"monday":9}}`)
+  tab.reload()
+  expect tab.attribute("Monday, 0 stars", "aria-pressed") == "true"
+}
