@@ -3,3 +3,11 @@
 .slider input { grid-area: 2 / 1 / auto / -1; width: 100%; accent-color: var(--lamp) }
 .reading { justify-self: end; color: var(--dim); font-weight: 400; font-variant-numeric: tabular-nums }
 #go { height: 2.9rem; font-size: 1.1rem; font-weight: 700 }
+
+/* One line for each slider keeps the picture and the Toss button on a phone's screen together. */
+@media (max-width: 56rem), (max-height: 42rem) {
+  .controls { gap: 0.4rem; padding: 0.6rem 0.75rem }
+  .slider { grid-template-columns: 2.9rem minmax(0, 1fr) 6.6rem; align-items: center; gap: 0.3rem }
+  .slider input { grid-area: auto }
+  .reading { font-size: 0.72rem; white-space: nowrap }
+}

@@ -16,7 +16,14 @@ pub view Enamel(basin: Basin) {
   </g>
 }
 
-// The near half is cut away, which shows what's inside. The wall is just what the physics uses.
+// Just the metal. Drawn over a whole pile, it shows a rim that another basin's glaze would hide.
+pub view Wall(basin: Basin) {
+  <g class="size-{basin.width}" transform={placement(basin.center, basin.angle)}>
+    <Metal width={basin.width}/>
+  </g>
+}
+
+// The near half is cut away, which shows what's inside.
 view Cutaway(width: Width) {
   live corners = profile(width)
   live wall = svg_points(@corners)
@@ -31,10 +38,17 @@ view Cutaway(width: Width) {
   }
   <ellipse class="chip-mark" cx={0.36 * @across} cy={-0.38 * @deep} rx="1" ry="0.6"/>
   <text y={-0.1 * @deep} font-size={0.42 * @deep + 1.5}>"{width}"</text>
-  <polyline class="wall" points={@wall}/>
   <path class="far-rim" d="M {-@rim.x} {-@rim.y} H {@rim.x}"/>
-  for i, side in [-1.0, 1.0] key i {
-    <circle class="bead" cx={side * @rim.x} cy={-@rim.y} r="0.8"/>
+  <Metal width={width}/>
+}
+
+// This line is exactly the shape that the physics uses.
+view Metal(width: Width) {
+  live corners = profile(width)
+
+  <polyline class="wall" points={svg_points(@corners)}/>
+  for i, rim in [@corners[0], @corners[5]] key i {
+    <circle class="bead" cx={rim.x} cy={-rim.y} r="0.8"/>
   }
 }
 

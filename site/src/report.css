@@ -1,6 +1,6 @@
 .report { display: grid; gap: 0.5rem; padding: 0.9rem; border-radius: 0.9rem; background: var(--panel); text-align: center }
 h2, p, dl, dd { margin: 0 }
-h2 { font-size: 1.35rem }
+h2 { font: 700 1.5rem var(--font-heading); letter-spacing: 0 }
 p, dt { color: var(--dim) }
 dl { display: grid; grid-template-columns: repeat(3, 1fr); gap: 0 }
 dl div { display: flex; flex-direction: column-reverse }

@@ -15,7 +15,7 @@ pub view Report(tally: Tally) {
       <Figure label="Left" amount={tally.left}/>
       <Figure label="Spilled" amount={tally.spilled}/>
     </dl>
-    <p>"{tally.nested} went nested, and the aim was {@day.nests_wanted}."</p>
+    <p>"Carried in nests: {tally.nested}. The goal was {@day.nests_wanted}."</p>
     <footer>
       if @stars > 0 and @day.next() is some(next) {
         <button on.click={session.start(@day)}>"Play again"</button>

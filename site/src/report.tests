@@ -15,7 +15,7 @@ test "the porter lifts each stack in turn, with its basins, and then reports" {
   wait(1300ms)
   expect tab.is_visible("The porter tries the near stack.") and tab.count(css(".verdict")) == 0
   expect drawn_pose(tab, ".mat-near").1 == 91.2 and drawn_pose(tab, ".mat-middle").1 == 57.2
-  expect drawn_pose(tab, ".tossed .size-60").1 > 95.0
+  expect drawn_pose(tab, ".tossed .basin.size-60").1 > 95.0
 
   wait(3s)
   expect tab.is_visible("The porter tries the middle stack.")
@@ -23,7 +23,7 @@ test "the porter lifts each stack in turn, with its basins, and then reports" {
 
   wait(4s)
   expect figures(tab) == ["5", "0", "0"] and stars_shown(tab) == 3
-  expect tab.is_visible("3 went nested, and the aim was 3.")
+  expect tab.is_visible("Carried in nests: 3. The goal was 3.")
 }
 
 test "a stack that the porter refuses is left, and its nests don't count" {
@@ -33,7 +33,16 @@ test "a stack that the porter refuses is left, and its nests don't count" {
   expect tab.texts(css(".on-near li")) == ["60", "44 nested", "68 loose"]
   expect tab.texts(css(".verdict")) == ["Too tall", "It holds!"]
   expect figures(tab) == ["1", "3", "1"] and stars_shown(tab) == 0
-  expect tab.is_visible("0 went nested, and the aim was 3.")
+  expect tab.is_visible("Carried in nests: 0. The goal was 3.")
+}
+
+test "a wobbly stack is low enough, but falls apart when it's rocked" {
+  tab = open_stall()
+  for reach in [152, 152, 254, 356, 356] { toss_at(tab, reach) }
+  expect tab.texts(css(".on-far li")) == ["32", "52 loose"] and tab.count(css(".over")) == 0
+  call_porter(tab)
+  expect tab.texts(css(".verdict")) == ["It holds!", "It holds!", "Fell apart"]
+  expect figures(tab) == ["3", "2", "0"] and stars_shown(tab) == 1
 }
 
 test "carrying everything in too few nests earns two stars" {
@@ -41,7 +50,7 @@ test "carrying everything in too few nests earns two stars" {
   for reach in [152, 152, 254, 356, 254] { toss_at(tab, reach) }
   call_porter(tab)
   expect figures(tab) == ["5", "0", "0"] and stars_shown(tab) == 2
-  expect tab.is_visible("2 went nested, and the aim was 3.")
+  expect tab.is_visible("Carried in nests: 2. The goal was 3.")
 
   tab.click("Play again")
   expect tab.count(css(".tossed .basin")) == 0 and tab.count(css(".verdict")) == 0

@@ -1,6 +1,7 @@
 .scene { display: block; width: 100%; border-radius: 0.9rem; background: #2b2f63; user-select: none }
 
 .stool rect { fill: #9a5b34 }
+.stool ellipse { fill: #0c0c20; opacity: 0.4 }
 .stool path { fill: none; stroke-linecap: round }
 .legs { stroke: #7c4526; stroke-width: 3.6 }
 .far-legs { stroke: #4d2b20; stroke-width: 3 }
@@ -8,10 +9,10 @@
 .mat rect { fill: #ecc873 }
 .mat path { stroke: #b5562f; stroke-width: 1.4; stroke-dasharray: 2.5 2 }
 
-.gauge { color: var(--cream) }
+.gauge { color: var(--cream); filter: drop-shadow(0 0 0.7px var(--night)) }
 .gauge.over { color: var(--bad) }
 .gauge path { fill: none; stroke: currentColor }
-.gauge text { fill: currentColor; font-size: 5.5px; font-weight: 600 }
+.gauge text { fill: currentColor; font-size: 5.5px; font-weight: 600; text-anchor: end }
 .limit { stroke-width: 0.5; stroke-dasharray: 2.5 2; opacity: 0.7 }
 .rod { stroke-width: 0.9 }
 

@@ -1,7 +1,8 @@
 // The picture of the stall.
-import ./enamel { Enamel, Sheen, placement }
+import ./enamel { Enamel, Sheen, Wall, placement }
 import ./guide { Guide }
 import ./people { Helper, Porter }
+import ./scenery { Backdrop }
 import ./session
 import ./stall { Mat, mat_level, mat_width }
 import ./toss
@@ -19,11 +20,12 @@ pub view Scene() {
 
   <svg class="scene" viewBox="{left} {-top} {width} {height}" role="img" aria-label="The stall">
     <defs><Sheen/></defs>
+    <Backdrop is_dusk={session.game.day.is_dusk}/>
     <Porter at={if session.game.phase is :lifting(mat, _) { mat } else { none }} hold={@hold}/>
     <Helper held={session.game.in_hand()?.in_hand()} is_tossing={session.game.phase == :flying}/>
     for mat in Mat.all {
       <Stool x={mat.x}/>
-      <Gauge mat={mat}/>
+      if @hold?.mat != mat { <Gauge mat={mat}/> }
       <StrawMat mat={mat} hold={@hold}/>
     }
 
@@ -32,6 +34,7 @@ pub view Scene() {
       for basin in @basins.sorted_by(basin => -basin.width) key basin.width {
         <Enamel basin={basin}/>
       }
+      for basin in @basins key basin.width { <Wall basin={basin}/> }
     </g>
     if session.game.in_hand() is some(pick) {
       <Guide flight={toss.flight(pick, session.aim, @basins)} is_dusk={session.game.day.is_dusk}/>
@@ -42,6 +45,7 @@ pub view Scene() {
 
 view Stool(x: F64) {
   <g class="stool" transform="translate({x} {-mat_level})">
+    <ellipse cy="58" rx="42" ry="3"/>
     <path class="far-legs" d="M -17 6 L -20 55 M 17 6 L 20 55"/>
     <path class="legs" d="M -27 6 L -33 57 M 27 6 L 33 57 M -30.5 38 H 30.5"/>
     <rect x="-37" y="1.8" width="74" height="6" rx="1.5"/>
@@ -61,7 +65,7 @@ view Gauge(mat: Mat) {
     <path class="limit" d="M {-mat_width} {-@limit} H 5"/>
     if @measured > 0.0 { <path class="rod" d="M 3 0 V {-@measured} m -2 0 h 4"/> }
     if mat == :near {
-      <text x={-mat_width} y={-@limit - 2.0}>"{session.game.day.limit / 10} cm"</text>
+      <text x={-mat_width - 2.0} y={2.0 - @limit}>"{session.game.day.limit / 10} cm"</text>
     }
   </g>
 }

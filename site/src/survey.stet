@@ -15,6 +15,7 @@ pub data Finding { width: Width, place: Place, top: Int }
 
 pub fn Finding.is_on(self, mat: Mat) -> Bool { @place is :stacked(found, _) and found == mat }
 pub fn Finding.is_spilled(self) -> Bool { @place is :spilled }
+pub fn Finding.is_base(self) -> Bool { @place is :stacked(_, :base) }
 pub fn Finding.is_nested(self) -> Bool { @place is :stacked(_, :nested(_)) }
 
 // It has a finding for each basin, in the order that they were tossed.

@@ -9,8 +9,13 @@ pub type Verdict = empty | fell_apart | too_tall | carried
 pub data Inspection { before: Survey, after: Survey, limit: Int }
 
 pub fn Inspection.verdict(self, mat: Mat) -> Verdict {
+  // A stack holds if all its basins are still on its mat, and none has slid down to the bottom.
   spec held = every i, found in @before.findings {
-    if found.is_on(mat) { i < @after.findings.size and @after.findings[i].is_on(mat) }
+    if found.is_on(mat) {
+      @after.findings.get(i) is some(now)
+        and now.is_on(mat)
+        and (found.is_base() or not now.is_base())
+    }
   }
 
   spec is_low = @after.height(mat) <= @limit
@@ -25,8 +30,9 @@ pub fn Inspection.verdict(self, mat: Mat) -> Verdict {
   }
 
   for i, found in @before.findings {
-    is_still_there = @after.findings.get(i) is some(now) and now.is_on(mat)
-    if found.is_on(mat) and not is_still_there { return :fell_apart }
+    if not found.is_on(mat) { continue }
+    now = @after.findings.get(i) else return :fell_apart
+    if not now.is_on(mat) or (now.is_base() and not found.is_base()) { return :fell_apart }
   }
 
   if @after.stack(mat).is_empty() { return :empty }

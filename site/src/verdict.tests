@@ -24,6 +24,14 @@ test "a stack that loses a basin has fallen apart, even if the rest is low enoug
   expect inspection.tally() == Tally { carried: 0, left: 1, spilled: 1, nested: 0 }
 }
 
+test "a stack whose top slides down beside it has fallen apart, though nothing left the mat" {
+  before = Survey([on(:near, 24), on(:near, 40, lift: 11.9)])
+  beside = Basin { ..on(:near, 40), center: on(:near, 40).center + vec2(34.0, 0.0) }
+  after = Survey([on(:near, 24), beside])
+  expect before.stack(:near).size == 2 and after.stack(:near).size == 2
+  expect Inspection { before, after, limit: 300 }.verdict(:near) == :fell_apart
+}
+
 test "nests count only in the stacks that are carried" {
   low = [on(:near, 40), on(:near, 24, lift: 1.6)]
   tall = [on(:far, 68), on(:far, 60, lift: 1.6), on(:far, 50, lift: 3.2)]

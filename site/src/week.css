@@ -6,12 +6,12 @@
 .brief { grid-area: brief; display: flex; flex-direction: column; gap: 0.55rem; padding: 0 0.2rem }
 h2, h3, p, ol, li { margin: 0; padding: 0 }
 ol { list-style: none }
-h2 { font-size: 1.45rem; line-height: 1.15 }
+h2 { font: 700 1.6rem/1.15 var(--font-heading); letter-spacing: 0 }
 h2 small { display: block; color: var(--lamp); font: 600 0.75rem/1.6 var(--font-sans); letter-spacing: 0.08em; text-transform: uppercase }
 p { color: var(--dim) }
 .goals li { display: flex; align-items: center; gap: 0.6rem }
 
-.queue { margin-top: auto }
+.queue { margin-top: auto; padding-bottom: 0.2rem }
 h3 { display: flex; justify-content: space-between; font: 600 0.9rem var(--font-sans) }
 h3 small { color: var(--dim); font: inherit; font-weight: 400 }
 .queue ol { display: grid; grid-template-columns: repeat(3, 1fr); gap: 0.3rem; margin-top: 0.4rem }
