@@ -1,4 +1,5 @@
 // The sliders that aim a toss, and the button that makes it.
+import icons { Icon }
 import ./session
 import ./toss
 
@@ -43,7 +44,21 @@ pub view Controls() {
         else => "Will they hold?"
       }
     </button>
+    <SecondThoughts/>
   </section>
+}
+
+view SecondThoughts() {
+  <div class="second-thoughts">
+    <button class="ghost small" disabled={not session.can_take_back} on.click={session.take_back()}>
+      <Icon name={icons.undo_2}/>
+      "Take back ({session.take_backs_left})"
+    </button>
+    <button class="ghost small" on.click={session.start(session.game.day)}>
+      <Icon name={icons.rotate_ccw}/>
+      "Start over"
+    </button>
+  </div>
 }
 
 view Slider(

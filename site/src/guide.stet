@@ -1,6 +1,8 @@
 // Draws the toss that the player is about to make.
 import ./basin { Basin }
-import ./enamel { svg_points }
+import ./enamel { svg_point, svg_points }
+import ./grips { Grip, dial_radius, on_dial }
+import ./toss { Aim, fastest_spin }
 
 const ticks_between_dots = 6
 const ticks_between_outlines = 48
@@ -21,4 +23,36 @@ pub view Guide(flight: [Basin], is_dusk: Bool) {
       <polyline class="outline landing" points={svg_points(landing.outline())}/>
     }
   </g>
+}
+
+pub view Handles(aim: Aim, held: Grip?) {
+  <path class="dial" d={dial_path(-fastest_spin, fastest_spin)}/>
+  <path class="dial turned" d={dial_path(min(aim.spin, 0), max(aim.spin, 0))}/>
+  <path class="plumb" d="M {svg_point(Grip.reach.position(aim))} v -16"/>
+  for grip in Grip.all {
+    <g
+      class="handle handle-{grip.name}"
+      class.held={held == grip}
+      transform="translate({svg_point(grip.position(aim))})"
+    >
+      <circle r="6"/>
+      <path d={symbol(grip)}/>
+      <text y={if grip == :reach { 12.5 } else { -8.5 }}>
+        {grip.name}
+      </text>
+    </g>
+  }
+}
+
+// The dial's rim, clockwise from one spin to another.
+fn dial_path(from: Int, to: Int) -> Text {
+  (start, middle, end) = (on_dial(from), on_dial((from + to) / 2), on_dial(to))
+  bend = "A {dial_radius} {dial_radius} 0 0 1"
+  "M {svg_point(start)} {bend} {svg_point(middle)} {bend} {svg_point(end)}"
+}
+
+table symbol(grip: Grip) -> Str {
+  :reach => "M -1.6 -2 l -2 2 l 2 2 M 1.6 -2 l 2 2 l -2 2"
+  :arc   => "M -2 -1.6 l 2 -2 l 2 2 M -2 1.6 l 2 2 l 2 -2"
+  :spin  => "M 2.8 1.2 A 3 3 0 1 1 2.6 -1.6 m 0.4 -1.9 v 2.3 h -2.3"
 }

@@ -1,5 +1,7 @@
 .scene { display: block; width: 100%; border-radius: 0.9rem; background: #2b2f63; user-select: none }
 
+.scene.aiming { cursor: crosshair; touch-action: none }
+
 .stool rect { fill: #9a5b34 }
 .stool ellipse { fill: #0c0c20; opacity: 0.4 }
 .stool path { fill: none; stroke-linecap: round }

@@ -1,6 +1,8 @@
 // The picture of the stall.
+import vectors { vec2 }
+import ./basin { Point }
 import ./enamel { Enamel, Sheen, Wall, placement }
-import ./guide { Guide }
+import ./guide { Guide, Handles }
 import ./people { Helper, Porter }
 import ./scenery { Backdrop }
 import ./session
@@ -14,11 +16,26 @@ const top = 250.0
 const width = 428.0
 const height = 268.0
 
+// The event is in pixels, and the picture may be drawn at any size.
+fn in_world(event: PointerEvent) -> Point {
+  vec2(left, top) + vec2(event.x, -event.y) * (width / event.width)
+}
+
 pub view Scene() {
   live basins = session.game.world.basins()
   live hold = session.game.hold()
 
-  <svg class="scene" viewBox="{left} {-top} {width} {height}" role="img" aria-label="The stall">
+  <svg
+    class="scene"
+    class.aiming={session.can_aim}
+    viewBox="{left} {-top} {width} {height}"
+    role="img"
+    aria-label="The stall"
+    on.pointerdown={if event.button == 0 { session.press(in_world(event), event.id) }}
+    on.pointermove={session.move(in_world(event), event.id)}
+    on.pointerup={session.let_go(event.id)}
+    on.pointercancel={session.let_go(event.id)}
+  >
     <defs><Sheen/></defs>
     <Backdrop is_dusk={session.game.day.is_dusk}/>
     <Porter at={if session.game.phase is :lifting(mat, _) { mat } else { none }} hold={@hold}/>
@@ -39,6 +56,7 @@ pub view Scene() {
     if session.game.in_hand() is some(pick) {
       <Guide flight={toss.flight(pick, session.aim, @basins)} is_dusk={session.game.day.is_dusk}/>
       <g class="in-hand" key={pick.width}><Enamel basin={pick.in_hand()}/></g>
+      <Handles aim={session.aim} held={session.drag?.grip}/>
     }
   </svg>
 }

@@ -1,6 +1,8 @@
 // The game that's on the screen, the player's aim, and the clock that drives them.
+import ./basin { Point }
 import ./evening { Day }
 import ./game { Game }
+import ./grips { Drag }
 import ./saved
 import ./solver { tick_seconds }
 import ./stall { Mat }
@@ -8,16 +10,32 @@ import ./toss { Aim }
 
 const first_aim = Aim(Mat.middle.x.to_int_clamped(), 190, 0)
 
+const take_backs_an_evening = 3
+
 pub var game = new_game(saved.day_to_resume())
 pub var aim = first_aim
+pub var drag: Drag? = none
+
+// Only the finger that began a drag can move it.
+var dragging_finger = 0
+
+// The game and the aim as they were before each toss.
+var history: List<(Game, Aim)> = []
+pub var take_backs_left = take_backs_an_evening
 
 pub live can_aim = @game.phase == :aiming
+
+pub live can_take_back =
+  @take_backs_left > 0 and not @history.is_empty() and @game.phase is :aiming | :flying | :ready
 
 fn new_game(day: Day) -> Game { Game(day, Random.below(1_000_000_000)) }
 
 pub fn start(day: Day) {
   @game = new_game(day)
   @aim = first_aim
+  @history = []
+  @take_backs_left = take_backs_an_evening
+  @drag = none
 }
 
 // Choosing the evening that's already under way doesn't throw it away.
@@ -33,16 +51,43 @@ pub fn set_aim(reach: Int? = none, arc: Int? = none, spin: Int? = none) {
 
 pub fn aim_at(mat: Mat) { set_aim(reach: mat.x.to_int_clamped()) }
 
+pub fn press(pointer: Point, finger: Int) {
+  if not @can_aim { return }
+  @drag = grips.grab(@aim, pointer)
+  @dragging_finger = finger
+  move(pointer, finger)
+}
+
+pub fn move(pointer: Point, finger: Int) {
+  if @drag is some(drag) and finger == @dragging_finger { @aim = drag.moved(@aim, pointer) }
+}
+
+pub fn let_go(finger: Int) {
+  if finger == @dragging_finger { @drag = none }
+}
+
 // Tosses the basin in hand or, when there are none left, calls the porter.
 pub fn go() {
   if @can_aim { toss_basin() } else { @game.call_porter() }
 }
 
 fn toss_basin() {
+  @history.push((@game, @aim))
   @game.toss(@aim)
+  @drag = none
 
   // The next basin comes at an angle of its own, so this one's spin is no use to it.
   @aim.spin = 0
+}
+
+// The aim comes back too, so that a near miss only needs a nudge.
+pub fn take_back() {
+  if not @can_take_back { return }
+  (earlier_game, earlier_aim) = @history.pop() else panic("there's a toss to take back")
+  @game = earlier_game
+  @aim = earlier_aim
+  @drag = none
+  @take_backs_left -= 1
 }
 
 // The world moves in ticks of a fixed length, so a toss lands the same way on every screen.

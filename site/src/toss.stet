@@ -51,6 +51,11 @@ fn Aim.velocity(self) -> Point {
   vec2((F64(@reach) - hand.x) / (rising + falling), gravity * rising)
 }
 
+pub fn Aim.peak(self) -> Point {
+  velocity = @velocity()
+  vec2(hand.x + velocity.x * velocity.y / gravity, F64(@arc))
+}
+
 pub fn launch(pick: Pick, aim: Aim) -> Body {
   // The world applies a whole tick of gravity before it moves anything. Half a tick of extra lift
   // cancels that error, so the basin follows the very arc that was drawn.

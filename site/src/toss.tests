@@ -6,6 +6,7 @@ test "an arc peaks at the height that was chosen, and comes down where it was ai
   peak = centers.max_by(center => center.y) else panic("there are 400")
   landing = centers.first_where(center => center.y < target_level) else panic("it never came down")
   expect peak.y.is_near(F64(aim.arc), 0.01)
+  expect peak.x.is_near(aim.peak().x, 1.5)
   expect landing.x.is_near(F64(aim.reach), 2.5)
 }
 

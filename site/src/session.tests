@@ -1,0 +1,52 @@
+import test_tabs { css, wait }
+import ./playing { drawn_pose, open_stall, toss_at, toss_monday_well }
+
+with test_tabs
+
+test "a toss that's taken back leaves the stall and the aim as they were" {
+  tab = open_stall()
+  expect tab.is_disabled("Take back (3)")
+  toss_at(tab, 152)
+  pose = drawn_pose(tab, ".tossed .basin")
+  toss_at(tab, 130, spin: 200)
+  tab.click("Take back (3)")
+  expect drawn_pose(tab, ".tossed .basin") == pose and tab.texts(css(".in-hand text")) == ["44"]
+  expect tab.value("Reach") == "130" and tab.value("Spin") == "200"
+  expect tab.texts(css(".stacks li")) == ["Nothing", "60", "Empty", "Empty"]
+}
+
+test "a basin can be taken back in the air, three times an evening" {
+  tab = open_stall()
+  for left in reverse 1..=3 {
+    tab.click("Toss")
+    wait(400ms)
+    tab.click("Take back ({left})")
+    wait(3s)
+    expect tab.count(css(".tossed .basin")) == 0
+  }
+
+  toss_at(tab, 254)
+  expect tab.is_disabled("Take back (0)")
+  tab.click("Start over")
+  expect tab.is_disabled("Take back (3)") and tab.count(css(".tossed .basin")) == 0
+}
+
+test "once the porter is called there's no taking back, and starting over sends him away" {
+  tab = open_stall()
+  toss_monday_well(tab)
+  expect not tab.is_disabled("Take back (3)")
+  tab.click("Call the porter")
+  wait(1500ms)
+  expect tab.is_disabled("Take back (3)")
+  tab.click("Start over")
+  wait(10s)
+  expect drawn_pose(tab, ".mat-near") == (152.0, 57.2, 0.0) and tab.count(css(".week .won")) == 0
+}
+
+test "a toss lands in the same place at any frame rate" {
+  (slow, fast) = (open_stall(), open_stall())
+  fast.set_frame_rate(144)
+  toss_at(slow, 240, spin: 70)
+  toss_at(fast, 240, spin: 70)
+  expect drawn_pose(slow, ".tossed .basin") == drawn_pose(fast, ".tossed .basin")
+}
