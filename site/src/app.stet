@@ -1,5 +1,7 @@
 // A game of tossing enamel basins so that they settle inside one another.
 import ./controls { Controls }
+import ./help { Help }
+import ./keys
 import ./report { Report }
 import ./scene { Scene }
 import ./session
@@ -8,8 +10,12 @@ import ./week { Brief, Week }
 import ./words
 
 view Page() {
-  <main class="game dark">
-    <header><h1>"Nest the Basins"</h1><Week/></header>
+  <main class="game dark" on.keydown={keys.press(event)}>
+    <header on.keydown={keys.keep_space(event)}>
+      <h1>"Nest the Basins"</h1>
+      <Week/>
+      <Help/>
+    </header>
     <div class="stage">
       <div class="picture">
         <Scene/>

@@ -1,5 +1,6 @@
 // The sliders that aim a toss, and the button that makes it.
 import icons { Icon }
+import ./keys
 import ./session
 import ./toss
 
@@ -49,7 +50,11 @@ pub view Controls() {
 }
 
 view SecondThoughts() {
-  <div class="second-thoughts">
+  <div
+    class="second-thoughts"
+    on.keydown={keys.keep_space(event)}
+    on.click={keys.focus_toss_after(event)}
+  >
     <button class="ghost small" disabled={not session.can_take_back} on.click={session.take_back()}>
       <Icon name={icons.undo_2}/>
       "Take back ({session.take_backs_left})"
@@ -81,6 +86,7 @@ view Slider(
       step={step}
       disabled={not session.can_aim}
       value={amount}
+      on.keydown={keys.keep_arrows(event)}
       on.input={on.slide(value)}
     />
     <span class="reading">{reading}</span>

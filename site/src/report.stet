@@ -1,5 +1,6 @@
 // What the player is told once the porter has finished.
 import icons { Icon }
+import ./keys
 import ./session
 import ./verdict { Stars, Tally }
 
@@ -16,7 +17,7 @@ pub view Report(tally: Tally) {
       <Figure label="Spilled" amount={tally.spilled}/>
     </dl>
     <p>"Carried in nests: {tally.nested}. The goal was {@day.nests_wanted}."</p>
-    <footer>
+    <footer on.keydown={keys.keep_space(event)}>
       if @stars > 0 and @day.next() is some(next) {
         <button on.click={session.start(@day)}>"Play again"</button>
         <button autofocus class="primary" on.click={session.start(next)}>

@@ -1,4 +1,5 @@
 // The cards under the picture, which list what's in each stack and what's been spilled.
+import ./keys
 import ./session
 import ./stall { Mat }
 import ./survey { Finding, Role }
@@ -6,7 +7,7 @@ import ./verdict { Verdict }
 import ./words { centimeters }
 
 pub view Stacks() {
-  <div class="stacks">
+  <div class="stacks" on.keydown={keys.keep_space(event)} on.click={keys.focus_toss_after(event)}>
     <section class="spilled">
       <h2>"Spilled"</h2>
       <Chips findings={session.game.survey.spilled()} when_empty="Nothing"/>

@@ -2,6 +2,7 @@
 import ./basin { Basin, Point }
 import ./enamel { Enamel }
 import ./evening { Day }
+import ./keys
 import ./report { StarRow }
 import ./saved
 import ./session
@@ -11,7 +12,7 @@ import ./toss { Pick }
 const basins_in_sight = 3
 
 pub view Week() {
-  <nav class="week" aria-label="Evenings">
+  <nav class="week" aria-label="Evenings" on.click={keys.focus_toss_after(event)}>
     for day in Day.all {
       <button
         class="ghost day-{day.name}"

@@ -1,0 +1,42 @@
+// The rules and the keys, in a dialog.
+import icons { Icon }
+import widgets/dialog { Dialog }
+import widgets/shortcuts
+import ./keys
+
+pub view Help() {
+  var is_open = false
+
+  <button class="ghost icon" aria-label="How to play" on.click={@is_open = true}>
+    <Icon name={icons.circle_question_mark}/>
+  </button>
+  if @is_open {
+    <Dialog class="help" aria-label="How to play" on.close={@is_open = false}>
+      <h2>"How to play"</h2>
+      <p>
+        "It's closing time. Toss the basins onto the three mats so that they settle into stacks low enough to carry. Each is drawn cut open, with its width on it."
+      </p>
+      <ul>
+        <li>
+          <b>"Aim. "</b>
+          "Drag the handles or the sliders. A high arc drops in steeply, and a low one skids."
+        </li>
+        <li>
+          <b>"Nest. "</b>"A basin is nested when it rests inside a wider one, the same way up."
+        </li>
+        <li>
+          <b>"Cover. "</b>
+          "A big basin on a small one wastes space. Upside down, it can be a low lid."
+        </li>
+        <li>
+          <b>"Carry. "</b>
+          "The porter rocks each stack, and takes it if nothing slides off and it's no taller than the dashed line."
+        </li>
+      </ul>
+      <shortcuts.Sheet commands={keys.commands}/>
+      <footer>
+        <button class="primary" on.click={@is_open = false}>"Back to the stall"</button>
+      </footer>
+    </Dialog>
+  }
+}

@@ -1,0 +1,52 @@
+// The keyboard's shortcuts.
+import widgets/shortcuts { Command, Listener }
+import ./session
+import ./stall { Mat }
+import ./toss { spin_step }
+
+pub type Action = go | aim_at(Mat) | reach(Int) | arc(Int) | spin(Int) | take_back
+
+pub const commands: List<Command<Action>> = [
+  Command { id: :go, label: "Toss, or call the porter", keys: "space" },
+  Command { id: :take_back, label: "Take back", keys: "z" },
+  Command { id: :reach(-2), label: "Shorter", keys: "left" },
+  Command { id: :reach(2), label: "Longer", keys: "right" },
+  Command { id: :arc(-5), label: "Lower", keys: "down" },
+  Command { id: :arc(5), label: "Higher", keys: "up" },
+  Command { id: :spin(-2 * spin_step), label: "Spin back", keys: "a" },
+  Command { id: :spin(2 * spin_step), label: "Spin forward", keys: "d" },
+  Command { id: :aim_at(:near), label: "Near mat", keys: "1" },
+  Command { id: :aim_at(:middle), label: "Middle mat", keys: "2" },
+  Command { id: :aim_at(:far), label: "Far mat", keys: "3" },
+]
+
+var listener = Listener()
+
+pub fn press(event: KeyEvent) {
+  action = @listener.press(event, commands) else return
+  aim = session.aim
+  match action {
+    // Holding these keys down mustn't throw away one basin or take-back after another.
+    :go => if not event.repeat { session.go() }
+    :take_back => if not event.repeat { session.take_back() }
+    :aim_at(mat) => session.aim_at(mat)
+    :reach(change) => session.set_aim(reach: aim.reach + change)
+    :arc(change) => session.set_aim(arc: aim.arc + change)
+    :spin(change) => session.set_aim(spin: aim.spin + change)
+  }
+}
+
+// A button that has the focus keeps the space bar for itself.
+pub fn keep_space(event: KeyEvent) {
+  if event.key == " " { event.stop_propagation() }
+}
+
+// So does a slider, with the arrow keys.
+pub fn keep_arrows(event: KeyEvent) {
+  if event.key.starts_with("Arrow") { event.stop_propagation() }
+}
+
+// After a click on some other button, the space bar should still toss.
+pub fn focus_toss_after(event: PointerEvent) {
+  if event.click_count > 0 { Window.focus("go") }
+}

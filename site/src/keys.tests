@@ -1,0 +1,57 @@
+import test_tabs { css, role, wait }
+import ./playing { open_stall, wait_for_turn }
+
+with test_tabs
+
+test "the keys aim, toss and take back" {
+  tab = open_stall()
+  for key in ["3", "left", "left", "right", "down", "down", "up", "a", "a", "a", "d"] {
+    tab.press(key)
+  }
+
+  expect tab.texts(css(".reading")) == ["far, 2 cm short", "185 cm high", "20°/s back"]
+  tab.press("space")
+  wait_for_turn(tab)
+  expect tab.texts(css(".on-far li")) == ["60"]
+  tab.press("z")
+  expect tab.texts(css(".on-far li")) == ["Empty"]
+}
+
+test "a whole evening can be played from the keyboard, and the next begun" {
+  tab = open_stall()
+  for mat in ["1", "1", "2", "1", "2"] {
+    tab.press(mat)
+    tab.press("space")
+    wait_for_turn(tab)
+  }
+
+  tab.press("space")
+  wait(10s)
+  expect tab.is_visible("A perfect closing")
+  tab.press("space")
+  expect tab.texts(css(".in-hand text")) == ["56"] and tab.count(css(".tossed .basin")) == 0
+}
+
+test "after a click on a mat or an evening, the space bar tosses" {
+  tab = open_stall()
+  tab.click(each("Near mat", "Tuesday, 0 stars", "Start over"))
+  tab.press("space")
+  expect tab.count(css(".tossed .basin")) == 1
+}
+
+test "a control that has the focus keeps its own keys" {
+  tab = open_stall()
+  tab.press_in("Near mat", "space")
+  expect tab.value("Reach") == "152" and tab.count(css(".tossed .basin")) == 0
+  tab.press_in("Spin", "right")
+  expect tab.value("Reach") == "152" and tab.value("Spin") == "5"
+}
+
+test "the help lists the keys, which do nothing while it's open" {
+  tab = open_stall()
+  tab.click("How to play")
+  expect tab.has_text(role(:dialog), "Spin forward")
+  tab.press("1")
+  tab.press("escape")
+  expect tab.count(role(:dialog)) == 0 and tab.value("Reach") == "254"
+}
