@@ -34,6 +34,7 @@
 
 .game > header { grid-area: header; display: flex; flex-wrap: wrap; align-items: center; gap: 0.5rem 1rem }
 .game h1 { margin: 0 auto 0 0; font-size: 1.6rem; color: var(--lamp); letter-spacing: 0 }
+.tools { display: flex; gap: 0.2rem }
 .stage { grid-area: stage; display: grid; gap: 0.5rem; align-content: start }
 .picture { position: relative }
 .commentary { position: absolute; inset: auto 0 0.8%; margin: 0; text-align: center; font-weight: 600; pointer-events: none }

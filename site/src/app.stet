@@ -5,6 +5,7 @@ import ./keys
 import ./report { Report }
 import ./scene { Scene }
 import ./session
+import ./sound { SoundSwitch }
 import ./stacks { Stacks }
 import ./week { Brief, Week }
 import ./words
@@ -14,7 +15,10 @@ view Page() {
     <header on.keydown={keys.keep_space(event)}>
       <h1>"Nest the Basins"</h1>
       <Week/>
-      <Help/>
+      <div class="tools">
+        <span on.click={keys.focus_toss_after(event)}><SoundSwitch/></span>
+        <Help/>
+      </div>
     </header>
     <div class="stage">
       <div class="picture">

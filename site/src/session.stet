@@ -5,8 +5,10 @@ import ./game { Game }
 import ./grips { Drag }
 import ./saved
 import ./solver { tick_seconds }
+import ./sound
 import ./stall { Mat }
 import ./toss { Aim }
+import ./world { Knock }
 
 const first_aim = Aim(Mat.middle.x.to_int_clamped(), 190, 0)
 
@@ -68,6 +70,7 @@ pub fn let_go(finger: Int) {
 
 // Tosses the basin in hand or, when there are none left, calls the porter.
 pub fn go() {
+  sound.wake()
   if @can_aim { toss_basin() } else { @game.call_porter() }
 }
 
@@ -101,11 +104,23 @@ task run_clock {
     // A hidden tab gets no frames, so a long gap counts as a short one.
     owed += min(now - last_frame, 100.0) / 1000.0
     last_frame = now
-    while owed >= tick_seconds {
-      owed -= tick_seconds
-      _ = @game.tick()
-    }
+    ticks = (owed / tick_seconds).to_int_clamped()
+    owed -= F64(ticks) * tick_seconds
+    advance(ticks)
+  }
+}
 
-    if @game.tally() is some(tally) { saved.record(@game.day, tally.stars(@game.day.nests_wanted)) }
+fn advance(ticks: Int) {
+  if not @game.phase.is_moving() { return }
+  var knocks = List<Knock>()
+  for _ in 0..ticks {
+    if @game.tick() is some(knock) { knocks.push(knock) }
+  }
+
+  if knocks.max_by(knock => knock.speed) is some(hardest) { sound.clang(hardest) }
+  if @game.tally() is some(tally) {
+    stars = tally.stars(@game.day.nests_wanted)
+    saved.record(@game.day, stars)
+    sound.chime(stars)
   }
 }
