@@ -14,6 +14,9 @@
   --bad: #ff8f7d;
 }
 
+/* The look's grays lean toward the lamps' yellow, which is muddy against the night sky. */
+.game { --accent: var(--line); --muted: var(--line); --border: var(--line); --muted-foreground: var(--dim) }
+
 :root:has(.game), body { background: var(--night); color: var(--cream) }
 
 /* The scene's width is limited by the window's height, so that all of the game shows at once. */
@@ -35,6 +38,7 @@
 .game > header { grid-area: header; display: flex; flex-wrap: wrap; align-items: center; gap: 0.5rem 1rem }
 .game h1 { margin: 0 auto 0 0; font-size: 1.6rem; color: var(--lamp); letter-spacing: 0 }
 .tools { display: flex; gap: 0.2rem }
+.tools button[aria-pressed="true"]:not(:hover) { background: none }
 .stage { grid-area: stage; display: grid; gap: 0.5rem; align-content: start }
 .picture { position: relative }
 .commentary { position: absolute; inset: auto 0 0.8%; margin: 0; text-align: center; font-weight: 600; pointer-events: none }

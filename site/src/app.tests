@@ -39,3 +39,17 @@ test "a flipped basin lands upside down" {
   toss_at(tab, 254, spin: 165)
   expect drawn_pose(tab, ".tossed .basin").2.is_near(180.0, 0.1)
 }
+
+test "on a phone, the picture and the Toss button fit on the screen together" {
+  tab = open_stall()
+  tab.resize(360, 740)
+  button = tab.bounding_box("Toss")
+  expect not tab.overflows_horizontally(css("html")) and button.y + button.height <= 740.0
+  for _ in 0..2 { toss_at(tab, 152) }
+  expect tab.bounding_box("Toss").y.is_near(button.y, 1.0)
+}
+
+test "random clicks, keys and reloads break nothing" {
+  set_time_limit(2m)
+  open_stall().run_random_steps(60)
+}

@@ -6,7 +6,7 @@
 .second-thoughts { display: flex; justify-content: space-between; margin-bottom: -0.3rem }
 
 /* One line for each slider keeps the picture and the Toss button on a phone's screen together. */
-@media (max-width: 56rem), (max-height: 42rem) {
+@media (max-width: 56rem), (max-height: 39rem) {
   .controls { gap: 0.4rem; padding: 0.6rem 0.75rem }
   .slider { grid-template-columns: 2.9rem minmax(0, 1fr) 6.6rem; align-items: center; gap: 0.3rem }
   .slider input { grid-area: auto }

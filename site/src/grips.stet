@@ -8,8 +8,8 @@ pub type Grip = reach | arc | spin
 
 // The spin's handle runs around a dial that's centered on the basin in hand. At the fastest spin,
 // it's this many degrees from the top.
-pub const dial_radius = 40.0
-const dial_sweep = 120.0
+pub const dial_radius = 46.0
+const dial_sweep = 72.0
 
 // A press this near a handle takes hold of it.
 const grab_distance = 22.0

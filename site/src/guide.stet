@@ -46,9 +46,7 @@ pub view Handles(aim: Aim, held: Grip?) {
 
 // The dial's rim, clockwise from one spin to another.
 fn dial_path(from: Int, to: Int) -> Text {
-  (start, middle, end) = (on_dial(from), on_dial((from + to) / 2), on_dial(to))
-  bend = "A {dial_radius} {dial_radius} 0 0 1"
-  "M {svg_point(start)} {bend} {svg_point(middle)} {bend} {svg_point(end)}"
+  "M {svg_point(on_dial(from))} A {dial_radius} {dial_radius} 0 0 1 {svg_point(on_dial(to))}"
 }
 
 table symbol(grip: Grip) -> Str {

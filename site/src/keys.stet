@@ -48,5 +48,5 @@ pub fn keep_arrows(event: KeyEvent) {
 
 // After a click on some other button, the space bar should still toss.
 pub fn focus_toss_after(event: PointerEvent) {
-  if event.click_count > 0 { Window.focus("go") }
+  if event.click_count > 0 and session.game.phase != :finished { Window.focus("go") }
 }

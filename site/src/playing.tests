@@ -1,8 +1,10 @@
 // What the page tests share.
 import test_tabs { BrowserTab, becomes_true, css, open_tab }
 
+// The sound is off, since the simulated browser has none and Chromium is slower.
 pub fn open_stall() -> BrowserTab {
   tab = open_tab("/")
+  tab.store(:local, "nest-the-basins.sound", "false")
   tab.set_frame_rate(10)
   tab
 }

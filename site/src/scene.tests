@@ -21,10 +21,10 @@ test "each handle drags its own part of the aim, and stops when it's let go" {
   expect sliders(tab) == ["356", "190", "0"]
   drag_between(tab, (300.0, 200.0), (100.0, 160.0))
   expect sliders(tab) == ["356", "160", "0"]
-  drag_between(tab, (62.0, 164.0), (142.0, 124.0))
-  expect sliders(tab) == ["356", "160", "270"]
+  drag_between(tab, (62.0, 170.0), (122.0, 184.0))
+  expect sliders(tab) == ["356", "160", "225"]
   point_to(tab, 200.0, 100.0)
-  expect sliders(tab) == ["356", "160", "270"]
+  expect sliders(tab) == ["356", "160", "225"]
   expect tab.attribute(css(".handle-reach"), "transform") == "translate(356.00,-42.00)"
 }
 

@@ -1,14 +1,17 @@
-import test_tabs
-import ./playing { open_stall, toss_at }
+import test_tabs { open_tab }
+import ./playing { call_porter, toss_monday_well }
 
 with test_tabs
 
-test "the game plays on without sound, and remembers the choice" {
-  tab = open_stall()
+test "an evening plays through with the sound on, and switching it off is remembered" {
+  tab = open_tab("/")
+  tab.set_frame_rate(10)
   expect tab.attribute("Sound", "aria-pressed") == "true"
+  toss_monday_well(tab)
+  call_porter(tab)
+  expect tab.is_visible("A perfect closing")
+
   tab.click("Sound")
-  toss_at(tab, 152)
-  expect tab.is_visible("The 60 sits on the near mat.")
   tab.reload()
   expect tab.attribute("Sound", "aria-pressed") == "false"
 }

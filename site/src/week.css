@@ -22,3 +22,5 @@ h3 small { color: var(--dim); font: inherit; font-weight: 400 }
   .week button { padding-inline: 0 }
   .queue { order: -1 }
 }
+
+@media (max-width: 56rem), (max-height: 44rem), (hover: none) and (pointer: coarse) { .tip { display: none } }

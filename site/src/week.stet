@@ -1,4 +1,5 @@
 // The choice of evening, and the brief for the one that's being played.
+import widgets/shortcuts { KeyCaps }
 import ./basin { Basin, Point }
 import ./enamel { Enamel }
 import ./evening { Day }
@@ -41,6 +42,9 @@ pub view Brief() {
       </li>
       <li><StarRow stars={3}/>"…with {@day.nests_wanted} nested"</li>
     </ol>
+    <p class="tip">
+      <KeyCaps keys="space"/>" tosses, and "<KeyCaps keys="a"/>" "<KeyCaps keys="d"/>" spin."
+    </p>
     if not @to_come.is_empty() { <Queue picks={@to_come}/> }
   </section>
 }
