@@ -16,7 +16,7 @@ view Page() {
       <h1>"Nest the Basins"</h1>
       <Week/>
       <div class="tools">
-        <span on.click={keys.focus_toss_after(event)}><SoundSwitch/></span>
+        <SoundSwitch/>
         <Help/>
       </div>
     </header>

@@ -50,16 +50,25 @@ pub view Controls() {
 }
 
 view SecondThoughts() {
-  <div
-    class="second-thoughts"
-    on.keydown={keys.keep_space(event)}
-    on.click={keys.focus_toss_after(event)}
-  >
-    <button class="ghost small" disabled={not session.can_take_back} on.click={session.take_back()}>
+  <div class="second-thoughts" on.keydown={keys.keep_space(event)}>
+    <button
+      class="ghost small"
+      disabled={not session.can_take_back}
+      on.click={
+        session.take_back()
+        keys.focus_toss_after(event)
+      }
+    >
       <Icon name={icons.undo_2}/>
       "Take back ({session.take_backs_left})"
     </button>
-    <button class="ghost small" on.click={session.start(session.game.day)}>
+    <button
+      class="ghost small"
+      on.click={
+        session.start(session.game.day)
+        keys.focus_toss_after(event)
+      }
+    >
       <Icon name={icons.rotate_ccw}/>
       "Start over"
     </button>

@@ -32,9 +32,9 @@ test "a whole evening can be played from the keyboard, and the next begun" {
   expect tab.texts(css(".in-hand text")) == ["56"] and tab.count(css(".tossed .basin")) == 0
 }
 
-test "after a click on a mat or an evening, the space bar tosses" {
+test "after a click on some other button, the space bar tosses" {
   tab = open_stall()
-  tab.click(each("Near mat", "Tuesday, 0 stars", "Start over"))
+  tab.click(each("Near mat", "Tuesday, 0 stars", "Start over", "Sound"))
   tab.press("space")
   expect tab.count(css(".tossed .basin")) == 1
 }

@@ -1,5 +1,5 @@
 import test_tabs { BrowserTab, css, wait }
-import ./playing { open_stall, wait_for_turn }
+import ./playing { open_stall, toss_at, wait_for_turn }
 
 with test_tabs
 
@@ -38,6 +38,15 @@ test "a press on a stool aims there, but not while a basin is in the air" {
   expect sliders(tab) == ["152", "190", "0"]
 }
 
+test "a toss in the middle of a drag ends the drag" {
+  tab = open_stall()
+  point_to(tab, 254.0, 42.0)
+  tab.pointer_down()
+  tab.press("space")
+  point_to(tab, 356.0, 42.0)
+  expect sliders(tab) == ["254", "190", "0"] and tab.count(css(".tossed .basin")) == 1
+}
+
 test "only the latest finger drags, and it goes on when another is lifted" {
   tab = open_stall()
   tab.finger_down(css(".scene"), 254.0, -42.0)
@@ -49,13 +58,36 @@ test "only the latest finger drags, and it goes on when another is lifted" {
   expect sliders(tab) == ["254", "150", "0"]
 }
 
+// The corners of a polyline, each as its x and its height.
+fn corners(tab: BrowserTab, selector: Str) -> List<(F64, F64)> {
+  points = tab.attribute(css(selector), "points") else panic("it has no points")
+  numbers = points.replace(" ", ",").split(',').list().filter_map(part => part.to_float())
+  numbers.chunks(2).map(pair => (pair[0], -pair[1]))
+}
+
 test "the outline of the landing is where the basin first meets the mat" {
   tab = open_stall()
   tab.type("Spin", "165")
-  points = tab.attribute(css(".landing"), "points") else panic("there's no outline")
-  numbers = points.replace(" ", ",").split(',').list().filter_map(part => part.to_float())
+  [far_rim, _, _, _, _, near_rim] = corners(tab, ".landing") else panic("a basin has six corners")
 
-  // It's upside down, so its right rim comes first, and both rims are just above the mat.
-  expect numbers[0].is_near(254.0 + 29.2, 4.0) and numbers[10].is_near(254.0 - 29.2, 4.0)
-  expect -66.0 < numbers[1] < -58.0 and -66.0 < numbers[11] < -58.0
+  // It's upside down, so its far rim comes first, and both rims are just above the mat.
+  expect far_rim.0.is_near(254.0 + 29.2, 4.0) and near_rim.0.is_near(254.0 - 29.2, 4.0)
+  expect 58.0 < far_rim.1 < 66.0 and 58.0 < near_rim.1 < 66.0
+}
+
+test "the outline of a basin that won't fit stops above the stack" {
+  tab = open_stall()
+  toss_at(tab, 356)
+  toss_at(tab, 152)
+
+  // The 44's rim is 16.3 above the mat, and the 68's foot is too wide to get far past it.
+  expect corners(tab, ".landing").all(corner => corner.1 > 58.0 + 16.0)
+}
+
+test "basins are drawn at their true size, with the narrower in front" {
+  tab = open_stall()
+  for reach in [152, 152, 254] { toss_at(tab, reach) }
+  expect tab.texts(css(".tossed text")) == ["68", "60", "44"]
+  expect corners(tab, ".tossed .basin.size-60 .wall")[3..]
+    == [(18.0, -5.46), (22.8, -0.91), (29.2, 12.74)]
 }

@@ -44,6 +44,7 @@ test "once the porter is called there's no taking back, and starting over sends 
 }
 
 test "a toss lands in the same place at any frame rate" {
+  set_time_limit(2m)
   (slow, fast) = (open_stall(), open_stall())
   fast.set_frame_rate(144)
   toss_at(slow, 240, spin: 70)

@@ -2,6 +2,7 @@
 import browser
 import icons { Icon }
 import storage
+import ./keys
 import ./world { Knock }
 
 // A struck bowl's overtones aren't whole multiples of its note, which is what makes it clang.
@@ -55,6 +56,7 @@ pub view SoundSwitch() {
     on.click={
       @is_on.set(not @is_on.value)
       wake()
+      keys.focus_toss_after(event)
     }
   >
     <Icon name={if @is_on.value { icons.volume_2 } else { icons.volume_x }}/>

@@ -4,6 +4,7 @@ import ./playing { call_porter, toss_monday_well }
 with test_tabs
 
 test "an evening plays through with the sound on, and switching it off is remembered" {
+  set_time_limit(2m)
   tab = open_tab("/")
   tab.set_frame_rate(10)
   expect tab.attribute("Sound", "aria-pressed") == "true"

@@ -7,7 +7,7 @@ import ./verdict { Verdict }
 import ./words { centimeters }
 
 pub view Stacks() {
-  <div class="stacks" on.keydown={keys.keep_space(event)} on.click={keys.focus_toss_after(event)}>
+  <div class="stacks" on.keydown={keys.keep_space(event)}>
     <section class="spilled">
       <h2>"Spilled"</h2>
       <Chips findings={session.game.survey.spilled()} when_empty="Nothing"/>
@@ -26,7 +26,10 @@ view StackCard(mat: Mat) {
         class="plain"
         aria-pressed={@is_aimed_at}
         disabled={not session.can_aim}
-        on.click={session.aim_at(mat)}
+        on.click={
+          session.aim_at(mat)
+          keys.focus_toss_after(event)
+        }
       >
         "{mat.label} mat"
       </button>

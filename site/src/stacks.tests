@@ -34,6 +34,12 @@ test "each basin is listed once, where it settled, with the stack's height" {
   expect tab.count(css(".over")) == 0
 }
 
+test "a nested basin's own host is named" {
+  tab = open_stall()
+  for reach in [152, 152, 254, 152] { toss_at(tab, reach) }
+  expect said(tab) == ["The 32 nests in the 44."]
+}
+
 test "a big basin on a smaller one is loose, and the player is warned of the height" {
   tab = open_stall()
   toss_at(tab, 356)

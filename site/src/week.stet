@@ -13,13 +13,16 @@ import ./toss { Pick }
 const basins_in_sight = 3
 
 pub view Week() {
-  <nav class="week" aria-label="Evenings" on.click={keys.focus_toss_after(event)}>
+  <nav class="week" aria-label="Evenings">
     for day in Day.all {
       <button
         class="ghost day-{day.name}"
         aria-label="{day.label}, {saved.best_stars(day).with_noun("star", "stars")}"
         aria-pressed={day == session.game.day}
-        on.click={session.visit(day)}
+        on.click={
+          session.visit(day)
+          keys.focus_toss_after(event)
+        }
       >
         {day.label.first_bytes(3)}
         <StarRow stars={saved.best_stars(day)}/>

@@ -56,6 +56,14 @@ test "the best stars outlast a worse game and a reload, which resumes at the nex
   expect tab.attribute("Tuesday, 0 stars", "aria-pressed") == "true"
 }
 
+test "Sunday deals another order each time" {
+  tab = open_stall()
+  tab.click("Sunday, 0 stars")
+  first = queue(tab)
+  tab.click("Start over")
+  expect first.size == 3 and queue(tab) != first
+}
+
 test "a damaged save starts the week over" {
   tab = open_stall()
   tab.store(:local, "nest-the-basins.best", `{"stars":{"monday":9}}`)
