@@ -32,8 +32,10 @@ The brief left these open, and they were decided so:
 - A basin that sits on a narrower one isn't nested, even if a wider one surrounds them both.
 - A wide basin upside down over a narrower one is a lid. It nests nothing, even if the narrower one
   is upside down too.
-- A stack is all that one mat holds up, even basins side by side. A basin that bridges two mats
-  belongs to the nearer, and one whose center is below the mats is spilled.
+- A stack is all that one mat holds up, even basins side by side. A basin that bridges two mats, or
+  two stacks, belongs to the one whose mat is nearer its center. If it lies on a mat and on another
+  mat's stack, it belongs to the mat. One whose center is below the mats is spilled, and so is one
+  that rests only on spilled basins.
 - The height that counts is measured after the porter has set the stack down.
 
 ## What's proved
@@ -73,7 +75,7 @@ It's all in `site/src`.
 | Part | Files |
 |-|-|
 | Shapes and physics | `basin`, `stall`, `gaps`, `solver`, `world`, `toss`, `porter` |
-| Rules | `survey`, `verdict`, `evening`, `game` |
+| Rules | `support`, `piles`, `survey`, `verdict`, `evening`, `game` |
 | State and input | `session`, `saved`, `grips`, `keys`, `sound` |
 | The picture | `scene`, `scenery`, `enamel`, `people`, `guide` |
 | Around the picture | `app`, `controls`, `stacks`, `week`, `report`, `words`, `help` |

@@ -2,6 +2,7 @@ import random
 import ./basin { Basin, depth }
 import ./gaps
 import ./solver { ticks_a_second }
+import ./support
 
 fn Game.settle(edit self) {
   for _ in 0..60 * ticks_a_second {
@@ -96,6 +97,39 @@ test "wild tosses all come to rest, apart, in sight and as tall as the survey sa
       expect F64(game.survey.findings[i].top).is_near(plain_top(basin), 0.51)
     }
   }
+}
+
+// Tosses that are aimed between two mats, where they wedge and bridge.
+fn crowding_aim(pick: Pick, edit rng: random.Rng) -> Aim {
+  Aim(rng.between(160, 250), rng.between(170, 205), rng.between(-30, 30) - pick.tilt * 100 / 112)
+}
+
+// The proof of this rule leaves out tangled basins, so the games have to have some.
+test "in crowded games, even a tangled basin that lies on two stacks is in the nearer" {
+  set_time_limit(3m)
+  var tangled_bridges = 0
+  for seed in 0..6 {
+    var game = Game(:saturday, 0), rng = random.new(seed)
+    while game.in_hand() is some(pick) {
+      game.toss(crowding_aim(pick, edit rng))
+      game.settle()
+      basins = game.world.basins()
+      placings = support.find_stacks(basins)
+      for i, basin in basins {
+        if support.has_fallen(basin) or support.mat_beneath(basin) is not none { continue }
+        var beneath = Set<Mat>()
+        for j, lower in basins {
+          if placings[j].mat is some(mat) and support.rests_on(basin, lower) { beneath.add(mat) }
+        }
+
+        expect placings[i].mat
+          == Mat.all.filter(mat => beneath.has(mat)).min_by(mat => (mat.x - basin.center.x).abs())
+        if beneath.size > 1 and placings[i].is_tangled { tangled_bridges += 1 }
+      }
+    }
+  }
+
+  expect tangled_bridges > 0
 }
 
 // The top in millimeters above the mats, worked out without the basin's own outline.

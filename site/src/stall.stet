@@ -26,3 +26,15 @@ pub fn Mat.outline(self) -> List<Point> {
   half = vec2((mat_width - thickness) / 2.0, 0.0)
   [@center() - half, @center() + half]
 }
+
+pub fn Mat.distance(self, x: F64) -> F64 { (@x - x).abs() }
+
+// Of two that are equally near, it's the first.
+pub fn nearest(mats: [Mat], x: F64) -> Mat? {
+  claim (result is none) == mats.is_empty()
+  claim if result is some(mat) {
+    mats.has(mat) and every other in mats { not (other.distance(x) < mat.distance(x)) }
+  }
+
+  mats.min_by(mat => mat.distance(x))
+}

@@ -1,8 +1,8 @@
 // The rules of nesting. A survey looks at nothing but where the basins lie, and says which stack
 // each is in, what part it plays there, and how high it reaches.
 import ./basin { Basin, Width }
-import ./gaps
 import ./stall { Mat }
+import ./support { find_stacks, has_fallen, mat_beneath, rests_on }
 
 // `host` is a position in the list of basins.
 pub type Role = base | nested(host: Int) | lid | perched
@@ -58,7 +58,12 @@ pub fn Survey.new(basins: [Basin]) -> Survey {
     }
   }
 
-  mats = find_mats(basins)
+  // So all that `find_stacks` claims is true of the survey's stacks.
+  claim every i, found in result.findings {
+    every mat: Mat { found.is_on(mat) == (find_stacks(basins)[i].mat == mat) }
+  }
+
+  mats = find_stacks(basins).map(placing => placing.mat)
   var findings = List<Finding>()
   for i, basin in basins {
     invariant findings.size == i
@@ -113,48 +118,6 @@ pub fn Survey.height(self, mat: Mat) -> Int {
 
 fn top_of(basin: Basin) -> Int {
   ((basin.top() - stall.mat_level) * 10.0).round().to_int_clamped()
-}
-
-fn rests_on(upper: Basin, lower: Basin) -> Bool { gaps.rests_on(upper.outline(), lower.outline()) }
-
-// Its center is below the mats, so it's on the ground or on other fallen basins.
-fn has_fallen(basin: Basin) -> Bool { basin.center.y < stall.mat_level }
-
-// A basin that bridges two mats belongs to the one that's nearer its center.
-fn mat_beneath(basin: Basin) -> Mat? {
-  beneath = Mat.all.filter(mat => gaps.rests_on(basin.outline(), mat.outline()))
-  beneath.min_by(mat => (mat.x - basin.center.x).abs())
-}
-
-// A basin belongs to the mat that it rests on, or else to the mat of a basin that holds it up.
-fn find_mats(basins: [Basin]) -> List<Mat?> {
-  claim result.size == basins.size
-  claim every i, basin in basins {
-    if has_fallen(basin) {
-      result[i] is none
-    } else {
-      mat_beneath(basin) is none or result[i] == mat_beneath(basin)
-    }
-  }
-
-  var mats = basins.map(basin => if has_fallen(basin) { none } else { mat_beneath(basin) })
-
-  // Each pass climbs at least one basin further up every pile.
-  for _ in 1..basins.size {
-    for i, basin in basins {
-      if mats[i] is none and not has_fallen(basin) { mats[i] = mat_of_support(basin, basins, mats) }
-    }
-  }
-
-  mats
-}
-
-fn mat_of_support(upper: Basin, basins: [Basin], mats: [Mat?]) -> Mat? {
-  for i, lower in basins {
-    if mats[i] is not none and rests_on(upper, lower) { return mats[i] }
-  }
-
-  none
 }
 
 fn place_of(index: Int, basins: [Basin], mats: [Mat?]) -> Place {

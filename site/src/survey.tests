@@ -73,3 +73,36 @@ test "a basin that bridges two mats is in the nearer stack, with all that it hol
     == [:stacked(:middle, :base), :stacked(:middle, :nested(0))]
   expect places([upright(68, between - 2.0, 0.0)]) == [:stacked(:near, :base)]
 }
+
+test "a tower is one stack to its very top, whatever its order in the list" {
+  // Each 68 stands 21.56 high, and they're upright and upside down by turns.
+  tower = List.filled_by(12, i => if i % 2 == 0 {
+    upright(68, middle, 21.56 * F64(i))
+  } else {
+    upturned(68, middle, 21.56 * F64(i))
+  })
+
+  for basins in [tower, tower.reversed()] {
+    expect Survey(basins).stack(:middle).size == 12 and Survey(basins).height(:middle) == 2587
+  }
+}
+
+test "a basin that lies on two stacks is in the nearer, with all that it holds" {
+  between = (Mat.near.x + middle) / 2.0
+  (left, right) = (upturned(30, between - 24.0, 0.0), upturned(30, between + 24.0, 0.0))
+  for (aside, mat) in [(2.0, Mat.middle), (-2.0, Mat.near)] {
+    (bridge, held) = (upright(68, between + aside, 13.2), upright(24, between - aside, 14.8))
+    expect rests_on(bridge, left) and rests_on(bridge, right)
+    expect places([left, right, bridge, held])[2..]
+      == [:stacked(mat, :perched), :stacked(mat, :nested(2))]
+    expect places([held, bridge, right, left])[..2]
+      == [:stacked(mat, :nested(1)), :stacked(mat, :perched)]
+  }
+}
+
+test "a basin is spilled if nothing holds it up, or only a fallen one does" {
+  expect places([upright(60, middle, 0.0), upright(40, middle, 60.0)])[1] == :spilled
+
+  (fallen, above) = (upturned(60, 203.0, -19.8), upright(30, 203.0, 0.0))
+  expect rests_on(above, fallen) and places([fallen, above]) == [:spilled, :spilled]
+}
