@@ -30,8 +30,9 @@ The brief left these open, and they were decided so:
 - "Inside" means that the basin's whole foot is in the other's hollow. "The same way up" means
   within 45 degrees.
 - A basin that sits on a narrower one isn't nested, even if a wider one surrounds them both.
-- A wide basin upside down over a narrower one is a lid. It nests nothing, even if the narrower one
-  is upside down too.
+- A wide basin upside down over a narrower one in the same stack is a lid. "Upside down" means
+  within 45 degrees, and such a basin is never nested and nests nothing.
+- A bottom basin is one that lies on its stack's mat, and is neither nested nor a lid.
 - A stack is all that one mat holds up, even basins side by side. A basin that bridges two mats, or
   two stacks, belongs to the one whose mat is nearer its center. If it lies on a mat and on another
   mat's stack, it belongs to the mat. One whose center is below the mats is spilled, and so is one

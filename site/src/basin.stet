@@ -69,6 +69,10 @@ fn Basin.encloses(self, point: Point) -> Bool {
 
 // Whether this basin is upside down, with a narrower one under its mouth.
 pub fn Basin.covers(self, other: Basin) -> Bool {
+  claim if result {
+    @is_upside_down() and other.width < @width and other.center.y < @center.y
+  }
+
   offset = other.center - @center
   is_over = offset.y < 0.0 and offset.x.abs() < F64(@width) / 2.0
   @is_upside_down() and other.width < @width and is_over

@@ -2,7 +2,7 @@
 // each is in, what part it plays there, and how high it reaches.
 import ./basin { Basin, Width }
 import ./stall { Mat }
-import ./support { find_stacks, has_fallen, mat_beneath, rests_on }
+import ./support { find_stacks, has_fallen, lies_on, mat_beneath, rests_on }
 
 // `host` is a position in the list of basins.
 pub type Role = base | nested(host: Int) | lid | perched
@@ -16,6 +16,7 @@ pub data Finding { width: Width, place: Place, top: Int }
 pub fn Finding.is_on(self, mat: Mat) -> Bool { @place is :stacked(found, _) and found == mat }
 pub fn Finding.is_spilled(self) -> Bool { @place is :spilled }
 pub fn Finding.is_base(self) -> Bool { @place is :stacked(_, :base) }
+pub fn Finding.is_lid(self) -> Bool { @place is :stacked(_, :lid) }
 pub fn Finding.is_nested(self) -> Bool { @place is :stacked(_, :nested(_)) }
 
 // It has a finding for each basin, in the order that they were tossed.
@@ -47,6 +48,26 @@ pub fn Survey.new(basins: [Basin]) -> Survey {
         }
       }
     }
+  }
+
+  // A lid is a basin that covers another in its own stack, and nothing is ever nested in one.
+  claim every i, found in result.findings {
+    found.is_lid()
+      == (found.place is :stacked(mat, _)
+        and any j, other in result.findings { other.is_on(mat) and basins[i].covers(basins[j]) })
+  }
+
+  claim every found in result.findings {
+    if found.place is :stacked(_, :nested(host)) { not result.findings[host].is_lid() }
+  }
+
+  // A bottom basin is one that lies on its stack's mat, and is neither nested nor a lid.
+  claim every i, found in result.findings {
+    found.is_base()
+      == (found.place is :stacked(mat, _)
+        and lies_on(basins[i], mat)
+        and not found.is_nested()
+        and not found.is_lid())
   }
 
   // A basin that has fallen is never in a stack, and any other that rests on a mat is in its stack.
@@ -132,6 +153,12 @@ fn place_of(index: Int, basins: [Basin], mats: [Mat?]) -> Place {
     }
   }
 
+  claim if result is :stacked(_, role) {
+    (role == :lid) == is_lid(index, basins, mats)
+      and (role == :base)
+        == (mat_beneath(basins[index]) is not none and role is not :nested(_) | :lid)
+  }
+
   mat = mats[index] else return :spilled
   if find_host(index, basins, mats) is some(host) { return :stacked(mat, :nested(host)) }
   if is_lid(index, basins, mats) { return :stacked(mat, :lid) }
@@ -139,6 +166,10 @@ fn place_of(index: Int, basins: [Basin], mats: [Mat?]) -> Place {
 }
 
 fn is_lid(index: Int, basins: [Basin], mats: [Mat?]) -> Bool {
+  require mats.size == basins.size
+
+  claim result == any i, other in basins { mats[i] == mats[index] and basins[index].covers(other) }
+
   for i, other in basins {
     if mats[i] == mats[index] and basins[index].covers(other) { return true }
   }
@@ -175,9 +206,16 @@ fn sits_on_narrower(basin: Basin, basins: [Basin]) -> Bool {
 }
 
 fn fits_in(inner: Basin, outer: Basin) -> Bool {
-  claim if result { outer.width > inner.width and rests_on(inner, outer) }
-  claim if result { inner.is_inside(outer) and inner.is_same_way_up(outer) }
+  claim result
+    == (outer.width > inner.width
+      and rests_on(inner, outer)
+      and inner.is_inside(outer)
+      and inner.is_same_way_up(outer)
+      and not inner.is_upside_down()
+      and not outer.is_upside_down())
 
+  // A lid that's tipped up can hold a narrower basin on its lower wall, but that's no nest.
+  if inner.is_upside_down() or outer.is_upside_down() { return false }
   inner.width < outer.width
     and inner.is_same_way_up(outer)
     and inner.is_inside(outer)

@@ -106,3 +106,33 @@ test "a basin is spilled if nothing holds it up, or only a fallen one does" {
   (fallen, above) = (upturned(60, 203.0, -19.8), upright(30, 203.0, 0.0))
   expect rests_on(above, fallen) and places([fallen, above]) == [:spilled, :spilled]
 }
+
+test "a lid that's tipped up nests nothing, though a narrower basin lies on its lower wall" {
+  lid = Basin { width: 60, center: vec2(200.6, 87.33), angle: 140.0.to_radians() }
+  for (offset, degrees) in [(vec2(1.0, -17.0), 140.0), (vec2(6.0, -13.0), 110.0)] {
+    under = Basin { width: 40, center: lid.center + offset, angle: degrees.to_radians() }
+    expect under.is_inside(lid) and under.is_same_way_up(lid) and rests_on(under, lid)
+    expect places([lid, under]) == [:stacked(:middle, :lid), :stacked(:middle, :perched)]
+  }
+}
+
+test "an upside-down basin over another stack's basin is no lid, but a bottom basin" {
+  (over, under) = (upturned(68, 190.0, 0.0), upright(24, 221.0, 0.0))
+  expect over.covers(under)
+  expect places([over, under]) == [:stacked(:near, :base), :stacked(:middle, :base)]
+}
+
+test "an upside-down basin over a spilled one is no lid" {
+  basins = [upturned(60, middle, 0.0), upright(30, middle, -stall.mat_level)]
+  expect basins[0].covers(basins[1]) and places(basins) == [:stacked(:middle, :base), :spilled]
+}
+
+test "basins side by side are both at the bottom, and one across them isn't" {
+  basins = [
+    upright(24, middle - 15.0, 0.0),
+    upright(24, middle + 15.0, 0.0),
+    upright(50, middle, 11.9),
+  ]
+  expect places(basins)
+    == [:stacked(:middle, :base), :stacked(:middle, :base), :stacked(:middle, :perched)]
+}
