@@ -56,6 +56,12 @@ pub fn Basin.is_inside(self, other: Basin) -> Bool {
   @outline()[2..4].all(corner => other.encloses(corner))
 }
 
+// Whether a point by the metal is on its outside, and not in the hollow or over the mouth.
+pub fn Basin.has_on_outside(self, point: Point) -> Bool {
+  rims = @outline()
+  (rims[5] - rims[0]).cross(point - rims[0]) < 0.0 and not @encloses(point)
+}
+
 // The outline is convex once its mouth is closed, so a point inside is to the left of every edge.
 fn Basin.encloses(self, point: Point) -> Bool {
   corners = @outline()

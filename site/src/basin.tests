@@ -39,3 +39,16 @@ test "a lid is upside down, wider and on top" {
   expect not at(60, 3.0, -8.0, degrees: 180.0).covers(pot)
   expect not at(60, 55.0, 8.0, degrees: 180.0).covers(pot)
 }
+
+test "a basin's outside is under its floor and beside its walls, whichever way it's turned" {
+  // A 50 has its floor 4.8 below its center, and its rims 11.2 above and 24.2 to each side.
+  degrees = each(0.0, 40.0, -120.0)
+  (basin, turn) = (at(50, 0.0, 0.0, degrees), heading(degrees.to_radians()))
+  for point in [vec2(0.0, -5.6), vec2(24.5, 10.0), vec2(-24.5, 10.0)] {
+    expect basin.has_on_outside(point.rotate(turn))
+  }
+
+  for point in [vec2(0.0, -4.0), vec2(22.8, 10.0), vec2(23.6, 11.7), vec2(-23.6, 11.7)] {
+    expect not basin.has_on_outside(point.rotate(turn))
+  }
+}

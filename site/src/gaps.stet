@@ -40,7 +40,11 @@ fn nearest_point(from: Point, to: Point, target: Point) -> Point {
   from + edge * ((target - from).dot(edge) / edge.length_squared()).clamp(0.0, 1.0)
 }
 
-// Whether the two touch somewhere that holds `upper` up.
+// The places where the two touch that hold `upper` up.
+pub fn bearing_points(upper: [Point], lower: [Point]) -> List<Point> {
+  between(upper, lower, touching).filter(gap => gap.normal.y > 0.05).map(gap => gap.point)
+}
+
 pub fn rests_on(upper: [Point], lower: [Point]) -> Bool {
-  between(upper, lower, touching).any(gap => gap.normal.y > 0.05)
+  not bearing_points(upper, lower).is_empty()
 }

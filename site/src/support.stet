@@ -74,6 +74,13 @@ pub fn rests_on(upper: Basin, lower: Basin) -> Bool {
   gaps.rests_on(upper.outline(), lower.outline())
 }
 
+// A basin that's wedged inside another can press it upward too, so only the outside counts here.
+pub fn sits_on(upper: Basin, lower: Basin) -> Bool {
+  claim if result { rests_on(upper, lower) }
+
+  gaps.bearing_points(upper.outline(), lower.outline()).any(point => upper.has_on_outside(point))
+}
+
 // Its center is below the mats, so it's on the ground or on other fallen basins.
 pub fn has_fallen(basin: Basin) -> Bool { basin.center.y < stall.mat_level }
 

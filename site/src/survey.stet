@@ -2,7 +2,7 @@
 // each is in, what part it plays there, and how high it reaches.
 import ./basin { Basin, Width }
 import ./stall { Mat }
-import ./support { find_stacks, has_fallen, lies_on, mat_beneath, rests_on }
+import ./support { find_stacks, has_fallen, lies_on, mat_beneath, rests_on, sits_on }
 
 // `host` is a position in the list of basins.
 pub type Role = base | nested(host: Int) | lid | perched
@@ -99,6 +99,10 @@ pub fn Survey.new(basins: [Basin]) -> Survey {
 
   prove every j, found in findings {
     every mat: Mat { found.is_on(mat) == (mats[j] == mat) }
+  }
+
+  prove every j, found in findings {
+    found.is_lid() == (mats[j] is not none and is_lid(j, basins, mats))
   }
 
   Survey { findings }
@@ -202,7 +206,9 @@ fn find_host(index: Int, basins: [Basin], mats: [Mat?]) -> Int? {
 
 // Such a basin wastes space, even if a wider one surrounds them both.
 fn sits_on_narrower(basin: Basin, basins: [Basin]) -> Bool {
-  basins.any(other => other.width < basin.width and rests_on(basin, other))
+  claim result == any other in basins { other.width < basin.width and sits_on(basin, other) }
+
+  basins.any(other => other.width < basin.width and sits_on(basin, other))
 }
 
 fn fits_in(inner: Basin, outer: Basin) -> Bool {

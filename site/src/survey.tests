@@ -136,3 +136,49 @@ test "basins side by side are both at the bottom, and one across them isn't" {
   expect places(basins)
     == [:stacked(:middle, :base), :stacked(:middle, :base), :stacked(:middle, :perched)]
 }
+
+// These pairs come from played games. In each, the narrower basin presses upward on the other's
+// rim or wall, from within.
+const wedged_pairs: List<(Basin, Basin)> = [
+  (posed(40, 172.158, 64.513, 0.01), posed(28, 169.290, 68.801, 11.47)),
+  (posed(48, 212.159, 69.808, -19.93), posed(40, 215.175, 78.156, 1.67)),
+  (posed(40, 152.567, 69.391, 25.46), posed(36, 152.014, 77.116, 28.68)),
+  (posed(36, 239.476, 79.251, -17.53), posed(24, 237.253, 83.999, -9.56)),
+  (posed(40, 215.141, 66.094, -0.07), posed(36, 215.831, 82.686, 48.93)),
+]
+
+fn posed(width: Width, x: F64, y: F64, degrees: F64) -> Basin {
+  Basin { width, center: vec2(x, y), angle: degrees.to_radians() }
+}
+
+// Moves the basins together until the first touches the floor of a 68 on the middle mat.
+fn set_in_widest(basins: [Basin]) -> List<Basin> {
+  host = upright(68, middle, 0.0)
+  var shift = host.center + vec2(0.0, 30.0) - basins[0].center
+  while not rests_on(Basin { ..basins[0], center: basins[0].center + shift }, host) {
+    shift.y -= 0.1
+  }
+
+  [host][..] + basins.map(basin => Basin { ..basin, center: basin.center + shift })
+}
+
+test "a basin stays nested when a narrower one lies tilted or wedged in it" {
+  (holder, held) = wedged_pairs[each(0..5)]
+  expect rests_on(holder, held)
+  expect places(set_in_widest([holder]))[1] == :stacked(:middle, :nested(0))
+  expect places(set_in_widest([holder, held]))[1] == :stacked(:middle, :nested(0))
+}
+
+// This too is from a game. The 44 stands on its side, with its lower wall under the 56.
+test "a basin that rests in its host isn't nested if a narrower one props it up" {
+  host = posed(64, 260.034, 64.524, 0.0)
+  (propped, prop) = (posed(56, 259.172, 69.377, 7.49), posed(44, 279.342, 74.872, 57.44))
+  expect places([host, propped])[1] == :stacked(:middle, :nested(0))
+  expect places([host, propped, prop])[1] == :stacked(:middle, :perched)
+}
+
+test "a narrower basin that's hooked over the rim, and presses up from outside, counts as a prop" {
+  (holder, hook) = (posed(40, 270.020, 78.663, -3.99), posed(24, 252.962, 89.180, -114.42))
+  expect not hook.is_inside(holder)
+  expect places(set_in_widest([holder, hook]))[1] == :stacked(:middle, :perched)
+}

@@ -42,6 +42,22 @@ test "all twelve sizes nest, largest first" {
   }
 }
 
+type Drop {
+  width: Int where 24 <= it <= 44,
+  aside: Int where -10 <= it <= 10,
+  degrees: Int where -90 <= it <= 90,
+}
+
+test "a nest stays a nest, however a narrower basin is dropped into it" (drop: Drop) {
+  set_time_limit(2m)
+  var world = World()
+  world.drop(60)
+  world.drop(48)
+  world.drop(drop.width, aside: F64(drop.aside), degrees: F64(drop.degrees))
+  basins = world.basins()
+  if basins[2].is_inside(basins[1]) { expect world.places()[1] == :stacked(:middle, :nested(0)) }
+}
+
 test "a big basin on a small one wastes space, or makes a lid" {
   var perched = World(), lidded = World()
   perched.drop(36)
