@@ -39,6 +39,10 @@ The brief left these open, and they were decided so:
   mat's stack, it belongs to the mat. One whose center is below the mats is spilled, and so is one
   that rests only on spilled basins.
 - The height that counts is measured after the porter has set the stack down.
+- One lift can knock basins onto another mat, or off it. So a stack has to keep both the basins that
+  it had when the porter came, and those that it had when he picked it up.
+- A verdict is final. If a basin falls into a stack after its lift, that basin is left. One that's
+  knocked off a passed stack, or up above the limit, isn't carried either.
 
 ## What's proved
 

@@ -4,13 +4,15 @@ import ./porter
 import ./stall { Mat }
 import ./survey { Survey }
 import ./toss { Aim, Pick }
-import ./verdict { Inspection, Tally, Verdict }
+import ./verdict { Inspection, Lifts, Tally, Verdict }
 import ./world { Hold, Knock, World }
 
 // In `ready`, every basin has been tossed and the porter hasn't been called yet.
-pub type Phase = aiming | flying | ready | lifting(mat: Mat, ticks: Int) | finished
+pub type Phase = aiming | flying | ready | lifting(mat: Mat, ticks: Size) | finished
 
 pub fn Phase.is_moving(self) -> Bool { self is :flying | :lifting(_, _) }
+
+fn Phase.has_porter_come(self) -> Bool { self is :lifting(_, _) | :finished }
 
 pub type Game {
   pub readonly day: Day,
@@ -20,16 +22,70 @@ pub type Game {
   // The stall as it was when everything last stood still.
   pub readonly survey: Survey,
   before_porter: Survey,
-  tried: List<Mat>,
+  lifts: Lifts,
 }
   // No basin is lost, made up or tossed out of turn.
   claim @world.bodies.size <= @order.size
   claim every i, body in @world.bodies { body.basin.width == @order[i].width }
   claim if @phase is :ready | :lifting(_, _) | :finished { @world.bodies.size == @order.size }
   claim @survey.findings.size == @world.bodies.size - (if @phase == :flying { 1 } else { 0 })
+  claim every pub method { @day == old @day and @order == old @order }
   // Whenever the player is asked to act, or told the result, the figures are those of the basins as
   // they've settled.
   claim @phase.is_moving() or (@world.is_settled() and @survey == Survey(@world.basins()))
+  // The porter lifts each stack once, and goes on until none is left untried.
+  claim @phase.has_porter_come() or @lifts.is_empty()
+  claim if @phase is :lifting(mat, _) { not @lifts.has(mat) }
+  claim if @phase == :finished {
+    every mat: Mat { @lifts.has(mat) or @survey.stack(mat).is_empty() }
+  }
+  // Each is compared with the stall as he found it, and held to the evening's limit.
+  claim every _, lift in @lifts { lift.before == @before_porter and lift.limit == @day.limit }
+  claim if @phase is :lifting(_, 0) { @survey == Survey(@world.basins()) }
+  claim every pub method { remembers_arrival(old self, self) }
+  claim every pub method {
+    lifts_in_full(old self, self) and judges_when_set_down(old self, self)
+  }
+  // Nothing that the porter has said is ever taken back.
+  claim every pub method {
+    every mat: Mat {
+      (old self).verdict(mat) is none or @verdict(mat) == (old self).verdict(mat)
+    }
+  }
+  claim every pub method {
+    if old @phase == :finished { identical(self, old self) }
+  }
+
+spec fn remembers_arrival(was: Game, now: Game) -> Bool {
+  if was.phase.has_porter_come() {
+    now.phase.has_porter_come() and now.before_porter == was.before_porter
+  } else {
+    if now.phase.has_porter_come() { was.phase == :ready and now.before_porter == was.survey }
+  }
+}
+
+// A lift starts at its beginning and moves on a tick at a time, keeping the survey from its start.
+spec fn lifts_in_full(was: Game, now: Game) -> Bool {
+  if now.phase is :lifting(mat, ticks) and ticks != 0 {
+    was.phase is :lifting(same, before)
+      and same == mat
+      and before <= ticks <= before + 1
+      and now.survey == was.survey
+  }
+}
+
+// A stack is judged only once its lift has run to the end, and everything has settled again.
+spec fn judges_when_set_down(was: Game, now: Game) -> Bool {
+  every mat, lift in now.lifts {
+    was.lifts.get(mat) == lift
+      or (was.phase is :lifting(lifted, ticks)
+        and lifted == mat
+        and ticks >= porter.lift_ticks
+        and lift.picked_up == was.survey
+        and now.world.is_settled()
+        and lift.after == Survey(now.world.basins()))
+  }
+}
 
 pub fn Game.new(day: Day, seed: Int) -> Game {
   world = World()
@@ -41,7 +97,7 @@ pub fn Game.new(day: Day, seed: Int) -> Game {
     world,
     survey,
     before_porter: survey,
-    tried: [],
+    lifts: Map(),
   }
 }
 
@@ -63,7 +119,7 @@ pub fn Game.toss(edit self, aim: Aim) {
 pub fn Game.call_porter(edit self) {
   if @phase != :ready { return }
   @before_porter = @survey
-  @phase = next_lift(@survey, @tried)
+  @phase = next_lift(@survey, @lifts)
 }
 
 pub fn Game.hold(self) -> Hold? {
@@ -72,6 +128,12 @@ pub fn Game.hold(self) -> Hold? {
 }
 
 pub fn Game.tick(edit self) -> Knock? {
+  // Until a lift is over, the physics moves that stack's mat as the porter does.
+  claim if old @phase is :lifting(mat, ticks) and ticks < porter.lift_ticks {
+    @phase == :lifting(mat, ticks + 1)
+      and identical(@world, ticked(old @world, porter.hold(mat, ticks)))
+  }
+
   if not @phase.is_moving() { return none }
   knock = @world.tick(hold: @hold())
   if @phase is :lifting(mat, ticks) { @phase = :lifting(mat, ticks + 1) }
@@ -79,35 +141,57 @@ pub fn Game.tick(edit self) -> Knock? {
   knock
 }
 
-fn Game.take_stock(edit self) {
-  require @world.is_settled()
+// A claim can't call a method that edits, so the claim above calls this.
+fn ticked(take world: World, hold: Hold) -> World {
+  _ = world.tick(hold: hold)
+  world
+}
 
-  @survey = Survey(@world.basins())
+fn Game.take_stock(edit self) {
+  require @phase.is_moving() and @world.is_settled()
+
+  picked_up = replace(edit @survey, Survey(@world.basins()))
   if @phase is :lifting(mat, _) {
-    @tried.push(mat)
-    @phase = next_lift(@survey, @tried)
+    @lifts[mat] = Inspection {
+      before: @before_porter,
+      picked_up,
+      after: @survey,
+      limit: @day.limit,
+    }
+
+    @phase = next_lift(@survey, @lifts)
   } else {
     @phase = if @world.bodies.size == @order.size { :ready } else { :aiming }
   }
 }
 
-fn next_lift(survey: Survey, tried: [Mat]) -> Phase {
-  next = Mat.all.first_where(mat => not tried.has(mat) and not survey.stack(mat).is_empty())
+fn next_lift(survey: Survey, lifts: Lifts) -> Phase {
+  next = Mat.all.first_where(mat => not lifts.has(mat) and not survey.stack(mat).is_empty())
   if next is some(mat) { :lifting(mat, 0) } else { :finished }
-}
-
-fn Game.inspection(self) -> Inspection {
-  Inspection { before: @before_porter, after: @survey, limit: @day.limit }
 }
 
 // It's none until the porter has had his say on this mat.
 pub fn Game.verdict(self, mat: Mat) -> Verdict? {
-  if @phase == :finished or @tried.has(mat) { @inspection().verdict(mat) } else { none }
+  claim (result is none) == (@phase != :finished and not @lifts.has(mat))
+  claim if @lifts.get(mat) is some(lift) { result == lift.verdict(mat) }
+
+  // Only a stack that he lifted is carried, or found too tall.
+  claim if result is some(verdict) and not @lifts.has(mat) {
+    verdict is :empty | :fell_apart and @survey.stack(mat).is_empty()
+  }
+
+  if @lifts.get(mat) is some(lift) { return lift.verdict(mat) }
+  if @phase != :finished { return none }
+
+  // He had nothing to lift here, but he may have knocked it all off while he lifted another.
+  if @before_porter.stack(mat).is_empty() { :empty } else { :fell_apart }
 }
 
 pub fn Game.tally(self) -> Tally? {
   claim (result is none) == (@phase != :finished)
-  claim if result is some(tally) { tally.total() == @order.size }
+  claim if result is some(tally) {
+    tally.total() == @order.size and tally == Tally(@lifts, @survey)
+  }
 
-  if @phase == :finished { @inspection().tally() } else { none }
+  if @phase == :finished { Tally(@lifts, @survey) } else { none }
 }

@@ -13,13 +13,18 @@ fn Game.settle(edit self) {
   panic("the basins never settled")
 }
 
-fn played(day: Day, aims: [Aim]) -> Game {
+fn tossed(day: Day, aims: [Aim]) -> Game {
   var game = Game(day, 1)
   for aim in aims {
     game.toss(aim)
     game.settle()
   }
 
+  game
+}
+
+fn played(day: Day, aims: [Aim]) -> Game {
+  var game = tossed(day, aims)
   game.call_porter()
   game.settle()
   game
@@ -66,7 +71,55 @@ test "a second toss, or an early porter, changes nothing" {
 test "the porter has nothing to lift when everything was spilled" {
   game = played(:monday, List.filled(5, Aim(400, 135, 0)))
   expect game.tally() == Tally { carried: 0, left: 0, spilled: 5, nested: 0 }
-  expect game.tried.is_empty()
+  expect game.lifts.is_empty()
+}
+
+// Plays a Monday, and gives every verdict that the mat's card shows, in turn.
+fn verdicts_shown(tosses: [Aim], mat: Mat) -> List<Verdict> {
+  var game = tossed(:monday, tosses), shown = List<Verdict>()
+  game.call_porter()
+  while game.phase.is_moving() {
+    _ = game.tick()
+    if game.verdict(mat) is some(verdict) and shown.last() != verdict { shown.push(verdict) }
+  }
+
+  shown
+}
+
+// In each of these games, lifting a later stack once changed the verdict on this one.
+test "a verdict stands, whatever the next lift drops on its stack or knocks off it" {
+  set_time_limit(2m)
+  dropped_on = [
+    Aim(157, 190, 42), Aim(342, 190, 25), Aim(349, 190, 36), Aim(251, 190, -25), Aim(148, 190, -44),
+  ]
+  expect verdicts_shown(dropped_on, :middle) == [:carried]
+
+  knocked_off = [
+    Aim(161, 190, 41), Aim(249, 190, -12), Aim(354, 190, -21), Aim(154, 190, -10),
+    Aim(269, 190, 18),
+  ]
+  expect verdicts_shown(knocked_off, :middle) == [:carried]
+
+  lowered = [
+    Aim(145, 190, 26), Aim(240, 190, -10), Aim(244, 190, -41), Aim(163, 190, 36), Aim(140, 190, 34),
+  ]
+  expect verdicts_shown(lowered, :near) == [:too_tall]
+}
+
+test "a basin that falls into a stack after its lift isn't carried with it" {
+  game = played(:monday, [
+    Aim(368, 190, 21), Aim(370, 190, 22), Aim(370, 190, 48), Aim(249, 190, -46), Aim(349, 190, -18),
+  ])
+  expect game.before_porter.stack(:middle).map(found => found.width) == [32]
+  expect game.survey.stack(:middle).map(found => found.width) == [32, 52]
+  expect game.verdict(:middle) == :carried and game.verdict(:far) == :fell_apart
+  expect game.tally() == Tally { carried: 1, left: 4, spilled: 0, nested: 0 }
+}
+
+test "a stack that's all knocked off its mat before its turn has fallen apart, unlifted" {
+  game = played(:monday, [175, 187, 203, 217, 236].map(reach => Aim(reach, 190, 0)))
+  expect not game.before_porter.stack(:middle).is_empty() and not game.lifts.has(:middle)
+  expect game.verdict(:middle) == :fell_apart and game.verdict(:far) == :empty
 }
 
 fn wild_game(seed: Int) -> Game {

@@ -45,6 +45,16 @@ test "a wobbly stack is low enough, but falls apart when it's rocked" {
   expect figures(tab) == ["3", "2", "0"] and stars_shown(tab) == 1
 }
 
+test "a stack that holds keeps its verdict when a basin falls into it, and that basin is left" {
+  tab = open_stall()
+  for reach in [145, 253, 256, 364, 352] { toss_at(tab, reach) }
+  expect tab.texts(css(".stacks li")) == ["Nothing", "60", "44", "68 loose", "32", "52"]
+  call_porter(tab)
+  expect tab.texts(css(".on-near li b")) == ["60", "68"] and tab.count(css(".on-near .over")) == 1
+  expect tab.texts(css(".verdict")) == ["It holds!", "Fell apart", "It holds!"]
+  expect figures(tab) == ["3", "2", "0"]
+}
+
 test "carrying everything in too few nests earns two stars" {
   tab = open_stall()
   for reach in [152, 152, 254, 356, 254] { toss_at(tab, reach) }

@@ -1,25 +1,19 @@
 // Decides which stacks the porter will carry, and how well the evening went.
 import ./stall { Mat }
-import ./survey { Finding, Survey }
+import ./survey { Survey }
 
 pub type Verdict = empty | fell_apart | too_tall | carried
 
-// The stall before the porter came and as it is now, and the greatest height that he'll carry, in
-// millimeters.
-pub data Inspection { before: Survey, after: Survey, limit: Int }
+// The stall before the porter came, as he picked a stack up, and once he had set it down. `limit`
+// is the greatest height that he'll carry, in millimeters.
+pub data Inspection { before: Survey, picked_up: Survey, after: Survey, limit: Int }
 
 pub fn Inspection.verdict(self, mat: Mat) -> Verdict {
-  // A stack holds if all its basins are still on its mat, and none has slid down to the bottom.
-  spec held = every i, found in @before.findings {
-    if found.is_on(mat) {
-      @after.findings.get(i) is some(now)
-        and now.is_on(mat)
-        and (found.is_base() or not now.is_base())
-    }
-  }
-
+  // Lifting another stack may have knocked basins off this one, or onto it, so both count.
+  spec held = has_held(mat, @before, @after) and has_held(mat, @picked_up, @after)
   spec is_low = @after.height(mat) <= @limit
   claim (result == :fell_apart) == not held
+  claim (result == :empty) == (held and @after.stack(mat).is_empty())
   claim (result == :carried) == (held and is_low and not @after.stack(mat).is_empty())
 
   // No part of anything that he carries stands above the limit.
@@ -29,38 +23,84 @@ pub fn Inspection.verdict(self, mat: Mat) -> Verdict {
     }
   }
 
-  for i, found in @before.findings {
-    if not found.is_on(mat) { continue }
-    now = @after.findings.get(i) else return :fell_apart
-    if not now.is_on(mat) or (now.is_base() and not found.is_base()) { return :fell_apart }
+  if not has_held(mat, @before, @after) or not has_held(mat, @picked_up, @after) {
+    return :fell_apart
   }
 
   if @after.stack(mat).is_empty() { return :empty }
   if @after.height(mat) > @limit { :too_tall } else { :carried }
 }
 
-fn Inspection.carries(self, found: Finding) -> Bool {
-  found.place is :stacked(mat, _) and @verdict(mat) == :carried
+fn has_held(mat: Mat, earlier: Survey, later: Survey) -> Bool {
+  // A stack holds if all its basins are still on its mat, and none has slid down to the bottom.
+  claim result == every i, found in earlier.findings {
+    if found.is_on(mat) {
+      later.findings.get(i) is some(now)
+        and now.is_on(mat)
+        and (found.is_base() or not now.is_base())
+    }
+  }
+
+  for i, found in earlier.findings {
+    if not found.is_on(mat) { continue }
+    now = later.findings.get(i) else return false
+    if not now.is_on(mat) or (now.is_base() and not found.is_base()) { return false }
+  }
+
+  true
 }
 
-// `left` counts the basins in stacks that he refused. `nested` counts only those that he carried.
+// How each stack that he has lifted fared.
+pub type Lifts = Map<Mat, Inspection>
+
+// A later lift can drop a basin on a stack that he has passed, or knock one off it. So a basin is
+// carried only if he lifted it in that stack, and it's still there and within the limit.
+pub fn is_carried(index: Int, lifts: Lifts, now: Survey) -> Bool {
+  require 0 <= index < now.findings.size
+
+  spec found = now.findings[index]
+  claim result == any mat, lift in lifts {
+    lift.verdict(mat) == :carried
+      and lift.after.findings.get(index) is some(lifted)
+      and lifted.is_on(mat)
+      and found.is_on(mat)
+      and found.top <= lift.limit
+  }
+
+  :stacked(mat, _) = now.findings[index].place else return false
+  lift = lifts.get(mat) else return false
+  lifted = lift.after.findings.get(index) else return false
+  lift.verdict(mat) == :carried and lifted.is_on(mat) and now.findings[index].top <= lift.limit
+}
+
+// `left` counts the basins that are in a stack but aren't carried. `nested` counts only those that
+// are.
 pub data Tally { carried: Int, left: Int, spilled: Int, nested: Int }
 
 pub fn Tally.total(self) -> Int { @carried + @left + @spilled }
 
-pub fn Inspection.tally(self) -> Tally {
-  claim result.total() == @after.findings.size
-  claim result.spilled == @after.spilled().size
-  claim result.carried == @after.findings.count(found => @carries(found))
+pub fn Tally.new(lifts: Lifts, now: Survey) -> Tally {
+  spec indexes = range_list(0, now.findings.size)
+  claim result.total() == now.findings.size and result.left >= 0
+  claim result.spilled == now.spilled().size
+  claim result.carried == indexes.count(i => is_carried(i, lifts, now))
+  claim result.nested
+    == indexes.count(i => is_carried(i, lifts, now) and now.findings[i].is_nested())
   claim 0 <= result.nested <= result.carried
 
-  findings = @after.findings
-  Tally {
-    carried: findings.count(found => @carries(found)),
-    left: findings.count(found => not found.is_spilled() and not @carries(found)),
-    spilled: findings.count(found => found.is_spilled()),
-    nested: findings.count(found => found.is_nested() and @carries(found)),
+  var carried = 0, left = 0, spilled = 0, nested = 0
+  for i, found in now.findings {
+    if is_carried(i, lifts, now) {
+      carried += 1
+      if found.is_nested() { nested += 1 }
+    } else if found.is_spilled() {
+      spilled += 1
+    } else {
+      left += 1
+    }
   }
+
+  Tally { carried, left, spilled, nested }
 }
 
 pub type Stars = Int where 0 <= it <= 3

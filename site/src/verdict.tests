@@ -1,3 +1,4 @@
+import math { pi }
 import vectors { vec2 }
 import ./basin { Basin, Width, depth }
 
@@ -6,8 +7,17 @@ fn on(mat: Mat, width: Width, lift: F64 = 0.0) -> Basin {
   Basin { width, center: vec2(mat.x, stall.mat_level + lift + 0.8 + 0.3 * depth(width)) }
 }
 
+fn lift(before: Survey, after: Survey, limit: Int = 300) -> Inspection {
+  Inspection { before, picked_up: before, after, limit }
+}
+
 fn untouched(basins: [Basin], limit: Int) -> Inspection {
-  Inspection { before: Survey(basins), after: Survey(basins), limit }
+  lift(Survey(basins), Survey(basins), limit)
+}
+
+// The figures if every mat had this same lift, and the stall ended as `now`.
+fn Inspection.tally(self, now: Survey? = none) -> Tally {
+  Tally(Map.of(Mat.all, mat => (mat, self)), now else @after)
 }
 
 test "a stack that's exactly at the limit is carried" {
@@ -19,7 +29,7 @@ test "a stack that's exactly at the limit is carried" {
 test "a stack that loses a basin has fallen apart, even if the rest is low enough" {
   before = Survey([on(:near, 30), on(:near, 60, lift: 13.2)])
   after = Survey([on(:near, 30), on(:near, 60, lift: -stall.mat_level)])
-  inspection = Inspection { before, after, limit: 300 }
+  inspection = lift(before, after)
   expect inspection.verdict(:near) == :fell_apart
   expect inspection.tally() == Tally { carried: 0, left: 1, spilled: 1, nested: 0 }
 }
@@ -29,7 +39,7 @@ test "a stack whose top slides down beside it has fallen apart, though nothing l
   beside = Basin { ..on(:near, 40), center: on(:near, 40).center + vec2(34.0, 0.0) }
   after = Survey([on(:near, 24), beside])
   expect before.stack(:near).size == 2 and after.stack(:near).size == 2
-  expect Inspection { before, after, limit: 300 }.verdict(:near) == :fell_apart
+  expect lift(before, after).verdict(:near) == :fell_apart
 }
 
 test "nests count only in the stacks that are carried" {
@@ -37,6 +47,34 @@ test "nests count only in the stacks that are carried" {
   tall = [on(:far, 68), on(:far, 60, lift: 1.6), on(:far, 50, lift: 3.2)]
   expect untouched(low[..] + tall, 200).tally()
     == Tally { carried: 2, left: 3, spilled: 0, nested: 1 }
+}
+
+test "a stack has to keep the basins that he found in it, and those that it had when he lifted it" {
+  (whole, less) =
+    (Survey([on(:near, 60), on(:near, 40, lift: 1.6)]), Survey([on(:near, 60), on(:far, 40)]))
+  expect Inspection { before: whole, picked_up: less, after: less, limit: 300 }.verdict(:near)
+    == :fell_apart
+  expect Inspection { before: less, picked_up: whole, after: less, limit: 300 }.verdict(:near)
+    == :fell_apart
+  expect Inspection { before: less, picked_up: whole, after: whole, limit: 300 }.verdict(:near)
+    == :carried
+}
+
+test "a basin that drops into a stack after he has passed it is left" {
+  passed = untouched([on(:near, 60), on(:middle, 40)], 300)
+  expect passed.tally(now: Survey([on(:near, 60), on(:near, 40, lift: 1.6)]))
+    == Tally { carried: 1, left: 1, spilled: 0, nested: 0 }
+}
+
+test "a basin that's knocked off a passed stack, or up above the limit, isn't carried" {
+  passed = untouched([on(:near, 60), on(:near, 40, lift: 1.6)], 200)
+  expect passed.tally() == Tally { carried: 2, left: 0, spilled: 0, nested: 1 }
+  expect passed.tally(now: Survey([on(:near, 60), on(:near, 40, lift: -stall.mat_level)]))
+    == Tally { carried: 1, left: 0, spilled: 1, nested: 0 }
+
+  upended = Basin { width: 40, center: vec2(Mat.near.x, stall.mat_level + 21.6), angle: pi / 2.0 }
+  expect passed.tally(now: Survey([on(:near, 60), upended]))
+    == Tally { carried: 1, left: 1, spilled: 0, nested: 0 }
 }
 
 expect Tally { carried: 2, left: 2, spilled: 1, nested: 1 }.stars(1) == 0

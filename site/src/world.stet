@@ -52,6 +52,8 @@ pub fn World.add(edit self, body: Body) {
 pub fn World.is_settled(self) -> Bool { @still_ticks >= ticks_to_settle }
 
 pub fn World.tick(edit self, hold: Hold? = none) -> Knock? {
+  claim if hold is not none { not @is_settled() }
+
   solids = @bodies.map(body => body.solid()) + fixtures(hold)
   var movers = solids.map(solid => solid.mover)
   var contacts = @find_contacts(solids)
