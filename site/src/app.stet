@@ -29,7 +29,11 @@ view Page() {
     </div>
     <Brief/>
     <div class="panel">
-      if session.game.tally() is some(tally) { <Report tally={tally}/> } else { <Controls/> }
+      if session.game.tally() is some(tally) and session.game.stars() is some(stars) {
+        <Report tally={tally} stars={stars}/>
+      } else {
+        <Controls/>
+      }
     </div>
   </main>
 }

@@ -29,6 +29,8 @@ pub fn Day.next(self) -> Day? { Day.all.get(Int(self) + 1) }
 
 // Only Sunday's order depends on the seed.
 pub fn Day.order(self, seed: Int) -> List<Pick> {
+  claim not result.is_empty()
+
   match self {
     :monday => picks([60, 44, 68, 32, 52], [0, 0, 0, 0, 0])
     :tuesday => picks([56, 40, 64, 48, 28, 36], [-70, 90, 180, -120, 180, 60])

@@ -4,7 +4,7 @@ import ./porter
 import ./stall { Mat }
 import ./survey { Survey }
 import ./toss { Aim, Pick }
-import ./verdict { Inspection, Lifts, Tally, Verdict }
+import ./verdict { Inspection, Lifts, Stars, Tally, Verdict }
 import ./world { Hold, Knock, World }
 
 // In `ready`, every basin has been tossed and the porter hasn't been called yet.
@@ -25,7 +25,7 @@ pub type Game {
   lifts: Lifts,
 }
   // No basin is lost, made up or tossed out of turn.
-  claim @world.bodies.size <= @order.size
+  claim @world.bodies.size <= @order.size and not @order.is_empty()
   claim every i, body in @world.bodies { body.basin.width == @order[i].width }
   claim if @phase is :ready | :lifting(_, _) | :finished { @world.bodies.size == @order.size }
   claim @survey.findings.size == @world.bodies.size - (if @phase == :flying { 1 } else { 0 })
@@ -194,4 +194,23 @@ pub fn Game.tally(self) -> Tally? {
   }
 
   if @phase == :finished { Tally(@lifts, @survey) } else { none }
+}
+
+// The report and the saved scores both take the stars from here.
+pub fn Game.stars(self) -> Stars? {
+  claim (result is none) == (@phase != :finished)
+  claim if result is some(stars) and @tally() is some(tally) {
+    (stars >= 1) == (2 * tally.carried >= @order.size)
+      and (stars >= 2) == (tally.carried == @order.size)
+      and (stars == 3) == (tally.carried == @order.size and tally.nested >= @day.nests_wanted)
+  }
+
+  // No star is won unless the porter passed a stack, and never two with a basin on the ground.
+  claim if result is some(stars) and stars >= 1 {
+    any mat: Mat { @verdict(mat) == :carried }
+  }
+
+  claim if result is some(stars) and stars >= 2 { @survey.spilled().is_empty() }
+
+  @tally()?.stars(@day.nests_wanted)
 }

@@ -52,9 +52,7 @@ fn solution(day: Day) -> List<Aim> {
 
 test "every evening can be won with three stars" {
   set_time_limit(2m)
-  for day in Day.all {
-    expect played(day, solution(day)).tally()?.stars(day.nests_wanted) == 3
-  }
+  for day in Day.all { expect played(day, solution(day)).stars() == 3 }
 }
 
 test "a second toss, or an early porter, changes nothing" {

@@ -4,13 +4,12 @@ import ./keys
 import ./session
 import ./verdict { Stars, Tally }
 
-pub view Report(tally: Tally) {
+pub view Report(tally: Tally, stars: Stars) {
   live day = session.game.day
-  live stars = tally.stars(@day.nests_wanted)
 
   <section class="report" aria-label="The porter's report">
-    <StarRow stars={@stars}/>
-    <h2>{headline(@stars)}</h2>
+    <StarRow stars={stars}/>
+    <h2>{headline(stars)}</h2>
     <dl>
       <Figure label="Carried" amount={tally.carried}/>
       <Figure label="Left" amount={tally.left}/>
@@ -18,7 +17,7 @@ pub view Report(tally: Tally) {
     </dl>
     <p>"Carried in nests: {tally.nested}. The goal was {@day.nests_wanted}."</p>
     <footer on.keydown={keys.keep_space(event)}>
-      if @stars > 0 and @day.next() is some(next) {
+      if stars > 0 and @day.next() is some(next) {
         <button on.click={session.start(@day)}>"Play again"</button>
         <button autofocus class="primary" on.click={session.start(next)}>
           "On to {next.label}"

@@ -43,6 +43,8 @@ test "a wobbly stack is low enough, but falls apart when it's rocked" {
   call_porter(tab)
   expect tab.texts(css(".verdict")) == ["It holds!", "It holds!", "Fell apart"]
   expect figures(tab) == ["3", "2", "0"] and stars_shown(tab) == 1
+  expect tab.is_visible("Some got home") and tab.is_visible("On to Tuesday")
+  expect tab.count(css(".day-monday .won")) == 1
 }
 
 test "a stack that holds keeps its verdict when a basin falls into it, and that basin is left" {
@@ -61,6 +63,7 @@ test "carrying everything in too few nests earns two stars" {
   call_porter(tab)
   expect figures(tab) == ["5", "0", "0"] and stars_shown(tab) == 2
   expect tab.is_visible("Carried in nests: 2. The goal was 3.")
+  expect tab.is_visible("All carried home") and tab.count(css(".day-monday .won")) == 2
 
   tab.click("Play again")
   expect tab.count(css(".tossed .basin")) == 0 and tab.count(css(".verdict")) == 0

@@ -118,8 +118,7 @@ fn advance(ticks: Int) {
   }
 
   if knocks.max_by(knock => knock.speed) is some(hardest) { sound.clang(hardest) }
-  if @game.tally() is some(tally) {
-    stars = tally.stars(@game.day.nests_wanted)
+  if @game.stars() is some(stars) {
     saved.record(@game.day, stars)
     sound.chime(stars)
   }

@@ -75,18 +75,18 @@ pub fn is_carried(index: Int, lifts: Lifts, now: Survey) -> Bool {
 
 // `left` counts the basins that are in a stack but aren't carried. `nested` counts only those that
 // are.
-pub data Tally { carried: Int, left: Int, spilled: Int, nested: Int }
+pub data Tally { carried: Size, left: Size, spilled: Size, nested: Size }
 
 pub fn Tally.total(self) -> Int { @carried + @left + @spilled }
 
 pub fn Tally.new(lifts: Lifts, now: Survey) -> Tally {
   spec indexes = range_list(0, now.findings.size)
-  claim result.total() == now.findings.size and result.left >= 0
+  claim result.total() == now.findings.size
   claim result.spilled == now.spilled().size
   claim result.carried == indexes.count(i => is_carried(i, lifts, now))
   claim result.nested
     == indexes.count(i => is_carried(i, lifts, now) and now.findings[i].is_nested())
-  claim 0 <= result.nested <= result.carried
+  claim result.nested <= result.carried
 
   var carried = 0, left = 0, spilled = 0, nested = 0
   for i, found in now.findings {
@@ -107,7 +107,20 @@ pub type Stars = Int where 0 <= it <= 3
 
 // One star for getting half of them carried, two for all, and three if enough were nested too.
 pub fn Tally.stars(self, nests_wanted: Int) -> Stars {
+  spec lost = @left + @spilled
+  claim (result >= 1) == (@carried >= lost)
+  claim (result >= 2) == (lost == 0)
+  claim (result == 3) == (lost == 0 and @nested >= nests_wanted)
+
   if 2 * @carried < @total() { return 0 }
   if @carried < @total() { return 1 }
   if @nested < nests_wanted { 2 } else { 3 }
+}
+
+// A player who gets more basins home, in as many nests, never earns fewer stars for it.
+pub proof fn doing_better_never_costs_a_star(worse: Tally, better: Tally, nests_wanted: Int) {
+  require better.total() == worse.total()
+  require better.carried >= worse.carried and better.nested >= worse.nested
+
+  claim better.stars(nests_wanted) >= worse.stars(nests_wanted)
 }

@@ -56,6 +56,24 @@ test "the best stars outlast a worse game and a reload, which resumes at the nex
   expect tab.attribute("Tuesday, 0 stars", "aria-pressed") == "true"
 }
 
+test "stars are saved under the evening that won them, and replace a worse score" {
+  tab = open_stall()
+  tab.store(:local, "nest-the-basins.best", `{"stars":{"monday":2,"tuesday":1}}`)
+  tab.reload()
+  expect tab.attribute("Wednesday, 0 stars", "aria-pressed") == "true"
+  tab.click("Tuesday, 1 star")
+  for (reach, spin) in [(152, 60), (152, -80), (254, -160), (254, 105), (152, -170), (254, -55)] {
+    toss_at(tab, reach, spin)
+  }
+
+  expect tab.count(css(".day-tuesday .won")) == 1
+  call_porter(tab)
+
+  tab.reload()
+  expect tab.count(css(".day-monday .won")) == 2 and tab.count(css(".day-tuesday .won")) == 3
+  expect tab.count(css(".week .won")) == 5
+}
+
 test "Sunday deals another order each time" {
   tab = open_stall()
   tab.click("Sunday, 0 stars")
