@@ -40,6 +40,12 @@ pub fn Basin.outline(self) -> List<Point> {
 
 // The height of the highest metal above the ground.
 pub fn Basin.top(self) -> F64 {
+  // No corner stands above it, and it's no higher than it needs to be.
+  claim every point in @outline() { not (point.y + thickness / 2.0 > result) }
+  claim result.is_nan()
+    or result == @center.y + thickness / 2.0
+    or any point in @outline() { result == point.y + thickness / 2.0 }
+
   var highest = @center.y
   for point in @outline() { highest = max(highest, point.y) }
   highest + thickness / 2.0

@@ -39,12 +39,21 @@ pub type World {
   pushes: Map<(Int, Int, Int), Push> = Map(),
   still_ticks: Int = ticks_to_settle,
 }
+  // It never counts as settled while a basin is moving, or until they've all been still for a
+  // while.
+  claim @still_ticks >= 0
+  claim if @still_ticks > 0 {
+    every body in @bodies { body.rim_speed() < still_speed }
+  }
+  claim every pub method { @still_ticks <= old @still_ticks + 1 }
 
 pub fn World.new() -> World { World {} }
 
 pub fn World.basins(self) -> List<Basin> { @bodies.map(body => body.basin) }
 
 pub fn World.add(edit self, body: Body) {
+  claim not @is_settled()
+
   @bodies.push(body)
   @still_ticks = 0
 }
