@@ -52,3 +52,20 @@ test "a basin's outside is under its floor and beside its walls, whichever way i
     expect not basin.has_on_outside(point.rotate(turn))
   }
 }
+
+test "upside down means within 45 degrees" {
+  expect at(40, 0.0, 0.0, degrees: each(136.0, -136.0, 224.0)).is_upside_down()
+  expect not at(40, 0.0, 0.0, degrees: each(134.0, -134.0, 226.0, 91.0)).is_upside_down()
+}
+
+test "either end of the foot can be what sticks out" {
+  // A 40's foot ends 12 to each side. Just under the rim of a 60, the hollow is 28 to each side.
+  (host, side) = (at(60, 0.0, 0.0), each(-1.0, 1.0))
+  expect at(40, side * 15.0, 15.0).is_inside(host) and not at(40, side * 18.0, 15.0).is_inside(host)
+}
+
+test "a lid covers only what has its center under the mouth" {
+  (lid, side) = (at(60, 0.0, 8.0, degrees: 180.0), each(-1.0, 1.0))
+  expect lid.covers(at(40, side * 29.0, 0.0)) and not lid.covers(at(40, side * 31.0, 0.0))
+  expect not lid.covers(at(60, 0.0, 0.0))
+}

@@ -17,3 +17,8 @@ test "a thing rests only on what touches it from below" {
   expect not rests_on(plank(2.6), shelf)
   expect between(plank(-1.6), shelf, touching).size == 2 and not rests_on(plank(-1.6), shelf)
 }
+
+test "a thing doesn't rest on a wall that it only stands beside" {
+  (wall, post) = ([vec2(0.0, 0.0), vec2(0.0, 100.0)], [vec2(1.6, 40.0), vec2(1.6, 60.0)])
+  expect between(post, wall, touching).size == 2 and not rests_on(post, wall)
+}

@@ -1,5 +1,5 @@
 import test_tabs { css, wait }
-import ./playing { drawn_pose, open_stall, toss_at, toss_monday_well }
+import ./playing { call_porter, drawn_pose, open_stall, toss_at, toss_monday_well }
 
 with test_tabs
 
@@ -41,6 +41,17 @@ test "once the porter is called there's no taking back, and starting over sends 
   tab.click("Start over")
   wait(10s)
   expect drawn_pose(tab, ".mat-near") == (152.0, 57.2, 0.0) and tab.count(css(".week .won")) == 0
+}
+
+test "the key for taking back works until the porter comes, and can't undo his verdicts" {
+  tab = open_stall()
+  toss_monday_well(tab)
+  tab.press("z")
+  expect tab.count(css(".tossed .basin")) == 4
+  toss_at(tab, 254)
+  call_porter(tab)
+  tab.press("z")
+  expect tab.texts(css(".verdict")) == ["It holds!", "It holds!"] and tab.count(css(".report")) == 1
 }
 
 test "a toss lands in the same place at any frame rate" {

@@ -182,3 +182,12 @@ test "a narrower basin that's hooked over the rim, and presses up from outside, 
   expect not hook.is_inside(holder)
   expect places(set_in_widest([holder, hook]))[1] == :stacked(:middle, :perched)
 }
+
+test "a basin that hangs on the end of a mat is spilled once its center is below it" {
+  // It's slid along until its wall rests on the mat's end.
+  for (y, is_spilled) in [(57.9, true), (58.1, false)] {
+    var hanging = posed(24, 200.0, y, -10.0)
+    while not lies_on(hanging, :middle) and hanging.center.x < middle { hanging.center.x += 0.1 }
+    expect lies_on(hanging, :middle) and Survey([hanging]).findings[0].is_spilled() == is_spilled
+  }
+}

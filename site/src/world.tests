@@ -82,3 +82,35 @@ test "a landing is heard, and a basin at rest is silent" {
 
   expect knocks[0].width == 40 and knocks[0].is_on_metal() and knocks[0].speed > 250.0
 }
+
+// Heights are given to the millimeter, so they mustn't be read while anything is still sinking.
+test "basins that have settled stay where they are" {
+  set_time_limit(2m)
+  var world = World()
+  world.drop(each(36, 64))
+  world.drop(48, aside: each(0.0, 13.0), degrees: each(0.0, 50.0, 90.0))
+  settled = world.basins()
+  for _ in 0..ticks_a_second { _ = world.tick() }
+  for i, basin in world.basins() { expect basin.top().is_near(settled[i].top(), 0.1) }
+}
+
+test "a basin counts as moving if its rim does, at a centimeter a second" {
+  basin = Basin { width: 40, center: Point.zero() }
+  for body in [Body { basin, spin: each(-0.06, 0.06) }, Body { basin, velocity: vec2(0.0, -1.2) }] {
+    expect body.rim_speed() > still_speed
+  }
+}
+
+test "even a basin that's laid down gently has to lie still for a quarter of a second" {
+  var world = World(), ticks = 0
+  world.drop(60)
+  resting = world.bodies[0]
+  world = World()
+  world.add(resting)
+  while not world.is_settled() {
+    _ = world.tick()
+    ticks += 1
+  }
+
+  expect ticks >= ticks_a_second / 4
+}
