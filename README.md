@@ -30,7 +30,8 @@ The brief left these open, and they were decided so:
 - "Inside" means that the basin's whole foot is in the other's hollow. "The same way up" means
   within 45 degrees.
 - A basin that sits on a narrower one isn't nested, even if a wider one surrounds them both. It sits
-  on what holds it up from outside, so one that's wedged inside it does no harm.
+  on what holds it up from outside, so one that's wedged inside it does no harm. One that's hooked
+  over its rim, and presses up on the outside, does count.
 - A wide basin upside down over a narrower one in the same stack is a lid. "Upside down" means
   within 45 degrees, and such a basin is never nested and nests nothing.
 - A bottom basin is one that lies on its stack's mat, and is neither nested nor a lid.
@@ -46,33 +47,63 @@ The brief left these open, and they were decided so:
 
 ## What's proved
 
-These hold for every arrangement of basins (`survey.stet`, `verdict.stet` and `game.stet`).
+These hold for every arrangement of basins and every game. A proof says nothing about a call that
+panics or never ends, and it stops at the geometry, which is listed under "only tested".
 
-- A basin that's counted as nested has a wider host in the same stack, and has passed the checks for
-  resting on it, being inside it and being the same way up. One that passes them is counted, unless
-  it also sits on a narrower basin. The geometry within those three checks is only tested.
-- Each basin that has landed is listed once, in one stack or as spilled. One below the mats is
-  spilled, and any other that rests on a mat is in that mat's stack. Finding the stack of a basin
-  that rests only on other basins is only tested.
-- A stack's height is the highest of its basins' tops, or zero if none is above the mat. Working out
-  a basin's top from its shape is only tested.
-- The porter carries a stack exactly when it held, isn't empty and is within the limit.
+**Stacks** (`support.stet`, `piles.stet` and `survey.stet`)
+
+- Each basin that has landed is listed once, in one stack or as spilled.
+- One whose center is below the mats is spilled. Any other that lies on a mat is in that mat's stack,
+  or the nearer's if it lies on two.
+- Every other basin in a stack is held up from its mat by a chain of basins in the same stack. One
+  that rests on a stack is never spilled, however high it is, unless its center is below the mats.
+- A basin that lies on two stacks, and on no mat, is in the nearer. The proof leaves out basins that
+  are wedged in a ring, each holding up the next, and those that lie on such a ring. They're proved
+  to be in a stack that holds them up, and that it's the nearer is only tested.
+- A stack's height is the highest of its basins' tops, or zero if none is above the mat. A basin's
+  top is that of its highest corner, given where its corners are. Rounding it is only tested.
+
+**Nests, lids and bottom basins** (`survey.stet`)
+
+- A basin is nested exactly when it rests inside a wider one in the same stack, the same way up,
+  with neither upside down, and it doesn't sit on a narrower one.
+- A basin is a lid exactly when it covers another in its own stack, and nothing is nested in a lid.
+- A basin is a bottom basin exactly when it lies on its stack's mat and is neither nested nor a lid.
+
+**The porter** (`verdict.stet` and `game.stet`)
+
+- He passes a stack exactly when it held, isn't empty and is within the evening's limit. It's
+  compared with the stall as it was when he came, and as it was when he picked that stack up.
+- He lifts no stack twice, and doesn't finish while one is untried. A stack is passed or found too
+  tall only after the physics has run through every tick of its lift, and has settled again.
+- A verdict never changes once it's given, and nothing changes once he has finished.
+- A basin is counted as carried exactly when he lifted it in a stack that passed, and it's still in
+  that stack and within the limit. The nests that count are those of the carried basins.
+
+**The evening** (`game.stet`, `verdict.stet` and `world.stet`)
+
 - No basin is lost, added or tossed out of turn, and the final carried, left and spilled add up to
   the evening's basins.
-- Whenever it's the player's turn, and at the end, the game's figures come from where the basins are
-  at that moment, and the physics has reported them still.
+- Whenever it's the player's turn, and at the end, the stacks and heights come from where the basins
+  are at that moment, and every basin is slower than the speed that counts as still.
+- The stars follow the rule above, with that evening's goal. None is won unless a stack was passed,
+  two are never won with a basin spilled, and carrying or nesting more never costs one.
 
 ## What's only tested
 
+- The geometry that those rules take as given: where a basin's corners are, and whether it rests on,
+  sits on, is inside, covers or is the same way up as another, or is upside down.
 - The physics: basins follow the arc that was drawn, slide in off a rim, don't end up overlapping,
-  and come to rest. Nothing proves that they always settle, so Take back works on a basin that's
-  still moving, and Start over works at any time.
+  and come to rest. The porter's rocking shakes off a perched basin, and not a nest or a lid.
+  Nothing proves that basins always settle, so Take back works on a basin that's still moving, and
+  Start over works at any time.
 - Each fixed evening, and one of Sunday's deals, can be won with three stars. Generated Sunday deals
   all fit in three nests.
-- The stars, and all that the page shows and does: the cards, the picture, the report, dragging,
-  touch, keys, taking back and saving.
+- All that the page shows and does: the cards, the picture, the report, dragging, touch, keys and
+  saving the stars. Taking back puts an earlier game in place of this one, so it's only tested that
+  there are three take-backs, and none once the porter has come.
 
-An evening is played with the sound on, but no test hears it.
+An evening is played with the sound on, but no test hears it. No rule relies on a check at run time.
 
 ## The code
 
