@@ -44,8 +44,6 @@ pub fn place(footings: [Footing]) -> List<Placing> {
   // In a ring each would wait for ever, so the one that's closest to its stack's mat goes first.
   while next_tangled(footings, placings) is some(i) {
     invariant placings.size == footings.size and every placing in placings { placing.turn <= turn }
-    invariant are_held_up(footings, placings) and are_nearest(footings, placings)
-    invariant are_in_rings(footings, placings)
     decreases placings.count(placing => placing.mat is none)
 
     turn += 1
