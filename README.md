@@ -60,8 +60,8 @@ panics or never ends, and it stops at the geometry, which is listed under "only 
 - A basin that lies on two stacks, and on no mat, is in the nearer. The proof leaves out basins that
   are wedged in a ring, each holding up the next, and those that lie on such a ring. They're proved
   to be in a stack that holds them up, and that it's the nearer is only tested.
-- A stack's height is the highest of its basins' tops, or zero if none is above the mat. A basin's
-  top is that of its highest corner, given where its corners are. Rounding it is only tested.
+- A stack's height is the highest of its basins' tops, or zero if none is above the mat. No corner
+  of a basin stands above its top. Turning that into millimeters above the mats is only tested.
 
 **Nests, lids and bottom basins** (`survey.stet`)
 

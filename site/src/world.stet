@@ -58,7 +58,13 @@ pub fn World.add(edit self, body: Body) {
   @still_ticks = 0
 }
 
-pub fn World.is_settled(self) -> Bool { @still_ticks >= ticks_to_settle }
+pub fn World.is_settled(self) -> Bool {
+  claim if result {
+    every body in @bodies { body.rim_speed() < still_speed }
+  }
+
+  @still_ticks >= ticks_to_settle
+}
 
 pub fn World.tick(edit self, hold: Hold? = none) -> Knock? {
   claim if hold is not none { not @is_settled() }
