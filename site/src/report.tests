@@ -68,3 +68,12 @@ test "carrying everything in too few nests earns two stars" {
   tab.click("Play again")
   expect tab.count(css(".tossed .basin")) == 0 and tab.count(css(".verdict")) == 0
 }
+
+test "a lone basin that lies a little off the middle of its mat is carried" {
+  tab = open_stall()
+  for reach in [400, 400, 400, 166, 356] { toss_at(tab, reach) }
+  expect tab.texts(css(".on-near li")) == ["32"]
+  call_porter(tab)
+  expect tab.texts(css(".verdict")) == ["It holds!", "It holds!"]
+  expect figures(tab) == ["2", "0", "3"]
+}
