@@ -1,4 +1,5 @@
 import ./basin { Basin, Width }
+import ./stall { mat_width }
 import ./survey { Survey }
 import ./world { Body, World }
 
@@ -33,4 +34,28 @@ test "a nest holds, and so does a lid" {
 
 test "a big basin that's perched on a small one slides off" {
   expect left_after_lift(pile([(32, 0.0, 0.0), (68, 3.0, 0.0)])) == [32]
+}
+
+// `aside` is a percentage of the room that the widest basin has on the mat, to either side.
+data Lying {
+  width: Width,
+  aside: Int where -100 <= it <= 100,
+  is_upside_down: Bool,
+  holds_another: Bool,
+}
+
+test "a basin or a nest that stands wholly on its mat stays there, wherever that is" (
+  lying: Lying,
+) {
+  set_time_limit(2m)
+  footprint = F64(lying.width) * (if lying.is_upside_down { 1.0 } else { 0.6 })
+  aside = (mat_width - footprint - 6.0) / 2.0 * F64(lying.aside) / 100.0
+  var drops = [(lying.width, aside, if lying.is_upside_down { pi } else { 0.0 })].list()
+  if lying.holds_another
+      and not lying.is_upside_down
+      and Width.of(lying.width - 12) is some(narrower) {
+    drops.push((narrower, aside, 0.0))
+  }
+
+  expect left_after_lift(pile(drops)) == drops.map(drop => Int(drop.0))
 }
