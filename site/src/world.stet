@@ -118,6 +118,11 @@ data Solid {
   is_mat: Bool = false,
 }
 
+// For a mat. It's judged along the mat's own slope, since the porter tilts it.
+fn Solid.is_above(self, point: Point) -> Bool {
+  (@outline[1] - @outline[0]).cross(point - @mover.center) < 0.0
+}
+
 // The mover has this tick's gravity already.
 fn Body.solid(self) -> Solid {
   across = F64(@basin.width)
@@ -172,7 +177,7 @@ fn World.find_contacts(self, solids: [Solid]) -> List<Contact> {
       }
 
       // A basin that has dropped below a mat passes in front of it.
-      if other.is_mat and one.mover.center.y < other.mover.center.y { continue }
+      if other.is_mat and other.is_above(one.mover.center) { continue }
 
       for gap in gaps.between(one.outline, other.outline, within) {
         // A mat only ever pushes up, or else the porter could crush a basin against the next one.
