@@ -51,3 +51,31 @@ test "spin is clockwise, in degrees a second" {
 
 expect Aim(0, 999, -999) == Aim { reach: 110, arc: 205, spin: -360 }
 expect Aim(214, 180, 0).mat() == Mat.middle and Aim(213, 180, 0).mat() is none
+
+// Tosses the basins in turn, and gives where they settle.
+fn landed(tosses: [(Pick, Aim)]) -> List<Basin> {
+  var world = World()
+  for (pick, aim) in tosses {
+    world.add(launch(pick, aim))
+    while not world.is_settled() { _ = world.tick() }
+  }
+
+  world.basins()
+}
+
+// Whether a wall passes from above a mat to below it, between the mat's ends.
+fn is_speared(basin: Basin) -> Bool {
+  corners = basin.outline()
+  for i in 1..corners.size {
+    (from, to) = (corners[i - 1], corners[i])
+    part = (Mat.near.center().y - from.y) / (to.y - from.y)
+    x = from.x + part * (to.x - from.x)
+    if 0.0 < part < 1.0 and Mat.all.any(mat => mat.distance(x) < 39.0) { return true }
+  }
+
+  false
+}
+
+test "a basin that hits the end of a mat from the side isn't left hanging with the mat through it" {
+  expect not is_speared(landed([(Pick { width: 60 }, Aim(194, 160, -180))])[0])
+}
