@@ -79,3 +79,10 @@ fn is_speared(basin: Basin) -> Bool {
 test "a basin that hits the end of a mat from the side isn't left hanging with the mat through it" {
   expect not is_speared(landed([(Pick { width: 60 }, Aim(194, 160, -180))])[0])
 }
+
+// Each aim is tried low as well, since a low toss is the likeliest to meet a mat's end.
+test "tossed basins never come to rest with a mat through them" (aim: Aim, width: Width, tilt: i8) {
+  set_time_limit(2m)
+  pick = Pick { width, tilt }
+  expect not landed([(pick, Aim { ..aim, arc: lowest_arc }), (pick, aim)]).any(is_speared)
+}
