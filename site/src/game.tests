@@ -143,6 +143,7 @@ test "wild tosses all come to rest, apart, in sight and as tall as the survey sa
       expect basin.outline().all(corner => corner.y > 0.5) and basin.center.x.abs() < 700.0
       for other in basins[..i] {
         expect gaps.between(basin.outline(), other.outline(), 0.0).all(gap => gap.size > -0.2)
+        expect not gaps.do_cross(basin.outline(), other.outline())
       }
 
       expect F64(game.survey.findings[i].top).is_near(plain_top(basin), 0.51)

@@ -40,6 +40,24 @@ fn nearest_point(from: Point, to: Point, target: Point) -> Point {
   from + edge * ((target - from).dot(edge) / edge.length_squared()).clamp(0.0, 1.0)
 }
 
+// Whether an edge of one outline passes through an edge of the other.
+pub fn do_cross(first: [Point], second: [Point]) -> Bool {
+  for i in 1..first.size {
+    for j in 1..second.size {
+      (one, other) = (first[i - 1..=i], second[j - 1..=j])
+      if straddles(one, other) and straddles(other, one) { return true }
+    }
+  }
+
+  false
+}
+
+// Whether an edge has an end on each side of a line.
+fn straddles(edge: [Point], line: [Point]) -> Bool {
+  along = line[1] - line[0]
+  along.cross(edge[0] - line[0]) * along.cross(edge[1] - line[0]) < 0.0
+}
+
 // The places where the two touch that hold `upper` up.
 pub fn bearing_points(upper: [Point], lower: [Point]) -> List<Point> {
   between(upper, lower, touching).filter(gap => gap.normal.y > 0.05).map(gap => gap.point)

@@ -22,3 +22,10 @@ test "a thing doesn't rest on a wall that it only stands beside" {
   (wall, post) = ([vec2(0.0, 0.0), vec2(0.0, 100.0)], [vec2(1.6, 40.0), vec2(1.6, 60.0)])
   expect between(post, wall, touching).size == 2 and not rests_on(post, wall)
 }
+
+test "outlines cross only where each passes through the other" {
+  post = [vec2(50.0, 30.0), vec2(50.0, 10.0), vec2(50.0, -10.0)]
+  expect do_cross(post, shelf) and do_cross(shelf, post)
+  expect not do_cross(post[..2], shelf) and not do_cross(shelf, post[..2])
+  expect not do_cross(post.map(point => point + vec2(51.0, 0.0)), shelf)
+}

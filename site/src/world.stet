@@ -71,7 +71,7 @@ pub fn World.tick(edit self, hold: Hold? = none) -> Knock? {
 
   solids = @bodies.map(body => body.solid()) + fixtures(hold)
   var movers = solids.map(solid => solid.mover)
-  var contacts = @find_contacts(solids)
+  var contacts = @find_contacts(solids, hold is not none)
   knock = @hardest_knock(contacts, movers)
   if hold is none { @rattle(edit movers, contacts) }
   solver.solve(edit movers, edit contacts)
@@ -165,7 +165,7 @@ fn Hold.solid(self) -> Solid {
 }
 
 // The basins come first among the solids, so the second of a pair decides how they rub.
-fn World.find_contacts(self, solids: [Solid]) -> List<Contact> {
+fn World.find_contacts(self, solids: [Solid], is_lifting: Bool) -> List<Contact> {
   var contacts = List<Contact>()
   for first, body in @bodies {
     for second in first + 1..solids.size {
@@ -179,9 +179,11 @@ fn World.find_contacts(self, solids: [Solid]) -> List<Contact> {
       // A basin that has dropped below a mat passes in front of it.
       if other.is_mat and other.is_above(one.mover.center) { continue }
 
+      // During a lift a mat only pushes up, or else the porter could crush a basin against the next
+      // one. That can leave a mat through a basin's wall, where it mustn't push from both sides.
+      only_pushes_up = other.is_mat and (is_lifting or gaps.do_cross(one.outline, other.outline))
       for gap in gaps.between(one.outline, other.outline, within) {
-        // A mat only ever pushes up, or else the porter could crush a basin against the next one.
-        if other.is_mat and gap.normal.y < 0.2 { continue }
+        if only_pushes_up and gap.normal.y < 0.2 { continue }
         push = @pushes.get((first, second, gap.id)) else Push {}
         contacts.push(Contact { first, second, gap, surface: other.surface, push })
       }
