@@ -114,6 +114,17 @@ test "a basin that falls into a stack after its lift isn't carried with it" {
   expect game.tally() == Tally { carried: 1, left: 4, spilled: 0, nested: 0 }
 }
 
+test "a basin that tumbles onto a mat while the porter has it isn't carried with its stack" {
+  game = played(:friday, [
+    Aim(271, 184, -80), Aim(398, 148, -115), Aim(343, 142, -275), Aim(387, 191, 120),
+    Aim(180, 191, -30), Aim(359, 138, -215), Aim(110, 148, 115), Aim(279, 192, -360),
+  ])
+  lift = game.lifts.get(:middle) else panic("he lifted it")
+  expect lift.picked_up.stack(:middle).size == 3 and lift.after.stack(:middle).size == 4
+  expect game.verdict(:middle) == :carried and game.verdict(:far) == :fell_apart
+  expect game.tally() == Tally { carried: 3, left: 1, spilled: 4, nested: 1 } and game.stars() == 0
+}
+
 test "a stack that's all knocked off its mat before its turn has fallen apart, unlifted" {
   game = played(:monday, [175, 187, 203, 217, 236].map(reach => Aim(reach, 190, 0)))
   expect not game.before_porter.stack(:middle).is_empty() and not game.lifts.has(:middle)
