@@ -88,6 +88,9 @@ pub fn Tally.new(lifts: Lifts, now: Survey) -> Tally {
     == indexes.count(i => is_carried(i, lifts, now) and now.findings[i].is_nested())
   claim result.nested <= result.carried
 
+  // Wherever the basins fall, he never carries more than he picked up.
+  claim result.carried <= indexes.count(i => was_picked_up(i, lifts))
+
   var carried = 0, left = 0, spilled = 0, nested = 0
   for i, found in now.findings {
     if is_carried(i, lifts, now) {
@@ -101,6 +104,12 @@ pub fn Tally.new(lifts: Lifts, now: Survey) -> Tally {
   }
 
   Tally { carried, left, spilled, nested }
+}
+
+spec fn was_picked_up(index: Int, lifts: Lifts) -> Bool {
+  any mat, lift in lifts {
+    lift.picked_up.findings.get(index) is some(found) and found.is_on(mat)
+  }
 }
 
 pub type Stars = Int where 0 <= it <= 3
