@@ -122,7 +122,8 @@ test "a basin that tumbles onto a mat while the porter has it isn't carried with
   lift = game.lifts.get(:middle) else panic("he lifted it")
   expect lift.picked_up.stack(:middle).size == 3 and lift.after.stack(:middle).size == 4
   expect game.verdict(:middle) == :carried and game.verdict(:far) == :fell_apart
-  expect game.tally() == Tally { carried: 3, left: 1, spilled: 4, nested: 1 } and game.stars() == 0
+  expect lift.picked_up.findings[5].is_on(:far) and game.survey.findings[5].is_nested()
+  expect game.tally() == Tally { carried: 3, left: 1, spilled: 4, nested: 0 } and game.stars() == 0
 }
 
 test "a stack that's all knocked off its mat before its turn has fallen apart, unlifted" {

@@ -53,15 +53,15 @@ fn has_held(mat: Mat, earlier: Survey, later: Survey) -> Bool {
 // How each stack that he has lifted fared.
 pub type Lifts = Map<Mat, Inspection>
 
-// A later lift can drop a basin on a stack that he has passed, or knock one off it. So a basin is
-// carried only if he lifted it in that stack, and it's still there and within the limit.
+// A basin can fall onto a stack during its lift or after it, and a later lift can knock one off. So
+// it's carried only if he picked it up in that stack, and it's still there and within the limit.
 pub fn is_carried(index: Int, lifts: Lifts, now: Survey) -> Bool {
   require 0 <= index < now.findings.size
 
   spec found = now.findings[index]
   claim result == any mat, lift in lifts {
     lift.verdict(mat) == :carried
-      and lift.after.findings.get(index) is some(lifted)
+      and lift.picked_up.findings.get(index) is some(lifted)
       and lifted.is_on(mat)
       and found.is_on(mat)
       and found.top <= lift.limit
@@ -69,7 +69,7 @@ pub fn is_carried(index: Int, lifts: Lifts, now: Survey) -> Bool {
 
   :stacked(mat, _) = now.findings[index].place else return false
   lift = lifts.get(mat) else return false
-  lifted = lift.after.findings.get(index) else return false
+  lifted = lift.picked_up.findings.get(index) else return false
   lift.verdict(mat) == :carried and lifted.is_on(mat) and now.findings[index].top <= lift.limit
 }
 
