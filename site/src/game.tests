@@ -196,6 +196,19 @@ test "in crowded games, even a tangled basin that lies on two stacks is in the n
   expect tangled_bridges > 0
 }
 
+test "a wedged basin that lies on two stacks is in the nearer, whichever is decided first" {
+  game = tossed(:saturday, [
+    Aim(214, 177, 110), Aim(180, 187, 0), Aim(199, 201, -90), Aim(214, 197, -130),
+    Aim(163, 193, 15), Aim(160, 173, -110), Aim(244, 176, 110),
+  ])
+  basins = game.world.basins()
+
+  // The 64 lies on the 44 and the 32, and is just on the near side of halfway.
+  expect [0, 2].all(j => support.rests_on(basins[3], basins[j])) and basins[3].center.x < 203.0
+  expect game.survey.findings[0].is_on(:middle) and game.survey.findings[2].is_on(:near)
+  expect game.survey.findings[3].is_on(:near)
+}
+
 // The top in millimeters above the mats, worked out without the basin's own outline.
 fn plain_top(basin: Basin) -> F64 {
   (across, deep) = (F64(basin.width), depth(basin.width))
