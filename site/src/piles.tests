@@ -31,3 +31,22 @@ test "a ring is in the stack that it stands on, and a bridge from it is in the n
     expect place(footings).map(placing => placing.is_tangled) == [false, true, true, true, false]
   }
 }
+
+// Two basins on mats come first in the list, and then six that may rest on any of the eight.
+type Position = Int where 0 <= it < 8
+data Wedged { x: Int where 120 <= it <= 390, supports: [Position; 2] }
+
+test "however basins are wedged between two stacks, each is in the nearest that it rests on" (
+  wedged: [Wedged; 6],
+) {
+  var footings = [on_mat(:middle), on_mat(each(Mat.near, Mat.far))].list()
+  for basin in wedged {
+    footings.push(on_basins(F64(basin.x), basin.supports.map(j => Int(j))))
+  }
+
+  found = mats(footings)
+  for i in 2..footings.size {
+    beneath = Mat.all.filter(mat => footings[i].supports.any(j => found[j] == mat))
+    expect found[i] == beneath.min_by(mat => (mat.x - footings[i].x).abs())
+  }
+}
