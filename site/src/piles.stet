@@ -41,7 +41,7 @@ pub fn place(footings: [Footing]) -> List<Placing> {
     placings[i] = Placing { mat: nearest_stack(footings[i], placings), turn, is_tangled: false }
   }
 
-  // In a ring each would wait for ever, so the one that's closest to its stack's mat goes first.
+  // In a ring each would wait for ever, so one has to go first.
   while next_tangled(footings, placings) is some(i) {
     invariant placings.size == footings.size and every placing in placings { placing.turn <= turn }
     decreases placings.count(placing => placing.mat is none)
@@ -111,6 +111,8 @@ fn next_untangled(footings: [Footing], placings: [Placing]) -> Int? {
   none
 }
 
+// A basin can go once no nearer stack could turn out to hold it up. If they're all waiting for one,
+// the same stack has to win each time, and that's the middle one since it's beside both others.
 fn next_tangled(footings: [Footing], placings: [Placing]) -> Int? {
   require placings.size == footings.size
   require every footing in footings { footing.is_among(footings.size) }
@@ -125,17 +127,28 @@ fn next_tangled(footings: [Footing], placings: [Placing]) -> Int? {
     }
   }
 
-  var next: Int? = none, least = 0.0
+  var next: Int? = none
   for i, footing in footings {
     if placings[i].mat is not none { continue }
     mat = nearest_stack(footing, placings) else continue
-    if next is none or mat.distance(footing.x) < least {
-      next = i
-      least = mat.distance(footing.x)
-    }
+    if mat == stall.nearest(possible_stacks(footing, footings, placings), footing.x) { return i }
+    if next is none or mat == :middle { next = i }
   }
 
   next
+}
+
+// The stacks that hold a basin up, directly or by way of basins that aren't in one yet.
+fn possible_stacks(footing: Footing, footings: [Footing], placings: [Placing]) -> List<Mat> {
+  var beneath = Set.of(footing.supports)
+  for _ in footings {
+    for j, lower in footings {
+      if not beneath.has(j) or placings[j].mat is not none { continue }
+      for support in lower.supports { beneath.add(support) }
+    }
+  }
+
+  Mat.all.filter(mat => beneath.any(j => placings[j].mat == mat))
 }
 
 fn nearest_stack(footing: Footing, placings: [Placing]) -> Mat? {

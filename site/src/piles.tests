@@ -50,3 +50,9 @@ test "however basins are wedged between two stacks, each is in the nearest that 
     expect found[i] == beneath.min_by(mat => (mat.x - footings[i].x).abs())
   }
 }
+
+test "two basins that each lean out over the other's stack end up in the middle one" {
+  (leaning_left, leaning_right) = (on_basins(196.0, [1, 2]), on_basins(210.0, [0, 3]))
+  expect mats([on_mat(:near), on_mat(:middle), leaning_right, leaning_left])[2..]
+    == [Mat.middle, Mat.middle]
+}
