@@ -55,3 +55,20 @@ test "the help lists the keys, which do nothing while it's open" {
   tab.press("escape")
   expect tab.count(role(:dialog)) == 0 and tab.value("Reach") == "254"
 }
+
+test "after the rules have been read and closed with the mouse, the space bar tosses" {
+  tab = open_stall()
+  tab.click("How to play")
+  tab.click("Back to the stall")
+  tab.press("space")
+  expect tab.count(role(:dialog)) == 0 and tab.count(css(".tossed .basin")) == 1
+}
+
+test "the space bar tosses once the button that had the focus has been disabled" {
+  tab = open_stall()
+  tab.press("space")
+  tab.press_in("Take back (3)", "enter")
+  expect tab.is_disabled("Take back (2)")
+  tab.press("space")
+  expect tab.count(css(".tossed .basin")) == 1
+}
