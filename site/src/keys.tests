@@ -32,11 +32,23 @@ test "a whole evening can be played from the keyboard, and the next begun" {
   expect tab.texts(css(".in-hand text")) == ["56"] and tab.count(css(".tossed .basin")) == 0
 }
 
-test "after a click on some other button, the space bar tosses" {
+const other_buttons: List<Text> = [
+  "Monday, 0 stars", "Tuesday, 0 stars", "Wednesday, 0 stars", "Thursday, 0 stars",
+  "Friday, 0 stars", "Saturday, 0 stars", "Sunday, 0 stars", "Sound", "How to play", "Near mat",
+  "Middle mat", "Far mat", "Take back (3)", "Start over",
+]
+
+test "after a click on any other button, the space bar tosses" {
+  set_time_limit(2m)
   tab = open_stall()
-  tab.click(each("Near mat", "Tuesday, 0 stars", "Start over", "Sound"))
+  tab.click("Toss")
+  wait_for_turn(tab)
+  expect tab.count(css("button:not(#go)")) == other_buttons.size
+
+  tab.click(other_buttons[each(0..other_buttons.size)])
+  if tab.count(role(:dialog)) > 0 { tab.press("escape") }
   tab.press("space")
-  expect tab.count(css(".tossed .basin")) == 1
+  expect tab.is_visible("Here it comes…") and tab.count(role(:dialog)) == 0
 }
 
 test "a control that has the focus keeps its own keys" {
