@@ -6,12 +6,24 @@ import ./keys
 
 pub view Help() {
   var is_open = false
+  var was_clicked = false
 
-  <button class="ghost icon" aria-label="How to play" on.click={@is_open = true}>
+  fn open(event: PointerEvent) {
+    @is_open = true
+    @was_clicked = event.click_count > 0
+  }
+
+  // The dialog hands the focus back to its button, which only suits someone who tabbed there.
+  fn close() {
+    @is_open = false
+    if @was_clicked { keys.focus_toss() }
+  }
+
+  <button class="ghost icon" aria-label="How to play" on.click={open(event)}>
     <Icon name={icons.circle_question_mark}/>
   </button>
   if @is_open {
-    <Dialog class="help" aria-label="How to play" on.close={@is_open = false}>
+    <Dialog class="help" aria-label="How to play" on.close={close()}>
       <h2>"How to play"</h2>
       <p>
         "It's closing time. Toss the basins onto the three mats so that they settle into stacks low enough to carry. Each is drawn cut open, with its width on it."
@@ -35,7 +47,7 @@ pub view Help() {
       </ul>
       <shortcuts.Sheet commands={keys.commands}/>
       <footer>
-        <button class="primary" on.click={@is_open = false}>"Back to the stall"</button>
+        <button class="primary" on.click={close()}>"Back to the stall"</button>
       </footer>
     </Dialog>
   }

@@ -36,9 +36,10 @@ pub fn press(event: KeyEvent) {
   }
 }
 
-// A button that has the focus keeps the space bar for itself.
+// A button that has the focus keeps the space bar for itself. Once it's disabled, its keys go to
+// the element around it, which has no use for them.
 pub fn keep_space(event: KeyEvent) {
-  if event.key == " " { event.stop_propagation() }
+  if event.key == " " and not event.target_is_self { event.stop_propagation() }
 }
 
 // So does a slider, with the arrow keys.
@@ -48,5 +49,9 @@ pub fn keep_arrows(event: KeyEvent) {
 
 // After a click on some other button, the space bar should still toss.
 pub fn focus_toss_after(event: PointerEvent) {
-  if event.click_count > 0 and session.game.phase != :finished { Window.focus("go") }
+  if event.click_count > 0 { focus_toss() }
+}
+
+pub fn focus_toss() {
+  if session.game.phase != :finished { Window.focus("go") }
 }

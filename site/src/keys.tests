@@ -84,3 +84,10 @@ test "the space bar tosses once the button that had the focus has been disabled"
   tab.press("space")
   expect tab.count(css(".tossed .basin")) == 1
 }
+
+test "rules that were opened from the keyboard give the focus back to their button" {
+  tab = open_stall()
+  tab.press_in("How to play", "space")
+  tab.press("escape")
+  expect tab.is_focused("How to play") and tab.count(css(".tossed .basin")) == 0
+}
