@@ -1,5 +1,5 @@
-import test_tabs { css, role, wait }
-import ./playing { open_stall, wait_for_turn }
+import test_tabs { BrowserTab, css, role, wait }
+import ./playing { open_stall, toss_monday_well, wait_for_turn }
 
 with test_tabs
 
@@ -90,4 +90,22 @@ test "rules that were opened from the keyboard give the focus back to their butt
   tab.press_in("How to play", "space")
   tab.press("escape")
   expect tab.is_focused("How to play") and tab.count(css(".tossed .basin")) == 0
+}
+
+// Holds a key down for ten seconds, which is long enough for a toss or for two lifts.
+fn hold_down(tab: BrowserTab, key: Str) {
+  tab.key_down(key)
+  for _ in 0..20 {
+    wait(500ms)
+    tab.key_repeat(key)
+  }
+
+  tab.key_up(key)
+}
+
+test "a space bar that's still down from calling the porter doesn't dismiss his report" {
+  tab = open_stall()
+  toss_monday_well(tab)
+  hold_down(tab, "space")
+  expect tab.is_visible("A perfect closing")
 }
