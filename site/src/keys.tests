@@ -1,5 +1,5 @@
 import test_tabs { BrowserTab, css, role, wait }
-import ./playing { open_stall, toss_monday_well, wait_for_turn }
+import ./playing { open_stall, toss_at, toss_monday_well, wait_for_turn }
 
 with test_tabs
 
@@ -108,4 +108,17 @@ test "a space bar that's still down from calling the porter doesn't dismiss his 
   toss_monday_well(tab)
   hold_down(tab, "space")
   expect tab.is_visible("A perfect closing")
+}
+
+test "holding a key down plays no more of the game than pressing it once" {
+  set_time_limit(2m)
+  (key, tosses) = (each("space", "enter", "z"), each(2, 5))
+  (pressed, held) = (open_stall(), open_stall())
+  for tab in [pressed, held] {
+    for reach in [152, 152, 254, 152, 254][..tosses] { toss_at(tab, reach) }
+  }
+
+  pressed.press(key)
+  hold_down(held, key)
+  expect held.screen() == pressed.screen()
 }
