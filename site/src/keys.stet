@@ -39,7 +39,11 @@ pub fn press(event: KeyEvent) {
 // A button that has the focus keeps the space bar for itself. Once it's disabled, its keys go to
 // the element around it, which has no use for them.
 pub fn keep_space(event: KeyEvent) {
-  if event.key == " " and not event.target_is_self { event.stop_propagation() }
+  if event.key != " " or event.target_is_self { return }
+  event.stop_propagation()
+
+  // A space bar that was already down when the button got the focus mustn't press it.
+  if event.repeat { event.prevent_default() }
 }
 
 // So does a slider, with the arrow keys.

@@ -122,3 +122,10 @@ test "holding a key down plays no more of the game than pressing it once" {
   hold_down(held, key)
   expect held.screen() == pressed.screen()
 }
+
+test "a long press of the space bar still presses the button that it began on" {
+  tab = open_stall()
+  tab.focus("Near mat")
+  hold_down(tab, "space")
+  expect tab.value("Reach") == "152"
+}
