@@ -63,8 +63,10 @@ fn landed(tosses: [(Pick, Aim)]) -> List<Basin> {
   world.basins()
 }
 
-// Whether a wall passes from above a mat to below it, between the mat's ends.
+// Whether a wall passes from above a mat to below it, between the mat's ends. A basin whose center
+// is below the mats is in front of them.
 fn is_speared(basin: Basin) -> Bool {
+  if basin.center.y < Mat.near.center().y { return false }
   corners = basin.outline()
   for i in 1..corners.size {
     (from, to) = (corners[i - 1], corners[i])
@@ -85,4 +87,10 @@ test "tossed basins never come to rest with a mat through them" (aim: Aim, width
   set_time_limit(2m)
   pick = Pick { width, tilt }
   expect not landed([(pick, Aim { ..aim, arc: lowest_arc }), (pick, aim)]).any(is_speared)
+}
+
+test "a spilled basin that stands on edge can reach up in front of a mat" {
+  toss = (Pick { width: 65 }, Aim(115, 135, -357))
+  standing = landed([toss, toss])[1]
+  expect standing.center.y < 30.0 and gaps.do_cross(standing.outline(), Mat.near.outline())
 }
