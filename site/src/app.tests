@@ -53,3 +53,10 @@ test "random clicks, keys and reloads break nothing" {
   set_time_limit(2m)
   open_stall().run_random_steps(60)
 }
+
+test "on a small phone, the rules open at their beginning" {
+  tab = open_stall()
+  tab.resize(340, 600)
+  tab.click("How to play")
+  expect tab.bounding_box(css(".help h2")).y >= 0.0
+}
