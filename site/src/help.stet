@@ -24,7 +24,8 @@ pub view Help() {
   </button>
   if @is_open {
     <Dialog class="help" aria-label="How to play" on.close={close()}>
-      <h2>"How to play"</h2>
+      // Otherwise the button at the end gets the focus, and a small screen scrolls down to it.
+      <h2 tabindex="-1" autofocus>"How to play"</h2>
       <p>
         "It's closing time. Toss the basins onto the three mats so that they settle into stacks low enough to carry. Each is drawn cut open, with its width on it."
       </p>
