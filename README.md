@@ -16,6 +16,22 @@ tried only in Chromium. It needs Node 22.15 or later to run or test.
     stet prove          # proves the claims
     stet release        # writes the site to site/dist
 
+## Open questions
+
+The brief doesn't settle these. The rates are from 10,000 deliberately rough random games.
+
+1. **Should the porter take a stack away once he has passed it?** He leaves it on its mat, where the
+   next lift can disturb it. So "It holds!" can stand beside a height that's now over the limit (3%
+   of games), and a passed stack can lose a basin, and the stars for it (0.5%).
+2. **Should a basin keep its nest when a narrower one is hooked over its rim?** It loses it now,
+   though it may lie flat in its host (up to 6%). The alternative is to count only props that are
+   lower.
+3. **May a lift leave a basin hanging with a mat's end through its wall?** During a lift the mats
+   only push up, so it can (3%), and such a stack is sometimes passed (0.4%). With solid mats, he
+   crushes basins into each other.
+4. **Should an unfinished evening be kept?** A reload, Start over or another evening's button ends
+   it without asking, and Sunday's deal can't be had again. Only the stars are saved.
+
 ## The rules
 
 - A basin is **nested** only when it rests inside a wider one, the same way up.
@@ -42,8 +58,8 @@ The brief left these open, and they were decided so:
 - The height that counts is measured after the porter has set the stack down.
 - One lift can knock basins onto another mat, or off it. So a stack has to keep both the basins that
   it had when the porter came, and those that it had when he picked it up.
-- A verdict is final. If a basin falls into a stack after its lift, that basin is left. One that's
-  knocked off a passed stack, or up above the limit, isn't carried either.
+- A verdict is final. If a basin falls into a stack during its lift or after it, that basin is left.
+  One that's knocked off a passed stack, or up above the limit, isn't carried either.
 
 ## What's proved
 
@@ -53,13 +69,14 @@ panics or never ends, and it stops at the geometry, which is listed under "only 
 **Stacks** (`support.stet`, `piles.stet` and `survey.stet`)
 
 - Each basin that has landed is listed once, in one stack or as spilled.
-- One whose center is below the mats is spilled. Any other that lies on a mat is in that mat's stack,
-  or the nearer's if it lies on two.
+- One whose center is below the mats is spilled. Any other that lies on a mat is in that mat's
+  stack, or the nearer's if it lies on two.
 - Every other basin in a stack is held up from its mat by a chain of basins in the same stack. One
   that rests on a stack is never spilled, however high it is, unless its center is below the mats.
 - A basin that lies on two stacks, and on no mat, is in the nearer. The proof leaves out basins that
   are wedged in a ring, each holding up the next, and those that lie on such a ring. They're proved
-  to be in a stack that holds them up, and that it's the nearer is only tested.
+  to be in a stack that holds them up. That it's the nearer is only tested, for rings between two
+  neighboring stacks. A ring that joins all three can put a basin in a farther one.
 - A stack's height is the highest of its basins' tops, or zero if none is above the mat. No corner
   of a basin stands above its top. Turning that into millimeters above the mats is only tested.
 
@@ -77,8 +94,8 @@ panics or never ends, and it stops at the geometry, which is listed under "only 
 - He lifts no stack twice, and doesn't finish while one is untried. A stack is passed or found too
   tall only after the physics has run through every tick of its lift, and has settled again.
 - A verdict never changes once it's given, and nothing changes once he has finished.
-- A basin is counted as carried exactly when he lifted it in a stack that passed, and it's still in
-  that stack and within the limit. The nests that count are those of the carried basins.
+- A basin is counted as carried exactly when he picked it up in a stack that passed, and it's still
+  in that stack and within the limit. The nests that count are those of the carried basins.
 
 **The evening** (`game.stet`, `verdict.stet` and `world.stet`)
 
@@ -94,9 +111,10 @@ panics or never ends, and it stops at the geometry, which is listed under "only 
 - The geometry that those rules take as given: where a basin's corners are, and whether it rests on,
   sits on, is inside, covers or is the same way up as another, or is upside down.
 - The physics: basins follow the arc that was drawn, slide in off a rim, don't end up overlapping,
-  and come to rest. The porter's rocking shakes off a perched basin, and not a nest or a lid.
-  Nothing proves that basins always settle, so Take back works on a basin that's still moving, and
-  Start over works at any time.
+  and come to rest. No toss leaves a mat through a stacked basin. The porter's rocking shakes off a
+  perched basin, and not a lid, or a basin or nest that stands wholly on its mat. Nothing proves
+  that basins always settle, so Take back works on a basin that's still moving, and Start over works
+  at any time.
 - Each fixed evening, and one of Sunday's deals, can be won with three stars. Generated Sunday deals
   all fit in three nests.
 - All that the page shows and does: the cards, the picture, the report, dragging, touch, keys and
