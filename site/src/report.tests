@@ -77,3 +77,26 @@ test "a lone basin that lies a little off the middle of its mat is carried" {
   expect tab.texts(css(".verdict")) == ["It holds!", "It holds!"]
   expect figures(tab) == ["2", "0", "3"]
 }
+
+test "a passed stack's card doesn't change when the next lift drops a basin on its mat" {
+  tab = open_stall()
+  for reach in [152, 254, 254, 152, 356] { toss_at(tab, reach) }
+  call_porter(tab)
+  expect tab.texts(css(".on-near .height")) == ["19.8 cm"] and tab.count(css(".on-near .over")) == 0
+  expect tab.texts(css(".on-near ul:first-of-type li")) == ["60", "32 nested"]
+  expect tab.texts(css(".verdict")) == ["It holds!", "Fell apart", "It holds!"]
+  expect figures(tab)[0] == "3" and stars_shown(tab) == 1
+  expect tab.is_visible("Carried in nests: 1. The goal was 3.")
+}
+
+test "the porter can't knock a basin off a stack that he has passed" {
+  set_time_limit(2m)
+  tab = open_stall()
+  tab.click("Wednesday, 0 stars")
+  reaches = [154, 239, 140, 348, 267, 148, 341, 254]
+  for i, spin in [-15, -140, 25, -35, 95, -145, -10, 90] { toss_at(tab, reaches[i], spin) }
+  call_porter(tab)
+  expect tab.texts(css(".verdict")) == ["It holds!", "It holds!", "It holds!"]
+  expect figures(tab) == ["8", "0", "0"] and stars_shown(tab) == 2
+  expect tab.is_visible("Carried in nests: 3. The goal was 5.")
+}
