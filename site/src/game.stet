@@ -2,7 +2,7 @@
 import ./evening { Day }
 import ./porter
 import ./stall { Mat }
-import ./survey { Survey }
+import ./survey { Finding, Survey }
 import ./toss { Aim, Pick }
 import ./verdict { Inspection, Lifts, Stars, Tally, Verdict }
 import ./world { Hold, Knock, World }
@@ -52,9 +52,19 @@ pub type Game {
       (old self).verdict(mat) is none or @verdict(mat) == (old self).verdict(mat)
     }
   }
+  claim every pub method { keeps_what_passed(old self, self) }
   claim every pub method {
     if old @phase == :finished { identical(self, old self) }
   }
+
+// Once he has passed a stack, nothing changes its basins, their nests or its height.
+spec fn keeps_what_passed(was: Game, now: Game) -> Bool {
+  every mat: Mat {
+    if was.verdict(mat) == :carried {
+      now.stack(mat) == was.stack(mat) and now.height(mat) == was.height(mat)
+    }
+  }
+}
 
 spec fn remembers_arrival(was: Game, now: Game) -> Bool {
   if was.phase.has_porter_come() {
@@ -187,14 +197,32 @@ pub fn Game.verdict(self, mat: Mat) -> Verdict? {
   if @before_porter.stack(mat).is_empty() { :empty } else { :fell_apart }
 }
 
+// The basins that a mat's card lists.
+pub fn Game.stack(self, mat: Mat) -> List<Finding> { @survey.stack(mat) }
+
+// The height that a mat's card gives, in millimeters.
+pub fn Game.height(self, mat: Mat) -> Int { @survey.height(mat) }
+
 pub fn Game.tally(self) -> Tally? {
   claim (result is none) == (@phase != :finished)
   claim if result is some(tally) {
     tally.total() == @order.size and tally == Tally(@lifts, @survey)
   }
 
+  // The report counts just what the cards of the passed stacks list.
+  claim if result is some(tally) {
+    tally.carried == @passed(:near).size + @passed(:middle).size + @passed(:far).size
+      and tally.nested == @nests_passed(:near) + @nests_passed(:middle) + @nests_passed(:far)
+  }
+
   if @phase == :finished { Tally(@lifts, @survey) } else { none }
 }
+
+spec fn Game.passed(self, mat: Mat) -> [Finding] {
+  if @verdict(mat) == :carried { @stack(mat) } else { [] }
+}
+
+spec fn Game.nests_passed(self, mat: Mat) -> Int { @passed(mat).count(found => found.is_nested()) }
 
 // The report and the saved scores both take the stars from here.
 pub fn Game.stars(self) -> Stars? {

@@ -17,7 +17,7 @@ pub view Stacks() {
 }
 
 view StackCard(mat: Mat) {
-  live height = session.game.survey.height(mat)
+  live height = session.game.height(mat)
   live is_aimed_at = session.can_aim and session.aim.mat() == mat
 
   <section class="on-{mat.name}" class.aimed={@is_aimed_at}>
@@ -37,7 +37,7 @@ view StackCard(mat: Mat) {
     if @height > 0 {
       <p class="height" class.over={@height > session.game.day.limit}>{centimeters(@height)}</p>
     }
-    <Chips findings={session.game.survey.stack(mat)} when_empty="Empty"/>
+    <Chips findings={session.game.stack(mat)} when_empty="Empty"/>
     if session.game.verdict(mat) is some(verdict) and verdict != :empty {
       <p class="verdict" class.passed={verdict == :carried}>{verdict_words(verdict)}</p>
     }
