@@ -13,8 +13,9 @@ pub const thickness = 1.6
 // Two basins are the same way up if their mouths point less than 45 degrees apart.
 const same_way_cosine = 0.7071
 
-// `center` is the center of mass, and `angle` is in radians counterclockwise from upright.
-pub data Basin { width: Width, center: Point, angle: F64 = 0.0 }
+// `center` is the center of mass, and `angle` is in radians counterclockwise from upright. A basin
+// that the porter has taken keeps the place that it had in its stack, but is no longer there.
+pub data Basin { width: Width, center: Point, angle: F64 = 0.0, is_taken: Bool = false }
 
 pub fn depth(width: Width) -> F64 { 5.0 + 0.22 * F64(width) }
 

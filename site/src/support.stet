@@ -4,14 +4,14 @@ import ./gaps
 import ./piles { Footing, Placing }
 import ./stall { Mat }
 
-// A basin whose `mat` is none is spilled.
+// A basin whose `mat` is none is spilled, unless it has been taken.
 pub fn find_stacks(basins: [Basin]) -> List<Placing> {
   claim result.size == basins.size
 
-  // One that has fallen is in no stack. Any other that lies on a mat is in the nearest that it lies
-  // on.
+  // One that's unstackable is in no stack. Any other that lies on a mat is in the nearest that it
+  // lies on.
   claim every i, basin in basins {
-    if has_fallen(basin) {
+    if is_unstackable(basin) {
       result[i].mat is none
     } else {
       mat_beneath(basin) is none or result[i].mat == mat_beneath(basin)
@@ -33,7 +33,7 @@ pub fn find_stacks(basins: [Basin]) -> List<Placing> {
   // the nearer, unless it's on a mat as well or is tangled.
   claim every i, basin in basins {
     every j, lower in basins {
-      if result[j].mat is some(mat) and rests_on(basin, lower) and not has_fallen(basin) {
+      if result[j].mat is some(mat) and rests_on(basin, lower) and not is_unstackable(basin) {
         result[i].mat is some(own)
           and (mat_beneath(basin) is not none
             or result[i].is_tangled
@@ -71,14 +71,20 @@ spec fn is_nearer(basin: Basin, mat: Mat, than: Mat) -> Bool {
 }
 
 pub fn rests_on(upper: Basin, lower: Basin) -> Bool {
-  gaps.rests_on(upper.outline(), lower.outline())
+  not lower.is_taken and gaps.rests_on(upper.outline(), lower.outline())
 }
 
 // A basin that's wedged inside another can press it upward too, so only the outside counts here.
 pub fn sits_on(upper: Basin, lower: Basin) -> Bool {
   claim if result { rests_on(upper, lower) }
 
+  if lower.is_taken { return false }
   gaps.bearing_points(upper.outline(), lower.outline()).any(point => upper.has_on_outside(point))
+}
+
+// Such a basin is in no mat's stack, whatever it rests on.
+pub fn is_unstackable(basin: Basin) -> Bool {
+  basin.is_taken or has_fallen(basin)
 }
 
 // Its center is below the mats, so it's on the ground or on other fallen basins.
@@ -98,12 +104,12 @@ pub fn mat_beneath(basin: Basin) -> Mat? {
 
 fn footing_of(basin: Basin, basins: [Basin]) -> Footing {
   claim result.is_among(basins.size) and identical(result.x, basin.center.x)
-  claim result.mat == if has_fallen(basin) { none } else { mat_beneath(basin) }
+  claim result.mat == if is_unstackable(basin) { none } else { mat_beneath(basin) }
   claim every j, lower in basins {
-    result.supports.has(j) == (not has_fallen(basin) and rests_on(basin, lower))
+    result.supports.has(j) == (not is_unstackable(basin) and rests_on(basin, lower))
   }
 
-  if has_fallen(basin) {
+  if is_unstackable(basin) {
     return Footing { x: basin.center.x, mat: none, supports: [] }
   }
 

@@ -7,14 +7,16 @@ import ./support { find_stacks, has_fallen, lies_on, mat_beneath, rests_on, sits
 // `host` is a position in the list of basins.
 pub type Role = base | nested(host: Int) | lid | perched
 
-// A basin has one place, so it can't be in two stacks, or both stacked and spilled.
-pub type Place = spilled | stacked(mat: Mat, role: Role)
+// A basin has one place, so it can't be in two stacks, or both stacked and spilled. One that's
+// `taken` has been carried away by the porter.
+pub type Place = spilled | stacked(mat: Mat, role: Role) | taken
 
 // `top` is in millimeters above the mats.
 pub data Finding { width: Width, place: Place, top: Int }
 
 pub fn Finding.is_on(self, mat: Mat) -> Bool { @place is :stacked(found, _) and found == mat }
 pub fn Finding.is_spilled(self) -> Bool { @place is :spilled }
+pub fn Finding.is_taken(self) -> Bool { @place is :taken }
 pub fn Finding.is_base(self) -> Bool { @place is :stacked(_, :base) }
 pub fn Finding.is_lid(self) -> Bool { @place is :stacked(_, :lid) }
 pub fn Finding.is_nested(self) -> Bool { @place is :stacked(_, :nested(_)) }
@@ -27,6 +29,8 @@ pub fn Survey.new(basins: [Basin]) -> Survey {
   claim every i, found in result.findings {
     found.width == basins[i].width and found.top == top_of(basins[i])
   }
+
+  claim every i, found in result.findings { found.is_taken() == basins[i].is_taken }
 
   // A basin counts as nested only when it rests inside a wider one, the same way up.
   claim every i, found in result.findings {
@@ -72,10 +76,12 @@ pub fn Survey.new(basins: [Basin]) -> Survey {
 
   // A basin that has fallen is never in a stack, and any other that rests on a mat is in its stack.
   claim every i, found in result.findings {
-    if has_fallen(basins[i]) {
-      found.is_spilled()
-    } else {
-      if mat_beneath(basins[i]) is some(mat) { found.is_on(mat) }
+    if not found.is_taken() {
+      if has_fallen(basins[i]) {
+        found.is_spilled()
+      } else {
+        if mat_beneath(basins[i]) is some(mat) { found.is_on(mat) }
+      }
     }
   }
 
@@ -112,10 +118,13 @@ pub fn Survey.stack(self, mat: Mat) -> List<Finding> { @findings.filter(found =>
 
 pub fn Survey.spilled(self) -> List<Finding> { @findings.filter(found => found.is_spilled()) }
 
-// Counting the three stacks and the ground counts each basin exactly once.
+pub fn Survey.taken(self) -> List<Finding> { @findings.filter(found => found.is_taken()) }
+
+// Counting the three stacks, the ground and what's been taken counts each basin exactly once.
 pub proof fn every_basin_is_counted_once(survey: Survey) {
   claim every found in survey.findings {
-    Mat.all.count(mat => found.is_on(mat)) == if found.is_spilled() { 0 } else { 1 }
+    Mat.all.count(mat => found.is_on(mat))
+      == if found.is_spilled() or found.is_taken() { 0 } else { 1 }
   }
 
   claim survey.findings.size
@@ -123,6 +132,7 @@ pub proof fn every_basin_is_counted_once(survey: Survey) {
       + survey.stack(:middle).size
       + survey.stack(:far).size
       + survey.spilled().size
+      + survey.taken().size
 }
 
 // The height of a stack in millimeters, which is that of its highest point.
@@ -149,6 +159,7 @@ fn place_of(index: Int, basins: [Basin], mats: [Mat?]) -> Place {
   require mats.size == basins.size
 
   claim if result is :stacked(mat, _) { mats[index] == mat } else { mats[index] is none }
+  claim (result == :taken) == (mats[index] is none and basins[index].is_taken)
   claim if result is :stacked(_, role) {
     if role is :nested(host) {
       find_host(index, basins, mats) == host
@@ -163,7 +174,7 @@ fn place_of(index: Int, basins: [Basin], mats: [Mat?]) -> Place {
         == (mat_beneath(basins[index]) is not none and role is not :nested(_) | :lid)
   }
 
-  mat = mats[index] else return :spilled
+  mat = mats[index] else return if basins[index].is_taken { :taken } else { :spilled }
   if find_host(index, basins, mats) is some(host) { return :stacked(mat, :nested(host)) }
   if is_lid(index, basins, mats) { return :stacked(mat, :lid) }
   :stacked(mat, if mat_beneath(basins[index]) is none { :perched } else { :base })

@@ -191,3 +191,14 @@ test "a basin that hangs on the end of a mat is spilled once its center is below
     expect lies_on(hanging, :middle) and Survey([hanging]).findings[0].is_spilled() == is_spilled
   }
 }
+
+test "a basin that has been taken holds nothing up, and neither props nor hosts another" {
+  (host, propped, prop) = (
+    posed(64, 260.034, 64.524, 0.0),
+    posed(56, 259.172, 69.377, 7.49),
+    posed(44, 279.342, 74.872, 57.44),
+  )
+  expect places([host, propped, Basin { ..prop, is_taken: true }])
+    == [:stacked(:middle, :base), :stacked(:middle, :nested(0)), :taken]
+  expect places([Basin { ..host, is_taken: true }, propped]) == [:taken, :spilled]
+}

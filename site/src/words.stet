@@ -23,6 +23,7 @@ fn last_toss(game: Game) -> Text {
 fn fate(found: Finding, survey: Survey) -> Text {
   match found.place {
     :spilled => "is spilled"
+    :taken => "has been carried away"
     :stacked(mat, :base) => "sits on the {mat.name} mat"
     :stacked(_, :nested(host)) => "nests in the {survey.findings[host].width}"
     :stacked(_, :lid) => "makes a lid"

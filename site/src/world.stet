@@ -46,6 +46,12 @@ pub type World {
     every body in @bodies { body.rim_speed() < still_speed }
   }
   claim every pub method { @still_ticks <= old @still_ticks + 1 }
+  // Nothing moves a basin that has been taken, or brings it back.
+  claim every pub method {
+    every i, body in old @bodies {
+      if body.basin.is_taken { i < @bodies.size and identical(@bodies[i].basin, body.basin) }
+    }
+  }
 
 pub fn World.new() -> World { World {} }
 
@@ -56,6 +62,24 @@ pub fn World.add(edit self, body: Body) {
 
   @bodies.push(body)
   @still_ticks = 0
+}
+
+// Takes these basins out of the stall, by their positions in the list.
+pub fn World.take_away(edit self, indexes: [Int]) {
+  claim not @is_settled() and @bodies.size == old @bodies.size
+  claim every i, body in old @bodies {
+    identical(@bodies[i].basin, Basin {
+      ..body.basin,
+      is_taken: body.basin.is_taken or indexes.has(i),
+    })
+  }
+
+  @still_ticks = 0
+  for i in 0..@bodies.size {
+    if indexes.has(i) {
+      @bodies[i] = Body { basin: Basin { ..@bodies[i].basin, is_taken: true } }
+    }
+  }
 }
 
 pub fn World.is_settled(self) -> Bool {
@@ -101,6 +125,7 @@ fn World.rattle(self, edit movers: [Mover], contacts: [Contact]) {
 }
 
 fn Body.move(edit self, mover: Mover) {
+  if @basin.is_taken { return }
   @velocity = mover.velocity * min(1.0, top_speed / mover.velocity.length())
   @spin = mover.spin.clamp(-top_spin, top_spin)
   @basin.center += @velocity * tick_seconds
@@ -116,6 +141,7 @@ data Solid {
   radius: F64,
   surface: Surface,
   is_mat: Bool = false,
+  is_taken: Bool = false,
 }
 
 // For a mat. It's judged along the mat's own slope, since the porter tilts it.
@@ -135,7 +161,13 @@ fn Body.solid(self) -> Solid {
     inverse_inertia: 1.0 / (across * gyration * gyration),
   }
 
-  Solid { mover, outline: @basin.outline(), radius: 0.65 * across, surface: enamel }
+  Solid {
+    mover,
+    outline: @basin.outline(),
+    radius: 0.65 * across,
+    surface: enamel,
+    is_taken: @basin.is_taken,
+  }
 }
 
 fn fixtures(hold: Hold?) -> List<Solid> {
@@ -170,6 +202,7 @@ fn World.find_contacts(self, solids: [Solid], is_lifting: Bool) -> List<Contact>
   for first, body in @bodies {
     for second in first + 1..solids.size {
       (one, other) = (solids[first], solids[second])
+      if one.is_taken or other.is_taken { continue }
       other_speed = if @bodies.get(second) is some(it) { it.rim_speed() } else { 0.0 }
       within = 0.5 + 1.5 * (body.rim_speed() + other_speed) * tick_seconds
       if (one.mover.center - other.mover.center).length() > one.radius + other.radius + within {

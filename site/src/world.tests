@@ -114,3 +114,18 @@ test "even a basin that's laid down gently has to lie still for a quarter of a s
 
   expect ticks >= ticks_a_second / 4
 }
+
+test "what lay in a basin that's taken drops to the mat, and nothing touches that basin again" {
+  var world = World()
+  world.drop(60)
+  world.drop(44)
+  world.take_away([0])
+  taken = world.basins()[0]
+  while not world.is_settled() { _ = world.tick() }
+  expect world.places() == [:taken, :stacked(:middle, :base)]
+  expect 162 <= Survey(world.basins()).height(:middle) <= 163
+
+  world.drop(68, degrees: 180.0)
+  expect world.places()[2] == :stacked(:middle, :lid) and world.basins()[0] == taken
+  expect Survey(world.basins()).height(:middle) < 220
+}
