@@ -1,18 +1,28 @@
-// One evening at the stall, from the first toss to the porter's last lift.
+// One evening at the stall, from the first toss to the porter's report.
 import ./evening { Day }
 import ./porter
 import ./stall { Mat }
-import ./survey { Finding, Survey }
+import ./survey { Finding, Survey, height_of }
 import ./toss { Aim, Pick }
-import ./verdict { Inspection, Lifts, Stars, Tally, Verdict }
+import ./verdict { Inspection, Lifts, Stars, Tally, Verdict, load, passed_stack }
 import ./world { Hold, Knock, World }
 
 // In `ready`, every basin has been tossed and the porter hasn't been called yet.
-pub type Phase = aiming | flying | ready | lifting(mat: Mat, ticks: Size) | finished
+pub type Phase =
+  | aiming
+  | flying
+  | ready
+  | lifting(mat: Mat, ticks: Size)
+  | carrying(mat: Mat, ticks: Size)
+  | finished
 
-pub fn Phase.is_moving(self) -> Bool { self is :flying | :lifting(_, _) }
+pub fn Phase.is_moving(self) -> Bool { self is :flying | :lifting(_, _) | :carrying(_, _) }
 
-fn Phase.has_porter_come(self) -> Bool { self is :lifting(_, _) | :finished }
+pub fn Phase.porter_at(self) -> Mat? {
+  if self is :lifting(mat, _) | :carrying(mat, _) { mat } else { none }
+}
+
+fn Phase.has_porter_come(self) -> Bool { self is :lifting(_, _) | :carrying(_, _) | :finished }
 
 pub type Game {
   pub readonly day: Day,
@@ -27,7 +37,7 @@ pub type Game {
   // No basin is lost, made up or tossed out of turn.
   claim @world.bodies.size <= @order.size and not @order.is_empty()
   claim every i, body in @world.bodies { body.basin.width == @order[i].width }
-  claim if @phase is :ready | :lifting(_, _) | :finished { @world.bodies.size == @order.size }
+  claim if @phase is not :aiming | :flying { @world.bodies.size == @order.size }
   claim @survey.findings.size == @world.bodies.size - (if @phase == :flying { 1 } else { 0 })
   claim every pub method { @day == old @day and @order == old @order }
   // Whenever the player is asked to act, or told the result, the figures are those of the basins as
@@ -39,7 +49,12 @@ pub type Game {
   claim if @phase == :finished {
     every mat: Mat { @lifts.has(mat) or @survey.stack(mat).is_empty() }
   }
-  // Each is compared with the stall as he found it, and held to the evening's limit.
+  // A basin has left the stall exactly when it's in a stack that he passed, and it's in only one.
+  claim every i, found in @survey.findings { found.is_taken() == @world.bodies[i].basin.is_taken }
+  claim every i, body in @world.bodies {
+    Mat.all.count(mat => load(@lifts, mat).has(i)) == if body.basin.is_taken { 1 } else { 0 }
+  }
+  // Each stack is compared with the stall as he found it, and held to the evening's limit.
   claim every _, lift in @lifts { lift.before == @before_porter and lift.limit == @day.limit }
   claim if @phase is :lifting(_, 0) { @survey == Survey(@world.basins()) }
   claim every pub method { remembers_arrival(old self, self) }
@@ -92,8 +107,8 @@ spec fn judges_when_set_down(was: Game, now: Game) -> Bool {
         and lifted == mat
         and ticks >= porter.lift_ticks
         and lift.picked_up == was.survey
-        and now.world.is_settled()
-        and lift.after == Survey(now.world.basins()))
+        and ticked(was.world, none).is_settled()
+        and lift.after == Survey(ticked(was.world, none).basins()))
   }
 }
 
@@ -147,12 +162,17 @@ pub fn Game.tick(edit self) -> Knock? {
   if not @phase.is_moving() { return none }
   knock = @world.tick(hold: @hold())
   if @phase is :lifting(mat, ticks) { @phase = :lifting(mat, ticks + 1) }
+  if @phase is :carrying(mat, ticks) {
+    @phase = :carrying(mat, ticks + 1)
+    if ticks < porter.carry_ticks { return knock }
+  }
+
   if @world.is_settled() { @take_stock() }
   knock
 }
 
-// A claim can't call a method that edits, so the claim above calls this.
-fn ticked(take world: World, hold: Hold) -> World {
+// A claim can't call a method that edits, so the claims above call this.
+fn ticked(take world: World, hold: Hold?) -> World {
   _ = world.tick(hold: hold)
   world
 }
@@ -169,6 +189,15 @@ fn Game.take_stock(edit self) {
       limit: @day.limit,
     }
 
+    taken = load(@lifts, mat)
+    if taken.is_empty() {
+      @phase = next_lift(@survey, @lifts)
+    } else {
+      @world.take_away(taken)
+      @survey = @survey.without(taken)
+      @phase = :carrying(mat, 0)
+    }
+  } else if @phase is :carrying(_, _) {
     @phase = next_lift(@survey, @lifts)
   } else {
     @phase = if @world.bodies.size == @order.size { :ready } else { :aiming }
@@ -197,11 +226,18 @@ pub fn Game.verdict(self, mat: Mat) -> Verdict? {
   if @before_porter.stack(mat).is_empty() { :empty } else { :fell_apart }
 }
 
-// The basins that a mat's card lists.
-pub fn Game.stack(self, mat: Mat) -> List<Finding> { @survey.stack(mat) }
+// The stack that he passed on this mat, or else the one that's on it.
+pub fn Game.stack(self, mat: Mat) -> List<Finding> {
+  if @verdict(mat) == :carried { passed_stack(@lifts, mat) } else { @survey.stack(mat) }
+}
 
-// The height that a mat's card gives, in millimeters.
-pub fn Game.height(self, mat: Mat) -> Int { @survey.height(mat) }
+// That stack's height, in millimeters.
+pub fn Game.height(self, mat: Mat) -> Int { height_of(@stack(mat)) }
+
+// What's on a mat whose stack has been carried away. He lifts no mat twice, so it stays there.
+pub fn Game.left_behind(self, mat: Mat) -> List<Finding> {
+  if @verdict(mat) == :carried { @survey.stack(mat) } else { [] }
+}
 
 pub fn Game.tally(self) -> Tally? {
   claim (result is none) == (@phase != :finished)

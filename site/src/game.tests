@@ -104,14 +104,16 @@ test "a verdict stands, whatever the next lift drops on its stack or knocks off 
   expect verdicts_shown(lowered, :near) == [:too_tall]
 }
 
-test "a basin that falls into a stack after its lift isn't carried with it" {
+fn widths(findings: [Finding]) -> List<Int> { findings.map(found => Int(found.width)) }
+
+test "a basin that falls where a stack was passed isn't carried with it" {
   game = played(:monday, [
     Aim(368, 190, 21), Aim(370, 190, 22), Aim(370, 190, 48), Aim(249, 190, -46), Aim(349, 190, -18),
   ])
-  expect game.before_porter.stack(:middle).map(found => found.width) == [32]
-  expect game.survey.stack(:middle).map(found => found.width) == [32, 52]
+  expect widths(game.before_porter.stack(:middle)) == [32] and widths(game.stack(:middle)) == [32]
+  expect widths(game.survey.spilled()) == [52]
   expect game.verdict(:middle) == :carried and game.verdict(:far) == :fell_apart
-  expect game.tally() == Tally { carried: 1, left: 4, spilled: 0, nested: 0 }
+  expect game.tally() == Tally { carried: 1, left: 3, spilled: 1, nested: 0 }
 }
 
 test "a basin that tumbles onto a mat while the porter has it isn't carried with its stack" {
@@ -122,8 +124,9 @@ test "a basin that tumbles onto a mat while the porter has it isn't carried with
   lift = game.lifts.get(:middle) else panic("he lifted it")
   expect lift.picked_up.stack(:middle).size == 3 and lift.after.stack(:middle).size == 4
   expect game.verdict(:middle) == :carried and game.verdict(:far) == :fell_apart
-  expect lift.picked_up.findings[5].is_on(:far) and game.survey.findings[5].is_nested()
-  expect game.tally() == Tally { carried: 3, left: 1, spilled: 4, nested: 0 } and game.stars() == 0
+  expect lift.picked_up.findings[5].is_on(:far) and lift.after.findings[5].is_nested()
+  expect widths(game.stack(:middle)) == [64, 68, 52] and not game.world.basins()[5].is_taken
+  expect game.tally() == Tally { carried: 3, left: 0, spilled: 5, nested: 0 } and game.stars() == 0
 }
 
 test "a stack that's all knocked off its mat before its turn has fallen apart, unlifted" {

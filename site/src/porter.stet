@@ -13,6 +13,9 @@ const lowered = 3.3
 
 pub const lift_ticks = ticks_a_second * 34 / 10
 
+// How long he takes to put a passed stack away.
+pub const carry_ticks = ticks_a_second * 12 / 10
+
 const lift_height = 34.0
 const rocking_angle = 0.48
 

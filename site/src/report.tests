@@ -18,10 +18,13 @@ test "the porter lifts each stack in turn, with its basins, and then reports" {
   expect drawn_pose(tab, ".tossed .basin.size-60").1 > 95.0
 
   wait(3s)
+  expect tab.is_visible("The porter takes the near stack away.")
+
+  wait(1s)
   expect tab.is_visible("The porter tries the middle stack.")
   expect tab.texts(css(".on-near .verdict")) == ["It holds!"] and tab.count(css(".verdict")) == 1
 
-  wait(4s)
+  wait(5s)
   expect figures(tab) == ["5", "0", "0"] and stars_shown(tab) == 3
   expect tab.is_visible("Carried in nests: 3. The goal was 3.")
 }
@@ -47,12 +50,12 @@ test "a wobbly stack is low enough, but falls apart when it's rocked" {
   expect tab.count(css(".day-monday .won")) == 1
 }
 
-test "a stack that holds keeps its verdict when a basin falls into it, and that basin is left" {
+test "a stack that holds keeps its verdict when a basin falls on its mat, and that basin is left" {
   tab = open_stall()
   for reach in [145, 253, 256, 364, 352] { toss_at(tab, reach) }
   expect tab.texts(css(".stacks li")) == ["Nothing", "60", "44", "68 loose", "32", "52"]
   call_porter(tab)
-  expect tab.texts(css(".on-near li b")) == ["60", "68"] and tab.count(css(".on-near .over")) == 1
+  expect tab.texts(css(".on-near li")) == ["60", "68 left"] and tab.count(css(".over")) == 0
   expect tab.texts(css(".verdict")) == ["It holds!", "Fell apart", "It holds!"]
   expect figures(tab) == ["3", "2", "0"]
 }
@@ -84,8 +87,9 @@ test "a passed stack's card doesn't change when the next lift drops a basin on i
   call_porter(tab)
   expect tab.texts(css(".on-near .height")) == ["19.8 cm"] and tab.count(css(".on-near .over")) == 0
   expect tab.texts(css(".on-near ul:first-of-type li")) == ["60", "32 nested"]
+  expect tab.texts(css(".on-near .left-behind li")) == ["68 left"]
   expect tab.texts(css(".verdict")) == ["It holds!", "Fell apart", "It holds!"]
-  expect figures(tab)[0] == "3" and stars_shown(tab) == 1
+  expect figures(tab) == ["3", "2", "0"] and stars_shown(tab) == 1
   expect tab.is_visible("Carried in nests: 1. The goal was 3.")
 }
 
@@ -99,4 +103,17 @@ test "the porter can't knock a basin off a stack that he has passed" {
   expect tab.texts(css(".verdict")) == ["It holds!", "It holds!", "It holds!"]
   expect figures(tab) == ["8", "0", "0"] and stars_shown(tab) == 2
   expect tab.is_visible("Carried in nests: 3. The goal was 5.")
+}
+
+test "a stack that falls apart stays on its mat, and the next is carried away" {
+  tab = open_stall()
+  for reach in [254, 152, 152, 254, 152] { toss_at(tab, reach) }
+  call_porter(tab)
+  expect tab.texts(css(".verdict")) == ["Fell apart", "It holds!"]
+  expect tab.texts(css(".on-near li")) == ["44"]
+  expect tab.texts(css(".on-middle li")) == ["60", "32 nested"]
+  expect tab.texts(css(".tossed text")) == ["68", "52", "44"]
+  (x, y, _) = drawn_pose(tab, ".tossed .basin.size-44")
+  expect x.is_near(152.0, 40.0) and 58.0 < y < 70.0
+  expect figures(tab) == ["2", "1", "2"] and stars_shown(tab) == 0
 }

@@ -22,7 +22,7 @@ fn in_world(event: PointerEvent) -> Point {
 }
 
 pub view Scene() {
-  live basins = session.game.world.basins()
+  live basins = session.game.world.basins().filter(basin => not basin.is_taken)
   live hold = session.game.hold()
 
   <svg
@@ -38,11 +38,11 @@ pub view Scene() {
   >
     <defs><Sheen/></defs>
     <Backdrop is_dusk={session.game.day.is_dusk}/>
-    <Porter at={if session.game.phase is :lifting(mat, _) { mat } else { none }} hold={@hold}/>
+    <Porter at={session.game.phase.porter_at()} hold={@hold}/>
     <Helper held={session.game.in_hand()?.in_hand()} is_tossing={session.game.phase == :flying}/>
     for mat in Mat.all {
       <Stool x={mat.x}/>
-      if @hold?.mat != mat { <Gauge mat={mat}/> }
+      if @hold?.mat != mat and session.game.verdict(mat) != :carried { <Gauge mat={mat}/> }
       <StrawMat mat={mat} hold={@hold}/>
     }
 

@@ -51,6 +51,8 @@ ul { grid-column: 1 / -1; display: flex; flex-wrap: wrap; gap: 0.25rem; margin: 
 li { margin: 0; padding: 0 0.4rem; border: 1.5px solid var(--enamel); border-radius: 0.2rem 0.2rem 0.6rem 0.6rem; font-size: 0.8rem }
 li small { color: inherit; font-size: 0.72rem }
 li.nested { background: color-mix(in oklab, var(--enamel) 40%, #fffaf0); color: #1d2a6b }
+.left-behind { padding-top: 0.35rem; border-top: 1px solid var(--line); color: var(--dim) }
+.left-behind li { border-style: dashed }
 li.nothing { padding: 0; border: 0; color: var(--dim) }
 
 /* The cards start tall, so that the Toss button doesn't move as they fill. */

@@ -18,6 +18,7 @@ pub view Stacks() {
 
 view StackCard(mat: Mat) {
   live height = session.game.height(mat)
+  live left = session.game.left_behind(mat)
   live is_aimed_at = session.can_aim and session.aim.mat() == mat
 
   <section class="on-{mat.name}" class.aimed={@is_aimed_at}>
@@ -38,6 +39,13 @@ view StackCard(mat: Mat) {
       <p class="height" class.over={@height > session.game.day.limit}>{centimeters(@height)}</p>
     }
     <Chips findings={session.game.stack(mat)} when_empty="Empty"/>
+    if not @left.is_empty() {
+      <ul class="left-behind">
+        for found in @left key found.width {
+          <li class="size-{found.width}"><b>"{found.width}"</b><small>" left"</small></li>
+        }
+      </ul>
+    }
     if session.game.verdict(mat) is some(verdict) and verdict != :empty {
       <p class="verdict" class.passed={verdict == :carried}>{verdict_words(verdict)}</p>
     }

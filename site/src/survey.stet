@@ -116,6 +116,26 @@ pub fn Survey.new(basins: [Basin]) -> Survey {
 
 pub fn Survey.stack(self, mat: Mat) -> List<Finding> { @findings.filter(found => found.is_on(mat)) }
 
+// Where a stack's basins come in the list.
+pub fn Survey.positions(self, mat: Mat) -> List<Int> {
+  var positions = List<Int>()
+  for i, found in @findings {
+    if found.is_on(mat) { positions.push(i) }
+  }
+
+  positions
+}
+
+// The survey at the moment when these basins are taken, before the others have moved.
+pub fn Survey.without(self, indexes: [Int]) -> Survey {
+  var findings = copy @findings
+  for i in 0..findings.size {
+    if indexes.has(i) { findings[i].place = :taken }
+  }
+
+  Survey { findings }
+}
+
 pub fn Survey.spilled(self) -> List<Finding> { @findings.filter(found => found.is_spilled()) }
 
 pub fn Survey.taken(self) -> List<Finding> { @findings.filter(found => found.is_taken()) }
@@ -143,11 +163,15 @@ pub fn Survey.height(self, mat: Mat) -> Int {
 
   claim result == 0 or any found in @findings { found.is_on(mat) and found.top == result }
 
-  var highest = 0
-  for found in @findings {
-    if found.is_on(mat) { highest = max(highest, found.top) }
-  }
+  height_of(@stack(mat))
+}
 
+pub fn height_of(stack: [Finding]) -> Int {
+  claim every found in stack { found.top <= result }
+  claim result == 0 or any found in stack { found.top == result }
+
+  var highest = 0
+  for found in stack { highest = max(highest, found.top) }
   highest
 }
 

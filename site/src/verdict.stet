@@ -1,6 +1,6 @@
 // Decides which stacks the porter will carry, and how well the evening went.
 import ./stall { Mat }
-import ./survey { Survey }
+import ./survey { Finding, Survey }
 
 pub type Verdict = empty | fell_apart | too_tall | carried
 
@@ -53,62 +53,42 @@ fn has_held(mat: Mat, earlier: Survey, later: Survey) -> Bool {
 // How each stack that he has lifted fared.
 pub type Lifts = Map<Mat, Inspection>
 
-// A basin can fall onto a stack during its lift or after it, and a later lift can knock one off. So
-// it's carried only if he picked it up in that stack, and it's still there and within the limit.
-pub fn is_carried(index: Int, lifts: Lifts, now: Survey) -> Bool {
-  require 0 <= index < now.findings.size
-
-  spec found = now.findings[index]
-  claim result == any mat, lift in lifts {
-    lift.verdict(mat) == :carried
-      and lift.picked_up.findings.get(index) is some(lifted)
-      and lifted.is_on(mat)
-      and found.is_on(mat)
-      and found.top <= lift.limit
+// The basins that he carries away from a mat, by their positions in the list. One that fell onto
+// the stack during its lift isn't among them.
+pub fn load(lifts: Lifts, mat: Mat) -> List<Int> {
+  claim every i: Int {
+    result.has(i)
+      == (lifts.get(mat) is some(lift)
+        and lift.verdict(mat) == :carried
+        and lift.picked_up.findings.get(i) is some(found)
+        and found.is_on(mat))
   }
 
-  :stacked(mat, _) = now.findings[index].place else return false
-  lift = lifts.get(mat) else return false
-  lifted = lift.picked_up.findings.get(index) else return false
-  lift.verdict(mat) == :carried and lifted.is_on(mat) and now.findings[index].top <= lift.limit
+  lift = lifts.get(mat) else return []
+  if lift.verdict(mat) != :carried { return [] }
+  lift.picked_up.positions(mat)
 }
 
-// `left` counts the basins that are in a stack but aren't carried. `nested` counts only those that
-// are.
+// Those basins as they lay when he passed them.
+pub fn passed_stack(lifts: Lifts, mat: Mat) -> List<Finding> {
+  lift = lifts.get(mat) else return []
+  load(lifts, mat).map(i => lift.after.findings[i])
+}
+
+// `left` counts the basins that are still on the mats. `nested` counts only those that are carried.
 pub data Tally { carried: Size, left: Size, spilled: Size, nested: Size }
 
 pub fn Tally.total(self) -> Int { @carried + @left + @spilled }
 
 pub fn Tally.new(lifts: Lifts, now: Survey) -> Tally {
-  spec indexes = range_list(0, now.findings.size)
-  claim result.total() == now.findings.size
-  claim result.spilled == now.spilled().size
-  claim result.carried == indexes.count(i => is_carried(i, lifts, now))
-  claim result.nested
-    == indexes.count(i => is_carried(i, lifts, now) and now.findings[i].is_nested())
   claim result.nested <= result.carried
 
-  // Wherever the basins fall, he never carries more than he picked up.
-  claim result.carried <= indexes.count(i => was_picked_up(i, lifts))
-
-  var carried = 0, left = 0, spilled = 0, nested = 0
-  for i, found in now.findings {
-    if is_carried(i, lifts, now) {
-      carried += 1
-      if found.is_nested() { nested += 1 }
-    } else if found.is_spilled() {
-      spilled += 1
-    } else {
-      left += 1
-    }
-  }
-
-  Tally { carried, left, spilled, nested }
-}
-
-spec fn was_picked_up(index: Int, lifts: Lifts) -> Bool {
-  any mat, lift in lifts {
-    lift.picked_up.findings.get(index) is some(found) and found.is_on(mat)
+  carried = passed_stack(lifts, :near) + passed_stack(lifts, :middle) + passed_stack(lifts, :far)
+  Tally {
+    carried: carried.size,
+    left: now.findings.count(found => found.place is :stacked(_, _)),
+    spilled: now.spilled().size,
+    nested: carried.count(found => found.is_nested()),
   }
 }
 

@@ -1,4 +1,3 @@
-import math { pi }
 import vectors { vec2 }
 import ./basin { Basin, Width, depth }
 
@@ -15,9 +14,10 @@ fn untouched(basins: [Basin], limit: Int) -> Inspection {
   lift(Survey(basins), Survey(basins), limit)
 }
 
-// The figures if every mat had this same lift, and the stall ended as `now`.
-fn Inspection.tally(self, now: Survey? = none) -> Tally {
-  Tally(Map.of(Mat.all, mat => (mat, self)), now else @after)
+// The figures if every mat had this same lift, and he took what he passed.
+fn Inspection.tally(self) -> Tally {
+  lifts = Map.of(Mat.all, mat => (mat, self))
+  Tally(lifts, @after.without(Mat.all.flat_map(mat => load(lifts, mat))))
 }
 
 test "a stack that's exactly at the limit is carried" {
@@ -60,21 +60,28 @@ test "a stack has to keep the basins that he found in it, and those that it had 
     == :carried
 }
 
-test "a basin that drops into a stack after he has passed it is left" {
-  passed = untouched([on(:near, 60), on(:middle, 40)], 300)
-  expect passed.tally(now: Survey([on(:near, 60), on(:near, 40, lift: 1.6)]))
+fn taken(basin: Basin) -> Basin { Basin { ..basin, is_taken: true } }
+
+fn near_only(inspection: Inspection) -> Lifts { Map.of([Mat.near], mat => (mat, inspection)) }
+
+test "a basin that drops onto a mat after he has taken its stack is left" {
+  lifts = near_only(untouched([on(:near, 60), on(:middle, 40)], 300))
+  expect Tally(lifts, Survey([taken(on(:near, 60)), on(:near, 40)]))
     == Tally { carried: 1, left: 1, spilled: 0, nested: 0 }
 }
 
-test "a basin that's knocked off a passed stack, or up above the limit, isn't carried" {
-  passed = untouched([on(:near, 60), on(:near, 40, lift: 1.6)], 200)
-  expect passed.tally() == Tally { carried: 2, left: 0, spilled: 0, nested: 1 }
-  expect passed.tally(now: Survey([on(:near, 60), on(:near, 40, lift: -stall.mat_level)]))
-    == Tally { carried: 1, left: 0, spilled: 1, nested: 0 }
+test "a basin that fell onto a stack during its lift adds nothing to what he takes" {
+  before = Survey([on(:near, 30), on(:middle, 60)])
+  inspection = lift(before, Survey([on(:near, 30), on(:near, 60, lift: 13.2)]), limit: 380)
+  expect inspection.verdict(:near) == :carried and inspection.after.height(:near) == 330
+  expect passed_stack(near_only(inspection), :near) == before.stack(:near)
+  expect inspection.tally().left == 1
+}
 
-  upended = Basin { width: 40, center: vec2(Mat.near.x, stall.mat_level + 21.6), angle: pi / 2.0 }
-  expect passed.tally(now: Survey([on(:near, 60), upended]))
-    == Tally { carried: 1, left: 1, spilled: 0, nested: 0 }
+test "a passed stack's nests are counted as he passed them" {
+  nest = [on(:near, 60), on(:near, 40, lift: 1.6)]
+  expect Tally(near_only(untouched(nest, 200)), Survey(nest.map(taken)))
+    == Tally { carried: 2, left: 0, spilled: 0, nested: 1 }
 }
 
 expect Tally { carried: 2, left: 2, spilled: 1, nested: 1 }.stars(1) == 0

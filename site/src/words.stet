@@ -9,6 +9,7 @@ pub fn commentary(game: Game) -> Text {
     :aiming | :ready => last_toss(game)
     :flying => "Here it comes…"
     :lifting(mat, _) => "The porter tries the {mat.name} stack."
+    :carrying(mat, _) => "The porter takes the {mat.name} stack away."
     :finished => "The stall is closed."
   }
 }
