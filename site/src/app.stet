@@ -21,7 +21,7 @@ view Page() {
       </div>
     </header>
     <div class="stage">
-      <div class="picture">
+      <div id="picture" class="picture">
         <Scene/>
         <p class="commentary" role="status">{words.commentary(session.game)}</p>
       </div>

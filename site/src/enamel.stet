@@ -16,8 +16,14 @@ pub view Enamel(basin: Basin) {
   </g>
 }
 
+// The widest are drawn first, so that they don't hide what they hold.
+pub view Pile(basins: [Basin]) {
+  for basin in basins.sorted_by(basin => -basin.width) key basin.width { <Enamel basin={basin}/> }
+  for basin in basins key basin.width { <Wall basin={basin}/> }
+}
+
 // Just the metal. Drawn over a whole pile, it shows a rim that another basin's glaze would hide.
-pub view Wall(basin: Basin) {
+view Wall(basin: Basin) {
   <g class="size-{basin.width}" transform={placement(basin.center, basin.angle)}>
     <Metal width={basin.width}/>
   </g>

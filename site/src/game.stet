@@ -1,4 +1,5 @@
 // One evening at the stall, from the first toss to the porter's report.
+import ./basin { Basin }
 import ./evening { Day }
 import ./porter
 import ./stall { Mat }
@@ -17,10 +18,6 @@ pub type Phase =
   | finished
 
 pub fn Phase.is_moving(self) -> Bool { self is :flying | :lifting(_, _) | :carrying(_, _) }
-
-pub fn Phase.porter_at(self) -> Mat? {
-  if self is :lifting(mat, _) | :carrying(mat, _) { mat } else { none }
-}
 
 fn Phase.has_porter_come(self) -> Bool { self is :lifting(_, _) | :carrying(_, _) | :finished }
 
@@ -233,6 +230,11 @@ pub fn Game.stack(self, mat: Mat) -> List<Finding> {
 
 // That stack's height, in millimeters.
 pub fn Game.height(self, mat: Mat) -> Int { height_of(@stack(mat)) }
+
+// The basins that he took from this mat, as they lay on it.
+pub fn Game.carried(self, mat: Mat) -> List<Basin> {
+  load(@lifts, mat).map(i => @world.bodies[i].basin)
+}
 
 // What's on a mat whose stack has been carried away. He lifts no mat twice, so it stays there.
 pub fn Game.left_behind(self, mat: Mat) -> List<Finding> {

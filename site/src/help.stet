@@ -43,7 +43,7 @@ pub view Help() {
         </li>
         <li>
           <b>"Carry. "</b>
-          "The porter rocks each stack, and takes it if nothing slides off and it's no taller than the dashed line."
+          "The porter rocks each stack, and takes it away if nothing slides off and it's no taller than the dashed line."
         </li>
       </ul>
       <shortcuts.Sheet commands={keys.commands}/>

@@ -2,7 +2,9 @@
 import vectors { vec2 }
 import ./basin { Basin, Point, heading }
 import ./enamel { svg_point }
-import ./stall { Mat, mat_level, mat_width }
+import ./game { Phase }
+import ./porter
+import ./stall { mat_level, mat_width }
 import ./world { Hold }
 
 const shoulder: Point = vec2(23.0, 98.0)
@@ -49,9 +51,14 @@ pub view Helper(held: Basin?, is_tossing: Bool) {
 }
 
 // He stands behind the mat that he's trying. His position eases in CSS, which is how he walks.
-pub view Porter(at: Mat?, hold: Hold?) {
-  live x = at?.x else wings
-  live center = vec2(0.0, hold?.center.y else mat_level)
+pub view Porter(phase: Phase, hold: Hold?) {
+  live x = if phase is :lifting(mat, _) | :carrying(mat, _) { mat.x } else { wings }
+  live level = match phase {
+    :carrying(_, ticks) => porter.board_level(ticks)
+    else => hold?.center.y else mat_level
+  }
+
+  live center = vec2(0.0, @level)
   live reach = heading(hold?.angle else 0.0) * (mat_width / 2.0 - 2.0)
 
   <g class="porter" style.translate="{@x}px">

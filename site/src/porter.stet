@@ -1,8 +1,8 @@
-// How the porter moves a mat when he tries a stack.
+// How the porter moves a mat when he tries a stack, and how he carries a passed stack away.
 import math { pi, tau }
 import vectors { vec2 }
 import ./solver { tick_seconds, ticks_a_second }
-import ./stall { Mat }
+import ./stall { Mat, mat_level, shelf_level }
 import ./world { Hold }
 
 // He walks up, raises the mat, rocks it and lowers it. These are the seconds at which each ends.
@@ -13,7 +13,9 @@ const lowered = 3.3
 
 pub const lift_ticks = ticks_a_second * 34 / 10
 
-// How long he takes to put a passed stack away.
+// He raises a passed stack to its shelf in this many seconds, and then lets go of it.
+const shelved = 1.0
+
 pub const carry_ticks = ticks_a_second * 12 / 10
 
 const lift_height = 34.0
@@ -30,6 +32,12 @@ pub fn hold(mat: Mat, ticks: Int) -> Hold {
     velocity: vec2(0.0, (rise(next) - rise(now)) / tick_seconds),
     spin: (tilt(next) - tilt(now)) / tick_seconds,
   }
+}
+
+// The height of the board under a passed stack, so many ticks after he took it off its mat.
+pub fn board_level(ticks: Int) -> F64 {
+  part = eased(progress(F64(ticks) * tick_seconds, 0.0, shelved))
+  mat_level + part * (shelf_level - mat_level)
 }
 
 fn rise(seconds: F64) -> F64 {

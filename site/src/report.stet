@@ -7,6 +7,9 @@ import ./verdict { Stars, Tally }
 pub view Report(tally: Tally, stars: Stars) {
   live day = session.game.day
 
+  // On a small screen, focusing the button below scrolls the carried stacks out of sight.
+  task keep_picture_in_sight { Window.scroll_into_view("picture") }
+
   <section class="report" aria-label="The porter's report">
     <StarRow stars={stars}/>
     <h2>{headline(stars)}</h2>

@@ -1,11 +1,12 @@
 // The picture of the stall.
 import vectors { vec2 }
 import ./basin { Point }
-import ./enamel { Enamel, Sheen, Wall, placement }
+import ./enamel { Enamel, Pile, Sheen, placement }
 import ./guide { Guide, Handles }
 import ./people { Helper, Porter }
 import ./scenery { Backdrop }
 import ./session
+import ./shelves { Shelf }
 import ./stall { Mat, mat_level, mat_width }
 import ./toss
 import ./world { Hold }
@@ -38,21 +39,15 @@ pub view Scene() {
   >
     <defs><Sheen/></defs>
     <Backdrop is_dusk={session.game.day.is_dusk}/>
-    <Porter at={session.game.phase.porter_at()} hold={@hold}/>
+    <Porter phase={session.game.phase} hold={@hold}/>
     <Helper held={session.game.in_hand()?.in_hand()} is_tossing={session.game.phase == :flying}/>
     for mat in Mat.all {
       <Stool x={mat.x}/>
-      if @hold?.mat != mat and session.game.verdict(mat) != :carried { <Gauge mat={mat}/> }
+      if @hold?.mat != mat { <Gauge mat={mat}/> }
       <StrawMat mat={mat} hold={@hold}/>
     }
-
-    // The widest are drawn first, so that they don't hide what they hold.
-    <g class="tossed">
-      for basin in @basins.sorted_by(basin => -basin.width) key basin.width {
-        <Enamel basin={basin}/>
-      }
-      for basin in @basins key basin.width { <Wall basin={basin}/> }
-    </g>
+    for mat in Mat.all { <Shelf mat={mat}/> }
+    <g class="tossed"><Pile basins={@basins}/></g>
     if session.game.in_hand() is some(pick) {
       <Guide flight={toss.flight(pick, session.aim, @basins)} is_dusk={session.game.day.is_dusk}/>
       <g class="in-hand" key={pick.width}><Enamel basin={pick.in_hand()}/></g>
@@ -73,7 +68,8 @@ view Stool(x: F64) {
 // A dashed line at the porter's limit, and a rod that's as tall as the stack was when it settled.
 view Gauge(mat: Mat) {
   live limit = F64(session.game.day.limit) / 10.0
-  live measured = F64(session.game.survey.height(mat)) / 10.0
+  live is_gone = session.game.verdict(mat) == :carried
+  live measured = if @is_gone { 0.0 } else { F64(session.game.height(mat)) / 10.0 }
 
   <g
     class="gauge gauge-{mat.name}"

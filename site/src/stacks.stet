@@ -39,15 +39,15 @@ view StackCard(mat: Mat) {
       <p class="height" class.over={@height > session.game.day.limit}>{centimeters(@height)}</p>
     }
     <Chips findings={session.game.stack(mat)} when_empty="Empty"/>
+    if session.game.verdict(mat) is some(verdict) and verdict != :empty {
+      <p class="verdict" class.passed={verdict == :carried}>{verdict_words(verdict)}</p>
+    }
     if not @left.is_empty() {
       <ul class="left-behind">
         for found in @left key found.width {
           <li class="size-{found.width}"><b>"{found.width}"</b><small>" left"</small></li>
         }
       </ul>
-    }
-    if session.game.verdict(mat) is some(verdict) and verdict != :empty {
-      <p class="verdict" class.passed={verdict == :carried}>{verdict_words(verdict)}</p>
     }
   </section>
 }

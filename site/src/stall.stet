@@ -14,6 +14,9 @@ pub const mat_width = 80.0
 // it drops in front of the stool's legs.
 pub const mat_level = 58.0
 
+// The height at which a stack that's been carried away hangs, over its mat.
+pub const shelf_level = 176.0
+
 // Where a basin leaves the helper's hands.
 pub const hand: Point = vec2(62.0, 124.0)
 
