@@ -2,6 +2,7 @@ import random
 import ./basin { Basin, depth }
 import ./gaps
 import ./solver { ticks_a_second }
+import ./spears { is_speared }
 import ./support
 
 fn Game.settle(edit self) {
@@ -133,6 +134,34 @@ test "a stack that's all knocked off its mat before its turn has fallen apart, u
   game = played(:monday, [175, 187, 203, 217, 236].map(reach => Aim(reach, 190, 0)))
   expect not game.before_porter.stack(:middle).is_empty() and not game.lifts.has(:middle)
   expect game.verdict(:middle) == :fell_apart and game.verdict(:far) == :empty
+}
+
+test "a lid that slides over the end of its mat in a lift doesn't sink through it" {
+  var game = tossed(:thursday, [
+    Aim(158, 190, -30), Aim(248, 190, 80), Aim(151, 190, -150), Aim(357, 190, 5),
+    Aim(257, 190, -105), Aim(146, 190, 165), Aim(354, 190, 55),
+  ])
+  expect game.height(:near) == 274
+  game.call_porter()
+  game.settle()
+
+  // It has slid until it's hooked over the mat's end, and is low enough that way.
+  expect not is_speared(game.world.basins()[5]) and widths(game.stack(:near)) == [40, 28, 68]
+  expect game.verdict(:middle) == :carried and game.verdict(:far) == :carried
+}
+
+test "a basin that bounces up from below a mat's end isn't left hanging on it" {
+  game = tossed(:wednesday, [
+    Aim(139, 181, -180), Aim(186, 143, 45), Aim(170, 182, -130), Aim(288, 173, 170),
+  ])
+  expect not game.world.basins().any(is_speared)
+  expect widths(game.survey.spilled()) == [60, 68]
+}
+
+test "a well-placed lid holds" {
+  game = played(:thursday, aims([0, 1, 0, 2, 1, 0, 2], [-25, 80, -165, 0, -110, 165, 40]))
+  expect game.stack(:near)[2].is_lid() and game.height(:near) == 216
+  expect game.tally()?.carried == 7 and game.stars() == 3
 }
 
 fn wild_game(seed: Int) -> Game {

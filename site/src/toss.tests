@@ -1,3 +1,4 @@
+import ./spears { is_speared }
 import ./world { World }
 
 test "an arc peaks at the height that was chosen, and comes down where it was aimed" (aim: Aim) {
@@ -61,21 +62,6 @@ fn landed(tosses: [(Pick, Aim)]) -> List<Basin> {
   }
 
   world.basins()
-}
-
-// Whether a wall passes from above a mat to below it, between the mat's ends. A basin whose center
-// is below the mats is in front of them.
-fn is_speared(basin: Basin) -> Bool {
-  if basin.center.y < Mat.near.center().y { return false }
-  corners = basin.outline()
-  for i in 1..corners.size {
-    (from, to) = (corners[i - 1], corners[i])
-    part = (Mat.near.center().y - from.y) / (to.y - from.y)
-    x = from.x + part * (to.x - from.x)
-    if 0.0 < part < 1.0 and Mat.all.any(mat => mat.distance(x) < 39.0) { return true }
-  }
-
-  false
 }
 
 test "a basin that hits the end of a mat from the side isn't left hanging with the mat through it" {
