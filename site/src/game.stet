@@ -3,6 +3,7 @@ import ./basin { Basin }
 import ./evening { Day }
 import ./porter
 import ./stall { Mat }
+import ./support
 import ./survey { Finding, Survey, height_of }
 import ./toss { Aim, Pick }
 import ./verdict { Inspection, Lifts, Stars, Tally, Verdict, load, passed_stack }
@@ -50,6 +51,10 @@ pub type Game {
   claim every i, found in @survey.findings { found.is_taken() == @world.bodies[i].basin.is_taken }
   claim every i, body in @world.bodies {
     Mat.all.count(mat => load(@lifts, mat).has(i)) == if body.basin.is_taken { 1 } else { 0 }
+  }
+  // He never carries off a basin that had a mat through it.
+  claim every body in @world.bodies {
+    if body.basin.is_taken { not support.is_pierced(body.basin) }
   }
   // Each stack is compared with the stall as he found it, and held to the evening's limit.
   claim every _, lift in @lifts { lift.before == @before_porter and lift.limit == @day.limit }

@@ -3,7 +3,6 @@ import ./basin { Basin, depth }
 import ./gaps
 import ./solver { ticks_a_second }
 import ./spears { is_speared }
-import ./support
 
 fn Game.settle(edit self) {
   for _ in 0..60 * ticks_a_second {

@@ -1,24 +1,35 @@
 import ./basin { Basin, Width }
+import ./gaps
+import ./spears { is_speared }
 import ./stall { mat_width }
 import ./survey { Survey }
 import ./world { Body, World }
 
-// Drops the basins on the middle mat, each with its distance from the center and its angle.
-fn pile(drops: [(Width, F64, F64)]) -> World {
+// Drops the basins over the middle mat, each with its distance from the center and its angle.
+fn dropped(drops: [(Width, F64, F64)]) -> World {
   var world = World()
   for (width, aside, angle) in drops {
     world.add(Body { basin: Basin { width, center: vec2(Mat.middle.x + aside, 115.0), angle } })
     while not world.is_settled() { _ = world.tick() }
   }
 
+  world
+}
+
+fn pile(drops: [(Width, F64, F64)]) -> World {
+  world = dropped(drops)
   expect Survey(world.basins()).stack(:middle).size == drops.size
   world
 }
 
-fn left_after_lift(take world: World) -> List<Int> {
+fn after_lift(take world: World) -> List<Basin> {
   for ticks in 0..lift_ticks { _ = world.tick(hold: hold(:middle, ticks)) }
   while not world.is_settled() { _ = world.tick() }
-  Survey(world.basins()).stack(:middle).map(found => Int(found.width))
+  world.basins()
+}
+
+fn left_after_lift(take world: World) -> List<Int> {
+  Survey(after_lift(world)).stack(:middle).map(found => Int(found.width))
 }
 
 test "he puts the mat back where it was" {
@@ -58,4 +69,24 @@ test "a basin or a nest that stands wholly on its mat stays there, wherever that
   }
 
   expect left_after_lift(pile(drops)) == drops.map(drop => Int(drop.0))
+}
+
+// A basin near the middle of the mat, and a wider one that's dropped anywhere from mat to mat.
+data Pair {
+  under: Int where 24 <= it <= 48,
+  under_aside: Int where -15 <= it <= 15,
+  over: Int where 52 <= it <= 68,
+  over_aside: Int where -60 <= it <= 60,
+}
+
+test "no lift leaves a mat through a basin, or one basin through another" (pair: Pair) {
+  set_time_limit(3m)
+  for angle in [0.0, pi] {
+    basins = after_lift(dropped([
+      (pair.under, F64(pair.under_aside), 0.0),
+      (pair.over, F64(pair.over_aside), angle),
+    ]))
+    expect not basins.any(is_speared)
+      and not gaps.do_cross(basins[0].outline(), basins[1].outline())
+  }
 }

@@ -88,6 +88,11 @@ pub fn is_unstackable(basin: Basin) -> Bool { basin.is_taken or has_fallen(basin
 // Its center is below the mats, so it's on the ground or on other fallen basins.
 pub fn has_fallen(basin: Basin) -> Bool { basin.center.y < stall.mat_level }
 
+// A mat, as it lies on its stool, passes through the basin's wall.
+pub fn is_pierced(basin: Basin) -> Bool {
+  Mat.all.any(mat => gaps.do_cross(basin.outline(), mat.outline()))
+}
+
 pub fn lies_on(basin: Basin, mat: Mat) -> Bool { gaps.rests_on(basin.outline(), mat.outline()) }
 
 // A basin that bridges two mats belongs to the one that's nearer its center.

@@ -2,7 +2,7 @@
 // each is in, what part it plays there, and how high it reaches.
 import ./basin { Basin, Width }
 import ./stall { Mat }
-import ./support { find_stacks, has_fallen, lies_on, mat_beneath, rests_on, sits_on }
+import ./support { find_stacks, has_fallen, is_pierced, lies_on, mat_beneath, rests_on, sits_on }
 
 // `host` is a position in the list of basins.
 pub type Role = base | nested(host: Int) | lid | perched
@@ -83,6 +83,11 @@ pub fn Survey.new(basins: [Basin]) -> Survey {
         if mat_beneath(basins[i]) is some(mat) { found.is_on(mat) }
       }
     }
+  }
+
+  // No stack is measured with a mat through one of its basins.
+  claim every i, found in result.findings {
+    if found.place is :stacked(_, _) { not is_pierced(basins[i]) }
   }
 
   // So all that `find_stacks` claims is true of the survey's stacks.
