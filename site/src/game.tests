@@ -125,8 +125,8 @@ test "a basin that tumbles onto a mat while the porter has it isn't carried with
   expect lift.picked_up.stack(:middle).size == 3 and lift.after.stack(:middle).size == 4
   expect game.verdict(:middle) == :carried and game.verdict(:far) == :fell_apart
   expect lift.picked_up.findings[5].is_on(:far) and lift.after.findings[5].is_nested()
-  expect widths(game.stack(:middle)) == [64, 68, 52] and not game.world.basins()[5].is_taken
-  expect game.tally() == Tally { carried: 3, left: 0, spilled: 5, nested: 0 } and game.stars() == 0
+  expect widths(game.stack(:middle)) == [64, 68, 52] and widths(game.left_behind(:middle)) == [48]
+  expect game.tally() == Tally { carried: 3, left: 1, spilled: 4, nested: 0 } and game.stars() == 0
 }
 
 test "a stack that's all knocked off its mat before its turn has fallen apart, unlifted" {
@@ -175,23 +175,53 @@ fn wild_game(seed: Int) -> Game {
   )
 }
 
+fn expect_apart(basins: [Basin]) {
+  for i, basin in basins {
+    for other in basins[..i] {
+      if other.is_taken != basin.is_taken { continue }
+      expect gaps.between(basin.outline(), other.outline(), 0.0).all(gap => gap.size > -0.2)
+      expect not gaps.do_cross(basin.outline(), other.outline())
+    }
+  }
+}
+
 // In the named games, the porter once crushed a basin between two mats and sent it flying.
 test "wild tosses all come to rest, apart, in sight and as tall as the survey says" {
   set_time_limit(3m)
   for seed in [1, 2, 3, 4, 144, 299, 379, 827, 1629] {
     game = wild_game(seed)
     basins = game.world.basins()
-    expect game.tally()?.total() == 12
+    expect game.tally()?.total() == 12 and not basins.any(is_speared)
+    expect_apart(basins)
     for i, basin in basins {
       expect basin.outline().all(corner => corner.y > 0.5) and basin.center.x.abs() < 700.0
-      for other in basins[..i] {
-        expect gaps.between(basin.outline(), other.outline(), 0.0).all(gap => gap.size > -0.2)
-        expect not gaps.do_cross(basin.outline(), other.outline())
-      }
-
       expect F64(game.survey.findings[i].top).is_near(plain_top(basin), 0.51)
     }
   }
+}
+
+test "a mat that's lowered onto basins gives way, and doesn't crush one through another" {
+  game = played(:monday, [
+    Aim(195, 202, 7), Aim(213, 193, 22), Aim(205, 201, 4), Aim(168, 184, 24), Aim(193, 176, 2),
+  ])
+  expect_apart(game.world.basins())
+  expect not game.world.basins().any(is_speared)
+}
+
+test "a basin that's jammed between two mats isn't shot through its neighbor by a knock" {
+  game = played(:wednesday, [
+    Aim(212, 195, 1), Aim(238, 204, -179), Aim(211, 179, 56), Aim(176, 181, -69),
+    Aim(250, 185, 70), Aim(224, 182, -119), Aim(167, 192, 13), Aim(189, 188, 145),
+  ])
+  expect_apart(game.world.basins())
+}
+
+test "a basin that leans on the end of a raised mat comes down with it, and isn't run through" {
+  game = played(:monday, [
+    Aim(146, 147, -345), Aim(387, 161, 300), Aim(182, 183, 315), Aim(380, 176, 275),
+    Aim(279, 150, -180),
+  ])
+  expect not is_speared(game.world.basins()[2]) and not game.survey.findings[2].is_spilled()
 }
 
 // Tosses that are aimed between two mats, where they wedge and bridge.

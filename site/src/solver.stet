@@ -49,9 +49,14 @@ pub data Surface { friction: F64, bounce: F64 }
 // An impulse, in the parts along a gap's normal and across it.
 pub data Push { apart: F64 = 0.0, sideways: F64 = 0.0 }
 
+pub fn Push.at_most(self, limit: F64) -> Push {
+  if @apart > limit { Push { apart: limit, sideways: @sideways * limit / @apart } } else { self }
+}
+
 // `first` and `second` are positions in the list of movers. `push` starts as the last tick's
-// answer, which is what lets a pile stand still.
-pub data Contact { first: Int, second: Int, gap: Gap, surface: Surface, push: Push }
+// answer, which is what lets a pile stand still. It gives way if it would have to push harder than
+// `strength`.
+pub data Contact { first: Int, second: Int, gap: Gap, surface: Surface, push: Push, strength: F64 }
 
 // The speed at which the two are about to hit each other, or 0 if they won't in this tick.
 pub fn Contact.impact(self, movers: [Mover]) -> F64 {
@@ -88,7 +93,7 @@ fn Contact.least_parting_speed(self, movers: [Mover]) -> F64 {
 
 fn Contact.keep_apart(edit self, edit movers: [Mover], target: F64) {
   shortfall = target - @relative_velocity(movers).dot(@gap.normal)
-  apart = max(@push.apart + shortfall / @give(movers, @gap.normal), 0.0)
+  apart = (@push.apart + shortfall / @give(movers, @gap.normal)).clamp(0.0, @strength)
   @apply(edit movers, Push { apart: apart - @push.apart })
   @push.apart = apart
 }

@@ -12,6 +12,14 @@ const enamel = Surface { friction: 0.17, bounce: 0.25 }
 const straw = Surface { friction: 0.8, bounce: 0.1 }
 const cobbles = Surface { friction: 0.6, bounce: 0.35 }
 
+// In a lift, a mat gives way if it has to push sideways or down harder than this, or else the
+// porter could crush one basin through another. The widest basin weighs about 175 in these units.
+const straw_strength = 2000.0
+
+// A basin that's jammed between two mats would be pushed harder with every tick, until a knock shot
+// it through its neighbors. No pile weighs this much.
+const tightest_jam = 10_000.0
+
 // The part of its speed that a rattling basin loses in a second.
 const rattle_loss = 8.0
 
@@ -144,9 +152,11 @@ data Solid {
   is_taken: Bool = false,
 }
 
-// For a mat. It's judged along the mat's own slope, since the porter tilts it.
-fn Solid.is_above(self, point: Point) -> Bool {
-  (@outline[1] - @outline[0]).cross(point - @mover.center) < 0.0
+// A basin that has dropped below the mats passes in front of them. So does one that a mat has gone
+// through, which is how it slips off.
+fn Solid.is_in_front_of_mats(self, solids: [Solid]) -> Bool {
+  @mover.center.y < Mat.near.center().y
+    or solids.any(other => other.is_mat and gaps.do_cross(@outline, other.outline))
 }
 
 // The mover has this tick's gravity already.
@@ -200,6 +210,7 @@ fn Hold.solid(self) -> Solid {
 fn World.find_contacts(self, solids: [Solid], is_lifting: Bool) -> List<Contact> {
   var contacts = List<Contact>()
   for first, body in @bodies {
+    is_in_front = solids[first].is_in_front_of_mats(solids)
     for second in first + 1..solids.size {
       (one, other) = (solids[first], solids[second])
       if one.is_taken or other.is_taken { continue }
@@ -209,16 +220,13 @@ fn World.find_contacts(self, solids: [Solid], is_lifting: Bool) -> List<Contact>
         continue
       }
 
-      // A basin that has dropped below a mat passes in front of it.
-      if other.is_mat and other.is_above(one.mover.center) { continue }
-
-      // During a lift a mat only pushes up, or else the porter could crush a basin against the next
-      // one. That can leave a mat through a basin's wall, where it mustn't push from both sides.
-      only_pushes_up = other.is_mat and (is_lifting or gaps.do_cross(one.outline, other.outline))
+      if other.is_mat and is_in_front { continue }
       for gap in gaps.between(one.outline, other.outline, within) {
-        if only_pushes_up and gap.normal.y < 0.2 { continue }
-        push = @pushes.get((first, second, gap.id)) else Push {}
-        contacts.push(Contact { first, second, gap, surface: other.surface, push })
+        last_push = @pushes.get((first, second, gap.id)) else Push {}
+        push = if other.is_mat { last_push.at_most(tightest_jam) } else { last_push }
+        can_crush = other.is_mat and is_lifting and gap.normal.y < 0.2
+        strength = if can_crush { straw_strength } else { F64.infinity() }
+        contacts.push(Contact { first, second, gap, surface: other.surface, push, strength })
       }
     }
   }
