@@ -224,6 +224,15 @@ test "a basin that leans on the end of a raised mat comes down with it, and isn'
   expect not is_speared(game.world.basins()[2]) and not game.survey.findings[2].is_spilled()
 }
 
+test "a basin that a mat goes through is spilled, even if it stays hooked on a stack" {
+  game = played(:thursday, [
+    Aim(249, 171, 0), Aim(192, 180, 81), Aim(189, 199, -137), Aim(231, 199, -28),
+    Aim(173, 191, -130), Aim(196, 187, -26), Aim(185, 189, 63),
+  ])
+  expect is_speared(game.world.basins()[5]) and game.survey.findings[5].is_spilled()
+  expect_apart(game.world.basins())
+}
+
 // Tosses that are aimed between two mats, where they wedge and bridge.
 fn crowding_aim(pick: Pick, edit rng: random.Rng) -> Aim {
   Aim(rng.between(160, 250), rng.between(170, 205), rng.between(-30, 30) - pick.tilt * 100 / 112)
@@ -241,7 +250,7 @@ test "in crowded games, even a tangled basin that lies on two stacks is in the n
       basins = game.world.basins()
       placings = support.find_stacks(basins)
       for i, basin in basins {
-        if support.has_fallen(basin) or support.mat_beneath(basin) is not none { continue }
+        if support.is_unstackable(basin) or support.mat_beneath(basin) is not none { continue }
         var beneath = Set<Mat>()
         for j, lower in basins {
           if placings[j].mat is some(mat) and support.rests_on(basin, lower) { beneath.add(mat) }

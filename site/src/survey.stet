@@ -74,10 +74,11 @@ pub fn Survey.new(basins: [Basin]) -> Survey {
         and not found.is_lid())
   }
 
-  // A basin that has fallen is never in a stack, and any other that rests on a mat is in its stack.
+  // A basin that has fallen, or has a mat through it, is spilled. Any other that rests on a mat is
+  // in its stack.
   claim every i, found in result.findings {
     if not found.is_taken() {
-      if has_fallen(basins[i]) {
+      if has_fallen(basins[i]) or is_pierced(basins[i]) {
         found.is_spilled()
       } else {
         if mat_beneath(basins[i]) is some(mat) { found.is_on(mat) }

@@ -1,6 +1,7 @@
 import math { pi }
 import vectors { vec2 }
 import ./basin { depth, thickness }
+import ./spears { is_speared }
 
 // An upright basin whose underside is `lift` above the mats.
 fn upright(width: Width, x: F64, lift: F64) -> Basin {
@@ -201,4 +202,13 @@ test "a basin that has been taken holds nothing up, and neither props nor hosts 
   expect places([host, propped, Basin { ..prop, is_taken: true }])
     == [:stacked(:middle, :base), :stacked(:middle, :nested(0)), :taken]
   expect places([Basin { ..host, is_taken: true }, propped]) == [:taken, :spilled]
+}
+
+test "a basin with a mat through its wall is spilled, even if a stack holds it up" {
+  // The lid is lowered until it lies on the 40, by when its left wall is through the mat.
+  under = upright(40, middle - 5.0, 0.0)
+  var lid = posed(68, middle - 8.0, 100.0, 205.0)
+  while not rests_on(lid, under) { lid.center.y -= 0.1 }
+  expect is_speared(lid) and places([under, lid]) == [:stacked(:middle, :base), :spilled]
+  expect Survey([under, lid]).height(:middle) == 154
 }
