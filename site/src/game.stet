@@ -58,7 +58,9 @@ pub type Game {
   }
   // Each stack is compared with the stall as he found it, and held to the evening's limit.
   claim every _, lift in @lifts { lift.before == @before_porter and lift.limit == @day.limit }
-  claim if @phase is :lifting(_, 0) { @survey == Survey(@world.basins()) }
+  claim every _, lift in @lifts { lift.picked_up.findings.size == @order.size }
+  // Whatever leaned on the last stack has settled before he lifts the next.
+  claim if @phase is :lifting(_, 0) { @world.is_settled() and @survey == Survey(@world.basins()) }
   claim every pub method { remembers_arrival(old self, self) }
   claim every pub method {
     lifts_in_full(old self, self) and judges_when_set_down(old self, self)
@@ -109,8 +111,8 @@ spec fn judges_when_set_down(was: Game, now: Game) -> Bool {
         and lifted == mat
         and ticks >= porter.lift_ticks
         and lift.picked_up == was.survey
-        and ticked(was.world, none).is_settled()
-        and lift.after == Survey(ticked(was.world, none).basins()))
+        and ticked(was.world, was.hold()).is_settled()
+        and lift.after == Survey(ticked(was.world, was.hold()).basins()))
   }
 }
 
@@ -158,7 +160,8 @@ pub fn Game.tick(edit self) -> Knock? {
   // Until a lift is over, the physics moves that stack's mat as the porter does.
   claim if old @phase is :lifting(mat, ticks) and ticks < porter.lift_ticks {
     @phase == :lifting(mat, ticks + 1)
-      and identical(@world, ticked(old @world, porter.hold(mat, ticks)))
+      and identical((old self).hold(), porter.hold(mat, ticks))
+      and identical(@world, ticked(old @world, (old self).hold()))
   }
 
   if not @phase.is_moving() { return none }
@@ -258,7 +261,9 @@ pub fn Game.tally(self) -> Tally? {
       and tally.nested == @nests_passed(:near) + @nests_passed(:middle) + @nests_passed(:far)
   }
 
-  if @phase == :finished { Tally(@lifts, @survey) } else { none }
+  if @phase != :finished { return none }
+  proof verdict.the_tally_counts_every_basin(@lifts, @survey)
+  Tally(@lifts, @survey)
 }
 
 spec fn Game.passed(self, mat: Mat) -> [Finding] {

@@ -83,7 +83,9 @@ pub fn sits_on(upper: Basin, lower: Basin) -> Bool {
 }
 
 // Such a basin is in no mat's stack, whatever it rests on.
-pub fn is_unstackable(basin: Basin) -> Bool { basin.is_taken or has_fallen(basin) or is_pierced(basin) }
+pub fn is_unstackable(basin: Basin) -> Bool {
+  basin.is_taken or has_fallen(basin) or is_pierced(basin)
+}
 
 // Its center is below the mats, so it's on the ground or on other fallen basins.
 pub fn has_fallen(basin: Basin) -> Bool { basin.center.y < stall.mat_level }

@@ -124,6 +124,11 @@ pub fn Survey.stack(self, mat: Mat) -> List<Finding> { @findings.filter(found =>
 
 // Where a stack's basins come in the list.
 pub fn Survey.positions(self, mat: Mat) -> List<Int> {
+  claim result == range_list(0, @findings.size).filter(i => @findings[i].is_on(mat))
+  claim every i: Int {
+    result.has(i) == (@findings.get(i) is some(found) and found.is_on(mat))
+  }
+
   var positions = List<Int>()
   for i, found in @findings {
     if found.is_on(mat) { positions.push(i) }
@@ -134,6 +139,11 @@ pub fn Survey.positions(self, mat: Mat) -> List<Int> {
 
 // The survey at the moment when these basins are taken, before the others have moved.
 pub fn Survey.without(self, indexes: [Int]) -> Survey {
+  claim result.findings.size == @findings.size
+  claim every i, found in @findings {
+    result.findings[i] == if indexes.has(i) { Finding { ..found, place: :taken } } else { found }
+  }
+
   var findings = copy @findings
   for i in 0..findings.size {
     if indexes.has(i) { findings[i].place = :taken }

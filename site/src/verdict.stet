@@ -71,6 +71,14 @@ pub fn load(lifts: Lifts, mat: Mat) -> List<Int> {
 
 // Those basins as they lay when he passed them.
 pub fn passed_stack(lifts: Lifts, mat: Mat) -> List<Finding> {
+  claim result.size == load(lifts, mat).size
+  claim every at, i in load(lifts, mat) {
+    lifts.get(mat) is some(lift)
+      and lift.after.findings.get(i) == result[at]
+      and result[at].is_on(mat)
+      and result[at].top <= lift.limit
+  }
+
   lift = lifts.get(mat) else return []
   load(lifts, mat).map(i => lift.after.findings[i])
 }
@@ -81,15 +89,54 @@ pub data Tally { carried: Size, left: Size, spilled: Size, nested: Size }
 pub fn Tally.total(self) -> Int { @carried + @left + @spilled }
 
 pub fn Tally.new(lifts: Lifts, now: Survey) -> Tally {
+  claim result.carried
+    == load(lifts, :near).size + load(lifts, :middle).size + load(lifts, :far).size
+  claim result.left == now.stack(:near).size + now.stack(:middle).size + now.stack(:far).size
+  claim result.spilled == now.spilled().size
   claim result.nested <= result.carried
 
   carried = passed_stack(lifts, :near) + passed_stack(lifts, :middle) + passed_stack(lifts, :far)
   Tally {
     carried: carried.size,
-    left: now.findings.count(found => found.place is :stacked(_, _)),
+    left: Mat.all.sum(mat => now.stack(mat).size),
     spilled: now.spilled().size,
     nested: carried.count(found => found.is_nested()),
   }
+}
+
+// Each basin that has been taken is in just one load, and no other is in any.
+pub spec fn are_all_loaded(lifts: Lifts, now: Survey) -> Bool {
+  every i, found in now.findings {
+    Mat.all.count(mat => load(lifts, mat).has(i)) == if found.is_taken() { 1 } else { 0 }
+  }
+}
+
+pub proof fn the_tally_counts_every_basin(lifts: Lifts, now: Survey) {
+  require are_all_loaded(lifts, now)
+  require every _, lift in lifts { lift.picked_up.findings.size == now.findings.size }
+
+  claim Tally(lifts, now).total() == now.findings.size
+
+  survey.every_basin_is_counted_once(now)
+  loads_add_up(lifts, now, now.findings.size)
+  prove every mat: Mat {
+    load(lifts, mat).size == loaded_among(lifts, mat, now.findings.size)
+  }
+}
+
+spec fn loaded_among(lifts: Lifts, mat: Mat, first: Int) -> Int {
+  range_list(0, first).count(i => load(lifts, mat).has(i))
+}
+
+proof fn loads_add_up(lifts: Lifts, now: Survey, first: Int) {
+  require are_all_loaded(lifts, now) and 0 <= first <= now.findings.size
+
+  claim now.findings[..first].count(found => found.is_taken())
+    == loaded_among(lifts, :near, first)
+      + loaded_among(lifts, :middle, first)
+      + loaded_among(lifts, :far, first)
+
+  if first > 0 { loads_add_up(lifts, now, first - 1) }
 }
 
 pub type Stars = Int where 0 <= it <= 3
