@@ -14,8 +14,9 @@ pub fn wait_for_turn(tab: BrowserTab) {
 }
 
 // Tosses the basin in hand with the sliders, and waits for it to settle.
-pub fn toss_at(tab: BrowserTab, reach: Int, spin: Int = 0) {
+pub fn toss_at(tab: BrowserTab, reach: Int, spin: Int = 0, arc: Int? = none) {
   tab.type("Reach", "{reach}")
+  if arc is some(height) { tab.type("Arc", "{height}") }
   tab.type("Spin", "{spin}")
   tab.click("Toss")
   wait_for_turn(tab)

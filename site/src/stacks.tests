@@ -58,3 +58,13 @@ test "a big basin that's flipped over a smaller one is a lid" {
   expect said(tab) == ["The 68 makes a lid."]
   expect tab.texts(css(".on-near li")) == ["44", "68 lid"]
 }
+
+test "a basin that a mat's end goes through is said to be spilled" {
+  tab = open_stall()
+  tab.click("Wednesday, 0 stars")
+  for (reach, arc, spin) in [(139, 181, -180), (186, 143, 45), (170, 182, -130), (288, 173, 170)] {
+    toss_at(tab, reach, spin, arc: arc)
+  }
+
+  expect said(tab) == ["The 68 is spilled."] and tab.texts(css(".on-far li")) == ["Empty"]
+}
