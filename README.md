@@ -16,29 +16,18 @@ tried only in Chromium. It needs Node 22.15 or later to run or test.
     stet prove          # proves the claims
     stet release        # writes the site to site/dist
 
-## Open questions
-
-The brief doesn't settle these. The rates are from 10,000 deliberately rough random games.
-
-1. **Should the porter take a stack away once he has passed it?** He leaves it on its mat, where the
-   next lift can disturb it. So "It holds!" can stand beside a height that's now over the limit (3%
-   of games), and a passed stack can lose a basin, and the stars for it (0.5%).
-2. **Should a basin keep its nest when a narrower one is hooked over its rim?** It loses it now,
-   though it may lie flat in its host (up to 6%). The alternative is to count only props that are
-   lower.
-3. **May a lift leave a basin hanging with a mat's end through its wall?** During a lift the mats
-   only push up, so it can (3%), and such a stack is sometimes passed (0.4%). With solid mats, he
-   crushes basins into each other.
-4. **Should an unfinished evening be kept?** A reload, Start over or another evening's button ends
-   it without asking, and Sunday's deal can't be had again. Only the stars are saved.
-
 ## The rules
 
 - A basin is **nested** only when it rests inside a wider one, the same way up.
-- Every basin that has landed is in exactly one **stack**, or is **spilled**.
+- Every basin that has landed is in exactly one **stack**, on a mat or carried away, or is
+  **spilled**. No stack is measured or passed with a mat through one of its basins.
 - A stack's **height** is that of its highest point as the shapes settled, to the millimeter.
-- The porter lifts and rocks each stack. He **carries** it if it holds and is within the evening's
-  limit. It holds if no basin leaves the mat, or slides down to become a bottom basin.
+- The porter lifts and rocks each stack. He **passes** it if it holds and is within the evening's
+  limit. It holds if no basin leaves the mat, or slides down to become a bottom basin. Any other
+  stack stays on its mat.
+- He **carries** a passed stack away, and hangs it on a board from the awning. Whatever leaned on it
+  settles before his next lift, or his report. From then on nothing changes its basins, nests or
+  height, or what it adds to the report.
 - Half the basins carried earns one star, all of them two, and all with enough nested three.
 
 The brief left these open, and they were decided so:
@@ -46,8 +35,8 @@ The brief left these open, and they were decided so:
 - "Inside" means that the basin's whole foot is in the other's hollow. "The same way up" means
   within 45 degrees.
 - A basin that sits on a narrower one isn't nested, even if a wider one surrounds them both. It sits
-  on what holds it up from outside, so one that's wedged inside it does no harm. One that's hooked
-  over its rim, and presses up on the outside, does count.
+  on what holds it up from outside, so one that's wedged inside it does no harm. A narrower one that's
+  hooked over its rim, and presses up on the outside, does cost it its nest.
 - A wide basin upside down over a narrower one in the same stack is a lid. "Upside down" means
   within 45 degrees, and such a basin is never nested and nests nothing.
 - A bottom basin is one that lies on its stack's mat, and is neither nested nor a lid.
@@ -55,11 +44,19 @@ The brief left these open, and they were decided so:
   two stacks, belongs to the one whose mat is nearer its center. If it lies on a mat and on another
   mat's stack, it belongs to the mat. One whose center is below the mats is spilled, and so is one
   that rests only on spilled basins.
+- The mats are solid, in a lift too, so a basin can rest on one or hang hooked over its end. A mat
+  gives way sooner than crush a basin. The basin that it goes through slips off in front of the
+  mats, and is spilled. It's spilled even in the rare case that it stays caught on another basin.
 - The height that counts is measured after the porter has set the stack down.
-- One lift can knock basins onto another mat, or off it. So a stack has to keep both the basins that
-  it had when the porter came, and those that it had when he picked it up.
-- A verdict is final. If a basin falls into a stack during its lift or after it, that basin is left.
-  One that's knocked off a passed stack, or up above the limit, isn't carried either.
+- A lift can knock basins onto another mat or off it, and so can taking away a stack that they
+  leaned on. So a stack has to keep both the basins that it had when the porter came, and those that
+  it had when he picked it up.
+- He takes only the basins that he picked up. One that fell onto the stack during its lift counts
+  against the limit, but stays behind, and isn't in the height that the card keeps.
+- A verdict is final, and he lifts no mat twice. A basin that ends up on a mat whose stack has gone
+  is **left**, and its card lists it apart.
+- An unfinished evening isn't kept. A reload, Start over or another evening's button ends it without
+  asking. Only the stars are saved.
 
 ## What's proved
 
@@ -68,11 +65,13 @@ panics or never ends, and it stops at the geometry, which is listed under "only 
 
 **Stacks** (`support.stet`, `piles.stet` and `survey.stet`)
 
-- Each basin that has landed is listed once, in one stack or as spilled.
-- One whose center is below the mats is spilled. Any other that lies on a mat is in that mat's
-  stack, or the nearer's if it lies on two.
+- Each basin that has landed is listed once: in one mat's stack, as spilled, or as carried away. The
+  rest of this list is about those that haven't been carried away.
+- One whose center is below the mats, or that has a mat through its wall, is spilled. Any other that
+  lies on a mat is in that mat's stack, or the nearer's if it lies on two.
 - Every other basin in a stack is held up from its mat by a chain of basins in the same stack. One
-  that rests on a stack is never spilled, however high it is, unless its center is below the mats.
+  that rests on a stack is never spilled, however high it is, unless its center is below the mats or
+  a mat is through it.
 - A basin that lies on two stacks, and on no mat, is in the nearer. The proof leaves out basins that
   are wedged in a ring, each holding up the next, and those that lie on such a ring. They're proved
   to be in a stack that holds them up. That it's the nearer is only tested, for rings between two
@@ -94,8 +93,12 @@ panics or never ends, and it stops at the geometry, which is listed under "only 
 - He lifts no stack twice, and doesn't finish while one is untried. A stack is passed or found too
   tall only after the physics has run through every tick of its lift, and has settled again.
 - A verdict never changes once it's given, and nothing changes once he has finished.
-- A basin is counted as carried exactly when he picked it up in a stack that passed, and it's still
-  in that stack and within the limit. The nests that count are those of the carried basins.
+- A basin is carried away exactly when he picked it up in a stack that passed, and it's in only one
+  such stack. None of those is above the limit or had a mat through it, and nothing moves them
+  within their stack again.
+- A passed stack's basins, nests and height never change. The report's carried basins and nests are
+  just those of the passed stacks.
+- Everything has settled, and been measured again, before each lift begins.
 
 **The evening** (`game.stet`, `verdict.stet` and `world.stet`)
 
@@ -109,17 +112,18 @@ panics or never ends, and it stops at the geometry, which is listed under "only 
 ## What's only tested
 
 - The geometry that those rules take as given: where a basin's corners are, and whether it rests on,
-  sits on, is inside, covers or is the same way up as another, or is upside down.
+  sits on, is inside, covers or is the same way up as another, is upside down, or has a mat through
+  its wall.
 - The physics: basins follow the arc that was drawn, slide in off a rim, don't end up overlapping,
-  and come to rest. No toss leaves a mat through a stacked basin. The porter's rocking shakes off a
-  perched basin, and not a lid, or a basin or nest that stands wholly on its mat. Nothing proves
-  that basins always settle, so Take back works on a basin that's still moving, and Start over works
-  at any time.
+  and come to rest. A basin rests against a mat's end or slips off it, and the mats don't crush one
+  through another. The porter's rocking shakes off a perched basin, and not a well-placed lid, or a
+  basin or nest that stands wholly on its mat. Nothing proves that basins always settle, so Take
+  back works on a basin that's still moving, and Start over works at any time.
 - Each fixed evening, and one of Sunday's deals, can be won with three stars. Generated Sunday deals
   all fit in three nests.
-- All that the page shows and does: the cards, the picture, the report, dragging, touch, keys and
-  saving the stars. Taking back puts an earlier game in place of this one, so it's only tested that
-  there are three take-backs, and none once the porter has come.
+- All that the page shows and does: the cards, the picture with its carried stacks, the report,
+  dragging, touch, keys and saving the stars. Taking back puts an earlier game in place of this one,
+  so it's only tested that there are three take-backs, and none once the porter has come.
 
 An evening is played with the sound on, but no test hears it. No rule relies on a check at run time.
 
@@ -132,7 +136,7 @@ It's all in `site/src`.
 | Shapes and physics | `basin`, `stall`, `gaps`, `solver`, `world`, `toss`, `porter` |
 | Rules | `support`, `piles`, `survey`, `verdict`, `evening`, `game` |
 | State and input | `session`, `saved`, `grips`, `keys`, `sound` |
-| The picture | `scene`, `scenery`, `enamel`, `people`, `guide` |
+| The picture | `scene`, `scenery`, `enamel`, `people`, `shelves`, `guide` |
 | Around the picture | `app`, `controls`, `stacks`, `week`, `report`, `words`, `help` |
 
 It uses Stet's look, icons, dialog and shortcuts. It leaves out tabs, whose arrow keys would select
