@@ -86,7 +86,7 @@ panics or never ends, and it stops at the geometry, which is listed under "only 
 - A basin is a lid exactly when it covers another in its own stack, and nothing is nested in a lid.
 - A basin is a bottom basin exactly when it lies on its stack's mat and is neither nested nor a lid.
 
-**The porter** (`verdict.stet` and `game.stet`)
+**The porter** (`verdict.stet`, `game.stet` and `world.stet`)
 
 - He passes a stack exactly when it held, isn't empty and is within the evening's limit. It's
   compared with the stall as it was when he came, and as it was when he picked that stack up.
@@ -94,8 +94,8 @@ panics or never ends, and it stops at the geometry, which is listed under "only 
   tall only after the physics has run through every tick of its lift, and has settled again.
 - A verdict never changes once it's given, and nothing changes once he has finished.
 - A basin is carried away exactly when he picked it up in a stack that passed, and it's in only one
-  such stack. None of those is above the limit or had a mat through it, and nothing moves them
-  within their stack again.
+  such stack. None of those is above the limit or had a mat through it, and the physics never moves
+  them again.
 - A passed stack's basins, nests and height never change. The report's carried basins and nests are
   just those of the passed stacks.
 - Everything has settled, and been measured again, before each lift begins.
