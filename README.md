@@ -35,8 +35,8 @@ The brief left these open, and they were decided so:
 - "Inside" means that the basin's whole foot is in the other's hollow. "The same way up" means
   within 45 degrees.
 - A basin that sits on a narrower one isn't nested, even if a wider one surrounds them both. It sits
-  on what holds it up from outside, so one that's wedged inside it does no harm. A narrower one that's
-  hooked over its rim, and presses up on the outside, does cost it its nest.
+  on what holds it up from outside, so one that's wedged inside it does no harm. A narrower one
+  that's hooked over its rim, and presses up on the outside, does cost it its nest.
 - A wide basin upside down over a narrower one in the same stack is a lid. "Upside down" means
   within 45 degrees, and such a basin is never nested and nests nothing.
 - A bottom basin is one that lies on its stack's mat, and is neither nested nor a lid.
