@@ -2,7 +2,7 @@
 
 It's closing time at a market stall. Toss enamel basins onto three mats so that they rattle down
 into one another, and then see whether the porter can carry the stacks. There are seven evenings,
-and Sunday's order is new each time.
+and Sunday's order is new each time. Beside them is Market night, which is played for a score.
 
 Drag the three handles in the picture, or the sliders, to set a toss's reach, arc and spin. Then
 press Toss or the space bar. You can take back three tosses an evening. The **?** button lists the
@@ -55,8 +55,30 @@ The brief left these open, and they were decided so:
   against the limit, but stays behind, and isn't in the height that the card keeps.
 - A verdict is final, and he lifts no mat twice. A basin that ends up on a mat whose stack has gone
   is **left**, and its card lists it apart.
-- An unfinished evening isn't kept. A reload, Start over or another evening's button ends it without
-  asking. Only the stars are saved.
+- An unfinished evening isn't kept. A reload, Start over, another evening's button or Market night
+  ends it without asking. Only its stars are saved.
+
+## Market night
+
+Choose a night from 1 to 999. A number always deals the same 24 basins, with each width twice. The
+limit is 26 cm, and the guide fades as on Sunday.
+
+- The porter makes up to four **trips**. Whenever things are still, send him to a mat that has a
+  stack, by the button on its card or by Q, W or E. He tries only that stack, by the rules above,
+  judged from when he came on this trip. The trip is spent whatever his verdict.
+- A passed stack is carried away as a **load**, which never changes, and its mat is free again. A
+  basin that stays behind starts the mat's next stack. A failed stack stays, and can be tossed onto
+  and tried again.
+- There are three take-backs a night. None undoes a trip, or a toss made before one.
+- After the last toss, Call the porter **closes** the night as it does an evening. That costs no
+  trip, and he tries every stack that's still there.
+- A load's **points** are its basins times one more than its nested basins. The **score** is all the
+  loads' points, less 2 for each basin that's lying spilled, or zero if that's negative.
+- Each night's best finished score is kept. Nights win no stars.
+- The night is kept through a reload, and waits while you visit an evening. A toss, trip or closing
+  that was under way ends as it would have. Start over, or choosing another night, asks first if an
+  unfinished night would be lost. If a kept night can't be read, it starts afresh, and the stars and
+  bests stay.
 
 ## What's proved
 
