@@ -40,6 +40,16 @@ test "a flipped basin lands upside down" {
   expect drawn_pose(tab, ".tossed .basin").2.is_near(180.0, 0.1)
 }
 
+test "a basin's width is written upright, whichever way up the basin is" {
+  tab = open_stall()
+  tab.click("Tuesday, 0 stars")
+  toss_at(tab, 254, spin: -100)
+  for (basin, degrees) in [(".tossed .basin", -180.0), (".in-hand .basin", 90.0)] {
+    expect drawn_pose(tab, basin).2.is_near(degrees, 0.1)
+    expect drawn_pose(tab, "{basin} text").2 == -drawn_pose(tab, basin).2
+  }
+}
+
 test "on a phone, the picture and the Toss button fit on the screen together" {
   tab = open_stall()
   tab.resize(360, 740)

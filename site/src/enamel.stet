@@ -1,4 +1,5 @@
 // Draws basins. The picture is in centimeters like the world, but its y points down.
+import vectors { vec2 }
 import ./basin { Basin, Point, Width, depth, profile }
 
 pub fn svg_point(point: Point) -> Text { "{point.x.to_fixed(2)},{(0.0 - point.y).to_fixed(2)}" }
@@ -12,7 +13,7 @@ pub fn placement(center: Point, angle: F64) -> Text {
 
 pub view Enamel(basin: Basin) {
   <g class="basin size-{basin.width}" transform={placement(basin.center, basin.angle)}>
-    <Cutaway width={basin.width}/>
+    <Cutaway width={basin.width} angle={basin.angle}/>
   </g>
 }
 
@@ -29,8 +30,9 @@ view Wall(basin: Basin) {
   </g>
 }
 
-// The near half is cut away, which shows what's inside.
-view Cutaway(width: Width) {
+// The near half is cut away, which shows what's inside. The width is turned back by the basin's
+// angle, since an upside-down 68 would read as 89.
+view Cutaway(width: Width, angle: F64) {
   live corners = profile(width)
   live wall = svg_points(@corners)
   live (across, deep) = (F64(width), depth(width))
@@ -43,7 +45,9 @@ view Cutaway(width: Width) {
     <Flower x={side * 0.25 * @across} y={-0.1 * @deep} size={0.017 * @across}/>
   }
   <ellipse class="chip-mark" cx={0.36 * @across} cy={-0.38 * @deep} rx="1" ry="0.6"/>
-  <text y={-0.1 * @deep} font-size={0.42 * @deep + 1.5}>"{width}"</text>
+  <text transform={placement(vec2(0.0, 0.1 * @deep), -angle)} font-size={0.42 * @deep + 1.5}>
+    "{width}"
+  </text>
   <path class="far-rim" d="M {-@rim.x} {-@rim.y} H {@rim.x}"/>
   <Metal width={width}/>
 }
