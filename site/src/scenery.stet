@@ -53,7 +53,9 @@ view Sky() {
       r={0.3 + 0.15 * F64(i % 3)}
     />
   }
-  <path class="moon" d="M 372 -192 a 10 10 0 1 0 11 14 a 9 9 0 0 1 -11 -14 Z"/>
+
+  // The moon is over the helper, where no board hangs.
+  <path class="moon" d="M 16 -208 a 10 10 0 1 0 11 14 a 9 9 0 0 1 -11 -14 Z"/>
 }
 
 view Facade(house: House) {

@@ -1,5 +1,5 @@
 import test_tabs { BrowserTab, becomes_true, css, wait }
-import ./playing { call_porter, drawn_pose, open_stall, toss_monday_well }
+import ./playing { call_porter, drawn_pose, open_stall, toss_at, toss_monday_well }
 
 with test_tabs
 
@@ -59,4 +59,13 @@ test "on a phone, the carried stacks are in the picture, above the mats" {
     expect 0.0 < stack.y and scene.y < stack.y
     expect stack.y + stack.height < tab.bounding_box(css(".mat-{mat.name}")).y - 75.0
   }
+}
+
+test "no board or stack hangs in front of the moon" {
+  set_time_limit(2m)
+  tab = open_stall()
+  for reach in [152, 152, 254, 356, 254] { toss_at(tab, reach) }
+  call_porter(tab)
+  (shelves, moon) = (tab.bounding_boxes(css(".shelf")), tab.bounding_box(css(".moon")))
+  expect shelves.size == 3 and not shelves.any(shelf => shelf.overlaps(moon))
 }
