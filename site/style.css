@@ -26,6 +26,7 @@
   grid-template:
     "header header" auto
     "stage brief" 1fr
+    "stage queue" auto
     "stage controls" auto
     / minmax(0, max(32rem, calc((100dvh - 13rem) * 1.597))) var(--side);
   gap: 0.75rem 1rem;
@@ -58,7 +59,11 @@
 .size-64 { --enamel: #d6334f }
 .size-68 { --enamel: #5570ec }
 
+/* The cards come below the controls, so that no stack is tall enough to push Toss off the screen. */
 @media (max-width: 56rem) {
-  .game { grid-template: "header" "stage" "controls" "brief" / minmax(0, 1fr); padding: 0.5rem }
-  .commentary { position: static; padding-top: 0.4rem }
+  .game { grid-template: "header" "picture" "queue" "controls" "cards" "brief" / minmax(0, 1fr); gap: 0.4rem; padding: 0.5rem }
+  .stage { display: contents }
+  .picture { grid-area: picture }
+  .stacks { grid-area: cards }
+  .commentary { position: static; display: grid; align-items: center; min-height: 2.1rem; padding-top: 0.2rem; font-size: 0.85rem; line-height: 1.1 }
 }

@@ -7,7 +7,7 @@ import ./scene { Scene }
 import ./session
 import ./sound { SoundSwitch }
 import ./stacks { Stacks }
-import ./week { Brief, Week }
+import ./week { Brief, ComingNext, Week }
 import ./words
 
 view Page() {
@@ -28,6 +28,7 @@ view Page() {
       <Stacks/>
     </div>
     <Brief/>
+    <ComingNext/>
     <div class="panel">
       if session.game.tally() is some(tally) and session.game.stars() is some(stars) {
         <Report tally={tally} stars={stars}/>

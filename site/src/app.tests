@@ -1,5 +1,5 @@
 import test_tabs { css, wait }
-import ./playing { drawn_pose, open_stall, toss_at, wait_for_turn }
+import ./playing { drawn_pose, expect_in_sight, open_stall, toss_at, wait_for_turn }
 
 with test_tabs
 
@@ -57,6 +57,18 @@ test "on a phone, the picture and the Toss button fit on the screen together" {
   expect not tab.overflows_horizontally(css("html")) and button.y + button.height <= 740.0
   for _ in 0..2 { toss_at(tab, 152) }
   expect tab.bounding_box("Toss").y.is_near(button.y, 1.0)
+}
+
+test "on a phone, the picture, Coming next and Toss fit however tall a card grows" {
+  set_time_limit(2m)
+  tab = open_stall()
+  tab.resize(390, 800)
+  tab.click("Saturday, 0 stars")
+  for _ in 0..8 { toss_at(tab, 254) }
+  expect tab.count(css(".on-middle li")) >= 5
+  expect_in_sight(tab, [".scene", ".queue", "#go"])
+  expect not tab.bounding_box(css(".queue")).overlaps(tab.bounding_box(css(".controls")))
+  expect tab.bounding_box(css(".gauge text")).height >= 12.0
 }
 
 test "random clicks, keys and reloads break nothing" {

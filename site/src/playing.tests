@@ -42,3 +42,13 @@ pub fn call_porter(tab: BrowserTab) {
   tab.click("Call the porter")
   expect becomes_true(60s, () => tab.count(css(".report")) == 1)
 }
+
+// All that each selector matches is within a 390 by 800 phone's screen, as it's now scrolled.
+pub fn expect_in_sight(tab: BrowserTab, selectors: [Str]) {
+  for selector in selectors {
+    for box in tab.bounding_boxes(css(selector)) {
+      expect 0.0 <= box.x and box.x + box.width <= 390.0
+      expect 0.0 <= box.y and box.y + box.height <= 800.0
+    }
+  }
+}

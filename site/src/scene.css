@@ -18,6 +18,9 @@
 .limit { stroke-width: 0.5; stroke-dasharray: 2.5 2; opacity: 0.7 }
 .rod { stroke-width: 0.9 }
 
+@media (max-width: 56rem) { .gauge text { font-size: 8px } }
+@media (max-width: 40rem) { .gauge text { font-size: 14px } }
+
 .in-hand { animation: arrive 0.25s ease-out }
 @keyframes arrive { from { opacity: 0; translate: -10px 22px } }
 @media (prefers-reduced-motion: reduce) { .in-hand { animation: none } }

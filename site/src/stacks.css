@@ -55,10 +55,9 @@ li.nested { background: color-mix(in oklab, var(--enamel) 40%, #fffaf0); color: 
 .left-behind li { border-style: dashed }
 li.nothing { padding: 0; border: 0; color: var(--dim) }
 
-/* The cards start tall, so that the Toss button doesn't move as they fill. */
 @media (max-width: 40rem) {
   .stacks { grid-template-columns: repeat(3, 1fr); gap: 0.35rem }
-  section { grid-template-columns: 1fr; gap: 0.15rem; min-height: 7.7rem; padding: 0.35rem 0.45rem }
+  section { grid-template-columns: 1fr; gap: 0.15rem; padding: 0.35rem 0.45rem }
   .verdict { position: static; justify-self: start; translate: none; rotate: none }
   .spilled { order: 1; grid-column: 1 / -1; display: flex; gap: 0.6rem; align-items: center; min-height: 2.3rem }
 }

@@ -11,7 +11,7 @@ h2 small { display: block; color: var(--lamp); font: 600 0.75rem/1.6 var(--font-
 p { color: var(--dim) }
 .goals li { display: flex; align-items: center; gap: 0.6rem }
 
-.queue { margin-top: auto; padding-bottom: 0.2rem }
+.coming-next { grid-area: queue; padding: 0 0.2rem }
 h3 { display: flex; justify-content: space-between; font: 600 0.9rem var(--font-sans) }
 h3 small { color: var(--dim); font: inherit; font-weight: 400 }
 .queue ol { display: grid; grid-template-columns: repeat(3, 1fr); gap: 0.3rem; margin-top: 0.4rem }
@@ -20,7 +20,13 @@ h3 small { color: var(--dim); font: inherit; font-weight: 400 }
 @media (max-width: 56rem) {
   .week { order: 1; width: 100% }
   .week button { padding-inline: 0 }
-  .queue { order: -1 }
+
+  /* It's one line, which keeps its room when it's empty so that the Toss button doesn't move. */
+  .coming-next, .queue { height: 2.25rem }
+  .queue { display: grid; grid-template-columns: auto minmax(0, 1fr); align-items: center; gap: 0.5rem }
+  h3 { flex-direction: column; font-size: 0.8rem; line-height: 1.2 }
+  .queue ol { margin: 0 }
+  .queue svg { height: 2.25rem }
 }
 
 @media (max-width: 56rem), (max-height: 44rem), (hover: none) and (pointer: coarse) { .tip { display: none } }

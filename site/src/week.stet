@@ -33,7 +33,6 @@ pub view Week() {
 
 pub view Brief() {
   live day = session.game.day
-  live to_come = session.game.waiting()[(if session.can_aim { 1 } else { 0 })..].list()
 
   <section class="brief">
     <h2><small>"{@day.label} evening"</small>{@day.title}</h2>
@@ -48,8 +47,17 @@ pub view Brief() {
     <p class="tip">
       <KeyCaps keys="space"/>" tosses, and "<KeyCaps keys="a"/>" "<KeyCaps keys="d"/>" spin."
     </p>
-    if not @to_come.is_empty() { <Queue picks={@to_come}/> }
   </section>
+}
+
+pub view ComingNext() {
+  live to_come = session.game.waiting()[(if session.can_aim { 1 } else { 0 })..].list()
+
+  if session.game.phase != :finished {
+    <div class="coming-next">
+      if not @to_come.is_empty() { <Queue picks={@to_come}/> }
+    </div>
+  }
 }
 
 view Queue(picks: [Pick]) {
