@@ -27,11 +27,13 @@ view Page() {
       </div>
       <Stacks/>
     </div>
-    <Brief/>
+    if session.game.occasion is :evening(day) { <Brief day={day}/> }
     <ComingNext/>
     <div class="panel">
-      if session.game.tally() is some(tally) and session.game.stars() is some(stars) {
-        <Report tally={tally} stars={stars}/>
+      if session.game.tally() is some(tally)
+          and session.game.stars() is some(stars)
+          and session.game.occasion is :evening(day) {
+        <Report day={day} tally={tally} stars={stars}/>
       } else {
         <Controls/>
       }

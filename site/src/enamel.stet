@@ -19,8 +19,8 @@ pub view Enamel(basin: Basin) {
 
 // The widest are drawn first, so that they don't hide what they hold.
 pub view Pile(basins: [Basin]) {
-  for basin in basins.sorted_by(basin => -basin.width) key basin.width { <Enamel basin={basin}/> }
-  for basin in basins key basin.width { <Wall basin={basin}/> }
+  for i, basin in basins.sorted_by(basin => -basin.width) key i { <Enamel basin={basin}/> }
+  for i, basin in basins key i { <Wall basin={basin}/> }
 }
 
 // Just the metal. Drawn over a whole pile, it shows a rim that another basin's glaze would hide.

@@ -49,7 +49,7 @@ fn picks(widths: [Width], tilts: [Int]) -> List<Pick> {
   List.filled_by(widths.size, i => Pick { width: widths[i], tilt: tilts[i] })
 }
 
-const all_widths: List<Width> = [24, 28, 32, 36, 40, 44, 48, 52, 56, 60, 64, 68]
+pub const all_widths: List<Width> = [24, 28, 32, 36, 40, 44, 48, 52, 56, 60, 64, 68]
 
 // Three nests of three are shuffled together, each still in order from widest to narrowest.
 fn lucky_dip(seed: Int) -> List<Pick> {
@@ -60,8 +60,10 @@ fn lucky_dip(seed: Int) -> List<Pick> {
   var order = List<Pick>()
   for turn in turns {
     width = nests[turn].pop() else panic("each nest has three turns")
-    order.push(Pick { width, tilt: 45 * rng.below(8) - 135 })
+    order.push(Pick { width, tilt: lucky_tilt(edit rng) })
   }
 
   order
 }
+
+pub fn lucky_tilt(edit rng: random.Rng) -> Int { 45 * rng.below(8) - 135 }

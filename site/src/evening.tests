@@ -29,7 +29,6 @@ test "a lucky dip is nine different basins that fit on three mats" (seed: Int) {
 expect Day.sunday.order(1) != Day.sunday.order(2)
 expect Day.saturday.next() == Day.sunday and Day.sunday.next() is none
 
-// The page tells basins apart by their widths.
 test "no evening has two basins of one width" (seed: Int) {
   for day in Day.all {
     expect Set.of(day.order(seed).map(pick => pick.width)).size == day.order(seed).size

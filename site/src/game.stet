@@ -1,6 +1,6 @@
-// One evening at the stall, from the first toss to the porter's report.
+// One evening or night at the stall, from the first toss to the porter's report.
 import ./basin { Basin }
-import ./evening { Day }
+import ./occasion { Occasion }
 import ./porter
 import ./stall { Mat }
 import ./support
@@ -23,7 +23,7 @@ pub fn Phase.is_moving(self) -> Bool { self is :flying | :lifting(_, _) | :carry
 fn Phase.has_porter_come(self) -> Bool { self is :lifting(_, _) | :carrying(_, _) | :finished }
 
 pub type Game {
-  pub readonly day: Day,
+  pub readonly occasion: Occasion,
   pub readonly order: List<Pick>,
   pub readonly phase: Phase,
   pub readonly world: World,
@@ -37,7 +37,7 @@ pub type Game {
   claim every i, body in @world.bodies { body.basin.width == @order[i].width }
   claim if @phase is not :aiming | :flying { @world.bodies.size == @order.size }
   claim @survey.findings.size == @world.bodies.size - (if @phase == :flying { 1 } else { 0 })
-  claim every pub method { @day == old @day and @order == old @order }
+  claim every pub method { @occasion == old @occasion and @order == old @order }
   // Whenever the player is asked to act, or told the result, the figures are those of the basins as
   // they've settled.
   claim @phase.is_moving() or (@world.is_settled() and @survey == Survey(@world.basins()))
@@ -56,8 +56,10 @@ pub type Game {
   claim every body in @world.bodies {
     if body.basin.is_taken { not support.is_pierced(body.basin) }
   }
-  // Each stack is compared with the stall as he found it, and held to the evening's limit.
-  claim every _, lift in @lifts { lift.before == @before_porter and lift.limit == @day.limit }
+  // Each stack is compared with the stall as he found it, and held to the game's limit.
+  claim every _, lift in @lifts {
+    lift.before == @before_porter and lift.limit == @occasion.limit()
+  }
   claim every _, lift in @lifts { lift.picked_up.findings.size == @order.size }
   // Whatever leaned on the last stack has settled before he lifts the next.
   claim if @phase is :lifting(_, 0) { @world.is_settled() and @survey == Survey(@world.basins()) }
@@ -116,12 +118,12 @@ spec fn judges_when_set_down(was: Game, now: Game) -> Bool {
   }
 }
 
-pub fn Game.new(day: Day, seed: Int) -> Game {
+pub fn Game.new(occasion: Occasion, seed: Int) -> Game {
   world = World()
   survey = Survey(world.basins())
   Game {
-    day,
-    order: day.order(seed),
+    occasion,
+    order: occasion.order(seed),
     phase: :aiming,
     world,
     survey,
@@ -191,7 +193,7 @@ fn Game.take_stock(edit self) {
       before: @before_porter,
       picked_up,
       after: @survey,
-      limit: @day.limit,
+      limit: @occasion.limit(),
     }
 
     taken = load(@lifts, mat)
@@ -272,13 +274,13 @@ spec fn Game.passed(self, mat: Mat) -> [Finding] {
 
 spec fn Game.nests_passed(self, mat: Mat) -> Int { @passed(mat).count(found => found.is_nested()) }
 
-// The report and the saved scores both take the stars from here.
+// The report and the saved scores both take the stars from here. Nights win none.
 pub fn Game.stars(self) -> Stars? {
-  claim (result is none) == (@phase != :finished)
-  claim if result is some(stars) and @tally() is some(tally) {
+  claim (result is none) == (@phase != :finished or @occasion is :night(_))
+  claim if result is some(stars) and @tally() is some(tally) and @occasion is :evening(day) {
     (stars >= 1) == (2 * tally.carried >= @order.size)
       and (stars >= 2) == (tally.carried == @order.size)
-      and (stars == 3) == (tally.carried == @order.size and tally.nested >= @day.nests_wanted)
+      and (stars == 3) == (tally.carried == @order.size and tally.nested >= day.nests_wanted)
   }
 
   // No star is won unless the porter passed a stack, and never two with a basin on the ground.
@@ -288,5 +290,6 @@ pub fn Game.stars(self) -> Stars? {
 
   claim if result is some(stars) and stars >= 2 { @survey.spilled().is_empty() }
 
-  @tally()?.stars(@day.nests_wanted)
+  :evening(day) = @occasion else return none
+  @tally()?.stars(day.nests_wanted)
 }

@@ -1,5 +1,6 @@
 import random
 import ./basin { Basin, depth }
+import ./evening { Day }
 import ./gaps
 import ./solver { ticks_a_second }
 import ./spears { is_speared }
@@ -14,7 +15,7 @@ fn Game.settle(edit self) {
 }
 
 fn tossed(day: Day, aims: [Aim]) -> Game {
-  var game = Game(day, 1)
+  var game = Game(:evening(day), 1)
   for aim in aims {
     game.toss(aim)
     game.settle()
@@ -56,7 +57,7 @@ test "every evening can be won with three stars" {
 }
 
 test "a second toss, or an early porter, changes nothing" {
-  var game = Game(:monday, 0)
+  var game = Game(:evening(:monday), 0)
   game.call_porter()
   expect game.phase == :aiming
   game.toss(Aim(254, 190, 0))
@@ -243,7 +244,7 @@ test "in crowded games, even a tangled basin that lies on two stacks is in the n
   set_time_limit(3m)
   var tangled_bridges = 0
   for seed in 0..6 {
-    var game = Game(:saturday, 0), rng = random.new(seed)
+    var game = Game(:evening(:saturday), 0), rng = random.new(seed)
     while game.in_hand() is some(pick) {
       game.toss(crowding_aim(pick, edit rng))
       game.settle()
@@ -285,4 +286,16 @@ fn plain_top(basin: Basin) -> F64 {
   corners = [(across / 2.0 - 0.8, 0.7), (0.38 * across, -0.05), (0.3 * across, -0.3)]
   rises = corners.map(((x, y)) => x * basin.angle.sin().abs() + y * deep * basin.angle.cos())
   10.0 * (basin.center.y + (rises.max() else 0.0) + 0.8 - 58.0)
+}
+
+test "a night's two basins of one width don't nest" {
+  set_time_limit(2m)
+  var game = Game(:night(1), 0)
+  for reach in [152, 152, 152, 254, 356, 356] {
+    game.toss(Aim(reach, 190, 0))
+    game.settle()
+  }
+
+  expect widths(game.stack(:far)) == [52, 52] and not game.stack(:far).any(it => it.is_nested())
+  expect game.waiting().size == 18
 }

@@ -1,12 +1,11 @@
 // What the player is told once the porter has finished.
 import icons { Icon }
+import ./evening { Day }
 import ./keys
 import ./session
 import ./verdict { Stars, Tally }
 
-pub view Report(tally: Tally, stars: Stars) {
-  live day = session.game.day
-
+pub view Report(day: Day, tally: Tally, stars: Stars) {
   // On a small screen, focusing the button below scrolls the carried stacks out of sight.
   task keep_picture_in_sight { Window.scroll_into_view("picture") }
 
@@ -18,15 +17,17 @@ pub view Report(tally: Tally, stars: Stars) {
       <Figure label="Left" amount={tally.left}/>
       <Figure label="Spilled" amount={tally.spilled}/>
     </dl>
-    <p>"Carried in nests: {tally.nested}. The goal was {@day.nests_wanted}."</p>
+    <p>"Carried in nests: {tally.nested}. The goal was {day.nests_wanted}."</p>
     <footer on.keydown={keys.keep_space(event)}>
-      if stars > 0 and @day.next() is some(next) {
-        <button on.click={session.start(@day)}>"Play again"</button>
-        <button autofocus class="primary" on.click={session.start(next)}>
+      if stars > 0 and day.next() is some(next) {
+        <button on.click={session.start(:evening(day))}>"Play again"</button>
+        <button autofocus class="primary" on.click={session.start(:evening(next))}>
           "On to {next.label}"
         </button>
       } else {
-        <button autofocus class="primary" on.click={session.start(@day)}>"Play again"</button>
+        <button autofocus class="primary" on.click={session.start(:evening(day))}>
+          "Play again"
+        </button>
       }
     </footer>
   </section>

@@ -25,6 +25,7 @@ fn in_world(event: PointerEvent) -> Point {
 pub view Scene() {
   live basins = session.game.world.basins().filter(basin => not basin.is_taken)
   live hold = session.game.hold()
+  live is_dusk = session.game.occasion.is_dusk()
 
   <svg
     class="scene"
@@ -38,7 +39,7 @@ pub view Scene() {
     on.pointercancel={session.let_go(event.id)}
   >
     <defs><Sheen/></defs>
-    <Backdrop is_dusk={session.game.day.is_dusk}/>
+    <Backdrop is_dusk={@is_dusk}/>
     <Porter phase={session.game.phase} hold={@hold}/>
     <Helper held={session.game.in_hand()?.in_hand()} is_tossing={session.game.phase == :flying}/>
     for mat in Mat.all {
@@ -49,8 +50,8 @@ pub view Scene() {
     for mat in Mat.all { <Shelf mat={mat}/> }
     <g class="tossed"><Pile basins={@basins}/></g>
     if session.game.in_hand() is some(pick) {
-      <Guide flight={toss.flight(pick, session.aim, @basins)} is_dusk={session.game.day.is_dusk}/>
-      <g class="in-hand" key={pick.width}><Enamel basin={pick.in_hand()}/></g>
+      <Guide flight={toss.flight(pick, session.aim, @basins)} is_dusk={@is_dusk}/>
+      <g class="in-hand" key={session.game.waiting().size}><Enamel basin={pick.in_hand()}/></g>
       <Handles aim={session.aim} held={session.drag?.grip}/>
     }
   </svg>
@@ -67,7 +68,7 @@ view Stool(x: F64) {
 
 // A dashed line at the porter's limit, and a rod that's as tall as the stack was when it settled.
 view Gauge(mat: Mat) {
-  live limit = F64(session.game.day.limit) / 10.0
+  live limit = F64(session.game.occasion.limit()) / 10.0
   live is_gone = session.game.verdict(mat) == :carried
   live measured = if @is_gone { 0.0 } else { F64(session.game.height(mat)) / 10.0 }
 
@@ -79,7 +80,7 @@ view Gauge(mat: Mat) {
     <path class="limit" d="M {-mat_width} {-@limit} H 5"/>
     if @measured > 0.0 { <path class="rod" d="M 3 0 V {-@measured} m -2 0 h 4"/> }
     if mat == :near {
-      <text x={-mat_width - 2.0} y={2.0 - @limit}>"{session.game.day.limit / 10} cm"</text>
+      <text x={-mat_width - 2.0} y={2.0 - @limit}>"{session.game.occasion.limit() / 10} cm"</text>
     }
   </g>
 }

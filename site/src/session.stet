@@ -3,6 +3,7 @@ import ./basin { Point }
 import ./evening { Day }
 import ./game { Game }
 import ./grips { Drag }
+import ./occasion { Occasion }
 import ./saved
 import ./solver { tick_seconds }
 import ./sound
@@ -14,7 +15,7 @@ const first_aim = Aim(Mat.middle.x.to_int_clamped(), 190, 0)
 
 const take_backs_an_evening = 3
 
-pub var game = new_game(saved.day_to_resume())
+pub var game = new_game(:evening(saved.day_to_resume()))
 pub var aim = first_aim
 pub var drag: Drag? = none
 
@@ -30,10 +31,10 @@ pub live can_aim = @game.phase == :aiming
 pub live can_take_back =
   @take_backs_left > 0 and not @history.is_empty() and @game.phase is :aiming | :flying | :ready
 
-fn new_game(day: Day) -> Game { Game(day, Random.below(1_000_000_000)) }
+fn new_game(occasion: Occasion) -> Game { Game(occasion, Random.below(1_000_000_000)) }
 
-pub fn start(day: Day) {
-  @game = new_game(day)
+pub fn start(occasion: Occasion) {
+  @game = new_game(occasion)
   @aim = first_aim
   @history = []
   @take_backs_left = take_backs_an_evening
@@ -42,7 +43,7 @@ pub fn start(day: Day) {
 
 // Choosing the evening that's already under way doesn't throw it away.
 pub fn visit(day: Day) {
-  if day != @game.day or @game.phase == :finished { start(day) }
+  if @game.occasion != :evening(day) or @game.phase == :finished { start(:evening(day)) }
 }
 
 pub fn set_aim(reach: Int? = none, arc: Int? = none, spin: Int? = none) {
@@ -118,8 +119,8 @@ fn advance(ticks: Int) {
   }
 
   if knocks.max_by(knock => knock.speed) is some(hardest) { sound.clang(hardest) }
-  if @game.stars() is some(stars) {
-    saved.record(@game.day, stars)
+  if @game.stars() is some(stars) and @game.occasion is :evening(day) {
+    saved.record(day, stars)
     sound.chime(stars)
   }
 }

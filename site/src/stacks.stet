@@ -36,7 +36,9 @@ view StackCard(mat: Mat) {
       </button>
     </h2>
     if @height > 0 {
-      <p class="height" class.over={@height > session.game.day.limit}>{centimeters(@height)}</p>
+      <p class="height" class.over={@height > session.game.occasion.limit()}>
+        {centimeters(@height)}
+      </p>
     }
     <Chips findings={session.game.stack(mat)} when_empty="Empty"/>
     if session.game.verdict(mat) is some(verdict) and verdict != :empty {
@@ -44,7 +46,7 @@ view StackCard(mat: Mat) {
     }
     if not @left.is_empty() {
       <ul class="left-behind">
-        for found in @left key found.width {
+        for i, found in @left key i {
           <li class="size-{found.width}"><b>"{found.width}"</b><small>" left"</small></li>
         }
       </ul>
@@ -54,7 +56,7 @@ view StackCard(mat: Mat) {
 
 view Chips(findings: [Finding], when_empty: Str) {
   <ul>
-    for found in findings key found.width {
+    for i, found in findings key i {
       <li class="size-{found.width}" class.nested={found.is_nested()}>
         <b>"{found.width}"</b>
         if found.place is :stacked(_, role) and role != :base {

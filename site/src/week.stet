@@ -18,7 +18,7 @@ pub view Week() {
       <button
         class="ghost day-{day.name}"
         aria-label="{day.label}, {saved.best_stars(day).with_noun("star", "stars")}"
-        aria-pressed={day == session.game.day}
+        aria-pressed={session.game.occasion == :evening(day)}
         on.click={
           session.visit(day)
           keys.focus_toss_after(event)
@@ -31,18 +31,16 @@ pub view Week() {
   </nav>
 }
 
-pub view Brief() {
-  live day = session.game.day
-
+pub view Brief(day: Day) {
   <section class="brief">
-    <h2><small>"{@day.label} evening"</small>{@day.title}</h2>
-    <p>{evening.hint(@day)}</p>
+    <h2><small>"{day.label} evening"</small>{day.title}</h2>
+    <p>{evening.hint(day)}</p>
     <ol class="goals">
       <li><StarRow stars={1}/>"Half of them carried"</li>
       <li>
-        <StarRow stars={2}/>"All {session.game.order.size}, in stacks up to {@day.limit / 10} cm"
+        <StarRow stars={2}/>"All {session.game.order.size}, in stacks up to {day.limit / 10} cm"
       </li>
-      <li><StarRow stars={3}/>"…with {@day.nests_wanted} nested"</li>
+      <li><StarRow stars={3}/>"…with {day.nests_wanted} nested"</li>
     </ol>
     <p class="tip">
       <KeyCaps keys="space"/>" tosses, and "<KeyCaps keys="a"/>" "<KeyCaps keys="d"/>" spin."
@@ -64,7 +62,7 @@ view Queue(picks: [Pick]) {
   <div class="queue">
     <h3>"Coming next " <small>"{picks.size} more"</small></h3>
     <ol>
-      for pick in picks[..min(picks.size, basins_in_sight)] key pick.width {
+      for i, pick in picks[..min(picks.size, basins_in_sight)] key i {
         <li>
           <svg viewBox="-36 -17 72 25" role="img" aria-label="{pick.width} cm">
             <Enamel basin={Basin { width: pick.width, center: Point.zero() }}/>

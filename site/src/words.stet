@@ -16,7 +16,7 @@ pub fn commentary(game: Game) -> Text {
 
 fn last_toss(game: Game) -> Text {
   found = game.survey.findings.last() else return "Drag the three handles to aim, and then toss."
-  is_too_tall = found.place is :stacked(mat, _) and game.survey.height(mat) > game.day.limit
+  is_too_tall = found.place is :stacked(mat, _) and game.survey.height(mat) > game.occasion.limit()
   warning = if is_too_tall { " That stack is too tall to carry." } else { "" }
   "The {found.width} {fate(found, game.survey)}.{warning}"
 }

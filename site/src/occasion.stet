@@ -1,0 +1,31 @@
+// What a game is played on, and the rules that differ from one to another.
+import ./evening { Day }
+import ./night { Night }
+import ./toss { Pick }
+
+pub type Occasion = evening(Day) | night(Night)
+
+// The tallest stack that the porter takes, in millimeters.
+pub fn Occasion.limit(self) -> Int {
+  match self {
+    :evening(day) => day.limit
+    :night(_) => 260
+  }
+}
+
+pub fn Occasion.is_dusk(self) -> Bool {
+  match self {
+    :evening(day) => day.is_dusk
+    :night(_) => true
+  }
+}
+
+// Only Sunday's order depends on the seed.
+pub fn Occasion.order(self, seed: Int) -> List<Pick> {
+  claim not result.is_empty()
+
+  match self {
+    :evening(day) => day.order(seed)
+    :night(number) => night.deal(number)
+  }
+}
