@@ -1,12 +1,13 @@
 // One evening or night at the stall, from the first toss to the porter's report.
 import ./basin { Basin }
+import ./loads { Load }
 import ./occasion { Occasion }
 import ./porter
 import ./stall { Mat }
 import ./support
 import ./survey { Finding, Survey, height_of }
 import ./toss { Aim, Pick }
-import ./verdict { Inspection, Lifts, Stars, Tally, Verdict, load, passed_stack }
+import ./verdict { Inspection, Lifts, Stars, Tally, Verdict }
 import ./world { Hold, Knock, World }
 
 // In `ready`, every basin has been tossed and the porter hasn't been called yet.
@@ -29,6 +30,8 @@ pub type Game {
   pub readonly world: World,
   // The stall as it was when everything last stood still.
   pub readonly survey: Survey,
+  // What he has carried away, in the order that he took it.
+  pub readonly loads: List<Load>,
   before_porter: Survey,
   lifts: Lifts,
 }
@@ -50,7 +53,12 @@ pub type Game {
   // A basin has left the stall exactly when it's in a stack that he passed, and it's in only one.
   claim every i, found in @survey.findings { found.is_taken() == @world.bodies[i].basin.is_taken }
   claim every i, body in @world.bodies {
-    Mat.all.count(mat => load(@lifts, mat).has(i)) == if body.basin.is_taken { 1 } else { 0 }
+    @loads.count(load => load.positions.has(i)) == if body.basin.is_taken { 1 } else { 0 }
+  }
+  claim @loads.sum(load => load.stack.size) == @survey.taken().size
+  // A load never changes.
+  claim every pub method {
+    old @loads.size <= @loads.size and every at, load in old @loads { @loads[at] == load }
   }
   // He never carries off a basin that had a mat through it.
   claim every body in @world.bodies {
@@ -127,6 +135,7 @@ pub fn Game.new(occasion: Occasion, seed: Int) -> Game {
     phase: :aiming,
     world,
     survey,
+    loads: [],
     before_porter: survey,
     lifts: Map(),
   }
@@ -189,25 +198,29 @@ fn Game.take_stock(edit self) {
 
   picked_up = replace(edit @survey, Survey(@world.basins()))
   if @phase is :lifting(mat, _) {
-    @lifts[mat] = Inspection {
+    lift = Inspection {
       before: @before_porter,
       picked_up,
       after: @survey,
       limit: @occasion.limit(),
     }
 
-    taken = load(@lifts, mat)
-    if taken.is_empty() {
-      @phase = next_lift(@survey, @lifts)
-    } else {
-      @world.take_away(taken)
-      @survey = @survey.without(taken)
+    @lifts[mat] = lift
+    if lift.load(mat) is some(load) {
+      @world.take_away(load.positions)
+      @survey = @survey.without(load.positions)
+      @loads.push(load)
       @phase = :carrying(mat, 0)
+      return
     }
-  } else if @phase is :carrying(_, _) {
-    @phase = next_lift(@survey, @lifts)
+  }
+
+  @phase = if @phase != :flying {
+    next_lift(@survey, @lifts)
+  } else if @world.bodies.size == @order.size {
+    :ready
   } else {
-    @phase = if @world.bodies.size == @order.size { :ready } else { :aiming }
+    :aiming
   }
 }
 
@@ -235,15 +248,23 @@ pub fn Game.verdict(self, mat: Mat) -> Verdict? {
 
 // The stack that he passed on this mat, or else the one that's on it.
 pub fn Game.stack(self, mat: Mat) -> List<Finding> {
-  if @verdict(mat) == :carried { passed_stack(@lifts, mat) } else { @survey.stack(mat) }
+  if @lifts.get(mat)?.load(mat) is some(load) { load.stack } else { @survey.stack(mat) }
 }
 
 // That stack's height, in millimeters.
 pub fn Game.height(self, mat: Mat) -> Int { height_of(@stack(mat)) }
 
-// The basins that he took from this mat, as they lay on it.
-pub fn Game.carried(self, mat: Mat) -> List<Basin> {
-  load(@lifts, mat).map(i => @world.bodies[i].basin)
+// A load's basins, as they lay on its mat.
+pub fn Game.basins_in(self, load: Load) -> List<Basin> {
+  load.positions.map(i => @world.bodies[i].basin)
+}
+
+// The page, the report and the saved bests all take a night's score from here.
+pub fn Game.score(self) -> Int {
+  claim result
+    == max(@loads.sum(load => loads.exact_points(load.stack)) - 2 * @survey.spilled().size, 0)
+
+  loads.score(@loads, @survey.spilled().size)
 }
 
 // What's on a mat whose stack has been carried away. He lifts no mat twice, so it stays there.
@@ -254,7 +275,7 @@ pub fn Game.left_behind(self, mat: Mat) -> List<Finding> {
 pub fn Game.tally(self) -> Tally? {
   claim (result is none) == (@phase != :finished)
   claim if result is some(tally) {
-    tally.total() == @order.size and tally == Tally(@lifts, @survey)
+    tally.total() == @order.size and tally == Tally(@loads, @survey)
   }
 
   // The report counts just what the cards of the passed stacks list.
@@ -264,8 +285,8 @@ pub fn Game.tally(self) -> Tally? {
   }
 
   if @phase != :finished { return none }
-  proof verdict.the_tally_counts_every_basin(@lifts, @survey)
-  Tally(@lifts, @survey)
+  proof survey.every_basin_is_counted_once(@survey)
+  Tally(@loads, @survey)
 }
 
 spec fn Game.passed(self, mat: Mat) -> [Finding] {

@@ -47,7 +47,7 @@ pub view Scene() {
       if @hold?.mat != mat { <Gauge mat={mat}/> }
       <StrawMat mat={mat} hold={@hold}/>
     }
-    for mat in Mat.all { <Shelf mat={mat}/> }
+    for i, load in session.game.loads key i { <Shelf load={load}/> }
     <g class="tossed"><Pile basins={@basins}/></g>
     if session.game.in_hand() is some(pick) {
       <Guide flight={toss.flight(pick, session.aim, @basins)} is_dusk={@is_dusk}/>

@@ -2,6 +2,7 @@
 import vectors { vec2 }
 import ./enamel { Pile, placement }
 import ./game { Phase }
+import ./loads { Load }
 import ./porter
 import ./session
 import ./stall { Mat, mat_level, mat_width, shelf_level }
@@ -16,30 +17,29 @@ fn board_level(phase: Phase, mat: Mat) -> F64 {
   }
 }
 
-pub view Shelf(mat: Mat) {
-  live basins = session.game.carried(mat)
-  live rise = board_level(session.game.phase, mat) - mat_level
+pub view Shelf(load: Load) {
+  live mat = load.mat
+  live basins = session.game.basins_in(load)
+  live rise = board_level(session.game.phase, @mat) - mat_level
 
-  if not @basins.is_empty() {
-    <g class="shelf shelf-{mat.name}">
-      <g class="ropes">
-        for i, side in [-1.0, 1.0] key i {
-          x = mat.x + side * (mat_width / 2.0 - 2.0)
-          <path d="M {x} {-awning_level} V {-shelf_level}"/>
-          <circle cx={x} cy={1.5 - shelf_level} r="2.6"/>
-        }
-      </g>
-      <g class="load" transform={placement(vec2(0.0, @rise), 0.0)}>
-        <rect
-          class="board"
-          x={mat.x - mat_width / 2.0}
-          y={-mat_level}
-          width={mat_width}
-          height="3"
-          rx="1"
-        />
-        <Pile basins={@basins}/>
-      </g>
+  <g class="shelf shelf-{@mat.name}">
+    <g class="ropes">
+      for i, side in [-1.0, 1.0] key i {
+        x = @mat.x + side * (mat_width / 2.0 - 2.0)
+        <path d="M {x} {-awning_level} V {-shelf_level}"/>
+        <circle cx={x} cy={1.5 - shelf_level} r="2.6"/>
+      }
     </g>
-  }
+    <g class="load" transform={placement(vec2(0.0, @rise), 0.0)}>
+      <rect
+        class="board"
+        x={@mat.x - mat_width / 2.0}
+        y={-mat_level}
+        width={mat_width}
+        height="3"
+        rx="1"
+      />
+      <Pile basins={@basins}/>
+    </g>
+  </g>
 }

@@ -1,6 +1,7 @@
 // Decides which stacks the porter will carry, and how well the evening went.
+import ./loads { Load }
 import ./stall { Mat }
-import ./survey { Finding, Survey }
+import ./survey { Survey }
 
 pub type Verdict = empty | fell_apart | too_tall | carried
 
@@ -53,34 +54,30 @@ fn has_held(mat: Mat, earlier: Survey, later: Survey) -> Bool {
 // How each stack that he has lifted fared.
 pub type Lifts = Map<Mat, Inspection>
 
-// The basins that he carries away from a mat, by their positions in the list. One that fell onto
-// the stack during its lift isn't among them.
-pub fn load(lifts: Lifts, mat: Mat) -> List<Int> {
-  claim every i: Int {
-    result.has(i)
-      == (lifts.get(mat) is some(lift)
-        and lift.verdict(mat) == :carried
-        and lift.picked_up.findings.get(i) is some(found)
-        and found.is_on(mat))
+// What he carries away from a mat. A basin that fell onto the stack during its lift isn't in it.
+pub fn Inspection.load(self, mat: Mat) -> Load? {
+  claim (result is none) == (@verdict(mat) != :carried)
+  claim if result is some(load) {
+    load.mat == mat
+      and load.positions == @picked_up.positions(mat)
+      and load.stack.size == load.positions.size
+      and every i: Int {
+        load.positions.has(i) == (@picked_up.findings.get(i) is some(found) and found.is_on(mat))
+      }
   }
 
-  lift = lifts.get(mat) else return []
-  if lift.verdict(mat) != :carried { return [] }
-  lift.picked_up.positions(mat)
-}
-
-// Those basins as they lay when he passed them.
-pub fn passed_stack(lifts: Lifts, mat: Mat) -> List<Finding> {
-  claim result.size == load(lifts, mat).size
-  claim every at, i in load(lifts, mat) {
-    lifts.get(mat) is some(lift)
-      and lift.after.findings.get(i) == result[at]
-      and result[at].is_on(mat)
-      and result[at].top <= lift.limit
+  // Its basins are listed as they lay when he passed them.
+  claim if result is some(load) {
+    every at, i in load.positions {
+      @after.findings.get(i) == load.stack[at]
+        and load.stack[at].is_on(mat)
+        and load.stack[at].top <= @limit
+    }
   }
 
-  lift = lifts.get(mat) else return []
-  load(lifts, mat).map(i => lift.after.findings[i])
+  if @verdict(mat) != :carried { return none }
+  positions = @picked_up.positions(mat)
+  Load { mat, stack: positions.map(i => @after.findings[i]), positions }
 }
 
 // `left` counts the basins that are still on the mats. `nested` counts only those that are carried.
@@ -88,55 +85,19 @@ pub data Tally { carried: Size, left: Size, spilled: Size, nested: Size }
 
 pub fn Tally.total(self) -> Int { @carried + @left + @spilled }
 
-pub fn Tally.new(lifts: Lifts, now: Survey) -> Tally {
-  claim result.carried
-    == load(lifts, :near).size + load(lifts, :middle).size + load(lifts, :far).size
+pub fn Tally.new(loads: [Load], now: Survey) -> Tally {
+  claim result.carried == loads.sum(load => load.stack.size)
+  claim result.nested == loads.sum(load => load.nested())
   claim result.left == now.stack(:near).size + now.stack(:middle).size + now.stack(:far).size
   claim result.spilled == now.spilled().size
   claim result.nested <= result.carried
 
-  carried = passed_stack(lifts, :near) + passed_stack(lifts, :middle) + passed_stack(lifts, :far)
   Tally {
-    carried: carried.size,
+    carried: loads.sum(load => load.stack.size),
     left: Mat.all.sum(mat => now.stack(mat).size),
     spilled: now.spilled().size,
-    nested: carried.count(found => found.is_nested()),
+    nested: loads.sum(load => load.nested()),
   }
-}
-
-// Each basin that has been taken is in just one load, and no other is in any.
-pub spec fn are_all_loaded(lifts: Lifts, now: Survey) -> Bool {
-  every i, found in now.findings {
-    Mat.all.count(mat => load(lifts, mat).has(i)) == if found.is_taken() { 1 } else { 0 }
-  }
-}
-
-pub proof fn the_tally_counts_every_basin(lifts: Lifts, now: Survey) {
-  require are_all_loaded(lifts, now)
-  require every _, lift in lifts { lift.picked_up.findings.size == now.findings.size }
-
-  claim Tally(lifts, now).total() == now.findings.size
-
-  survey.every_basin_is_counted_once(now)
-  loads_add_up(lifts, now, now.findings.size)
-  prove every mat: Mat {
-    load(lifts, mat).size == loaded_among(lifts, mat, now.findings.size)
-  }
-}
-
-spec fn loaded_among(lifts: Lifts, mat: Mat, first: Int) -> Int {
-  range_list(0, first).count(i => load(lifts, mat).has(i))
-}
-
-proof fn loads_add_up(lifts: Lifts, now: Survey, first: Int) {
-  require are_all_loaded(lifts, now) and 0 <= first <= now.findings.size
-
-  claim now.findings[..first].count(found => found.is_taken())
-    == loaded_among(lifts, :near, first)
-      + loaded_among(lifts, :middle, first)
-      + loaded_among(lifts, :far, first)
-
-  if first > 0 { loads_add_up(lifts, now, first - 1) }
 }
 
 pub type Stars = Int where 0 <= it <= 3

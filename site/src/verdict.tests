@@ -16,8 +16,8 @@ fn untouched(basins: [Basin], limit: Int) -> Inspection {
 
 // The figures if every mat had this same lift, and he took what he passed.
 fn Inspection.tally(self) -> Tally {
-  lifts = Map.of(Mat.all, mat => (mat, self))
-  Tally(lifts, @after.without(Mat.all.flat_map(mat => load(lifts, mat))))
+  loads = Mat.all.filter_map(mat => @load(mat))
+  Tally(loads, @after.without(loads.flat_map(load => load.positions)))
 }
 
 test "a stack that's exactly at the limit is carried" {
@@ -62,11 +62,13 @@ test "a stack has to keep the basins that he found in it, and those that it had 
 
 fn taken(basin: Basin) -> Basin { Basin { ..basin, is_taken: true } }
 
-fn near_only(inspection: Inspection) -> Lifts { Map.of([Mat.near], mat => (mat, inspection)) }
+fn near_only(inspection: Inspection) -> List<Load> {
+  [inspection.load(:near) else panic("it passed")]
+}
 
 test "a basin that drops onto a mat after he has taken its stack is left" {
-  lifts = near_only(untouched([on(:near, 60), on(:middle, 40)], 300))
-  expect Tally(lifts, Survey([taken(on(:near, 60)), on(:near, 40)]))
+  loads = near_only(untouched([on(:near, 60), on(:middle, 40)], 300))
+  expect Tally(loads, Survey([taken(on(:near, 60)), on(:near, 40)]))
     == Tally { carried: 1, left: 1, spilled: 0, nested: 0 }
 }
 
@@ -74,7 +76,7 @@ test "a basin that fell onto a stack during its lift adds nothing to what he tak
   before = Survey([on(:near, 30), on(:middle, 60)])
   inspection = lift(before, Survey([on(:near, 30), on(:near, 60, lift: 13.2)]), limit: 380)
   expect inspection.verdict(:near) == :carried and inspection.after.height(:near) == 330
-  expect passed_stack(near_only(inspection), :near) == before.stack(:near)
+  expect inspection.load(:near)?.stack == before.stack(:near)
   expect inspection.tally().left == 1
 }
 
