@@ -21,7 +21,12 @@ pub type Phase =
 
 pub fn Phase.is_moving(self) -> Bool { self is :flying | :lifting(_, _) | :carrying(_, _) }
 
+pub fn Phase.is_players_turn(self) -> Bool { self is :aiming | :ready }
+
 fn Phase.has_porter_come(self) -> Bool { self is :lifting(_, _) | :carrying(_, _) | :finished }
+
+// The one stack that he was sent for, and how it fared.
+pub data Trip { mat: Mat, lift: Inspection }
 
 pub type Game {
   pub readonly occasion: Occasion,
@@ -32,23 +37,30 @@ pub type Game {
   pub readonly survey: Survey,
   // What he has carried away, in the order that he took it.
   pub readonly loads: List<Load>,
+  pub readonly trips_left: Size,
+  // It's forgotten at the player's next move.
+  pub readonly last_trip: Trip?,
+  // Whether he has been called for every stack, and not just sent on a trip.
+  pub readonly is_closing: Bool,
+  // The stall as it was when he last came.
   before_porter: Survey,
+  // His lifts since he was called.
   lifts: Lifts,
 }
   // No basin is lost, made up or tossed out of turn.
   claim @world.bodies.size <= @order.size and not @order.is_empty()
   claim every i, body in @world.bodies { body.basin.width == @order[i].width }
-  claim if @phase is not :aiming | :flying { @world.bodies.size == @order.size }
+  claim if @phase == :ready or @is_closing { @world.bodies.size == @order.size }
   claim @survey.findings.size == @world.bodies.size - (if @phase == :flying { 1 } else { 0 })
   claim every pub method { @occasion == old @occasion and @order == old @order }
   // Whenever the player is asked to act, or told the result, the figures are those of the basins as
   // they've settled.
   claim @phase.is_moving() or (@world.is_settled() and @survey == Survey(@world.basins()))
-  // The porter lifts each stack once, and goes on until none is left untried.
-  claim @phase.has_porter_come() or @lifts.is_empty()
-  claim if @phase is :lifting(mat, _) { not @lifts.has(mat) }
+  // Once he's called, the porter lifts each stack once, and goes on until none is left untried.
+  claim if @is_closing { @phase.has_porter_come() } else { @lifts.is_empty() }
+  claim if @phase is :lifting(mat, _) { not @lifts.has(mat) and not @survey.stack(mat).is_empty() }
   claim if @phase == :finished {
-    every mat: Mat { @lifts.has(mat) or @survey.stack(mat).is_empty() }
+    @is_closing and every mat: Mat { @lifts.has(mat) or @survey.stack(mat).is_empty() }
   }
   // A basin has left the stall exactly when it's in a stack that he passed, and it's in only one.
   claim every i, found in @survey.findings { found.is_taken() == @world.bodies[i].basin.is_taken }
@@ -136,6 +148,9 @@ pub fn Game.new(occasion: Occasion, seed: Int) -> Game {
     world,
     survey,
     loads: [],
+    trips_left: occasion.trips(),
+    last_trip: none,
+    is_closing: false,
     before_porter: survey,
     lifts: Map(),
   }
@@ -152,12 +167,34 @@ pub fn Game.in_hand(self) -> Pick? {
 pub fn Game.toss(edit self, aim: Aim) {
   pick = @in_hand() else return
   @phase = :flying
+  @last_trip = none
   @world.add(toss.launch(pick, aim))
+}
+
+pub fn Game.can_send(self, mat: Mat) -> Bool {
+  @phase.is_players_turn() and @trips_left > 0 and not @survey.stack(mat).is_empty()
+}
+
+// Sends the porter on a trip, to try just this mat's stack.
+pub fn Game.send_porter(edit self, mat: Mat) {
+  claim if (old self).can_send(mat) {
+    @phase == :lifting(mat, 0) and @trips_left == old @trips_left - 1 and not @is_closing
+  } else {
+    identical(self, old self)
+  }
+
+  if not @can_send(mat) { return }
+  @trips_left -= 1
+  @last_trip = none
+  @before_porter = @survey
+  @phase = :lifting(mat, 0)
 }
 
 // Does nothing until every basin has been tossed.
 pub fn Game.call_porter(edit self) {
   if @phase != :ready { return }
+  @is_closing = true
+  @last_trip = none
   @before_porter = @survey
   @phase = next_lift(@survey, @lifts)
 }
@@ -205,7 +242,7 @@ fn Game.take_stock(edit self) {
       limit: @occasion.limit(),
     }
 
-    @lifts[mat] = lift
+    if @is_closing { @lifts[mat] = lift } else { @last_trip = Trip { mat, lift } }
     if lift.load(mat) is some(load) {
       @world.take_away(load.positions)
       @survey = @survey.without(load.positions)
@@ -215,7 +252,7 @@ fn Game.take_stock(edit self) {
     }
   }
 
-  @phase = if @phase != :flying {
+  @phase = if @is_closing {
     next_lift(@survey, @lifts)
   } else if @world.bodies.size == @order.size {
     :ready
@@ -229,7 +266,7 @@ fn next_lift(survey: Survey, lifts: Lifts) -> Phase {
   if next is some(mat) { :lifting(mat, 0) } else { :finished }
 }
 
-// It's none until the porter has had his say on this mat.
+// It's none until the porter has been called, and has had his say on this mat.
 pub fn Game.verdict(self, mat: Mat) -> Verdict? {
   claim (result is none) == (@phase != :finished and not @lifts.has(mat))
   claim if @lifts.get(mat) is some(lift) { result == lift.verdict(mat) }
@@ -246,7 +283,7 @@ pub fn Game.verdict(self, mat: Mat) -> Verdict? {
   if @before_porter.stack(mat).is_empty() { :empty } else { :fell_apart }
 }
 
-// The stack that he passed on this mat, or else the one that's on it.
+// The stack that he passed on this mat at the closing, or else the one that's on it.
 pub fn Game.stack(self, mat: Mat) -> List<Finding> {
   if @lifts.get(mat)?.load(mat) is some(load) { load.stack } else { @survey.stack(mat) }
 }
@@ -267,7 +304,7 @@ pub fn Game.score(self) -> Int {
   loads.score(@loads, @survey.spilled().size)
 }
 
-// What's on a mat whose stack has been carried away. He lifts no mat twice, so it stays there.
+// What's on a mat whose stack went at the closing. He lifts no mat twice then, so it stays there.
 pub fn Game.left_behind(self, mat: Mat) -> List<Finding> {
   if @verdict(mat) == :carried { @survey.stack(mat) } else { [] }
 }
@@ -278,8 +315,8 @@ pub fn Game.tally(self) -> Tally? {
     tally.total() == @order.size and tally == Tally(@loads, @survey)
   }
 
-  // The report counts just what the cards of the passed stacks list.
-  claim if result is some(tally) {
+  // An evening's report counts just what the cards of the passed stacks list.
+  claim if result is some(tally) and @occasion is :evening(_) {
     tally.carried == @passed(:near).size + @passed(:middle).size + @passed(:far).size
       and tally.nested == @nests_passed(:near) + @nests_passed(:middle) + @nests_passed(:far)
   }

@@ -288,14 +288,66 @@ fn plain_top(basin: Basin) -> F64 {
   10.0 * (basin.center.y + (rises.max() else 0.0) + 0.8 - 58.0)
 }
 
-test "a night's two basins of one width don't nest" {
-  set_time_limit(2m)
-  var game = Game(:night(1), 0)
-  for reach in [152, 152, 152, 254, 356, 356] {
-    game.toss(Aim(reach, 190, 0))
-    game.settle()
-  }
+// Plays on from a script, in which a number is a toss at that reach and a mat's name is a trip.
+fn Game.play(edit self, script: Str) {
+  for word in script.words() {
+    if word.to_int() is some(reach) {
+      @toss(Aim(reach, 190, 0))
+    } else {
+      @send_porter(Mat.from_name(word) else panic("it's a mat"))
+    }
 
-  expect widths(game.stack(:far)) == [52, 52] and not game.stack(:far).any(it => it.is_nested())
-  expect game.waiting().size == 18
+    @settle()
+  }
+}
+
+fn night_one(script: Str) -> Game {
+  var game = Game(:night(1), 0)
+  game.play(script)
+  game
+}
+
+fn Game.earned(self) -> List<Int> { @loads.map(load => loads.points(load.stack)) }
+
+test "a night's two basins of one width don't nest" {
+  game = night_one("152 152 152 near 254 356 356")
+  expect widths(game.stack(:far)) == [52, 52] and loads.points(game.stack(:far)) == 2
+}
+
+test "a trip carries away just the stack that he was sent for, and frees its mat" {
+  var game = night_one("152 152 152 254")
+  expect game.score() == 0 and Mat.all.map(mat => game.can_send(mat)) == [true, true, false]
+  game.play("far near near")
+  expect game.loads.map(load => (widths(load.stack), load.height())) == [([60, 44, 32], 198)]
+  expect game.score() == 9 and game.trips_left == 3 and game.in_hand()?.width == 52
+  expect game.stack(:near).is_empty() and widths(game.stack(:middle)) == [68]
+}
+
+test "he can't be sent while anything moves, or on an evening" {
+  var game = night_one("152")
+  game.toss(Aim(254, 190, 0))
+  expect not game.can_send(:near)
+  game.settle()
+  game.send_porter(:near)
+  expect not game.can_send(:middle) and game.in_hand() is none
+  expect not tossed(:monday, [Aim(152, 190, 0)]).can_send(:near)
+}
+
+test "a stack that fell apart on one trip is judged afresh on the next" {
+  var game = night_one("152 152 356 254 356 far")
+  expect game.last_trip?.lift.verdict(:far) == :fell_apart and game.loads.is_empty()
+  game.play("far")
+  expect game.last_trip?.lift.verdict(:far) == :too_tall and game.trips_left == 2
+}
+
+test "a whole night has four trips, and then a closing that costs none" {
+  set_time_limit(2m)
+  var game = night_one("152 152 152 near 254 254 152 152 152 near 152 254 152 254 middle")
+  game.play("254 152 254 152 254 356 152 near")
+  expect game.earned() == [9, 9, 16, 25] and game.score() == 59 and not game.can_send(:middle)
+  game.play("356 254 152 356 152")
+  game.call_porter()
+  game.settle()
+  expect game.earned() == [9, 9, 16, 25, 4, 16, 9] and game.score() == 88 and game.stars() is none
+  expect game.tally() == Tally { carried: 24, left: 0, spilled: 0, nested: 17 }
 }

@@ -20,6 +20,14 @@ pub fn Occasion.is_dusk(self) -> Bool {
   }
 }
 
+// How often the porter can be sent for a stack, before he's called for them all.
+pub fn Occasion.trips(self) -> Size {
+  match self {
+    :evening(_) => 0
+    :night(_) => 4
+  }
+}
+
 // Only Sunday's order depends on the seed.
 pub fn Occasion.order(self, seed: Int) -> List<Pick> {
   claim not result.is_empty()
