@@ -53,14 +53,14 @@ view SecondThoughts() {
   <div class="second-thoughts" on.keydown={keys.keep_space(event)}>
     <button
       class="ghost small"
-      disabled={not session.can_take_back}
+      disabled={not session.play.can_take_back()}
       on.click={
         session.take_back()
         keys.focus_toss_after(event)
       }
     >
       <Icon name={icons.undo_2}/>
-      "Take back ({session.take_backs_left})"
+      "Take back ({session.play.take_backs_left})"
     </button>
     <button
       class="ghost small"

@@ -68,10 +68,7 @@ pub type Game {
     @loads.count(load => load.positions.has(i)) == if body.basin.is_taken { 1 } else { 0 }
   }
   claim @loads.sum(load => load.stack.size) == @survey.taken().size
-  // A load never changes.
-  claim every pub method {
-    old @loads.size <= @loads.size and every at, load in old @loads { @loads[at] == load }
-  }
+  claim every pub method { keeps_loads(old self, self) }
   // He never carries off a basin that had a mat through it.
   claim every body in @world.bodies {
     if body.basin.is_taken { not support.is_pierced(body.basin) }
@@ -97,6 +94,11 @@ pub type Game {
   claim every pub method {
     if old @phase == :finished { identical(self, old self) }
   }
+
+// A load never changes.
+pub spec fn keeps_loads(was: Game, now: Game) -> Bool {
+  was.loads.size <= now.loads.size and every at, load in was.loads { now.loads[at] == load }
+}
 
 // Once he has passed a stack, nothing changes its basins, their nests or its height.
 spec fn keeps_what_passed(was: Game, now: Game) -> Bool {

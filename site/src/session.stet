@@ -1,9 +1,9 @@
 // The game that's on the screen, the player's aim, and the clock that drives them.
 import ./basin { Point }
 import ./evening { Day }
-import ./game { Game }
 import ./grips { Drag }
 import ./occasion { Occasion }
+import ./play { Play }
 import ./saved
 import ./solver { tick_seconds }
 import ./sound
@@ -13,31 +13,21 @@ import ./world { Knock }
 
 const first_aim = Aim(Mat.middle.x.to_int_clamped(), 190, 0)
 
-const take_backs_an_evening = 3
-
-pub var game = new_game(:evening(saved.day_to_resume()))
+pub var play = new_play(:evening(saved.day_to_resume()))
 pub var aim = first_aim
 pub var drag: Drag? = none
 
 // Only the finger that began a drag can move it.
 var dragging_finger = 0
 
-// The game and the aim as they were before each toss.
-var history: List<(Game, Aim)> = []
-pub var take_backs_left = take_backs_an_evening
-
+pub live game = @play.game
 pub live can_aim = @game.phase == :aiming
 
-pub live can_take_back =
-  @take_backs_left > 0 and not @history.is_empty() and @game.phase is :aiming | :flying | :ready
-
-fn new_game(occasion: Occasion) -> Game { Game(occasion, Random.below(1_000_000_000)) }
+fn new_play(occasion: Occasion) -> Play { Play(occasion, Random.below(1_000_000_000)) }
 
 pub fn start(occasion: Occasion) {
-  @game = new_game(occasion)
+  @play = new_play(occasion)
   @aim = first_aim
-  @history = []
-  @take_backs_left = take_backs_an_evening
   @drag = none
 }
 
@@ -72,12 +62,11 @@ pub fn let_go(finger: Int) {
 // Tosses the basin in hand or, when there are none left, calls the porter.
 pub fn go() {
   sound.wake()
-  if @can_aim { toss_basin() } else { @game.call_porter() }
+  if @can_aim { toss_basin() } else { @play.call_porter() }
 }
 
 fn toss_basin() {
-  @history.push((@game, @aim))
-  @game.toss(@aim)
+  @play.toss(@aim)
   @drag = none
 
   // The next basin comes at an angle of its own, so this one's spin is no use to it.
@@ -86,12 +75,8 @@ fn toss_basin() {
 
 // The aim comes back too, so that a near miss only needs a nudge.
 pub fn take_back() {
-  if not @can_take_back { return }
-  (earlier_game, earlier_aim) = @history.pop() else panic("there's a toss to take back")
-  @game = earlier_game
-  @aim = earlier_aim
+  @aim = @play.take_back() else return
   @drag = none
-  @take_backs_left -= 1
 }
 
 // The world moves in ticks of a fixed length, so a toss lands the same way on every screen.
@@ -115,7 +100,7 @@ fn advance(ticks: Int) {
   if not @game.phase.is_moving() { return }
   var knocks = List<Knock>()
   for _ in 0..ticks {
-    if @game.tick() is some(knock) { knocks.push(knock) }
+    if @play.tick() is some(knock) { knocks.push(knock) }
   }
 
   if knocks.max_by(knock => knock.speed) is some(hardest) { sound.clang(hardest) }

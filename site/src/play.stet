@@ -1,0 +1,80 @@
+// A game, with the tosses that can still be taken back.
+import ./game { Game }
+import ./occasion { Occasion }
+import ./stall { Mat }
+import ./toss { Aim }
+import ./world { Knock }
+
+const take_backs_a_game = 3
+
+// The game as it was before a toss, and that toss's aim.
+data Turn { game: Game, aim: Aim }
+
+pub type Play {
+  pub readonly game: Game,
+  pub readonly take_backs_left: Int where 0 <= it <= take_backs_a_game,
+  history: List<Turn>,
+}
+  claim @history.size <= @take_backs_left
+  // No take-back can undo a trip, or a toss that was made before one.
+  claim @history.is_empty() or @game.phase is :aiming | :flying | :ready
+  claim every turn in @history {
+    turn.game.phase == :aiming
+      and turn.game.occasion == @game.occasion
+      and turn.game.trips_left == @game.trips_left
+      and turn.game.loads == @game.loads
+  }
+  claim every pub method {
+    @take_backs_left <= old @take_backs_left and @game.trips_left <= old @game.trips_left
+  }
+  claim every pub method { game.keeps_loads(old @game, @game) }
+
+pub fn Play.new(occasion: Occasion, seed: Int) -> Play {
+  claim result.take_backs_left == 3 and not result.can_take_back()
+
+  Play { game: Game(occasion, seed), take_backs_left: take_backs_a_game, history: [] }
+}
+
+pub fn Play.toss(edit self, aim: Aim) {
+  if @game.phase != :aiming { return }
+  @history.push(Turn { game: @game, aim })
+
+  // There will never be enough take-backs to reach an older turn.
+  if @history.size > @take_backs_left { _ = @history.remove(0) }
+  @game.toss(aim)
+}
+
+pub fn Play.send_porter(edit self, mat: Mat) {
+  claim if old @game.can_send(mat) { not @can_take_back() }
+
+  if not @game.can_send(mat) { return }
+  @history = []
+  @game.send_porter(mat)
+}
+
+pub fn Play.call_porter(edit self) {
+  if @game.phase != :ready { return }
+  @history = []
+  @game.call_porter()
+}
+
+pub fn Play.tick(edit self) -> Knock? { @game.tick() }
+
+pub fn Play.can_take_back(self) -> Bool { not @history.is_empty() }
+
+// Returns the aim of the toss that it took back.
+pub fn Play.take_back(edit self) -> Aim? {
+  claim (result is none) == not (old self).can_take_back()
+  claim if result is none {
+    identical(self, old self)
+  } else {
+    @take_backs_left == old @take_backs_left - 1
+  }
+
+  claim @game.loads == old @game.loads and @game.trips_left == old @game.trips_left
+
+  turn = try @history.pop()
+  @game = turn.game
+  @take_backs_left -= 1
+  turn.aim
+}
