@@ -45,6 +45,12 @@
 .commentary { position: absolute; inset: auto 0 0.8%; margin: 0; text-align: center; font-weight: 600; pointer-events: none }
 .panel { grid-area: controls }
 
+.brief { grid-area: brief; display: flex; flex-direction: column; gap: 0.55rem; padding: 0 0.2rem }
+.brief h2 { margin: 0; font: 700 1.6rem/1.15 var(--font-heading); letter-spacing: 0 }
+.brief h2 small { display: block; color: var(--lamp); font: 600 0.75rem/1.6 var(--font-sans); letter-spacing: 0.08em; text-transform: uppercase }
+.brief p { margin: 0; color: var(--dim) }
+@media (max-width: 56rem), (max-height: 44rem), (hover: none) and (pointer: coarse) { .tip { display: none } }
+
 /* Each size has its own glaze. */
 .size-24 { --enamel: #e8589a }
 .size-28 { --enamel: #f0a01e }

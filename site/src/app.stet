@@ -2,6 +2,7 @@
 import ./controls { Controls }
 import ./help { Help }
 import ./keys
+import ./market { NightBrief, Scoreboard }
 import ./report { Report }
 import ./scene { Scene }
 import ./session
@@ -22,12 +23,16 @@ view Page() {
     </header>
     <div class="stage">
       <div id="picture" class="picture">
+        if session.is_night { <Scoreboard/> }
         <Scene/>
         <p class="commentary" role="status">{words.commentary(session.game)}</p>
       </div>
       <Stacks/>
     </div>
-    if session.game.occasion is :evening(day) { <Brief day={day}/> }
+    match session.game.occasion {
+      :evening(day) => <Brief day={day}/>
+      :night(night) => <NightBrief night={night}/>
+    }
     <ComingNext/>
     <div class="panel">
       if session.game.tally() is some(tally)

@@ -42,7 +42,7 @@ pub view Controls() {
       match session.game.phase {
         :aiming | :flying => "Toss"
         :ready => "Call the porter"
-        else => "Will they hold?"
+        else => if session.game.is_closing { "Will they hold?" } else { "Will it hold?" }
       }
     </button>
     <SecondThoughts/>

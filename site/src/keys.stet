@@ -4,7 +4,7 @@ import ./session
 import ./stall { Mat }
 import ./toss { spin_step }
 
-pub type Action = go | aim_at(Mat) | reach(Int) | arc(Int) | spin(Int) | take_back
+pub type Action = go | aim_at(Mat) | reach(Int) | arc(Int) | spin(Int) | take_back | send(Mat)
 
 pub const commands: List<Command<Action>> = [
   Command { id: :go, label: "Toss, or call the porter", keys: "space" },
@@ -18,6 +18,9 @@ pub const commands: List<Command<Action>> = [
   Command { id: :aim_at(:near), label: "Near mat", keys: "1" },
   Command { id: :aim_at(:middle), label: "Middle mat", keys: "2" },
   Command { id: :aim_at(:far), label: "Far mat", keys: "3" },
+  Command { id: :send(:near), label: "Trip to the near mat", keys: "q" },
+  Command { id: :send(:middle), label: "Trip to the middle mat", keys: "w" },
+  Command { id: :send(:far), label: "Trip to the far mat", keys: "e" },
 ]
 
 var listener = Listener()
@@ -26,9 +29,10 @@ pub fn press(event: KeyEvent) {
   action = @listener.press(event, commands) else return
   aim = session.aim
   match action {
-    // Holding these keys down mustn't throw away one basin or take-back after another.
+    // Holding these keys down mustn't throw away one basin, take-back or trip after another.
     :go => if not event.repeat { session.go() }
     :take_back => if not event.repeat { session.take_back() }
+    :send(mat) => if not event.repeat { session.send_porter(mat) }
     :aim_at(mat) => session.aim_at(mat)
     :reach(change) => session.set_aim(reach: aim.reach + change)
     :arc(change) => session.set_aim(arc: aim.arc + change)

@@ -35,7 +35,7 @@ test "a whole evening can be played from the keyboard, and the next begun" {
 const other_buttons: List<Text> = [
   "Monday, 0 stars", "Tuesday, 0 stars", "Wednesday, 0 stars", "Thursday, 0 stars",
   "Friday, 0 stars", "Saturday, 0 stars", "Sunday, 0 stars", "Sound", "How to play", "Near mat",
-  "Middle mat", "Far mat", "Take back (3)", "Start over",
+  "Middle mat", "Far mat", "Take back (3)", "Start over", "Market night",
 ]
 
 test "after a click on any other button, the space bar tosses" {

@@ -52,3 +52,26 @@ pub fn expect_in_sight(tab: BrowserTab, selectors: [Str]) {
     }
   }
 }
+
+pub fn open_night() -> BrowserTab {
+  tab = open_stall()
+  tab.click("Market night")
+  tab
+}
+
+// Plays a script, in which a number is a toss at that reach and a mat's name is a trip.
+pub fn play_night(tab: BrowserTab, script: Str) {
+  for word in script.words() {
+    if word.to_int() is some(reach) {
+      toss_at(tab, reach)
+    } else {
+      tab.click("Send porter to the {word} mat")
+      wait_for_turn(tab)
+    }
+  }
+}
+
+// The score and the trips left.
+pub fn standing(tab: BrowserTab) -> List<Text> { tab.texts(css(".score dd, .trips dd")) }
+
+pub fn in_hand(tab: BrowserTab) -> List<Text> { tab.texts(css(".in-hand text")) }

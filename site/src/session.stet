@@ -21,6 +21,7 @@ pub var drag: Drag? = none
 var dragging_finger = 0
 
 pub live game = @play.game
+pub live is_night = @game.occasion is :night(_)
 pub live can_aim = @game.phase == :aiming
 
 fn new_play(occasion: Occasion) -> Play { Play(occasion, Random.below(1_000_000_000)) }
@@ -34,6 +35,10 @@ pub fn start(occasion: Occasion) {
 // Choosing the evening that's already under way doesn't throw it away.
 pub fn visit(day: Day) {
   if @game.occasion != :evening(day) or @game.phase == :finished { start(:evening(day)) }
+}
+
+pub fn visit_night() {
+  if not @is_night { start(:night(1)) }
 }
 
 pub fn set_aim(reach: Int? = none, arc: Int? = none, spin: Int? = none) {
@@ -71,6 +76,13 @@ fn toss_basin() {
 
   // The next basin comes at an angle of its own, so this one's spin is no use to it.
   @aim.spin = 0
+}
+
+pub fn send_porter(mat: Mat) {
+  if not @game.can_send(mat) { return }
+  sound.wake()
+  @play.send_porter(mat)
+  @drag = none
 }
 
 // The aim comes back too, so that a near miss only needs a nudge.

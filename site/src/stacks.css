@@ -28,6 +28,13 @@ h2 button::after { content: ""; position: absolute; inset: 0 }
 .height { margin: 0; color: var(--dim); font-variant-numeric: tabular-nums }
 .height.over { color: var(--bad); font-weight: 700 }
 
+.offer { grid-column: 1 / -1; display: flex; flex-wrap: wrap; justify-content: space-between; align-items: center; gap: 0.15rem 0.4rem }
+.worth { margin: 0; color: var(--dim); font-size: 0.85rem }
+.worth b { color: var(--lamp) }
+.send { position: relative; padding-inline: 0.5rem; border-color: var(--lamp); background: none; color: var(--lamp) }
+.send:enabled:hover { background: var(--line) }
+.send:disabled { border-color: var(--line); color: var(--dim) }
+
 /* The porter's word is stamped above the card, on the legs of its stool. */
 .verdict {
   position: absolute;
@@ -41,6 +48,7 @@ h2 button::after { content: ""; position: absolute; inset: 0 }
   font-size: clamp(0.7rem, 1.5vw, 1.15rem);
   font-weight: 800;
   white-space: nowrap;
+  pointer-events: none;
   translate: -50%;
   rotate: -4deg;
 }
@@ -58,6 +66,7 @@ li.nothing { padding: 0; border: 0; color: var(--dim) }
 @media (max-width: 40rem) {
   .stacks { grid-template-columns: repeat(3, 1fr); gap: 0.35rem }
   section { grid-template-columns: 1fr; gap: 0.15rem; padding: 0.35rem 0.45rem }
+  .send { width: 100% }
   .verdict { position: static; justify-self: start; translate: none; rotate: none }
   .spilled { order: 1; grid-column: 1 / -1; display: flex; gap: 0.6rem; align-items: center; min-height: 2.3rem }
 }

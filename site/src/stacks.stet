@@ -1,5 +1,6 @@
 // The cards under the picture, which list what's in each stack and what's been spilled.
 import ./keys
+import ./loads { points }
 import ./session
 import ./stall { Mat }
 import ./survey { Finding, Role }
@@ -20,6 +21,10 @@ view StackCard(mat: Mat) {
   live height = session.game.height(mat)
   live left = session.game.left_behind(mat)
   live is_aimed_at = session.can_aim and session.aim.mat() == mat
+  live verdict = match session.game.last_trip {
+    some(trip) if trip.mat == mat => some(trip.lift.verdict(mat))
+    else => session.game.verdict(mat)
+  }
 
   <section class="on-{mat.name}" class.aimed={@is_aimed_at}>
     <h2>
@@ -40,8 +45,9 @@ view StackCard(mat: Mat) {
         {centimeters(@height)}
       </p>
     }
+    if session.is_night { <Offer mat={mat}/> }
     <Chips findings={session.game.stack(mat)} when_empty="Empty"/>
-    if session.game.verdict(mat) is some(verdict) and verdict != :empty {
+    if @verdict is some(verdict) and verdict != :empty {
       <p class="verdict" class.passed={verdict == :carried}>{verdict_words(verdict)}</p>
     }
     if not @left.is_empty() {
@@ -52,6 +58,26 @@ view StackCard(mat: Mat) {
       </ul>
     }
   </section>
+}
+
+// What the stack is worth at night, and the button that sends the porter for it.
+view Offer(mat: Mat) {
+  live verb = if session.game.verdict(mat) == :carried { "Earned" } else { "Would earn" }
+
+  <div class="offer">
+    <p class="worth">"{@verb} " <b>"{points(session.game.stack(mat))}"</b></p>
+    <button
+      class="send small"
+      aria-label="Send porter to the {mat.name} mat"
+      disabled={not session.game.can_send(mat)}
+      on.click={
+        session.send_porter(mat)
+        keys.focus_toss_after(event)
+      }
+    >
+      "Send porter"
+    </button>
+  </div>
 }
 
 view Chips(findings: [Finding], when_empty: Str) {

@@ -2,13 +2,10 @@
 .week button { flex: 1; flex-direction: column; gap: 0.1rem; height: auto; min-width: 0; padding: 0.25rem 0.6rem; color: var(--dim) }
 .week button[aria-pressed="true"] { background: var(--panel); color: var(--cream); box-shadow: inset 0 -2px var(--lamp) }
 .week :global(.stars) { font-size: 0.65rem }
+.week .market { flex: none; flex-direction: row; gap: 0.3rem; color: var(--lamp) }
 
-.brief { grid-area: brief; display: flex; flex-direction: column; gap: 0.55rem; padding: 0 0.2rem }
-h2, h3, p, ol, li { margin: 0; padding: 0 }
+h3, ol, li { margin: 0; padding: 0 }
 ol { list-style: none }
-h2 { font: 700 1.6rem/1.15 var(--font-heading); letter-spacing: 0 }
-h2 small { display: block; color: var(--lamp); font: 600 0.75rem/1.6 var(--font-sans); letter-spacing: 0.08em; text-transform: uppercase }
-p { color: var(--dim) }
 .goals li { display: flex; align-items: center; gap: 0.6rem }
 
 .coming-next { grid-area: queue; padding: 0 0.2rem }
@@ -20,6 +17,8 @@ h3 small { color: var(--dim); font: inherit; font-weight: 400 }
 @media (max-width: 56rem) {
   .week { order: 1; width: 100% }
   .week button { padding-inline: 0 }
+  .week .market { width: 3.3rem; line-height: 1.1; white-space: normal }
+  .market :global(svg) { display: none }
 
   /* It's one line, which keeps its room when it's empty so that the Toss button doesn't move. */
   .coming-next, .queue { height: 2.25rem }
@@ -28,5 +27,3 @@ h3 small { color: var(--dim); font: inherit; font-weight: 400 }
   .queue ol { margin: 0 }
   .queue svg { height: 2.25rem }
 }
-
-@media (max-width: 56rem), (max-height: 44rem), (hover: none) and (pointer: coarse) { .tip { display: none } }

@@ -1,4 +1,5 @@
-// The choice of evening, and the brief for the one that's being played.
+// The choice of evening or night, and the brief for the evening that's being played.
+import icons { Icon }
 import widgets/shortcuts { KeyCaps }
 import ./basin { Basin, Point }
 import ./enamel { Enamel }
@@ -28,6 +29,17 @@ pub view Week() {
         <StarRow stars={saved.best_stars(day)}/>
       </button>
     }
+    <button
+      class="ghost market"
+      aria-pressed={session.is_night}
+      on.click={
+        session.visit_night()
+        keys.focus_toss_after(event)
+      }
+    >
+      <Icon name={icons.moon_star}/>
+      "Market night"
+    </button>
   </nav>
 }
 

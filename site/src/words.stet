@@ -1,17 +1,30 @@
 // Puts the state of a game into words.
-import ./game { Game }
+import ./game { Game, Trip }
+import ./loads { points }
 import ./survey { Finding, Survey }
 
 pub fn centimeters(millimeters: Int) -> Text { "{(F64(millimeters) / 10.0).to_fixed(1)} cm" }
 
+pub fn in_points(amount: Int) -> Text { amount.with_noun("point", "points") }
+
 pub fn commentary(game: Game) -> Text {
   match game.phase {
-    :aiming | :ready => last_toss(game)
+    :aiming | :ready => if game.last_trip is some(trip) { outcome(trip) } else { last_toss(game) }
     :flying => "Here it comes…"
     :lifting(mat, _) => "The porter tries the {mat.name} stack."
     :carrying(mat, _) => "The porter takes the {mat.name} stack away."
     :finished => "The stall is closed."
   }
+}
+
+fn outcome(trip: Trip) -> Text {
+  stack = "{trip.mat.name} stack"
+  if trip.lift.load(trip.mat) is some(load) {
+    return "He took the {stack}, for {in_points(points(load.stack))}."
+  }
+
+  fault = if trip.lift.verdict(trip.mat) == :too_tall { "is too tall" } else { "fell apart" }
+  "The {stack} {fault}, so he left it."
 }
 
 fn last_toss(game: Game) -> Text {

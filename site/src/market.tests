@@ -1,0 +1,96 @@
+import test_tabs { BrowserTab, css, wait }
+import ./playing { in_hand, open_night, play_night, standing, toss_at, wait_for_turn }
+
+with test_tabs
+
+test "a trip turns what a stack would earn into the score, and can't be taken back" {
+  tab = open_night()
+  expect tab.texts(css(".queue text")) == ["44", "32", "68"] and tab.count(css(".landing")) == 0
+  expect tab.texts(css(".gauge text")) == ["26 cm"]
+  play_night(tab, "152 152 152")
+  expect tab.texts(css(".worth")) == ["Would earn 9", "Would earn 0", "Would earn 0"]
+  expect standing(tab) == ["0", "4"] and tab.is_enabled("Take back (3)")
+  expect tab.is_disabled("Send porter to the middle mat")
+    and tab.is_disabled("Send porter to the far mat")
+
+  play_night(tab, "near")
+  expect standing(tab) == ["9", "3"] and in_hand(tab) == ["68"]
+  expect tab.texts(css(".on-near li")) == ["Empty"] and tab.count(css(".rod")) == 0
+  expect tab.is_visible("He took the near stack, for 9 points.")
+  tab.press("z")
+  expect tab.is_disabled("Take back (3)") and standing(tab) == ["9", "3"] and in_hand(tab) == ["68"]
+}
+
+test "a stack that's too tall stays, and each try spends a trip" {
+  tab = open_night()
+  play_night(tab, "152 152 152 near 254 254 254")
+  for trips in ["2", "1"] {
+    play_night(tab, "middle")
+    expect tab.texts(css(".on-middle li")) == ["68", "52 nested", "52 loose"]
+    expect tab.texts(css(".verdict")) == ["Too tall"] and standing(tab) == ["9", trips]
+    expect tab.is_visible("The middle stack is too tall, so he left it.")
+  }
+
+  play_night(tab, "152")
+  expect tab.count(css(".verdict")) == 0 and tab.is_visible("The 36 sits on the near mat.")
+}
+
+test "two basins of one width are both listed and drawn, and neither is nested" {
+  tab = open_night()
+  play_night(tab, "152 152 152 near")
+  expect tab.texts(css(".queue text")) == ["52", "52", "36"]
+  play_night(tab, "254 356 356")
+  expect tab.texts(css(".on-far li")) == ["52", "52 loose"]
+  expect tab.texts(css(".on-far .worth")) == ["Would earn 2"]
+  expect tab.texts(css(".tossed text")) == ["68", "52", "52"]
+}
+
+test "a spill before the first load still costs 2" {
+  tab = open_night()
+  play_night(tab, "152 152 152")
+  toss_at(tab, 110, arc: 135)
+  expect tab.texts(css(".spilled li")) == ["68"] and standing(tab) == ["0", "4"]
+  play_night(tab, "near")
+  expect standing(tab) == ["7", "3"]
+}
+
+test "taking back a spill gives its points back" {
+  tab = open_night()
+  play_night(tab, "152 152 152 near")
+  toss_at(tab, 110, arc: 135)
+  expect standing(tab) == ["7", "3"]
+  tab.click("Take back (3)")
+  expect standing(tab) == ["9", "3"] and in_hand(tab) == ["68"]
+}
+
+test "a key sends the porter, once however long it's held, and only while things are still" {
+  tab = open_night()
+  play_night(tab, "152 152 356 254")
+  tab.press("3")
+  tab.press("space")
+  tab.press("q")
+  wait_for_turn(tab)
+  expect standing(tab) == ["0", "4"]
+  tab.key_down("e")
+  expect tab.is_visible("The porter tries the far stack.")
+  tab.press("w")
+  wait_for_turn(tab)
+  tab.key_repeat("e")
+  expect tab.is_visible("The far stack fell apart, so he left it.") and standing(tab) == ["0", "3"]
+}
+
+test "after a click has sent the porter, the space bar tosses" {
+  tab = open_night()
+  play_night(tab, "152 near")
+  tab.press("space")
+  expect tab.is_visible("Here it comes…")
+}
+
+test "an evening has no trips and no score" {
+  tab = open_night()
+  tab.click("Monday, 0 stars")
+  toss_at(tab, 152)
+  tab.press("q")
+  expect tab.is_visible("The 60 sits on the near mat.")
+  expect tab.count(css(".scoreboard, .worth, .send")) == 0
+}
