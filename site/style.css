@@ -22,13 +22,14 @@
 /* The scene's width is limited by the window's height, so that all of the game shows at once. */
 .game {
   --side: 19.5rem;
+  --around-scene: 13rem;
   display: grid;
   grid-template:
     "header header" auto
     "stage brief" 1fr
     "stage queue" auto
     "stage controls" auto
-    / minmax(0, max(32rem, calc((100dvh - 13rem) * 1.597))) var(--side);
+    / minmax(0, max(32rem, calc((100dvh - var(--around-scene)) * 1.597))) var(--side);
   gap: 0.75rem 1rem;
   justify-content: center;
   padding: 0.75rem 1rem;
@@ -36,12 +37,14 @@
   color: inherit;
 }
 
+.game.at-night { --around-scene: 19.5rem }
 .game > header { grid-area: header; display: flex; flex-wrap: wrap; align-items: center; gap: 0.5rem 1rem }
 .game h1 { margin: 0 auto 0 0; font-size: 1.6rem; color: var(--lamp); letter-spacing: 0 }
 .tools { display: flex; gap: 0.2rem }
 .tools button[aria-pressed="true"]:not(:hover) { background: none }
 .stage { grid-area: stage; display: grid; gap: 0.5rem; align-content: start }
 .picture { position: relative }
+.takings { display: grid; grid-template-columns: auto minmax(0, 1fr); gap: 0.2rem 0.5rem; margin-bottom: 0.4rem }
 .commentary { position: absolute; inset: auto 0 0.8%; margin: 0; text-align: center; font-weight: 600; pointer-events: none }
 .panel { grid-area: controls }
 
@@ -70,6 +73,7 @@
   .game { grid-template: "header" "picture" "queue" "controls" "cards" "brief" / minmax(0, 1fr); gap: 0.4rem; padding: 0.5rem }
   .stage { display: contents }
   .picture { grid-area: picture }
+  .takings { grid-template-columns: minmax(0, 1fr) }
   .stacks { grid-area: cards }
   .commentary { position: static; display: grid; align-items: center; min-height: 2.1rem; padding-top: 0.2rem; font-size: 0.85rem; line-height: 1.1 }
 }

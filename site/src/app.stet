@@ -3,6 +3,7 @@ import ./controls { Controls }
 import ./help { Help }
 import ./keys
 import ./market { NightBrief, Scoreboard }
+import ./rack { Rack }
 import ./report { Report }
 import ./scene { Scene }
 import ./session
@@ -12,7 +13,7 @@ import ./week { Brief, ComingNext, Week }
 import ./words
 
 view Page() {
-  <main class="game dark" on.keydown={keys.press(event)}>
+  <main class="game dark" class.at-night={session.is_night} on.keydown={keys.press(event)}>
     <header on.keydown={keys.keep_space(event)}>
       <h1>"Nest the Basins"</h1>
       <Week/>
@@ -23,7 +24,9 @@ view Page() {
     </header>
     <div class="stage">
       <div id="picture" class="picture">
-        if session.is_night { <Scoreboard/> }
+        if session.is_night {
+          <div class="takings"><Scoreboard/><Rack/></div>
+        }
         <Scene/>
         <p class="commentary" role="status">{words.commentary(session.game)}</p>
       </div>

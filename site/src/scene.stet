@@ -6,7 +6,7 @@ import ./guide { Guide, Handles }
 import ./people { Helper, Porter }
 import ./scenery { Backdrop }
 import ./session
-import ./shelves { Shelf }
+import ./shelves { Shelves }
 import ./stall { Mat, mat_level, mat_width }
 import ./toss
 import ./world { Hold }
@@ -47,7 +47,7 @@ pub view Scene() {
       if @hold?.mat != mat { <Gauge mat={mat}/> }
       <StrawMat mat={mat} hold={@hold}/>
     }
-    for i, load in session.game.loads key i { <Shelf load={load}/> }
+    <Shelves/>
     <g class="tossed"><Pile basins={@basins}/></g>
     if session.game.in_hand() is some(pick) {
       <Guide flight={toss.flight(pick, session.aim, @basins)} is_dusk={@is_dusk}/>

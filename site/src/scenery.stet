@@ -55,7 +55,7 @@ view Sky() {
   }
 
   // The moon is over the helper, where no board hangs.
-  <path class="moon" d="M 16 -208 a 10 10 0 1 0 11 14 a 9 9 0 0 1 -11 -14 Z"/>
+  <path class="moon" d="M 5 -208 a 10 10 0 1 0 11 14 a 9 9 0 0 1 -11 -14 Z"/>
 }
 
 view Facade(house: House) {

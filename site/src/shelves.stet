@@ -17,7 +17,18 @@ fn board_level(phase: Phase, mat: Mat) -> F64 {
   }
 }
 
-pub view Shelf(load: Load) {
+// At night a board would be in the way of the next toss, so its load goes on up to the rack.
+pub view Shelves() {
+  live loads = session.game.loads
+
+  if not session.is_night {
+    for i, load in @loads key i { <Shelf load={load}/> }
+  } else if session.game.phase is :carrying(_, _) and @loads.last() is some(load) {
+    <g class="going-up" key={@loads.size}><Shelf load={load}/></g>
+  }
+}
+
+view Shelf(load: Load) {
   live mat = load.mat
   live basins = session.game.basins_in(load)
   live rise = board_level(session.game.phase, @mat) - mat_level

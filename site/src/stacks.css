@@ -28,10 +28,11 @@ h2 button::after { content: ""; position: absolute; inset: 0 }
 .height { margin: 0; color: var(--dim); font-variant-numeric: tabular-nums }
 .height.over { color: var(--bad); font-weight: 700 }
 
+section:has(.offer) { min-height: 9.1rem }
 .offer { grid-column: 1 / -1; display: flex; flex-wrap: wrap; justify-content: space-between; align-items: center; gap: 0.15rem 0.4rem }
 .worth { margin: 0; color: var(--dim); font-size: 0.85rem }
 .worth b { color: var(--lamp) }
-.send { position: relative; padding-inline: 0.5rem; border-color: var(--lamp); background: none; color: var(--lamp) }
+.send { position: relative; padding-inline: 0.5rem; border: 1px solid var(--lamp); background: none; color: var(--lamp) }
 .send:enabled:hover { background: var(--line) }
 .send:disabled { border-color: var(--line); color: var(--dim) }
 
