@@ -24,8 +24,8 @@ view Page() {
     </header>
     <div class="stage">
       <div id="picture" class="picture">
-        if session.is_night {
-          <div class="takings"><Scoreboard/><Rack/></div>
+        if session.game.occasion is :night(night) {
+          <div class="takings"><Scoreboard night={night}/><Rack/></div>
         }
         <Scene/>
         <p class="commentary" role="status">{words.commentary(session.game)}</p>
@@ -38,10 +38,8 @@ view Page() {
     }
     <ComingNext/>
     <div class="panel">
-      if session.game.tally() is some(tally)
-          and session.game.stars() is some(stars)
-          and session.game.occasion is :evening(day) {
-        <Report day={day} tally={tally} stars={stars}/>
+      if session.game.tally() is some(tally) {
+        <Report tally={tally}/>
       } else {
         <Controls/>
       }

@@ -2,6 +2,7 @@
 import widgets/shortcuts { KeyCaps }
 import ./loads { spill_cost }
 import ./night { Night }
+import ./saved
 import ./session
 
 pub view NightBrief(night: Night) {
@@ -16,9 +17,12 @@ pub view NightBrief(night: Night) {
   </section>
 }
 
-pub view Scoreboard() {
+pub view Scoreboard(night: Night) {
+  live best = saved.best_score(night).map(score => "{score}") else "none"
+
   <dl class="scoreboard">
     <div class="score"><dt>"Score"</dt><dd>"{session.game.score()}"</dd></div>
     <div class="trips"><dt>"Trips left"</dt><dd>"{session.game.trips_left}"</dd></div>
+    <div class="best"><dt>"Night {night} best"</dt><dd>{@best}</dd></div>
   </dl>
 }

@@ -1,5 +1,8 @@
 import test_tabs { BrowserTab, css, wait }
-import ./playing { in_hand, open_night, play_night, standing, toss_at, wait_for_turn }
+import ./playing {
+  best_shown, call_porter, expect_in_sight, in_hand, open_night, open_stall, play_night, standing,
+  toss_at, wait_for_turn,
+}
 
 with test_tabs
 
@@ -93,4 +96,53 @@ test "an evening has no trips and no score" {
   tab.press("q")
   expect tab.is_visible("The 60 sits on the near mat.")
   expect tab.count(css(".scoreboard, .worth, .send")) == 0
+}
+
+test "a whole night ends with seven loads in sight and a new best, on a phone too" {
+  set_time_limit(5m)
+  tab = open_stall()
+  tab.store(:local, "nest-the-basins.best", `{"stars":{"monday":2}}`)
+  tab.resize(390, 800)
+  tab.click("Market night")
+  play_night(tab, "152 152 152 near 254 254 152 152 152 near 152 254 152 254 middle")
+  play_night(tab, "254 152 254 152 254 356 152")
+  expect_in_sight(tab, [".scoreboard", ".rack", ".scene", ".queue", "#go", ".send"])
+  play_night(tab, "near")
+  expect tab.texts(css(".rack b")) == ["9 pts", "9 pts", "16 pts", "25 pts"]
+  tab.press("w")
+  expect standing(tab) == ["59", "0"] and tab.count(css(".send:enabled")) == 0
+
+  play_night(tab, "356 254 152 356 152")
+  expect best_shown(tab) == ["none"]
+  call_porter(tab)
+  expect tab.texts(css(".report h2, .report p"))
+    == ["88 points", "A new best for night 1!", "7 loads: 9 + 9 + 16 + 25 + 4 + 16 + 9."]
+  expect tab.texts(css(".report dd")) == ["24", "0", "0"] and standing(tab) == ["88", "0"]
+  expect tab.texts(css(".worth")) == ["Earned 4", "Earned 16", "Earned 9"]
+  expect tab.count(css(".rack li")) == 7 and tab.count(css(".rack .basin")) == 24
+  expect_in_sight(tab, [".rack li", ".report"])
+  expect not tab.overflows_horizontally(css("html, .rack li"))
+
+  tab.reload()
+  tab.click("Market night")
+  expect best_shown(tab) == ["88"] and tab.count(css(".week .won")) == 2
+}
+
+test "a night with nothing left to lift is still recorded, and only a higher score is a new best" {
+  set_time_limit(5m)
+  (earlier, later) = each(("", "0"), ("[1,0]", "0"), ("[1,5]", "5"))
+  tab = open_stall()
+  tab.store(:local, "nest-the-basins.scores", "\{\"by_night\":[{earlier}]}")
+  tab.click("Market night")
+  play_night(tab, "152 near")
+
+  // A single heap would grow until it reached a mat.
+  for i in 0..23 { toss_at(tab, [400, 400, 110][i % 3], arc: 135) }
+  tab.click("Call the porter")
+  expect tab.texts(css(".reckoning")) == ["1 load: 1, less 46 for spills."]
+  expect tab.texts(css(".report dd")) == ["1", "0", "23"] and tab.is_visible("0 points")
+  expect best_shown(tab) == [later] and (tab.count(css(".new-best")) == 1) == earlier.is_empty()
+
+  tab.click("On to night 2")
+  expect best_shown(tab) == ["none"] and standing(tab) == ["0", "4"] and in_hand(tab) == ["48"]
 }

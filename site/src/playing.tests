@@ -74,4 +74,6 @@ pub fn play_night(tab: BrowserTab, script: Str) {
 // The score and the trips left.
 pub fn standing(tab: BrowserTab) -> List<Text> { tab.texts(css(".score dd, .trips dd")) }
 
+pub fn best_shown(tab: BrowserTab) -> List<Text> { tab.texts(css(".best dd")) }
+
 pub fn in_hand(tab: BrowserTab) -> List<Text> { tab.texts(css(".in-hand text")) }

@@ -2,6 +2,7 @@
 h2, p, dl, dd { margin: 0 }
 h2 { font: 700 1.5rem var(--font-heading); letter-spacing: 0 }
 p, dt { color: var(--dim) }
+.new-best { color: var(--lamp); font-weight: 700 }
 dl { display: grid; grid-template-columns: repeat(3, 1fr); gap: 0 }
 dl div { display: flex; flex-direction: column-reverse }
 dd { font-size: 1.5rem; font-weight: 700; line-height: 1.15 }

@@ -17,17 +17,24 @@ pub var play = new_play(:evening(saved.day_to_resume()))
 pub var aim = first_aim
 pub var drag: Drag? = none
 
+// The night's best score from before this game, if it had one.
+var score_to_beat: Size? = none
+
 // Only the finger that began a drag can move it.
 var dragging_finger = 0
 
 pub live game = @play.game
 pub live is_night = @game.occasion is :night(_)
+pub live is_new_best =
+  @game.phase == :finished and (@score_to_beat.map(best => @game.score() > best) else true)
+
 pub live can_aim = @game.phase == :aiming
 
 fn new_play(occasion: Occasion) -> Play { Play(occasion, Random.below(1_000_000_000)) }
 
 pub fn start(occasion: Occasion) {
   @play = new_play(occasion)
+  @score_to_beat = if occasion is :night(night) { saved.best_score(night) } else { none }
   @aim = first_aim
   @drag = none
 }
@@ -67,7 +74,13 @@ pub fn let_go(finger: Int) {
 // Tosses the basin in hand or, when there are none left, calls the porter.
 pub fn go() {
   sound.wake()
-  if @can_aim { toss_basin() } else { @play.call_porter() }
+  if @can_aim { toss_basin() } else if @game.phase == :ready { close_stall() }
+}
+
+// With nothing on the mats, he has finished as soon as he's called.
+fn close_stall() {
+  @play.call_porter()
+  record_result()
 }
 
 fn toss_basin() {
@@ -116,8 +129,19 @@ fn advance(ticks: Int) {
   }
 
   if knocks.max_by(knock => knock.speed) is some(hardest) { sound.clang(hardest) }
-  if @game.stars() is some(stars) and @game.occasion is :evening(day) {
-    saved.record(day, stars)
-    sound.chime(stars)
+  record_result()
+}
+
+fn record_result() {
+  if @game.phase != :finished { return }
+  match @game.occasion {
+    :evening(day) => if @game.stars() is some(stars) {
+      saved.record(day, stars)
+      sound.chime(stars)
+    }
+    :night(night) => {
+      saved.record_score(night, @game.score())
+      sound.chime(if @is_new_best { 3 } else { 1 })
+    }
   }
 }

@@ -29,9 +29,9 @@ pub fn clang(knock: Knock) {
   }
 }
 
-// A rising note for each star.
-pub fn chime(stars: Int) {
-  for i, pitch in [523.25, 659.25, 783.99][..stars] { ring(pitch, 0.16, 1.1, delay: 0.16 * F64(i)) }
+// Up to three rising notes, such as one for each star.
+pub fn chime(notes: Int) {
+  for i, pitch in [523.25, 659.25, 783.99][..notes] { ring(pitch, 0.16, 1.1, delay: 0.16 * F64(i)) }
 }
 
 fn ring(pitch: F64, volume: F64, seconds: F64, delay: F64 = 0.0) {

@@ -1,11 +1,19 @@
 // Puts the state of a game into words.
 import ./game { Game, Trip }
-import ./loads { points }
+import ./loads { Load, points, spill_cost }
 import ./survey { Finding, Survey }
 
 pub fn centimeters(millimeters: Int) -> Text { "{(F64(millimeters) / 10.0).to_fixed(1)} cm" }
 
 pub fn in_points(amount: Int) -> Text { amount.with_noun("point", "points") }
+
+// What a night's score is made of.
+pub fn reckoning(loads: [Load], spilled: Int) -> Text {
+  earned = loads.map(load => "{points(load.stack)}").join(" + ")
+  count = loads.size.with_noun("load", "loads")
+  carried = if loads.is_empty() { "No loads" } else { "{count}: {earned}" }
+  if spilled == 0 { "{carried}." } else { "{carried}, less {spill_cost * spilled} for spills." }
+}
 
 pub fn commentary(game: Game) -> Text {
   match game.phase {
