@@ -17,6 +17,8 @@
 /* The look's grays lean toward the lamps' yellow, which is muddy against the night sky. */
 .game { --accent: var(--line); --muted: var(--line); --border: var(--line); --muted-foreground: var(--dim) }
 
+dialog.confirm { background: var(--panel); color: var(--cream) }
+
 :root:has(.game), body { background: var(--night); color: var(--cream) }
 
 /* The scene's width is limited by the window's height, so that all of the game shows at once. */

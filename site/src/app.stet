@@ -1,4 +1,5 @@
 // A game of tossing enamel basins so that they settle inside one another.
+import widgets/dialog { ConfirmDialog }
 import ./controls { Controls }
 import ./help { Help }
 import ./keys
@@ -44,5 +45,6 @@ view Page() {
         <Controls/>
       }
     </div>
+    <ConfirmDialog/>
   </main>
 }

@@ -65,7 +65,7 @@ view SecondThoughts() {
     <button
       class="ghost small"
       on.click={
-        session.start(session.game.occasion)
+        await session.ask_to_start(session.game.occasion)
         keys.focus_toss_after(event)
       }
     >

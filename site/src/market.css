@@ -1,3 +1,8 @@
+.heading { display: flex; justify-content: space-between; align-items: end; gap: 0.5rem }
+form { display: flex; flex-direction: row; gap: 0.3rem; margin: 0 }
+input { width: 4.8rem; background: var(--panel) }
+form button { border: 1px solid var(--line) }
+
 .scoreboard { display: flex; justify-content: space-around; align-items: center; gap: 1rem; margin: 0; padding: 0 0.4rem }
 .scoreboard div { display: flex; flex-direction: column-reverse; text-align: center }
 dt { color: var(--dim); font-size: 0.8rem; white-space: nowrap }

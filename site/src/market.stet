@@ -1,13 +1,17 @@
 // The brief for a market night, and how the night stands.
 import widgets/shortcuts { KeyCaps }
+import ./keys
 import ./loads { spill_cost }
-import ./night { Night }
+import ./night { Night, last_night }
 import ./saved
 import ./session
 
 pub view NightBrief(night: Night) {
   <section class="brief">
-    <h2><small>"Market night"</small>"Night {night}"</h2>
+    <div class="heading">
+      <h2><small>"Market night"</small>"Night {night}"</h2>
+      <Chooser night={night} key={night}/>
+    </div>
     <p>
       "Send the porter for a stack now, or build it deeper. A load earns its basins × (nested + 1), up to {session.game.occasion.limit() / 10} cm. A spill costs {spill_cost}."
     </p>
@@ -15,6 +19,29 @@ pub view NightBrief(night: Night) {
       <KeyCaps keys="q"/>" "<KeyCaps keys="w"/>" "<KeyCaps keys="e"/>" send him to a mat."
     </p>
   </section>
+}
+
+view Chooser(night: Night) {
+  var chosen: Night? = night
+
+  <form
+    on.keydown={keys.keep_space(event)}
+    on.submit={
+      await session.choose_night(@chosen else return)
+      @chosen = night
+      keys.focus_toss()
+    }
+  >
+    <input
+      type="number"
+      aria-label="Night number"
+      min="1"
+      max={last_night}
+      required
+      value={edit @chosen}
+    />
+    <button class="ghost">"Play"</button>
+  </form>
 }
 
 pub view Scoreboard(night: Night) {

@@ -1,7 +1,7 @@
-import test_tabs { BrowserTab, css, wait }
+import test_tabs { BrowserTab, css, open_tab, role, wait }
 import ./playing {
-  best_shown, call_porter, expect_in_sight, in_hand, open_night, open_stall, play_night, standing,
-  toss_at, wait_for_turn,
+  best_shown, call_porter, choose_night, expect_in_sight, in_hand, open_night, open_stall,
+  play_night, standing, toss_at, wait_for_turn,
 }
 
 with test_tabs
@@ -126,6 +126,8 @@ test "a whole night ends with seven loads in sight and a new best, on a phone to
   tab.reload()
   tab.click("Market night")
   expect best_shown(tab) == ["88"] and tab.count(css(".week .won")) == 2
+  choose_night(tab, "2")
+  expect best_shown(tab) == ["none"]
 }
 
 test "a night with nothing left to lift is still recorded, and only a higher score is a new best" {
@@ -145,4 +147,69 @@ test "a night with nothing left to lift is still recorded, and only a higher sco
 
   tab.click("On to night 2")
   expect best_shown(tab) == ["none"] and standing(tab) == ["0", "4"] and in_hand(tab) == ["48"]
+}
+
+test "Start over asks before it loses a night, and an unfinished one has no best" {
+  tab = open_night()
+  play_night(tab, "152 152 152 near")
+  before = tab.screen()
+  tab.click("Start over")
+  expect tab.is_visible("Give up night 1?")
+  tab.click("No, keep playing")
+  expect tab.screen() == before and tab.is_focused("Toss")
+
+  tab.click("Start over")
+  tab.click("Yes, give it up")
+  expect standing(tab) == ["0", "4"] and in_hand(tab) == ["60"] and best_shown(tab) == ["none"]
+  expect tab.count(css(".rack li")) == 0 and tab.is_focused("Toss")
+}
+
+test "choosing another night asks too, but choosing this one changes nothing" {
+  tab = open_night()
+  play_night(tab, "152")
+  before = tab.screen()
+  tab.click("Market night")
+  choose_night(tab, "1")
+  expect tab.screen() == before
+
+  choose_night(tab, "231")
+  tab.press("q")
+  tab.click("No, keep playing")
+  expect tab.screen() == before
+
+  choose_night(tab, "231")
+  tab.click("Yes, give it up")
+  expect tab.texts(css(".best dt")) == ["Night 231 best"] and tab.count(css(".tossed .basin")) == 0
+  tab.press("space")
+  expect tab.is_visible("Here it comes…")
+}
+
+// The basin in hand, its angle and the next three, before each of the first two tosses.
+fn opening(browser: Str, night: Str) -> List<Text> {
+  tab = open_tab("/", browser: browser)
+  tab.click("Sound")
+  tab.click("Market night")
+  choose_night(tab, night)
+  var seen = List<Text>()
+  for _ in 0..2 {
+    seen.extend(tab.texts(css(".in-hand text, .queue text")))
+    seen.push(tab.attribute(css(".in-hand .basin"), "transform") else panic("it's placed"))
+    toss_at(tab, 400)
+  }
+
+  seen
+}
+
+test "a number deals the same in any browser, and another number deals another way" {
+  set_time_limit(2m)
+  second = opening("one", "2")
+  expect second[..5] == ["48", "64", "24", "32", "translate(62.00,-124.00) rotate(90.00)"]
+  expect opening("two", "2") == second and opening("three", "3") != second
+}
+
+test "there's no night 0 or 1000" {
+  tab = open_night()
+  choose_night(tab, "999")
+  choose_night(tab, each("0", "1000", "", "1.5"))
+  expect tab.texts(css(".best dt")) == ["Night 999 best"]
 }

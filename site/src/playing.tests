@@ -71,6 +71,11 @@ pub fn play_night(tab: BrowserTab, script: Str) {
   }
 }
 
+pub fn choose_night(tab: BrowserTab, number: Str) {
+  tab.type("Night number", number)
+  tab.click("Play")
+}
+
 // The score and the trips left.
 pub fn standing(tab: BrowserTab) -> List<Text> { tab.texts(css(".score dd, .trips dd")) }
 

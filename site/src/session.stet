@@ -1,7 +1,9 @@
 // The game that's on the screen, the player's aim, and the clock that drives them.
+import widgets/dialog
 import ./basin { Point }
 import ./evening { Day }
 import ./grips { Drag }
+import ./night { Night }
 import ./occasion { Occasion }
 import ./play { Play }
 import ./saved
@@ -25,6 +27,7 @@ var dragging_finger = 0
 
 pub live game = @play.game
 pub live is_night = @game.occasion is :night(_)
+
 pub live is_new_best =
   @game.phase == :finished and (@score_to_beat.map(best => @game.score() > best) else true)
 
@@ -39,9 +42,33 @@ pub fn start(occasion: Occasion) {
   @drag = none
 }
 
+// Waits for the player's say if this would lose a night that has been begun and not finished.
+pub fn ask_to_start(occasion: Occasion) {
+  is_under_way = not @game.world.bodies.is_empty() and @game.phase != :finished
+  if is_under_way and @game.occasion is :night(night) {
+    is_sure = await dialog.confirm(
+      "Give up night {night}?",
+      detail: "It isn't finished, so its loads and its score will be lost.",
+      accept: "Yes, give it up",
+      decline: "No, keep playing",
+      is_destructive: true,
+    )
+    if not is_sure { return }
+  }
+
+  start(occasion)
+}
+
 // Choosing the evening that's already under way doesn't throw it away.
 pub fn visit(day: Day) {
   if @game.occasion != :evening(day) or @game.phase == :finished { start(:evening(day)) }
+}
+
+// Nor does choosing the night that's under way.
+pub fn choose_night(night: Night) {
+  if @game.occasion != :night(night) or @game.phase == :finished {
+    await ask_to_start(:night(night))
+  }
 }
 
 pub fn visit_night() {
