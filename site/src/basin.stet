@@ -1,5 +1,6 @@
 // The shape of a basin, seen from the side and cut through the middle. Lengths are in centimeters,
 // and y points up. The physics, the rules and the picture all use this one outline.
+import json { Json }
 import vectors { Vec2, vec2 }
 
 pub type Point = Vec2<F64>
@@ -16,6 +17,7 @@ const same_way_cosine = 0.7071
 // `center` is the center of mass, and `angle` is in radians counterclockwise from upright. A basin
 // that the porter has taken keeps the place that it had in its stack, but is no longer there.
 pub data Basin { width: Width, center: Point, angle: F64 = 0.0, is_taken: Bool = false }
+pub Basin is Json
 
 pub fn depth(width: Width) -> F64 { 5.0 + 0.22 * F64(width) }
 

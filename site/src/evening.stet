@@ -1,4 +1,5 @@
 // The week's seven evenings, and the basins that come to hand on each.
+import json { Json }
 import random
 import ./basin { Width }
 import ./toss { Pick }
@@ -14,6 +15,8 @@ pub table Day | label: Str  | title: Str         | limit: Int | nests_wanted: In
   saturday    | "Saturday"  | "The whole dozen"  | 260        | 8                 | true
   sunday      | "Sunday"    | "Lucky dip"        | 260        | 6                 | true
 }
+
+pub Day is Json
 
 pub table hint(day: Day) -> Str {
   :monday    => "A basin nests only in a wider one. When a big one comes late, start another mat."

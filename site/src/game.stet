@@ -1,4 +1,5 @@
 // One evening or night at the stall, from the first toss to the porter's report.
+import json { Json }
 import ./basin { Basin }
 import ./loads { Load }
 import ./occasion { Occasion }
@@ -19,6 +20,8 @@ pub type Phase =
   | carrying(mat: Mat, ticks: Size)
   | finished
 
+pub Phase is Json
+
 pub fn Phase.is_moving(self) -> Bool { self is :flying | :lifting(_, _) | :carrying(_, _) }
 
 pub fn Phase.is_players_turn(self) -> Bool { self is :aiming | :ready }
@@ -27,6 +30,7 @@ fn Phase.has_porter_come(self) -> Bool { self is :lifting(_, _) | :carrying(_, _
 
 // The one stack that he was sent for, and how it fared.
 pub data Trip { mat: Mat, lift: Inspection }
+pub Trip is Json
 
 pub type Game {
   pub readonly occasion: Occasion,
@@ -56,6 +60,7 @@ pub type Game {
   // Whenever the player is asked to act, or told the result, the figures are those of the basins as
   // they've settled.
   claim @phase.is_moving() or (@world.is_settled() and @survey == Survey(@world.basins()))
+  claim @trips_left <= @occasion.trips()
   // Once he's called, the porter lifts each stack once, and goes on until none is left untried.
   claim if @is_closing { @phase.has_porter_come() } else { @lifts.is_empty() }
   claim if @phase is :lifting(mat, _) { not @lifts.has(mat) and not @survey.stack(mat).is_empty() }
@@ -64,9 +69,11 @@ pub type Game {
   }
   // A basin has left the stall exactly when it's in a stack that he passed, and it's in only one.
   claim every i, found in @survey.findings { found.is_taken() == @world.bodies[i].basin.is_taken }
+  // allow(slow-guard): a game has at most 24 basins.
   claim every i, body in @world.bodies {
     @loads.count(load => load.positions.has(i)) == if body.basin.is_taken { 1 } else { 0 }
   }
+  claim every load in @loads { load.positions.all(i => 0 <= i < @world.bodies.size) }
   claim @loads.sum(load => load.stack.size) == @survey.taken().size
   claim every pub method { keeps_loads(old self, self) }
   // He never carries off a basin that had a mat through it.
@@ -94,6 +101,9 @@ pub type Game {
   claim every pub method {
     if old @phase == :finished { identical(self, old self) }
   }
+
+// A game that's read back is tested against the claims above, so it can't break them either.
+pub Game is Json
 
 // A load never changes.
 pub spec fn keeps_loads(was: Game, now: Game) -> Bool {

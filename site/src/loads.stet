@@ -1,4 +1,5 @@
 // What the porter has carried away, and what it scores on a market night.
+import json { Json }
 import ./stall { Mat }
 import ./survey { Finding, height_of }
 
@@ -6,6 +7,7 @@ pub const spill_cost = 2
 
 // A stack as it was when he passed it. `positions` says where its basins come in the game's list.
 pub data Load { mat: Mat, positions: List<Int>, stack: List<Finding> }
+pub Load is Json
 
 // In millimeters.
 pub fn Load.height(self) -> Int { height_of(@stack) }

@@ -123,8 +123,9 @@ test "a whole night ends with seven loads in sight and a new best, on a phone to
   expect_in_sight(tab, [".rack li", ".report"])
   expect not tab.overflows_horizontally(css("html, .rack li"))
 
+  report = tab.screen()
   tab.reload()
-  tab.click("Market night")
+  expect tab.screen() == report
   expect best_shown(tab) == ["88"] and tab.count(css(".week .won")) == 2
   choose_night(tab, "2")
   expect best_shown(tab) == ["none"]

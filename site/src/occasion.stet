@@ -1,9 +1,11 @@
 // What a game is played on, and the rules that differ from one to another.
+import json { Json }
 import ./evening { Day }
 import ./night { Night }
 import ./toss { Pick }
 
 pub type Occasion = evening(Day) | night(Night)
+pub Occasion is Json
 
 // The tallest stack that the porter takes, in millimeters.
 pub fn Occasion.limit(self) -> Int {

@@ -1,4 +1,5 @@
 // A game, with the tosses that can still be taken back.
+import json { Json }
 import ./game { Game }
 import ./occasion { Occasion }
 import ./stall { Mat }
@@ -9,11 +10,14 @@ const take_backs_a_game = 3
 
 // The game as it was before a toss, and that toss's aim.
 data Turn { game: Game, aim: Aim }
+Turn is Json
 
 pub type Play {
   pub readonly game: Game,
   pub readonly take_backs_left: Int where 0 <= it <= take_backs_a_game,
   history: List<Turn>,
+  // The night's best score when this game began, if it had one.
+  score_to_beat: Size?,
 }
   claim @history.size <= @take_backs_left
   // No take-back can undo a trip, or a toss that was made before one.
@@ -29,10 +33,17 @@ pub type Play {
   }
   claim every pub method { game.keeps_loads(old @game, @game) }
 
-pub fn Play.new(occasion: Occasion, seed: Int) -> Play {
+pub Play is Json
+
+pub fn Play.new(occasion: Occasion, seed: Int, score_to_beat: Size? = none) -> Play {
   claim result.take_backs_left == 3 and not result.can_take_back()
 
-  Play { game: Game(occasion, seed), take_backs_left: take_backs_a_game, history: [] }
+  Play {
+    game: Game(occasion, seed),
+    take_backs_left: take_backs_a_game,
+    history: [],
+    score_to_beat,
+  }
 }
 
 pub fn Play.toss(edit self, aim: Aim) {
@@ -59,6 +70,10 @@ pub fn Play.call_porter(edit self) {
 }
 
 pub fn Play.tick(edit self) -> Knock? { @game.tick() }
+
+pub fn Play.is_new_best(self) -> Bool {
+  @game.phase == :finished and (@score_to_beat.map(best => @game.score() > best) else true)
+}
 
 pub fn Play.can_take_back(self) -> Bool { not @history.is_empty() }
 

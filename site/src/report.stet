@@ -42,7 +42,7 @@ view EveningReport(day: Day, tally: Tally, stars: Stars) {
 
 view NightReport(night: Night, tally: Tally) {
   <h2>{in_points(session.game.score())}</h2>
-  if session.is_new_best { <p class="new-best">"A new best for night {night}!"</p> }
+  if session.play.is_new_best() { <p class="new-best">"A new best for night {night}!"</p> }
   <Figures tally={tally}/>
   <p class="reckoning">{words.reckoning(session.game.loads, tally.spilled)}</p>
   <footer on.keydown={keys.keep_space(event)}>

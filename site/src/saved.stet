@@ -3,6 +3,9 @@ import json { Json }
 import storage
 import ./evening { Day }
 import ./night { Night }
+import ./play { Play }
+import ./session
+import ./toss { Aim }
 import ./verdict { Stars }
 
 // The most stars won on each evening, by the day's name.
@@ -32,4 +35,32 @@ pub fn best_score(night: Night) -> Size? { @scores.value.by_night.get(night) }
 
 pub fn record_score(night: Night, score: Size) {
   @scores.change(it => it.by_night[night] = max(score, it.by_night.get(night) else 0))
+}
+
+// The night is kept whole, since playing its moves again would hold the page up for seconds.
+data Kept { play: Play } where play.game.occasion is :night(_)
+Kept is Json
+
+live kept =
+  storage.slot<Kept?>("nest-the-basins.night", none, on.outside_change: session.follow_other_tab())
+
+// It's none if no night has been played, or the one that was kept can't be read.
+pub fn kept_night() -> Play? { @kept.value?.play }
+
+pub fn keep_night(play: Play) { @kept.set(Kept { play }) }
+
+// This is kept apart from the night, since the aim changes at every step of a drag.
+data Bookmark { is_at_night: Bool = false, night_aim: Aim? = none }
+Bookmark is Json
+
+live bookmark = storage.slot("nest-the-basins.bookmark", Bookmark {})
+
+pub fn is_at_night() -> Bool { @bookmark.value.is_at_night }
+
+pub fn night_aim() -> Aim? {
+  if @kept.value is none { none } else { @bookmark.value.night_aim }
+}
+
+pub fn set_bookmark(is_at_night: Bool, night_aim: Aim) {
+  @bookmark.set(Bookmark { is_at_night, night_aim })
 }

@@ -15,31 +15,61 @@ import ./world { Knock }
 
 const first_aim = Aim(Mat.middle.x.to_int_clamped(), 190, 0)
 
-pub var play = new_play(:evening(saved.day_to_resume()))
-pub var aim = first_aim
+pub var play = if saved.is_at_night() { waiting_night() } else { new_play(:evening(saved.day_to_resume())) }
+pub var aim = if saved.is_at_night() { waiting_aim() } else { first_aim }
 pub var drag: Drag? = none
-
-// The night's best score from before this game, if it had one.
-var score_to_beat: Size? = none
 
 // Only the finger that began a drag can move it.
 var dragging_finger = 0
 
 pub live game = @play.game
 pub live is_night = @game.occasion is :night(_)
-
-pub live is_new_best =
-  @game.phase == :finished and (@score_to_beat.map(best => @game.score() > best) else true)
-
 pub live can_aim = @game.phase == :aiming
 
-fn new_play(occasion: Occasion) -> Play { Play(occasion, Random.below(1_000_000_000)) }
+fn new_play(occasion: Occasion) -> Play {
+  best = if occasion is :night(night) { saved.best_score(night) } else { none }
+  Play(occasion, Random.below(1_000_000_000), score_to_beat: best)
+}
+
+fn waiting_night() -> Play { saved.kept_night() else new_play(:night(1)) }
+
+fn waiting_aim() -> Aim { saved.night_aim() else first_aim }
+
+fn show(take next: Play, next_aim: Aim) {
+  @play = next
+  @aim = next_aim
+  @drag = none
+}
 
 pub fn start(occasion: Occasion) {
-  @play = new_play(occasion)
-  @score_to_beat = if occasion is :night(night) { saved.best_score(night) } else { none }
-  @aim = first_aim
-  @drag = none
+  // A night that's left for an evening waits just as it is.
+  if @is_night and occasion is :evening(_) {
+    saved.keep_night(@play)
+    saved.set_bookmark(false, @aim)
+  }
+
+  show(new_play(occasion), first_aim)
+  keep()
+}
+
+// A night is kept at each move. The ticks that follow always go the same way, so a reload among
+// them only plays some again.
+fn keep() {
+  if not @is_night { return }
+  saved.keep_night(@play)
+  saved.set_bookmark(true, @aim)
+}
+
+task keep_aim {
+  run while @is_night
+  restart on @aim
+
+  saved.set_bookmark(true, @aim)
+}
+
+// Otherwise this tab's next move would undo the other's.
+pub fn follow_other_tab() {
+  if @is_night and saved.kept_night() is some(night) { show(night, @aim) }
 }
 
 // Waits for the player's say if this would lose a night that has been begun and not finished.
@@ -72,7 +102,7 @@ pub fn choose_night(night: Night) {
 }
 
 pub fn visit_night() {
-  if not @is_night { start(:night(1)) }
+  if not @is_night { show(waiting_night(), waiting_aim()) }
 }
 
 pub fn set_aim(reach: Int? = none, arc: Int? = none, spin: Int? = none) {
@@ -108,6 +138,7 @@ pub fn go() {
 fn close_stall() {
   @play.call_porter()
   record_result()
+  keep()
 }
 
 fn toss_basin() {
@@ -116,6 +147,7 @@ fn toss_basin() {
 
   // The next basin comes at an angle of its own, so this one's spin is no use to it.
   @aim.spin = 0
+  keep()
 }
 
 pub fn send_porter(mat: Mat) {
@@ -123,12 +155,14 @@ pub fn send_porter(mat: Mat) {
   sound.wake()
   @play.send_porter(mat)
   @drag = none
+  keep()
 }
 
 // The aim comes back too, so that a near miss only needs a nudge.
 pub fn take_back() {
   @aim = @play.take_back() else return
   @drag = none
+  keep()
 }
 
 // The world moves in ticks of a fixed length, so a toss lands the same way on every screen.
@@ -151,12 +185,16 @@ task run_clock {
 fn advance(ticks: Int) {
   if not @game.phase.is_moving() { return }
   var knocks = List<Knock>()
+  loads_before = @game.loads.size
   for _ in 0..ticks {
     if @play.tick() is some(knock) { knocks.push(knock) }
   }
 
   if knocks.max_by(knock => knock.speed) is some(hardest) { sound.clang(hardest) }
   record_result()
+
+  // A reload shouldn't put a load back on its mat, or play again what's over.
+  if @game.loads.size > loads_before or not @game.phase.is_moving() { keep() }
 }
 
 fn record_result() {
@@ -168,7 +206,7 @@ fn record_result() {
     }
     :night(night) => {
       saved.record_score(night, @game.score())
-      sound.chime(if @is_new_best { 3 } else { 1 })
+      sound.chime(if @play.is_new_best() { 3 } else { 1 })
     }
   }
 }

@@ -1,5 +1,6 @@
 // Works out the pushes that keep solid things out of each other for one tick, by sequential
 // impulses. It knows nothing about basins.
+import json { Json }
 import ./basin { Point }
 import ./gaps { Gap }
 
@@ -48,6 +49,7 @@ pub data Surface { friction: F64, bounce: F64 }
 
 // An impulse, in the parts along a gap's normal and across it.
 pub data Push { apart: F64 = 0.0, sideways: F64 = 0.0 }
+pub Push is Json
 
 pub fn Push.at_most(self, limit: F64) -> Push {
   if @apart > limit { Push { apart: limit, sideways: @sideways * limit / @apart } } else { self }

@@ -1,4 +1,5 @@
 // Where the fixed parts of the stall stand.
+import json { Json }
 import vectors { vec2 }
 import ./basin { Point, thickness }
 
@@ -7,6 +8,8 @@ pub table Mat | label: Str | x: F64 {
   middle      | "Middle"   | 254.0
   far         | "Far"      | 356.0
 }
+
+pub Mat is Json
 
 pub const mat_width = 80.0
 

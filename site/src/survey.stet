@@ -1,18 +1,22 @@
 // The rules of nesting. A survey looks at nothing but where the basins lie, and says which stack
 // each is in, what part it plays there, and how high it reaches.
+import json { Json }
 import ./basin { Basin, Width }
 import ./stall { Mat }
 import ./support { find_stacks, has_fallen, is_pierced, lies_on, mat_beneath, rests_on, sits_on }
 
 // `host` is a position in the list of basins.
 pub type Role = base | nested(host: Int) | lid | perched
+pub Role is Json
 
 // A basin has one place, so it can't be in two stacks, or both stacked and spilled. One that's
 // `taken` has been carried away by the porter.
 pub type Place = spilled | stacked(mat: Mat, role: Role) | taken
+pub Place is Json
 
 // `top` is in millimeters above the mats.
 pub data Finding { width: Width, place: Place, top: Int }
+pub Finding is Json
 
 pub fn Finding.is_on(self, mat: Mat) -> Bool { @place is :stacked(found, _) and found == mat }
 pub fn Finding.is_spilled(self) -> Bool { @place is :spilled }
@@ -23,6 +27,7 @@ pub fn Finding.is_nested(self) -> Bool { @place is :stacked(_, :nested(_)) }
 
 // It has a finding for each basin, in the order that they were tossed.
 pub type Survey { pub readonly findings: List<Finding> }
+pub Survey is Json
 
 pub fn Survey.new(basins: [Basin]) -> Survey {
   claim result.findings.size == basins.size

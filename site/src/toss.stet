@@ -1,4 +1,5 @@
 // Turns the player's aim into a flight, and looks ahead along it.
+import json { Json }
 import vectors { vec2 }
 import ./basin { Basin, Point, Width }
 import ./gaps
@@ -24,6 +25,7 @@ type Arc = Int where lowest_arc <= it <= highest_arc
 type Spin = Int where -fastest_spin <= it <= fastest_spin
 
 pub data Aim { reach: Reach, arc: Arc, spin: Spin }
+pub Aim is Json
 
 // The nearest aim to these numbers that the helper can manage.
 pub fn Aim.new(reach: Int, arc: Int, spin: Int) -> Aim {
@@ -40,6 +42,7 @@ pub fn Aim.mat(self) -> Mat? {
 
 // A basin as it comes to hand. `tilt` is in degrees clockwise from upright.
 pub data Pick { width: Width, tilt: Int = 0 }
+pub Pick is Json
 
 pub fn Pick.in_hand(self) -> Basin {
   Basin { width: @width, center: hand, angle: -F64(@tilt).to_radians() }

@@ -1,4 +1,5 @@
 // Decides which stacks the porter will carry, and how well the evening went.
+import json { Json }
 import ./loads { Load }
 import ./stall { Mat }
 import ./survey { Survey }
@@ -8,6 +9,7 @@ pub type Verdict = empty | fell_apart | too_tall | carried
 // The stall before the porter came, as he picked a stack up, and once he had set it down. `limit`
 // is the greatest height that he'll carry, in millimeters.
 pub data Inspection { before: Survey, picked_up: Survey, after: Survey, limit: Int }
+pub Inspection is Json
 
 pub fn Inspection.verdict(self, mat: Mat) -> Verdict {
   // Lifting another stack may have knocked basins off this one, or onto it, so both count.

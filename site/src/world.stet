@@ -1,4 +1,5 @@
 // The basins as rigid bodies, which fall, knock, slide and come to rest.
+import json { Json }
 import vectors { vec2 }
 import ./basin { Basin, Point, Width, heading, thickness }
 import ./gaps
@@ -33,6 +34,7 @@ const ticks_to_settle = ticks_a_second / 4
 
 // `spin` is in radians a second, counterclockwise.
 pub data Body { basin: Basin, velocity: Point = Point.zero(), spin: F64 = 0.0 }
+pub Body is Json
 
 // A mat that's in the porter's hands, and how it's moving.
 pub data Hold { mat: Mat, center: Point, angle: F64, velocity: Point, spin: F64 }
@@ -60,6 +62,8 @@ pub type World {
       if body.basin.is_taken { i < @bodies.size and identical(@bodies[i].basin, body.basin) }
     }
   }
+
+pub World is Json
 
 pub fn World.new() -> World { World {} }
 

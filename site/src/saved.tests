@@ -1,0 +1,132 @@
+import test_tabs { BrowserTab, becomes_true, css, wait }
+import ./playing {
+  best_shown, call_porter, choose_night, drawn_pose, in_hand, open_night, open_stall, play_night,
+  standing, toss_at, toss_monday_well, wait_for_turn,
+}
+
+with test_tabs
+
+const night_key = "nest-the-basins.night"
+
+fn reload(tab: BrowserTab) {
+  tab.reload()
+  tab.set_frame_rate(10)
+}
+
+test "a toss or a trip that a reload interrupts ends as it would have, and waits for a Monday" {
+  set_time_limit(2m)
+  tab = open_night()
+  play_night(tab, "152 152 152 near")
+  tab.type("Reach", "254")
+  tab.click("Toss")
+  wait(500ms)
+  reload(tab)
+  wait_for_turn(tab)
+  expect tab.texts(css(".on-middle li")) == ["68"] and tab.texts(css(".height")) == ["21.6 cm"]
+  expect standing(tab) == ["9", "3"] and tab.is_enabled("Take back (3)") and in_hand(tab) == ["52"]
+
+  play_night(tab, "254")
+  tab.click("Send porter to the middle mat")
+  wait(2s)
+  reload(tab)
+  expect standing(tab) == ["9", "2"]
+  wait_for_turn(tab)
+  expect standing(tab) == ["13", "2"]
+
+  tab.type("Spin", "40")
+  before = tab.screen()
+  tab.click("Monday, 0 stars")
+  toss_monday_well(tab)
+  call_porter(tab)
+  tab.click("Market night")
+  expect tab.screen() == before.replace("Monday, 0 stars", "Monday, 3 stars")
+}
+
+test "a reload keeps the night's number, the aim and the tosses that can be taken back" {
+  tab = open_night()
+  choose_night(tab, "2")
+  play_night(tab, "152 254 356")
+  tab.click("Take back (3)")
+  tab.type("Arc", "170")
+  before = tab.screen()
+  reload(tab)
+  expect tab.screen() == before
+  tab.click("Take back (2)")
+  expect tab.value("Reach") == "254" and in_hand(tab) == ["64"]
+}
+
+test "a reload doesn't put a load back on its mat" {
+  tab = open_night()
+  play_night(tab, "152")
+  tab.press("q")
+  expect becomes_true(5s, () => tab.count(css(".rack li")) == 1)
+  reload(tab)
+  expect standing(tab) == ["1", "3"] and tab.count(css(".rack li")) == 1
+}
+
+test "a basin hangs in the air while an evening is visited, even if the page is reloaded there" {
+  tab = open_night()
+  tab.click("Toss")
+  wait(600ms)
+  pose = drawn_pose(tab, ".tossed .basin")
+  tab.click("Monday, 0 stars")
+  wait(5s)
+  reload(tab)
+  expect tab.attribute("Monday, 0 stars", "aria-pressed") == "true"
+  tab.click("Market night")
+  expect drawn_pose(tab, ".tossed .basin") == pose
+  wait_for_turn(tab)
+  expect tab.texts(css(".on-middle li")) == ["60"]
+}
+
+test "a night waits for an evening even when the browser has no room to save it" {
+  tab = open_night()
+  tab.set_storage_full(true)
+  play_night(tab, "152 152 152 near")
+  tab.click("Monday, 0 stars")
+  tab.click("Market night")
+  expect standing(tab) == ["9", "3"]
+}
+
+test "a kept night that can't be read starts afresh, with the stars and bests" {
+  tab = open_night()
+  play_night(tab, "152 152 152 near")
+  good = tab.stored(:local, night_key) else panic("it has been kept")
+  damaged = each(
+    "nonsense",
+    "\{}",
+    good.first_bytes(good.size / 2),
+    good.replace(`"positions":[0,1,2]`, `"positions":[0,1,7]`),
+    good.replace(`"trips_left":3`, `"trips_left":30`),
+    good.replace(`{"night":1}`, `{"night":1000}`),
+    good.replace(`{"night":1}`, `{"evening":"monday"}`),
+  )
+  expect damaged != good
+  tab.store(:local, "nest-the-basins.best", `{"stars":{"monday":2}}`)
+  tab.store(:local, "nest-the-basins.scores", `{"by_night":[[1,88]]}`)
+  tab.store(:local, night_key, damaged)
+  reload(tab)
+  expect standing(tab) == ["0", "4"] and in_hand(tab) == ["60"] and tab.value("Reach") == "254"
+  expect best_shown(tab) == ["88"] and tab.count(css(".week .won")) == 2
+  play_night(tab, "152 near")
+  expect standing(tab) == ["1", "3"]
+}
+
+test "two tabs play one night between them, and neither undoes the other's trip" {
+  set_time_limit(2m)
+  first = open_night()
+  play_night(first, "152 152")
+  second = open_stall()
+  play_night(second, "152")
+  wait_for_turn(first)
+  first.press("q")
+  wait(1s)
+  second.press("q")
+  second.press("z")
+  for tab in [first, second] { wait_for_turn(tab) }
+  play_night(second, "254")
+  wait_for_turn(first)
+  for tab in [first, second] {
+    expect standing(tab) == ["9", "3"] and in_hand(tab) == ["52"]
+  }
+}
