@@ -46,6 +46,24 @@ pub view Help() {
           "The porter rocks each stack, and takes it away if nothing slides off and it's no taller than the dashed line."
         </li>
       </ul>
+      <h3>"Market night"</h3>
+      <p>
+        "Choose a night from 1 to 999, and better your score on its 24 basins. The night waits for you if you leave."
+      </p>
+      <ul>
+        <li>
+          <b>"Send. "</b>
+          "The porter makes four trips, each for one stack. If it passes, he takes it as a load and its mat is free. If not, it stays, and the trip is spent. No take-back goes past a trip."
+        </li>
+        <li>
+          <b>"Score. "</b>
+          "A load earns its basins times one more than its nested basins, so three with two nested make 9. Each basin lying spilled costs 2."
+        </li>
+        <li>
+          <b>"Close. "</b>
+          "After the last toss, call the porter. He tries every stack, and that costs no trip."
+        </li>
+      </ul>
       <shortcuts.Sheet commands={keys.commands}/>
       <footer>
         <button class="primary" on.click={close()}>"Back to the stall"</button>

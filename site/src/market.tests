@@ -214,3 +214,11 @@ test "there's no night 0 or 1000" {
   choose_night(tab, each("0", "1000", "", "1.5"))
   expect tab.texts(css(".best dt")) == ["Night 999 best"]
 }
+
+test "the help explains the night, and lists its keys" {
+  tab = open_stall()
+  tab.click("How to play")
+  for words in ["four trips", "three with two nested make 9", "Trip to the far mat"] {
+    expect tab.has_text(role(:dialog), words)
+  }
+}
