@@ -39,14 +39,23 @@ dialog.confirm { background: var(--panel); color: var(--cream) }
   color: inherit;
 }
 
-.game.at-night { --around-scene: 19.5rem }
+
+/* A night's cards grow tall, and mustn't take the controls down with them. */
+@media (width > 56rem) {
+  .game.at-night {
+    --around-scene: 19.5rem;
+    grid-template-areas: "header header" "stage brief" "stage queue" "stage controls" "stage .";
+    grid-template-rows: auto auto minmax(4.25rem, auto) auto 1fr;
+  }
+}
+
 .game > header { grid-area: header; display: flex; flex-wrap: wrap; align-items: center; gap: 0.5rem 1rem }
 .game h1 { margin: 0 auto 0 0; font-size: 1.6rem; color: var(--lamp); letter-spacing: 0 }
 .tools { display: flex; gap: 0.2rem }
 .tools button[aria-pressed="true"]:not(:hover) { background: none }
 .stage { grid-area: stage; display: grid; gap: 0.5rem; align-content: start }
 .picture { position: relative }
-.takings { display: grid; grid-template-columns: auto minmax(0, 1fr); gap: 0.2rem 0.5rem; margin-bottom: 0.4rem }
+.takings { display: flex; flex-wrap: wrap; gap: 0.2rem 0.5rem; margin-bottom: 0.4rem; container-type: inline-size }
 .commentary { position: absolute; inset: auto 0 0.8%; margin: 0; text-align: center; font-weight: 600; pointer-events: none }
 .panel { grid-area: controls }
 
@@ -75,7 +84,6 @@ dialog.confirm { background: var(--panel); color: var(--cream) }
   .game { grid-template: "header" "picture" "queue" "controls" "cards" "brief" / minmax(0, 1fr); gap: 0.4rem; padding: 0.5rem }
   .stage { display: contents }
   .picture { grid-area: picture }
-  .takings { grid-template-columns: minmax(0, 1fr) }
   .stacks { grid-area: cards }
   .commentary { position: static; display: grid; align-items: center; min-height: 2.1rem; padding-top: 0.2rem; font-size: 0.85rem; line-height: 1.1 }
 }

@@ -3,13 +3,15 @@ form { display: flex; flex-direction: row; gap: 0.3rem; margin: 0 }
 input { width: 4.8rem; background: var(--panel) }
 form button { border: 1px solid var(--line) }
 
-.scoreboard { display: flex; justify-content: space-around; align-items: center; gap: 1rem; margin: 0; padding: 0 0.4rem }
+.scoreboard { flex: auto; display: flex; justify-content: space-around; align-items: center; gap: 1rem; margin: 0; padding: 0 0.4rem }
 .scoreboard div { display: flex; flex-direction: column-reverse; text-align: center }
 dt { color: var(--dim); font-size: 0.8rem; white-space: nowrap }
 dd { margin: 0; font-size: 1.6rem; font-weight: 700; line-height: 1.15; font-variant-numeric: tabular-nums }
 .score dd { color: var(--lamp) }
 
-@media (max-width: 56rem) {
+/* Where the rack needs all the width, the figures go above it, on one line. */
+@container (max-width: 40rem) {
+  .scoreboard { width: 100% }
   .scoreboard div { flex-direction: row; align-items: baseline; gap: 0.4rem }
   dd { font-size: 1.15rem }
 }

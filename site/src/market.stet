@@ -13,7 +13,7 @@ pub view NightBrief(night: Night) {
       <Chooser night={night} key={night}/>
     </div>
     <p>
-      "Send the porter for a stack now, or build it deeper. A load earns its basins × (nested + 1), up to {session.game.occasion.limit() / 10} cm. A spill costs {spill_cost}."
+      "Send the porter for a stack now, or build it deeper. He takes none over {session.game.occasion.limit() / 10} cm. A load earns its basins × (nested + 1), and a spill costs {spill_cost}."
     </p>
     <p class="tip">
       <KeyCaps keys="q"/>" "<KeyCaps keys="w"/>" "<KeyCaps keys="e"/>" send him to a mat."
@@ -30,6 +30,7 @@ view Chooser(night: Night) {
       await session.choose_night(@chosen else return)
       @chosen = night
       keys.focus_toss()
+      Window.scroll_into_view("picture")
     }
   >
     <input

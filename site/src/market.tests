@@ -222,3 +222,11 @@ test "the help explains the night, and lists its keys" {
     expect tab.has_text(role(:dialog), words)
   }
 }
+
+test "on a phone, choosing a night brings its picture back into sight" {
+  tab = open_night()
+  tab.resize(390, 800)
+  choose_night(tab, "999")
+  wait(1s)
+  expect_in_sight(tab, [".scoreboard", ".scene", ".queue", "#go"])
+}

@@ -1,4 +1,4 @@
-.rack { display: grid; height: 4.4rem; padding: 0.3rem 0.4rem; border-radius: 0.7rem; background: var(--panel) }
+.rack { flex: 100 1 23rem; min-width: 0; display: grid; height: 4.4rem; padding: 0.3rem 0.4rem; border-radius: 0.7rem; background: var(--panel) }
 p, ol { grid-area: 1 / 1; margin: 0; padding: 0 }
 p { place-self: center; color: var(--dim); font-size: 0.85rem }
 

@@ -24,12 +24,13 @@ test "a load goes up to the rack as it was stacked, and leaves nothing in the pi
 test "the rack is clear of the picture, which doesn't move when a load arrives" {
   set_time_limit(2m)
   tab = open_night()
-  (width, height) = each((1280, 800), (390, 800))
+  (width, height) = each((1280, 800), (920, 600), (390, 800))
   tab.resize(width, height)
   scene = tab.bounding_box(css(".scene"))
   play_night(tab, "152 near")
   expect tab.bounding_box(css(".scene")) == scene
   expect not tab.bounding_box(css(".rack li")).overlaps(scene)
+  expect not tab.overflows_horizontally(css("html, .rack li"))
 }
 
 test "a load's frame takes in a basin that hangs over its board" {

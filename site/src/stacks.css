@@ -54,6 +54,8 @@ section:has(.offer) { min-height: 9.1rem }
   rotate: -4deg;
 }
 
+/* After a trip, it has to stay clear of the reach's handle. */
+.offer ~ .verdict { bottom: calc(100% + 2.2rem) }
 .verdict.passed { background: var(--good) }
 
 ul { grid-column: 1 / -1; display: flex; flex-wrap: wrap; gap: 0.25rem; margin: 0; padding: 0; list-style: none }
