@@ -61,11 +61,12 @@ pub type Game {
   // they've settled.
   claim @phase.is_moving() or (@world.is_settled() and @survey == Survey(@world.basins()))
   claim @trips_left <= @occasion.trips()
+  claim every pub method { counts_trips(old self, self) }
   // Once he's called, the porter lifts each stack once, and goes on until none is left untried.
   claim if @is_closing { @phase.has_porter_come() } else { @lifts.is_empty() }
   claim if @phase is :lifting(mat, _) { not @lifts.has(mat) and not @survey.stack(mat).is_empty() }
   claim if @phase == :finished {
-    @is_closing and every mat: Mat { @lifts.has(mat) or @survey.stack(mat).is_empty() }
+    @is_closing and every mat in Mat.all { @lifts.has(mat) or @survey.stack(mat).is_empty() }
   }
   // A basin has left the stall exactly when it's in a stack that he passed, and it's in only one.
   claim every i, found in @survey.findings { found.is_taken() == @world.bodies[i].basin.is_taken }
@@ -73,9 +74,20 @@ pub type Game {
   claim every i, body in @world.bodies {
     @loads.count(load => load.positions.has(i)) == if body.basin.is_taken { 1 } else { 0 }
   }
-  claim every load in @loads { load.positions.all(i => 0 <= i < @world.bodies.size) }
+  claim every load in @loads { load.positions.all(i => 0 <= i < @survey.findings.size) }
   claim @loads.sum(load => load.stack.size) == @survey.taken().size
-  claim every pub method { keeps_loads(old self, self) }
+  claim every load in @loads { load.stack.size == load.positions.size > 0 }
+  claim every pub method {
+    keeps_loads(old self, self) and loads_what_passed(old self, self)
+  }
+  // An evening has no trips, so its loads are those of the closing.
+  claim if @occasion is :evening(_) {
+    @is_closing == @phase.has_porter_come()
+      and @loads.sum(load => load.stack.size)
+        == passed(@lifts, :near).size + passed(@lifts, :middle).size + passed(@lifts, :far).size
+      and @loads.sum(load => load.nested())
+        == nests_passed(@lifts, :near) + nests_passed(@lifts, :middle) + nests_passed(@lifts, :far)
+  }
   // He never carries off a basin that had a mat through it.
   claim every body in @world.bodies {
     if body.basin.is_taken { not support.is_pierced(body.basin) }
@@ -121,10 +133,47 @@ spec fn keeps_what_passed(was: Game, now: Game) -> Bool {
 
 spec fn remembers_arrival(was: Game, now: Game) -> Bool {
   if was.phase.has_porter_come() {
-    now.phase.has_porter_come() and now.before_porter == was.before_porter
+    now.is_closing == was.is_closing and now.before_porter == was.before_porter
   } else {
-    if now.phase.has_porter_come() { was.phase == :ready and now.before_porter == was.survey }
+    if now.phase.has_porter_come() {
+      now.before_porter == was.survey
+        and if now.is_closing { was.phase == :ready } else { was.phase.is_players_turn() }
+    }
   }
+}
+
+// Each time that he comes, other than to close, spends a trip and lets him lift just one stack.
+spec fn counts_trips(was: Game, now: Game) -> Bool {
+  is_on_trip = now.phase.has_porter_come() and not now.is_closing
+  if is_on_trip and not was.phase.has_porter_come() {
+    now.trips_left == was.trips_left - 1
+  } else {
+    now.trips_left == was.trips_left
+      and if is_on_trip and now.phase is :lifting(mat, ticks) {
+        was.phase is :lifting(same, before) and same == mat and before <= ticks
+      }
+  }
+}
+
+// A load is added exactly when a lift, on a trip or at the closing, has run to its end and passed.
+spec fn loads_what_passed(was: Game, now: Game) -> Bool {
+  :lifting(mat, ticks) = was.phase else return now.loads == was.loads
+  if now.phase is :lifting(same, _) and same == mat { return now.loads == was.loads }
+  set_down = ticked(was.world, was.hold())
+  lift = Inspection {
+    before: was.before_porter,
+    picked_up: was.survey,
+    after: Survey(set_down.basins()),
+    limit: was.occasion.limit(),
+  }
+
+  ticks >= porter.lift_ticks
+    and set_down.is_settled()
+    and if lift.load(mat) is some(load) {
+      now.loads == was.loads + [load]
+    } else {
+      now.loads == was.loads
+    }
 }
 
 // A lift starts at its beginning and moves on a tick at a time, keeping the survey from its start.
@@ -246,6 +295,7 @@ fn Game.take_stock(edit self) {
   require @phase.is_moving() and @world.is_settled()
 
   picked_up = replace(edit @survey, Survey(@world.basins()))
+  proof survey.as_many_are_taken(picked_up, @survey, @survey.findings.size)
   if @phase is :lifting(mat, _) {
     lift = Inspection {
       before: @before_porter,
@@ -258,6 +308,7 @@ fn Game.take_stock(edit self) {
     if lift.load(mat) is some(load) {
       @world.take_away(load.positions)
       @survey = @survey.without(load.positions)
+      proof survey.a_stack_more_is_taken(old @survey, @survey, mat, @survey.findings.size)
       @loads.push(load)
       @phase = :carrying(mat, 0)
       return
@@ -329,8 +380,8 @@ pub fn Game.tally(self) -> Tally? {
 
   // An evening's report counts just what the cards of the passed stacks list.
   claim if result is some(tally) and @occasion is :evening(_) {
-    tally.carried == @passed(:near).size + @passed(:middle).size + @passed(:far).size
-      and tally.nested == @nests_passed(:near) + @nests_passed(:middle) + @nests_passed(:far)
+    tally.carried == @listed(:near).size + @listed(:middle).size + @listed(:far).size
+      and tally.nested == @nests_listed(:near) + @nests_listed(:middle) + @nests_listed(:far)
   }
 
   if @phase != :finished { return none }
@@ -338,11 +389,25 @@ pub fn Game.tally(self) -> Tally? {
   Tally(@loads, @survey)
 }
 
-spec fn Game.passed(self, mat: Mat) -> [Finding] {
+spec fn Game.listed(self, mat: Mat) -> [Finding] {
   if @verdict(mat) == :carried { @stack(mat) } else { [] }
 }
 
-spec fn Game.nests_passed(self, mat: Mat) -> Int { @passed(mat).count(found => found.is_nested()) }
+spec fn Game.nests_listed(self, mat: Mat) -> Int { @listed(mat).count(found => found.is_nested()) }
+
+fn passed(lifts: Lifts, mat: Mat) -> List<Finding> { lifts.get(mat)?.load(mat)?.stack else [] }
+
+fn nests_passed(lifts: Lifts, mat: Mat) -> Size {
+  passed(lifts, mat).count(found => found.is_nested())
+}
+
+// Every basin that has landed is in exactly one stack or load, or is spilled.
+pub proof fn each_basin_has_one_place(game: Game) {
+  claim every i, found in game.survey.findings {
+    Mat.all.count(mat => found.is_on(mat)) + game.loads.count(load => load.positions.has(i))
+      == if found.is_spilled() { 0 } else { 1 }
+  }
+}
 
 // The report and the saved scores both take the stars from here. Nights win none.
 pub fn Game.stars(self) -> Stars? {

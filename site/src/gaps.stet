@@ -4,6 +4,9 @@ import ./basin { Point, thickness }
 // Things this close count as touching once they've come to rest.
 const touching = 0.3
 
+// No outline has more corners than a basin's.
+const most_corners = 6
+
 // The space between a corner of one outline and an edge of the other. `normal` is the way that the
 // first outline would be pushed, and `size` is below zero where they overlap. `id` names the corner
 // and the edge, so that a gap can be followed from one moment to the next.
@@ -28,7 +31,7 @@ fn from_corners(corners: [Point], edges: [Point], within: F64) -> List<Gap> {
       if away.length_squared() > reach * reach { continue }
       normal = away.normalize() else continue
       point = corner - away / 2.0
-      found.push(Gap { id: i * edges.size + j, point, normal, size: away.length() - thickness })
+      found.push(Gap { id: i * most_corners + j, point, normal, size: away.length() - thickness })
     }
   }
 

@@ -11,9 +11,10 @@ pub data Footing { x: F64, mat: Mat?, supports: List<Int> }
 pub data Placing { mat: Mat?, turn: Int, is_tangled: Bool }
 
 pub fn place(footings: [Footing]) -> List<Placing> {
-  require every footing in footings { footing.is_among(footings.size) }
+  proved require every footing in footings { footing.is_among(footings.size) }
 
   claim terminates
+  claim never panics
   claim result.size == footings.size
   claim are_held_up(footings, result)
     and are_nearest(footings, result)
@@ -35,6 +36,7 @@ pub fn place(footings: [Footing]) -> List<Placing> {
     }
 
     invariant are_held_up(footings, placings) and are_nearest(footings, placings)
+    invariant turn + placings.count(placing => placing.is_tangled) <= footings.size
     decreases placings.count(placing => placing.is_tangled)
 
     turn += 1
@@ -44,6 +46,7 @@ pub fn place(footings: [Footing]) -> List<Placing> {
   // In a ring each would wait for ever, so one has to go first.
   while next_tangled(footings, placings) is some(i) {
     invariant placings.size == footings.size and every placing in placings { placing.turn <= turn }
+    invariant turn + placings.count(placing => placing.mat is none) <= 2 * footings.size
     decreases placings.count(placing => placing.mat is none)
 
     turn += 1
@@ -140,11 +143,22 @@ fn next_tangled(footings: [Footing], placings: [Placing]) -> Int? {
 
 // The stacks that hold a basin up, directly or by way of basins that aren't in one yet.
 fn possible_stacks(footing: Footing, footings: [Footing], placings: [Placing]) -> List<Mat> {
+  require placings.size == footings.size and footing.is_among(footings.size)
+  require every other in footings { other.is_among(footings.size) }
+
   var beneath = Set.of(footing.supports)
   for _ in footings {
+    invariant every i in beneath { 0 <= i < footings.size }
+
     for j, lower in footings {
+      invariant every i in beneath { 0 <= i < footings.size }
+
       if not beneath.has(j) or placings[j].mat is not none { continue }
-      for support in lower.supports { beneath.add(support) }
+      for support in lower.supports {
+        invariant every i in beneath { 0 <= i < footings.size }
+
+        beneath.add(support)
+      }
     }
   }
 

@@ -15,7 +15,12 @@ import ./world { Knock }
 
 const first_aim = Aim(Mat.middle.x.to_int_clamped(), 190, 0)
 
-pub var play = if saved.is_at_night() { waiting_night() } else { new_play(:evening(saved.day_to_resume())) }
+pub var play = if saved.is_at_night() {
+  waiting_night()
+} else {
+  new_play(:evening(saved.day_to_resume()))
+}
+
 pub var aim = if saved.is_at_night() { waiting_aim() } else { first_aim }
 pub var drag: Drag? = none
 

@@ -6,6 +6,8 @@ import ./stall { Mat }
 
 // A basin whose `mat` is none is spilled, unless it has been taken.
 pub fn find_stacks(basins: [Basin]) -> List<Placing> {
+  // A kept night is surveyed as it's read, whatever it holds.
+  claim never panics
   claim result.size == basins.size
 
   // One that's unstackable is in no stack. Any other that lies on a mat is in the nearest that it
@@ -50,6 +52,7 @@ pub fn find_stacks(basins: [Basin]) -> List<Placing> {
   }
 
   footings = basins.map(basin => footing_of(basin, basins))
+  prove every footing in footings { footing.is_among(footings.size) }
   placings = piles.place(footings)
   prove every i, basin in basins { identical(footings[i].x, basin.center.x) }
   prove every i, footing in footings {

@@ -130,6 +130,7 @@ pub fn Survey.stack(self, mat: Mat) -> List<Finding> { @findings.filter(found =>
 // Where a stack's basins come in the list.
 pub fn Survey.positions(self, mat: Mat) -> List<Int> {
   claim result == range_list(0, @findings.size).filter(i => @findings[i].is_on(mat))
+  claim result.size == @stack(mat).size
   claim every i: Int {
     result.has(i) == (@findings.get(i) is some(found) and found.is_on(mat))
   }
@@ -174,6 +175,34 @@ pub proof fn every_basin_is_counted_once(survey: Survey) {
       + survey.stack(:far).size
       + survey.spilled().size
       + survey.taken().size
+}
+
+spec fn taken_among(survey: Survey, first: Int) -> Int {
+  survey.findings[..min(first, survey.findings.size)].count(found => found.is_taken())
+}
+
+// A later survey may have one more basin, which has only just landed.
+pub proof fn as_many_are_taken(earlier: Survey, later: Survey, first: Int) {
+  require 0 <= first <= later.findings.size
+  require every i, found in later.findings {
+    found.is_taken() == (earlier.findings.get(i) is some(was) and was.is_taken())
+  }
+
+  claim taken_among(later, first) == taken_among(earlier, first)
+
+  if first > 0 { as_many_are_taken(earlier, later, first - 1) }
+}
+
+pub proof fn a_stack_more_is_taken(earlier: Survey, later: Survey, mat: Mat, first: Int) {
+  require 0 <= first <= later.findings.size == earlier.findings.size
+  require every i, was in earlier.findings {
+    later.findings[i].is_taken() == (was.is_taken() or was.is_on(mat))
+  }
+
+  claim taken_among(later, first)
+    == taken_among(earlier, first) + earlier.findings[..first].count(found => found.is_on(mat))
+
+  if first > 0 { a_stack_more_is_taken(earlier, later, mat, first - 1) }
 }
 
 // The height of a stack in millimeters, which is that of its highest point.
