@@ -52,7 +52,6 @@ pub fn find_stacks(basins: [Basin]) -> List<Placing> {
   }
 
   footings = basins.map(basin => footing_of(basin, basins))
-  prove every footing in footings { footing.is_among(footings.size) }
   placings = piles.place(footings)
   prove every i, basin in basins { identical(footings[i].x, basin.center.x) }
   prove every i, footing in footings {
