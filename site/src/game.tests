@@ -340,6 +340,21 @@ test "a stack that fell apart on one trip is judged afresh on the next" {
   expect game.last_trip?.lift.verdict(:far) == :too_tall and game.trips_left == 2
 }
 
+test "a stack that failed can be tossed onto, and then carried" {
+  var game = night_one("244 197 181 146 near")
+  expect game.loads.is_empty() and widths(game.stack(:near)) == [68]
+  game.play("152 near")
+  expect game.loads.map(load => widths(load.stack)) == [[68, 52]] and game.trips_left == 2
+}
+
+test "a basin that stays behind on a trip starts its mat's next stack" {
+  var game = night_one("181 169 251 260 150 middle")
+  expect game.loads.map(load => widths(load.stack)) == [[32]]
+    and widths(game.stack(:middle)) == [68]
+  game.play("middle")
+  expect game.loads.map(load => widths(load.stack)) == [[32], [68]] and game.score() == 2
+}
+
 test "a whole night has four trips, and then a closing that costs none" {
   set_time_limit(2m)
   var game = night_one("152 152 152 near 254 254 152 152 152 near 152 254 152 254 middle")

@@ -230,3 +230,10 @@ test "on a phone, choosing a night brings its picture back into sight" {
   wait(1s)
   expect_in_sight(tab, [".scoreboard", ".scene", ".queue", "#go"])
 }
+
+test "random clicks, keys and reloads break nothing at night" {
+  set_time_limit(3m)
+  tab = open_night()
+  play_night(tab, "152 152 254 near")
+  tab.run_random_steps(60)
+}

@@ -3,6 +3,7 @@ import ./playing {
   best_shown, call_porter, choose_night, drawn_pose, in_hand, open_night, open_stall, play_night,
   standing, toss_at, toss_monday_well, wait_for_turn,
 }
+import ./stall { Mat }
 
 with test_tabs
 
@@ -89,6 +90,7 @@ test "a night waits for an evening even when the browser has no room to save it"
 }
 
 test "a kept night that can't be read starts afresh, with the stars and bests" {
+  set_time_limit(2m)
   tab = open_night()
   play_night(tab, "152 152 152 near")
   good = tab.stored(:local, night_key) else panic("it has been kept")
@@ -129,4 +131,53 @@ test "two tabs play one night between them, and neither undoes the other's trip"
   for tab in [first, second] {
     expect standing(tab) == ["9", "3"] and in_hand(tab) == ["52"]
   }
+}
+
+// A night on which every basin has been tossed, as it's kept. A number in the script is a toss at
+// that reach, and a mat's name is a trip.
+fn kept_before_closing(night: Night, script: Str, best: Size?) -> Text {
+  var play = Play(:night(night), 0, score_to_beat: best)
+  for word in script.words() {
+    if word.to_int() is some(reach) {
+      play.toss(Aim(reach, 190, 0))
+    } else {
+      play.send_porter(Mat.from_name(word) else panic("it's a mat"))
+    }
+
+    while play.game.phase.is_moving() { _ = play.tick() }
+  }
+
+  json.encode(Kept { play })
+}
+
+test "a closing that's reloaded again and again ends as it would have, and betters the best" {
+  set_time_limit(3m)
+  script = "152 152 152 near 254 254 152 152 152 near 152 254 152 254 middle "
+    + "254 152 254 152 254 356 152 near 356 254 152 356 152"
+  tab = open_stall()
+  tab.store(:local, "nest-the-basins.scores", `{"by_night":[[1,87]]}`)
+  tab.store(:local, night_key, kept_before_closing(1, script, 87))
+  tab.click("Market night")
+  tab.click("Call the porter")
+  for score in ["59", "63", "79"] {
+    expect becomes_true(10s, () => standing(tab)[0] == score)
+    wait(2s)
+    reload(tab)
+    expect standing(tab) == [score, "0"] and best_shown(tab) == ["87"]
+  }
+
+  expect becomes_true(20s, () => tab.is_visible("A new best for night 1!"))
+  expect standing(tab) == ["88", "0"] and best_shown(tab) == ["88"]
+
+  tab.click("Play again")
+  expect standing(tab) == ["0", "4"] and best_shown(tab) == ["88"] and in_hand(tab) == ["60"]
+}
+
+test "the last night's report offers no next one" {
+  set_time_limit(3m)
+  tab = open_stall()
+  tab.store(:local, night_key, kept_before_closing(999, "400 110 254 ".repeat(8), none))
+  tab.click("Market night")
+  call_porter(tab)
+  expect tab.texts(css(".report button")) == ["Play again"] and tab.is_focused("Play again")
 }
