@@ -6,7 +6,7 @@ and Sunday's order is new each time. Beside them is Market night, which is playe
 
 Drag the three handles in the picture, or the sliders, to set a toss's reach, arc and spin. Then
 press Toss or the space bar. You can take back three tosses an evening. The **?** button lists the
-keys. Your best stars are kept in the browser.
+keys. Your best stars and scores, and the night that you're playing, are kept in the browser.
 
 It's a page of HTML and SVG, written in Stet. Stet's pages are experimental, and this one has been
 tried only in Chromium. It needs Node 22.15 or later to run or test.
@@ -25,9 +25,9 @@ tried only in Chromium. It needs Node 22.15 or later to run or test.
 - The porter lifts and rocks each stack. He **passes** it if it holds and is within the evening's
   limit. It holds if no basin leaves the mat, or slides down to become a bottom basin. Any other
   stack stays on its mat.
-- He **carries** a passed stack away, and hangs it on a board from the awning. Whatever leaned on it
-  settles before his next lift, or his report. From then on nothing changes its basins, nests or
-  height, or what it adds to the report.
+- He **carries** a passed stack away, and on an evening hangs it on a board from the awning.
+  Whatever leaned on it settles before his next lift, or his report. From then on nothing changes
+  its basins, nests or height, or what it adds to the report.
 - Half the basins carried earns one star, all of them two, and all with enough nested three.
 
 The brief left these open, and they were decided so:
@@ -53,8 +53,8 @@ The brief left these open, and they were decided so:
   it had when he picked it up.
 - He takes only the basins that he picked up. One that fell onto the stack during its lift counts
   against the limit, but stays behind, and isn't in the height that the card keeps.
-- A verdict is final, and he lifts no mat twice. A basin that ends up on a mat whose stack has gone
-  is **left**, and its card lists it apart.
+- Once he has been called, a verdict is final, and he lifts no mat twice. A basin that ends up on a
+  mat whose stack has gone is **left**, and its card lists it apart.
 - An unfinished evening isn't kept. A reload, Start over, another evening's button or Market night
   ends it without asking. Only its stars are saved.
 
@@ -79,6 +79,22 @@ limit is 26 cm, and the guide fades as on Sunday.
   that was under way ends as it would have. Start over, or choosing another night, asks first if an
   unfinished night would be lost. If a kept night can't be read, it starts afresh, and the stars and
   bests stay.
+
+The ticket left these open, and they were decided so:
+
+- The loads stand on a rack above the picture. On a phone the cards come below the controls, in
+  evenings too, so that a tall card can't push Toss off the screen.
+- What a card says that its stack would earn assumes that it passes just as it lies, even if it's
+  too tall. A load's points count the nests that it has once it's been set down.
+- Trips that are left can still be made after the last toss, until the porter is called.
+- A night's first finished score is a new best, even if it's zero. A tie isn't.
+- A night with no basin tossed has nothing to lose, so it's left without asking. Choosing the night
+  that's under way changes nothing.
+- A reload opens on the night only if it was on the screen. During an evening it opens on an evening
+  as before, and the night goes on waiting. A finished night comes back with its report.
+- A reload shows a toss or a lift again from its beginning, but never puts a load back.
+- A kept night that can't be read gives way to a fresh night 1.
+- A browser keeps one night. Two tabs that show it follow each other's moves.
 
 ## What's proved
 
@@ -110,11 +126,12 @@ panics or never ends, and it stops at the geometry, which is listed under "only 
 
 **The porter** (`verdict.stet`, `game.stet` and `world.stet`)
 
-- He passes a stack exactly when it held, isn't empty and is within the evening's limit. It's
-  compared with the stall as it was when he came, and as it was when he picked that stack up.
-- He lifts no stack twice, and doesn't finish while one is untried. A stack is passed or found too
-  tall only after the physics has run through every tick of its lift, and has settled again.
-- A verdict never changes once it's given, and nothing changes once he has finished.
+- He passes a stack exactly when it held, isn't empty and is within the game's limit. It's compared
+  with the stall as it was when he last came, and as it was when he picked that stack up.
+- Once he's called, he lifts no stack twice, and doesn't finish while one is untried. A stack is
+  passed, or found too tall at the closing, only after the physics has run through every tick of its
+  lift, and has settled again.
+- A verdict at the closing never changes once it's given, and nothing changes once he has finished.
 - A basin is carried away exactly when he picked it up in a stack that passed, and it's in only one
   such stack. None of those is above the limit or had a mat through it, and the physics never moves
   them again.
@@ -122,14 +139,26 @@ panics or never ends, and it stops at the geometry, which is listed under "only 
   just those of the passed stacks.
 - Everything has settled, and been measured again, before each lift begins.
 
-**The evening** (`game.stet`, `verdict.stet` and `world.stet`)
+**Any evening or night** (`game.stet`, `verdict.stet` and `world.stet`)
 
 - No basin is lost, added or tossed out of turn, and the final carried, left and spilled add up to
-  the evening's basins.
+  the game's basins.
 - Whenever it's the player's turn, and at the end, the stacks and heights come from where the basins
   are at that moment, and every basin is slower than the speed that counts as still.
 - The stars follow the rule above, with that evening's goal. None is won unless a stack was passed,
-  two are never won with a basin spilled, and carrying or nesting more never costs one.
+  two are never won with a basin spilled, and carrying or nesting more never costs one. A night wins
+  none.
+
+**Trips, the score and take-backs** (`loads.stet`, `game.stet` and `play.stet`)
+
+- The score is always the loads' points, less 2 for each basin that lay spilled when things were
+  last still, or zero if that's negative.
+- Every basin that has landed is in exactly one stack or load, or is spilled.
+- A load is added exactly when a lift passes. No move or take-back changes or removes one.
+- Each time that he comes, other than to close, spends one trip, and he lifts just one stack. The
+  closing spends none, and no trip is ever given back. That a night starts with four is only tested.
+- A game has three take-backs. None changes the loads or the trips left, so none reaches back past a
+  trip. None can be made while the porter is there, or once he has finished.
 
 ## What's only tested
 
@@ -144,10 +173,15 @@ panics or never ends, and it stops at the geometry, which is listed under "only 
 - Each fixed evening, and one of Sunday's deals, can be won with three stars. Generated Sunday deals
   all fit in three nests.
 - All that the page shows and does: the cards, the picture with its carried stacks, the report,
-  dragging, touch, keys and saving the stars. Taking back puts an earlier game in place of this one,
-  so it's only tested that there are three take-backs, and none once the porter has come.
+  the rack, dragging, touch, keys, the question before a night is lost, and saving the stars and
+  bests. So is that a take-back brings back the game as it was before the last toss.
+- The deals. All 999 are tried, and each has every width twice, at Sunday's angles.
+- That leaving a night and coming back doesn't change how it goes. Rough nights that are saved and
+  read back after every move, mostly in motion, are compared with twins that never were.
 
-An evening is played with the sound on, but no test hears it. No rule relies on a check at run time.
+An evening is played with the sound on, but no test hears it. The only rule that relies on a check
+at run time is that a kept night is sound: as it's read, it's tested against the claims of `Game`,
+`World` and `Play`, and is dropped if it breaks one.
 
 ## The code
 
@@ -156,12 +190,12 @@ It's all in `site/src`.
 | Part | Files |
 |-|-|
 | Shapes and physics | `basin`, `stall`, `gaps`, `solver`, `world`, `toss`, `porter` |
-| Rules | `support`, `piles`, `survey`, `verdict`, `evening`, `game` |
+| Rules | `support`, `piles`, `survey`, `verdict`, `loads`, `evening`, `night`, `occasion`, `game`, `play` |
 | State and input | `session`, `saved`, `grips`, `keys`, `sound` |
 | The picture | `scene`, `scenery`, `enamel`, `people`, `shelves`, `guide` |
-| Around the picture | `app`, `controls`, `stacks`, `week`, `report`, `words`, `help` |
+| Around the picture | `app`, `controls`, `stacks`, `week`, `market`, `rack`, `report`, `words`, `help` |
 
 It uses Stet's look, icons, dialog and shortcuts. It leaves out tabs, whose arrow keys would select
 another evening and so throw away the game in hand, and toasts, since one status line under the
 picture says how each toss landed without covering anything. Nothing here is a table or needs a
-tooltip.
+tooltip: the loads are a row of pictures, and a night is chosen in the browser's own number field.
