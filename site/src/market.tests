@@ -173,14 +173,14 @@ test "choosing another night asks too, but choosing this one changes nothing" {
   choose_night(tab, "1")
   expect tab.screen() == before
 
-  choose_night(tab, "231")
+  choose_night(tab, "123")
   tab.press("q")
   tab.click("No, keep playing")
   expect tab.screen() == before
 
-  choose_night(tab, "231")
+  choose_night(tab, "123")
   tab.click("Yes, give it up")
-  expect tab.texts(css(".best dt")) == ["Night 231 best"] and tab.count(css(".tossed .basin")) == 0
+  expect tab.texts(css(".best dt")) == ["Night 123 best"] and tab.count(css(".tossed .basin")) == 0
   tab.press("space")
   expect tab.is_visible("Here it comes…")
 }
