@@ -69,24 +69,35 @@ limit is 26 cm, and the guide fades as on Sunday.
 - A passed stack is carried away as a **load**, which never changes, and its mat is free again. A
   basin that stays behind starts the mat's next stack. A failed stack stays, and can be tossed onto
   and tried again.
-- There are three take-backs a night. None undoes a trip, or a toss made before one.
+- Twice a night, on your turn, the helper can **pick off** a basin that a card marks "loose". Press
+  it on its card, or tab to it and press Enter or the space bar. It comes to her hand upright, and
+  the one that she held goes to the front of Coming next, at the angle that it had. It costs no
+  trip, take-back or points. The night still has just its 24 basins.
+- A basin can be picked off after the last toss too, until the porter is called. He can't be called
+  while it's in hand, but he can be sent on a trip. Evenings have no pick-offs.
+- There are three take-backs a night. None undoes a trip or a pick-off, or a toss made before one.
 - After the last toss, Call the porter **closes** the night as it does an evening. That costs no
   trip, and he tries every stack that's still there.
 - A load's **points** are its basins times one more than its nested basins. The **score** is all the
   loads' points, less 2 for each basin that's lying spilled, or zero if that's negative.
 - Each night's best finished score is kept. Nights win no stars.
-- The night is kept through a reload, and waits while you visit an evening. A toss, trip or closing
-  that was under way ends as it would have. Start over, or choosing another night, asks first if an
-  unfinished night would be lost. If a kept night can't be read, it starts afresh, and the stars and
-  bests stay.
+- The night is kept through a reload, and waits while you visit an evening. A toss, pick-off, trip
+  or closing that was under way ends as it would have. Start over, or choosing another night, asks
+  first if an unfinished night would be lost. If a kept night can't be read, it starts afresh, and
+  the stars and bests stay.
 
-The ticket left these open, and they were decided so:
+The tickets left these open, and they were decided so:
 
 - The loads stand on a rack above the picture. On a phone the cards come below the controls, in
   evenings too, so that a tall card can't push Toss off the screen.
 - What a card says that its stack would earn assumes that it passes just as it lies, even if it's
   too tall. A load's points count the nests that it has once it's been set down.
 - Trips that are left can still be made after the last toss, until the porter is called.
+- Only the chosen basin is picked off, even from the middle of a stack. Whatever it held or propped
+  up falls, and settles before the next move. One that falls off is spilled, and costs 2 as usual.
+- A pick-off sets the spin back to none, as a toss does, since another basin has come to hand.
+- A card lists its basins in the order that they were last tossed.
+- A night that was kept before there were pick-offs goes on with two.
 - A night's first finished score is a new best, even if it's zero. A tie isn't.
 - A night with no basin tossed has nothing to lose, so it's left without asking. Choosing the night
   that's under way changes nothing.
