@@ -56,8 +56,9 @@ pub type World {
     every body in @bodies { body.rim_speed() < still_speed }
   }
   claim every pub method { @still_ticks <= old @still_ticks + 1 }
-  // Nothing moves a basin that has been taken, or brings it back.
-  claim every pub method {
+  // Nothing moves a basin that has been taken, or brings it back. `remove` claims that for itself,
+  // since it changes where such a basin comes in the list.
+  claim every pub method except [remove] {
     every i, body in old @bodies {
       if body.basin.is_taken { i < @bodies.size and identical(@bodies[i].basin, body.basin) }
     }
@@ -92,6 +93,33 @@ pub fn World.take_away(edit self, indexes: [Int]) {
       @bodies[i] = Body { basin: Basin { ..@bodies[i].basin, is_taken: true } }
     }
   }
+}
+
+// Takes one basin out of the list, so each later one comes a place sooner.
+pub fn World.remove(edit self, index: Int) {
+  require 0 <= index < @bodies.size and not @bodies[index].basin.is_taken
+
+  claim not @is_settled() and @bodies.size == old @bodies.size - 1
+  claim every i, body in old @bodies {
+    i == index or identical(@bodies[renumbered(i, index)], body)
+  }
+
+  _ = @bodies.remove(index)
+  @still_ticks = 0
+
+  // The other piles keep their pushes, or they would sag for a moment.
+  var pushes = Map<(Int, Int, Int), Push>()
+  for (first, second, id), push in @pushes {
+    if first == index or second == index { continue }
+    pushes[(renumbered(first, index), renumbered(second, index), id)] = push
+  }
+
+  @pushes = pushes
+}
+
+// Where a basin comes in the list, once the one at `removed` is out of it.
+pub fn renumbered(position: Int, removed: Int) -> Int {
+  if position > removed { position - 1 } else { position }
 }
 
 pub fn World.is_settled(self) -> Bool {

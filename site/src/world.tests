@@ -129,3 +129,25 @@ test "what lay in a basin that's taken drops to the mat, and nothing touches tha
   expect world.places()[2] == :stacked(:middle, :lid) and world.basins()[0] == taken
   expect Survey(world.basins()).height(:middle) < 220
 }
+
+test "what lay in a basin that's removed drops into the one below, and nothing else stirs" {
+  var world = World()
+  for width in [68, 52, 36] { world.drop(Width(width)) }
+  bottom = world.basins()[0]
+  world.remove(1)
+  expect world.basins().map(basin => Int(basin.width)) == [68, 36] and not world.is_settled()
+  while not world.is_settled() { _ = world.tick() }
+  expect world.places() == [:stacked(:middle, :base), :stacked(:middle, :nested(0))]
+  expect (world.basins()[0].center - bottom.center).length() < 0.1
+}
+
+test "a removed basin's pushes go with it, and the rest stay with the basins that they held" {
+  var world = World()
+  for width in [68, 52, 36] { world.drop(Width(width)) }
+  before = copy world.pushes
+  world.remove(0)
+
+  // The 36 in the 52 is all that's left of the pile, since the 68 was what lay on the mat.
+  expect world.pushes.size == before.count((key, _) => key.0 == 1) > 0
+  expect world.pushes.all((key, push) => before.get((key.0 + 1, key.1 + 1, key.2)) == push)
+}
