@@ -1,6 +1,6 @@
 // One evening or night at the stall, from the first toss to the porter's report.
 import json { Json }
-import ./basin { Basin }
+import ./basin { Basin, Width }
 import ./loads { Load }
 import ./occasion { Occasion }
 import ./porter
@@ -9,12 +9,14 @@ import ./support
 import ./survey { Finding, Survey, height_of }
 import ./toss { Aim, Pick }
 import ./verdict { Inspection, Lifts, Stars, Tally, Verdict }
-import ./world { Hold, Knock, World }
+import ./world { Hold, Knock, World, renumbered }
 
-// In `ready`, every basin has been tossed and the porter hasn't been called yet.
+// In `ready`, every basin has been tossed and the porter hasn't been called yet. In `settling`, one
+// has just been picked off, and whatever it held is coming to rest.
 pub type Phase =
   | aiming
   | flying
+  | settling
   | ready
   | lifting(mat: Mat, ticks: Size)
   | carrying(mat: Mat, ticks: Size)
@@ -22,7 +24,9 @@ pub type Phase =
 
 pub Phase is Json
 
-pub fn Phase.is_moving(self) -> Bool { self is :flying | :lifting(_, _) | :carrying(_, _) }
+pub fn Phase.is_moving(self) -> Bool {
+  self is :flying | :settling | :lifting(_, _) | :carrying(_, _)
+}
 
 pub fn Phase.is_players_turn(self) -> Bool { self is :aiming | :ready }
 
@@ -32,8 +36,13 @@ fn Phase.has_porter_come(self) -> Bool { self is :lifting(_, _) | :carrying(_, _
 pub data Trip { mat: Mat, lift: Inspection }
 pub Trip is Json
 
+// A loose basin that the helper took back into her hand, and the stack that it was in.
+pub data PickOff { width: Width, mat: Mat }
+pub PickOff is Json
+
 pub type Game {
   pub readonly occasion: Occasion,
+  // The basins in the world, and then those that are waiting to be tossed.
   pub readonly order: List<Pick>,
   pub readonly phase: Phase,
   pub readonly world: World,
@@ -42,8 +51,10 @@ pub type Game {
   // What he has carried away, in the order that he took it.
   pub readonly loads: List<Load>,
   pub readonly trips_left: Size,
-  // It's forgotten at the player's next move.
+  pick_offs_made: Size = 0,
+  // These two are forgotten at the player's next move.
   pub readonly last_trip: Trip?,
+  pub readonly last_pick_off: PickOff? = none,
   // Whether he has been called for every stack, and not just sent on a trip.
   pub readonly is_closing: Bool,
   // The stall as it was when he last came.
@@ -56,7 +67,14 @@ pub type Game {
   claim every i, body in @world.bodies { body.basin.width == @order[i].width }
   claim if @phase == :ready or @is_closing { @world.bodies.size == @order.size }
   claim @survey.findings.size == @world.bodies.size - (if @phase == :flying { 1 } else { 0 })
-  claim every pub method { @occasion == old @occasion and @order == old @order }
+  claim every pub method {
+    @occasion == old @occasion and has_same_basins(old self, self)
+  }
+  claim every pub method except [pick_off] {
+    @order == old @order and @pick_offs_made == old @pick_offs_made
+  }
+  claim @pick_offs_made <= @occasion.pick_offs()
+  claim if @phase == :settling { @world.bodies.size < @order.size }
   // Whenever the player is asked to act, or told the result, the figures are those of the basins as
   // they've settled.
   claim @phase.is_moving() or (@world.is_settled() and @survey == Survey(@world.basins()))
@@ -77,7 +95,8 @@ pub type Game {
   claim every load in @loads { load.positions.all(i => 0 <= i < @survey.findings.size) }
   claim @loads.sum(load => load.stack.size) == @survey.taken().size
   claim every load in @loads { load.stack.size == load.positions.size > 0 }
-  claim every pub method {
+  // A pick-off renumbers the basins, so it has its own claim that the loads hold what they did.
+  claim every pub method except [pick_off] {
     keeps_loads(old self, self) and loads_what_passed(old self, self)
   }
   // An evening has no trips, so its loads are those of the closing.
@@ -116,6 +135,13 @@ pub type Game {
 
 // A game that's read back is tested against the claims above, so it can't break them either.
 pub Game is Json
+
+// Between the stall, the loads and the queue, there are as many of each width as there were.
+pub spec fn has_same_basins(was: Game, now: Game) -> Bool {
+  was.order.size == now.order.size and every width: Width {
+    was.order.count(pick => pick.width == width) == now.order.count(pick => pick.width == width)
+  }
+}
 
 // A load never changes.
 pub spec fn keeps_loads(was: Game, now: Game) -> Bool {
@@ -221,15 +247,47 @@ pub fn Game.new(occasion: Occasion, seed: Int) -> Game {
 pub fn Game.waiting(self) -> [Pick] { @order[@world.bodies.size..] }
 
 pub fn Game.in_hand(self) -> Pick? {
-  if @phase == :aiming { @order.get(@world.bodies.size) } else { none }
+  if @phase is :aiming | :settling { @order.get(@world.bodies.size) } else { none }
 }
 
-// Does nothing unless a basin is in hand.
+// Does nothing unless a basin is in hand, and the stall is still.
 pub fn Game.toss(edit self, aim: Aim) {
+  if @phase != :aiming { return }
   pick = @in_hand() else return
   @phase = :flying
   @last_trip = none
+  @last_pick_off = none
   @world.add(toss.launch(pick, aim))
+}
+
+pub fn Game.pick_offs_left(self) -> Size { @occasion.pick_offs() - @pick_offs_made }
+
+// `position` is where a basin comes in the survey's list.
+pub fn Game.can_pick_off(self, position: Int) -> Bool {
+  @phase.is_players_turn()
+    and @pick_offs_left() > 0
+    and @survey.findings.get(position) is some(found)
+    and found.is_loose()
+}
+
+// Takes a loose basin off its stack, and puts it upright in her hand, ahead of the one she held.
+pub fn Game.pick_off(edit self, position: Int) {
+  if not @can_pick_off(position) { return }
+  Finding { width, place: :stacked(mat, _), .. } = @survey.findings[position] else {
+    panic("a loose basin is in a stack")
+  }
+
+  @world.remove(position)
+  @survey.remove(position)
+  _ = @order.remove(position)
+  @order.insert(@world.bodies.size, Pick { width })
+  @loads =
+    @loads.map(load => Load { ..load, positions: load.positions.map(i => renumbered(i, position)) })
+
+  @pick_offs_made += 1
+  @last_trip = none
+  @last_pick_off = PickOff { width, mat }
+  @phase = :settling
 }
 
 pub fn Game.can_send(self, mat: Mat) -> Bool {
@@ -247,6 +305,7 @@ pub fn Game.send_porter(edit self, mat: Mat) {
   if not @can_send(mat) { return }
   @trips_left -= 1
   @last_trip = none
+  @last_pick_off = none
   @before_porter = @survey
   @phase = :lifting(mat, 0)
 }

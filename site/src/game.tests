@@ -366,3 +366,74 @@ test "a whole night has four trips, and then a closing that costs none" {
   expect game.earned() == [9, 9, 16, 25, 4, 16, 9] and game.score() == 88 and game.stars() is none
   expect game.tally() == Tally { carried: 24, left: 0, spilled: 0, nested: 17 }
 }
+
+// Picks off the first loose basin of this width, and lets the rest settle.
+fn Game.pick(edit self, width: Int) {
+  position = @survey.findings.find_where(found => found.is_loose() and found.width == width)
+  @pick_off(position else panic("there's a loose one"))
+  @settle()
+}
+
+fn Game.choices(self) -> List<Int> { List.filled_by(26, i => i - 1).filter(i => @can_pick_off(i)) }
+
+test "a loose basin is picked off into her hand, ahead of the one that she held" {
+  var game = night_one("152 152 152 near 254 254 254")
+  expect game.choices() == [5] and game.pick_offs_left() == 2
+  game.pick(52)
+  expect widths(game.stack(:middle)) == [68, 52] and game.height(:middle) == 216
+  expect game.waiting()[..4].map(pick => Int(pick.width)) == [52, 36, 24, 64]
+  expect game.waiting().size == 19 and game.phase == :aiming
+  expect (game.score(), game.trips_left, game.pick_offs_left()) == (9, 3, 1)
+}
+
+test "a lid, a spilled basin and a loose one in a load can't be picked off" {
+  var game = night_one("400 152 356")
+  game.toss(Aim(152, 190, 165))
+  game.settle()
+  expect game.survey.findings[0].is_spilled() and game.survey.findings[3].is_lid()
+  expect game.choices().is_empty()
+
+  // The 44 lies upside down in the 60, and is low enough to be carried.
+  game = night_one("152")
+  game.toss(Aim(152, 190, 165))
+  game.settle()
+  expect game.choices() == [1]
+  game.play("near")
+  expect game.loads[0].stack[1].is_loose() and game.choices().is_empty()
+}
+
+test "a load keeps its own basins when one that was tossed before them is picked off" {
+  var game = night_one("152 152 152 152 254 356 far middle")
+  before = game.loads.map(load => (load.mat, load.stack, game.basins_in(load)))
+  expect game.loads.map(load => load.positions) == [[5], [4]]
+  game.pick(68)
+  game.play("356 far")
+  expect game.loads[..2].map(load => (load.mat, load.stack, game.basins_in(load))) == before
+  expect widths(game.loads[2].stack) == [68] and game.score() == 3
+}
+
+test "what lay in a basin that's picked off has to settle before the next move" {
+  var game = night_one("152 152 152 152 152")
+  expect widths(game.stack(:near)) == [60, 44, 32, 68, 52] and game.stack(:near)[4].is_nested()
+  game.pick_off(3)
+  falling = copy game
+  game.toss(Aim(254, 190, 0))
+  game.send_porter(:near)
+  expect game == falling and game.choices().is_empty() and game.in_hand()?.width == 68
+  expect widths(game.stack(:near)) == [60, 44, 32, 52] and game.survey.spilled().is_empty()
+  game.settle()
+  expect game.height(:near) < falling.height(:near) and game.choices() == [3]
+
+  game.pick(52)
+  expect game.waiting()[..4].map(pick => Int(pick.width)) == [52, 68, 52, 36]
+}
+
+test "nothing can be picked off once the porter is called" {
+  set_time_limit(2m)
+  var game = night_one("152 152 152 152 " + "400 400 110 400 ".repeat(5))
+  expect game.phase == :ready and game.choices().has(3)
+  game.call_porter()
+  expect game.choices().is_empty()
+  game.settle()
+  expect game.survey.findings.any(found => found.is_loose()) and game.choices().is_empty()
+}

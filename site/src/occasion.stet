@@ -30,6 +30,14 @@ pub fn Occasion.trips(self) -> Size {
   }
 }
 
+// How many loose basins the helper can pick off.
+pub fn Occasion.pick_offs(self) -> Size {
+  match self {
+    :evening(_) => 0
+    :night(_) => 2
+  }
+}
+
 // Only Sunday's order depends on the seed.
 pub fn Occasion.order(self, seed: Int) -> List<Pick> {
   claim not result.is_empty()

@@ -20,18 +20,20 @@ pub type Play {
   score_to_beat: Size?,
 }
   claim @history.size <= @take_backs_left
-  // No take-back can undo a trip, or a toss that was made before one.
+  // No take-back can undo a trip or a pick-off, or a toss that was made before one.
   claim @history.is_empty() or @game.phase is :aiming | :flying | :ready
   claim every turn in @history {
     turn.game.phase == :aiming
       and turn.game.occasion == @game.occasion
       and turn.game.trips_left == @game.trips_left
       and turn.game.loads == @game.loads
+      and turn.game.order == @game.order
+      and turn.game.pick_offs_left() == @game.pick_offs_left()
   }
   claim every pub method {
     @take_backs_left <= old @take_backs_left and @game.trips_left <= old @game.trips_left
   }
-  claim every pub method { game.keeps_loads(old @game, @game) }
+  claim every pub method except [pick_off] { game.keeps_loads(old @game, @game) }
 
 pub Play is Json
 
@@ -61,6 +63,12 @@ pub fn Play.send_porter(edit self, mat: Mat) {
   if not @game.can_send(mat) { return }
   @history = []
   @game.send_porter(mat)
+}
+
+pub fn Play.pick_off(edit self, position: Int) {
+  if not @game.can_pick_off(position) { return }
+  @history = []
+  @game.pick_off(position)
 }
 
 pub fn Play.call_porter(edit self) {

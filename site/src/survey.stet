@@ -5,7 +5,7 @@ import ./basin { Basin, Width }
 import ./stall { Mat }
 import ./support { find_stacks, has_fallen, is_pierced, lies_on, mat_beneath, rests_on, sits_on }
 
-// `host` is a position in the list of basins.
+// `host` is a position in the list of basins, as it was when they were surveyed.
 pub type Role = base | nested(host: Int) | lid | perched
 pub Role is Json
 
@@ -24,6 +24,7 @@ pub fn Finding.is_taken(self) -> Bool { @place is :taken }
 pub fn Finding.is_base(self) -> Bool { @place is :stacked(_, :base) }
 pub fn Finding.is_lid(self) -> Bool { @place is :stacked(_, :lid) }
 pub fn Finding.is_nested(self) -> Bool { @place is :stacked(_, :nested(_)) }
+pub fn Finding.is_loose(self) -> Bool { @place is :stacked(_, :perched) }
 
 // It has a finding for each basin, in the order that they were tossed.
 pub type Survey { pub readonly findings: List<Finding> }
@@ -157,6 +158,9 @@ pub fn Survey.without(self, indexes: [Int]) -> Survey {
 
   Survey { findings }
 }
+
+// Leaves out a basin that's been picked off, before the others have moved.
+pub fn Survey.remove(edit self, index: Int) { _ = @findings.remove(index) }
 
 pub fn Survey.spilled(self) -> List<Finding> { @findings.filter(found => found.is_spilled()) }
 

@@ -17,12 +17,18 @@ pub fn reckoning(loads: [Load], spilled: Int) -> Text {
 
 pub fn commentary(game: Game) -> Text {
   match game.phase {
-    :aiming | :ready => if game.last_trip is some(trip) { outcome(trip) } else { last_toss(game) }
+    :aiming | :settling | :ready => last_move(game)
     :flying => "Here it comes…"
     :lifting(mat, _) => "The porter tries the {mat.name} stack."
     :carrying(mat, _) => "The porter takes the {mat.name} stack away."
     :finished => "The stall is closed."
   }
+}
+
+fn last_move(game: Game) -> Text {
+  if game.last_trip is some(trip) { return outcome(trip) }
+  picked = game.last_pick_off else return last_toss(game)
+  "She picked the loose {picked.width} off the {picked.mat.name} stack."
 }
 
 fn outcome(trip: Trip) -> Text {
