@@ -10,8 +10,16 @@ dd { margin: 0; font-size: 1.6rem; font-weight: 700; line-height: 1.15; font-var
 .score dd { color: var(--lamp) }
 
 /* Where the rack needs all the width, the figures go above it, on one line. */
-@container (max-width: 40rem) {
+@container (max-width: 43rem) {
   .scoreboard { width: 100% }
   .scoreboard div { flex-direction: row; align-items: baseline; gap: 0.4rem }
   dd { font-size: 1.15rem }
+}
+
+/* They only just fit across a phone. On the narrowest, the best score takes a line of its own. */
+@container (max-width: 28rem) {
+  .scoreboard { flex-wrap: wrap; gap: 0 0.3rem; padding: 0 }
+  .scoreboard div { gap: 0.2rem }
+  dt { font-size: 0.72rem }
+  dd { font-size: 1rem }
 }

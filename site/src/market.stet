@@ -51,6 +51,7 @@ pub view Scoreboard(night: Night) {
   <dl class="scoreboard">
     <div class="score"><dt>"Score"</dt><dd>"{session.game.score()}"</dd></div>
     <div class="trips"><dt>"Trips left"</dt><dd>"{session.game.trips_left}"</dd></div>
+    <div class="pick-offs"><dt>"Pick-offs left"</dt><dd>"{session.game.pick_offs_left()}"</dd></div>
     <div class="best"><dt>"Night {night} best"</dt><dd>{@best}</dd></div>
   </dl>
 }

@@ -82,3 +82,13 @@ pub fn standing(tab: BrowserTab) -> List<Text> { tab.texts(css(".score dd, .trip
 pub fn best_shown(tab: BrowserTab) -> List<Text> { tab.texts(css(".best dd")) }
 
 pub fn in_hand(tab: BrowserTab) -> List<Text> { tab.texts(css(".in-hand text")) }
+
+pub fn pick_offs_left(tab: BrowserTab) -> List<Text> { tab.texts(css(".pick-offs dd")) }
+
+// The basins that can be picked off now.
+pub fn choices(tab: BrowserTab) -> List<Text> { tab.texts(css(".pick-off:enabled")) }
+
+pub fn pick_off(tab: BrowserTab, width: Int, mat: Str) {
+  tab.click("Pick off the loose {width} on the {mat} mat")
+  wait_for_turn(tab)
+}

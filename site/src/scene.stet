@@ -50,9 +50,11 @@ pub view Scene() {
     <Shelves/>
     <g class="tossed"><Pile basins={@basins}/></g>
     if session.game.in_hand() is some(pick) {
-      <Guide flight={toss.flight(pick, session.aim, @basins)} is_dusk={@is_dusk}/>
+      if session.can_aim {
+        <Guide flight={toss.flight(pick, session.aim, @basins)} is_dusk={@is_dusk}/>
+      }
       <g class="in-hand" key={session.game.waiting().size}><Enamel basin={pick.in_hand()}/></g>
-      <Handles aim={session.aim} held={session.drag?.grip}/>
+      if session.can_aim { <Handles aim={session.aim} held={session.drag?.grip}/> }
     }
   </svg>
 }

@@ -163,6 +163,17 @@ pub fn send_porter(mat: Mat) {
   keep()
 }
 
+pub fn pick_off(position: Int) {
+  if not @game.can_pick_off(position) { return }
+  sound.wake()
+  @play.pick_off(position)
+  @drag = none
+
+  // The spin was meant for the basin that she was holding.
+  @aim.spin = 0
+  keep()
+}
+
 // The aim comes back too, so that a near miss only needs a nudge.
 pub fn take_back() {
   @aim = @play.take_back() else return

@@ -58,10 +58,19 @@ section:has(.offer) { min-height: 9.1rem }
 .offer ~ .verdict { bottom: calc(100% + 2.2rem) }
 .verdict.passed { background: var(--good) }
 
-ul { grid-column: 1 / -1; display: flex; flex-wrap: wrap; gap: 0.25rem; margin: 0; padding: 0; list-style: none }
+ul { grid-column: 1 / -1; display: flex; flex-wrap: wrap; align-items: center; gap: 0.25rem; margin: 0; padding: 0; list-style: none }
 li { margin: 0; padding: 0 0.4rem; border: 1.5px solid var(--enamel); border-radius: 0.2rem 0.2rem 0.6rem 0.6rem; font-size: 0.8rem }
 li small { color: inherit; font-size: 0.72rem }
 li.nested { background: color-mix(in oklab, var(--enamel) 40%, #fffaf0); color: #1d2a6b }
+
+/* A basin that can be picked off is a lit button, which lies above the card's own. */
+li:has(.pick-off) { display: flex; padding: 0 }
+.pick-off { position: relative; flex: auto; display: flex; flex-wrap: wrap; align-items: center; justify-content: center; gap: 0 0.4rem; min-height: 1.6rem; padding: 0.1rem 0.4rem; border-radius: 0.1rem 0.1rem 0.5rem 0.5rem; font: inherit; opacity: 1 }
+.pick-off::after { content: "Pick off"; font-weight: 700; white-space: nowrap }
+.pick-off:disabled::after { opacity: 0.4 }
+.pick-off:enabled { background: var(--lamp); color: var(--night); cursor: pointer }
+.pick-off:enabled:hover { background: var(--cream) }
+
 .left-behind { padding-top: 0.35rem; border-top: 1px solid var(--line); color: var(--dim) }
 .left-behind li { border-style: dashed }
 li.nothing { padding: 0; border: 0; color: var(--dim) }

@@ -20,6 +20,8 @@ pub view Stacks() {
 view StackCard(mat: Mat) {
   live height = session.game.height(mat)
   live left = session.game.left_behind(mat)
+  live has_pick_offs = session.game.pick_offs_left() > 0 and not session.game.is_closing
+  live positions = if @has_pick_offs { session.game.survey.positions(mat) } else { [] }
   live is_aimed_at = session.can_aim and session.aim.mat() == mat
   live verdict = match session.game.last_trip {
     some(trip) if trip.mat == mat => some(trip.lift.verdict(mat))
@@ -46,7 +48,7 @@ view StackCard(mat: Mat) {
       </p>
     }
     if session.is_night { <Offer mat={mat}/> }
-    <Chips findings={session.game.stack(mat)} when_empty="Empty"/>
+    <Chips findings={session.game.stack(mat)} positions={@positions} when_empty="Empty"/>
     if @verdict is some(verdict) and verdict != :empty {
       <p class="verdict" class.passed={verdict == :carried}>{verdict_words(verdict)}</p>
     }
@@ -80,18 +82,44 @@ view Offer(mat: Mat) {
   </div>
 }
 
-view Chips(findings: [Finding], when_empty: Str) {
+// Given the basins' `positions` in the game's list, it offers to pick off those that are loose.
+view Chips(findings: [Finding], positions: [Int] = [], when_empty: Str) {
   <ul>
     for i, found in findings key i {
       <li class="size-{found.width}" class.nested={found.is_nested()}>
-        <b>"{found.width}"</b>
-        if found.place is :stacked(_, role) and role != :base {
-          <small>" {role_word(role)}"</small>
+        if found.place is :stacked(mat, :perched) and positions.get(i) is some(position) {
+          <PickOffButton found={found} mat={mat} position={position}/>
+        } else {
+          <ChipWords found={found}/>
         }
       </li>
     }
     if findings.is_empty() { <li class="nothing">{when_empty}</li> }
   </ul>
+}
+
+view ChipWords(found: Finding) {
+  <b>"{found.width}"</b>
+  if found.place is :stacked(_, role) and role != :base {
+    <small>" {role_word(role)}"</small>
+  }
+}
+
+view PickOffButton(found: Finding, mat: Mat, position: Int) {
+  <button
+    class="plain pick-off"
+    aria-label="Pick off the loose {found.width} on the {mat.name} mat"
+    disabled={not session.game.can_pick_off(position)}
+    on.click={
+      // A double click's second half mustn't pick off a basin that has moved up into this place.
+      if event.click_count <= 1 { session.pick_off(position) }
+
+      // The button goes with its basin, so it can't keep the focus even for the keyboard.
+      keys.focus_toss()
+    }
+  >
+    <span><ChipWords found={found}/></span>
+  </button>
 }
 
 table verdict_words(verdict: Verdict) -> Str {

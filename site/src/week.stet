@@ -61,7 +61,8 @@ pub view Brief(day: Day) {
 }
 
 pub view ComingNext() {
-  live to_come = session.game.waiting()[(if session.can_aim { 1 } else { 0 })..].list()
+  live held = if session.game.in_hand() is none { 0 } else { 1 }
+  live to_come = session.game.waiting()[@held..].list()
 
   if session.game.phase != :finished {
     <div class="coming-next">

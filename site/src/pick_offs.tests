@@ -1,0 +1,187 @@
+import test_tabs { BrowserTab, css, wait }
+import ./playing {
+  call_porter, choices, choose_night, drawn_pose, expect_in_sight, in_hand, open_night, open_stall,
+  pick_off, pick_offs_left, play_night, standing, toss_at, wait_for_turn,
+}
+
+with test_tabs
+
+const loose_52 = "152 152 152 near 254 254 254"
+
+fn card(tab: BrowserTab, mat: Str) -> List<Text> {
+  tab.texts(css(".on-{mat} .height, .on-{mat} .worth, .on-{mat} li"))
+}
+
+fn coming_next(tab: BrowserTab) -> List<Text> { tab.texts(css(".queue small, .queue text")) }
+
+test "a loose basin comes to her hand, for a pick-off and nothing else" {
+  tab = open_night()
+  play_night(tab, loose_52)
+  expect tab.texts(css(".on-middle li")) == ["68", "52 nested", "52 loose"]
+  expect choices(tab) == ["52 loose"] and pick_offs_left(tab) == ["2"]
+
+  pick_off(tab, 52, "middle")
+  expect card(tab, "middle") == ["21.6 cm", "Would earn 4", "68", "52 nested"]
+  expect tab.texts(css(".tossed text")) == ["68", "52"]
+  expect in_hand(tab) == ["52"] and coming_next(tab) == ["18 more", "36", "24", "64"]
+  expect standing(tab) == ["9", "3"] and pick_offs_left(tab) == ["1"]
+  expect tab.texts(css(".commentary")) == ["She picked the loose 52 off the middle stack."]
+  before = tab.screen()
+  tab.press("z")
+  expect tab.is_disabled("Take back (3)") and tab.screen() == before
+}
+
+test "a pick-off outlasts a reload, a Monday and the take-back of a later toss" {
+  set_time_limit(2m)
+  tab = open_night()
+  play_night(tab, loose_52)
+  pick_off(tab, 52, "middle")
+  (before, middle) = (tab.screen(), card(tab, "middle"))
+  tab.reload()
+  tab.set_frame_rate(10)
+  tab.click("Monday, 0 stars")
+  tab.click("Market night")
+  expect tab.screen() == before
+
+  toss_at(tab, 152)
+  expect card(tab, "near") == ["18.0 cm", "Would earn 1", "52"] and in_hand(tab) == ["36"]
+  expect tab.is_visible("The 52 sits on the near mat.")
+  tab.click("Take back (3)")
+  expect card(tab, "near") == ["Would earn 0", "Empty"] and card(tab, "middle") == middle
+  expect in_hand(tab) == ["52"] and pick_offs_left(tab) == ["1"]
+}
+
+test "a stack that was too tall is carried once its loose basin is off" {
+  set_time_limit(2m)
+  tab = open_night()
+  play_night(tab, "{loose_52} middle")
+  expect tab.texts(css(".verdict")) == ["Too tall"]
+  pick_off(tab, 52, "middle")
+  expect tab.count(css(".verdict")) == 0
+  play_night(tab, "middle")
+  expect tab.is_visible("He took the middle stack, for 4 points.")
+  expect standing(tab) == ["13", "1"] and in_hand(tab) == ["52"]
+}
+
+test "there's no third pick-off, even after a reload, until the night is started over" {
+  set_time_limit(2m)
+  tab = open_night()
+  play_night(tab, loose_52)
+  for _ in 0..2 {
+    pick_off(tab, 52, "middle")
+    toss_at(tab, 254)
+  }
+
+  for _ in 0..2 {
+    expect tab.texts(css(".on-middle li")) == ["68", "52 nested", "52 loose"]
+    expect tab.count(css(".pick-off")) == 0 and pick_offs_left(tab) == ["0"]
+    tab.reload()
+  }
+
+  tab.click("Start over")
+  tab.click("Yes, give it up")
+  expect pick_offs_left(tab) == ["2"]
+}
+
+test "a basin can be picked off by the keyboard alone, and a key that's held doesn't toss it" {
+  set_time_limit(2m)
+  key = each("enter", "space")
+  tab = open_night()
+  play_night(tab, "152 152 152 152 254")
+  for _ in 0..15 {
+    if not tab.is_focused("Pick off the loose 68 on the near mat") { tab.press("shift+tab") }
+  }
+
+  tab.key_down(key)
+  for _ in 0..4 {
+    wait(500ms)
+    tab.key_repeat(key)
+  }
+
+  tab.key_up(key)
+  wait_for_turn(tab)
+  expect card(tab, "near") == ["19.8 cm", "Would earn 9", "60", "44 nested", "32 nested"]
+  expect tab.texts(css(".on-middle li")) == ["52"] and in_hand(tab) == ["68"]
+
+  tab.press("3")
+  tab.press("space")
+  wait_for_turn(tab)
+  expect tab.is_visible("The 68 sits on the far mat.") and in_hand(tab) == ["52"]
+}
+
+test "the last basin can be picked off, and has to be tossed before the porter is called" {
+  set_time_limit(5m)
+  tab = open_night()
+  play_night(tab, "152 152 152 near 254 254 152 152 152 near 152 254 152 254 middle")
+  play_night(tab, "254 152 254 152 254 356 152 near 356 254 152 356")
+  toss_at(tab, 152, spin: 195)
+  expect tab.texts(css("#go")) == ["Call the porter"] and choices(tab) == ["24 loose"]
+  pick_off(tab, 24, "near")
+  expect tab.texts(css("#go")) == ["Toss"] and coming_next(tab).is_empty()
+  toss_at(tab, 152)
+  call_porter(tab)
+  expect tab.texts(css(".report dd")) == ["24", "0", "0"] and standing(tab) == ["88", "0"]
+  expect pick_offs_left(tab) == ["1"]
+}
+
+test "it comes to hand upright and without spin, and the one that she held keeps its angle" {
+  tab = open_night()
+  choose_night(tab, "2")
+  toss_at(tab, 152, spin: -80)
+  toss_at(tab, 152, spin: -40)
+  held = drawn_pose(tab, ".in-hand .basin")
+  expect held.2 != 0.0
+  tab.type("Spin", "100")
+  pick_off(tab, 64, "near")
+  expect drawn_pose(tab, ".in-hand .basin").2 == 0.0 and tab.value("Spin") == "0"
+  toss_at(tab, 254)
+  expect card(tab, "middle") == ["20.7 cm", "Would earn 1", "64"]
+  expect in_hand(tab) == ["24"] and drawn_pose(tab, ".in-hand .basin") == held
+}
+
+test "nothing can be picked off while a basin is in the air, or the porter is on a trip" {
+  tab = open_night()
+  play_night(tab, "152 152 152 152")
+  tab.press("2")
+  for key in ["space", "w"] {
+    tab.press(key)
+    wait(500ms)
+    expect tab.is_disabled("Pick off the loose 68 on the near mat")
+    wait_for_turn(tab)
+    expect choices(tab) == ["68 loose"]
+  }
+}
+
+test "an evening has no pick-offs" {
+  tab = open_stall()
+  play_night(tab, "152 152 152")
+  expect tab.texts(css(".on-near li")) == ["60", "44 nested", "68 loose"]
+  expect tab.count(css(".pick-off, .pick-offs")) == 0
+}
+
+test "while the stack settles, the basin is already in her hand, and can't be tossed yet" {
+  tab = open_night()
+  play_night(tab, "152 152 152 152 152")
+  tab.click("Pick off the loose 68 on the near mat")
+  tab.press("space")
+  expect in_hand(tab) == ["68"] and coming_next(tab) == ["19 more", "52", "36", "24"]
+  expect tab.count(css(".guide")) == 0 and tab.texts(css(".spilled li")) == ["Nothing"]
+  wait_for_turn(tab)
+  expect tab.texts(css(".on-near li")) == ["60", "44 nested", "32 nested", "52 loose"]
+  expect tab.count(css(".guide")) == 1 and in_hand(tab) == ["68"]
+}
+
+test "on a phone, the count is in sight, and a loose basin fits its card and can be tapped" {
+  set_time_limit(2m)
+  tab = open_night()
+  tab.resize(each(320, 390), 800)
+  choose_night(tab, "999")
+  expect not tab.overflows_horizontally(css("html, .scoreboard"))
+  choose_night(tab, "1")
+  play_night(tab, "152 152 152 152")
+  expect_in_sight(tab, [".pick-offs", ".scene", "#go"])
+  expect not tab.overflows_horizontally(css("html, .on-near"))
+  expect tab.bounding_box(css(".pick-off")).height >= 24.0
+  tab.tap(css(".pick-off"))
+  expect pick_offs_left(tab) == ["1"] and in_hand(tab) == ["68"]
+}
