@@ -1,7 +1,7 @@
 import test_tabs { BrowserTab, becomes_true, css, wait }
 import ./playing {
-  best_shown, call_porter, choose_night, drawn_pose, in_hand, open_night, open_stall, play_night,
-  standing, toss_at, toss_monday_well, wait_for_turn,
+  best_shown, call_porter, choose_night, drawn_pose, in_hand, open_night, open_stall, pick_off,
+  pick_offs_left, play_night, standing, toss_at, toss_monday_well, wait_for_turn,
 }
 import ./stall { Mat }
 
@@ -100,6 +100,8 @@ test "a kept night that can't be read starts afresh, with the stars and bests" {
     good.first_bytes(good.size / 2),
     good.replace(`"positions":[0,1,2]`, `"positions":[0,1,7]`),
     good.replace(`"trips_left":3`, `"trips_left":30`),
+    good.replace(`"pick_offs_made":0`, `"pick_offs_made":-1`),
+    good.replace(`"pick_offs_made":0`, `"pick_offs_made":3`),
     good.replace(`{"night":1}`, `{"night":1000}`),
     good.replace(`{"night":1}`, `{"evening":"monday"}`),
   )
@@ -131,6 +133,48 @@ test "two tabs play one night between them, and neither undoes the other's trip"
   for tab in [first, second] {
     expect standing(tab) == ["9", "3"] and in_hand(tab) == ["52"]
   }
+}
+
+test "a pick-off that a reload interrupts is spent, and ends as it would have" {
+  tab = open_night()
+  play_night(tab, "152 152 152 152 152")
+  tab.click("Pick off the loose 68 on the near mat")
+  reload(tab)
+  expect pick_offs_left(tab) == ["1"] and in_hand(tab) == ["68"]
+  wait_for_turn(tab)
+  expect tab.texts(css(".on-near li")) == ["60", "44 nested", "32 nested", "52 loose"]
+}
+
+test "two tabs have two pick-offs between them, and neither can take back the other's" {
+  set_time_limit(2m)
+  first = open_night()
+  play_night(first, "152 152 152 152")
+  second = open_stall()
+  for (picker, other) in [(first, second), (second, first)] {
+    pick_off(picker, 68, "near")
+    other.press("z")
+    wait_for_turn(other)
+    toss_at(other, 152)
+    wait_for_turn(picker)
+  }
+
+  for tab in [first, second] {
+    expect tab.texts(css(".on-near li")) == ["60", "44 nested", "32 nested", "68 loose"]
+    expect pick_offs_left(tab) == ["0"] and tab.count(css(".pick-off")) == 0
+  }
+}
+
+// The build before pick-offs wrote this, after 152, near, 152, 152 and 152 on night 1.
+const older_night: [u8] = embed "night_before_pick_offs.json"
+
+test "a night that was kept before there were pick-offs goes on, with two" {
+  tab = open_stall()
+  tab.store(:local, night_key, older_night.utf8_lossy())
+  tab.click("Market night")
+  expect standing(tab) == ["1", "3"] and pick_offs_left(tab) == ["2"]
+  expect tab.is_enabled("Take back (3)") and in_hand(tab) == ["52"]
+  pick_off(tab, 68, "near")
+  expect tab.texts(css(".on-near li")) == ["44", "32 nested"] and in_hand(tab) == ["68"]
 }
 
 // A night on which every basin has been tossed, as it's kept. A number in the script is a toss at
