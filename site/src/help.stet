@@ -56,6 +56,10 @@ pub view Help() {
           "The porter makes four trips, each for one stack. If it passes, he takes it as a load and its mat is free. If not, it stays, and the trip is spent. No take-back goes past a trip."
         </li>
         <li>
+          <b>"Pick off. "</b>
+          "Twice a night, on your turn, press a loose basin on its card, or tab to it and press Enter. It comes to her hand upright, to be tossed again, and whatever lay on it falls. It costs no trip or points, but no take-back goes past it."
+        </li>
+        <li>
           <b>"Score. "</b>
           "A load earns its basins times one more than its nested basins, so three with two nested make 9. Each basin lying spilled costs 2."
         </li>

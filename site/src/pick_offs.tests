@@ -1,4 +1,4 @@
-import test_tabs { BrowserTab, css, wait }
+import test_tabs { BrowserTab, css, role, wait }
 import ./playing {
   call_porter, choices, choose_night, drawn_pose, expect_in_sight, in_hand, open_night, open_stall,
   pick_off, pick_offs_left, play_night, standing, toss_at, wait_for_turn,
@@ -169,6 +169,23 @@ test "while the stack settles, the basin is already in her hand, and can't be to
   wait_for_turn(tab)
   expect tab.texts(css(".on-near li")) == ["60", "44 nested", "32 nested", "52 loose"]
   expect tab.count(css(".guide")) == 1 and in_hand(tab) == ["68"]
+}
+
+test "of two loose basins of one width, she takes just the one that's pressed" {
+  set_time_limit(2m)
+  (chip, height) = each((2, "35.6 cm"), (3, "36.7 cm"))
+  tab = open_night()
+  play_night(tab, "400 254 152 400 152 152")
+  expect card(tab, "near") == ["39.7 cm", "Would earn 3", "32", "52 loose", "52 loose"]
+  tab.double_click(css(".on-near li:nth-child({chip}) button"))
+  wait_for_turn(tab)
+  expect pick_offs_left(tab) == ["1"] and tab.texts(css(".on-near .height")) == [height]
+}
+
+test "the help explains pick-offs" {
+  tab = open_stall()
+  tab.click("How to play")
+  expect tab.has_text(role(:dialog), "Twice a night, on your turn, press a loose basin on its card")
 }
 
 test "on a phone, the count is in sight, and a loose basin fits its card and can be tapped" {
