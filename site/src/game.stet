@@ -9,7 +9,7 @@ import ./support
 import ./survey { Finding, Survey, height_of }
 import ./toss { Aim, Pick }
 import ./verdict { Inspection, Lifts, Stars, Tally, Verdict }
-import ./world { Hold, Knock, World, renumbered }
+import ./world { Hold, Knock, World }
 
 // In `ready`, every basin has been tossed and the porter hasn't been called yet. In `settling`, one
 // has just been picked off, and whatever it held is coming to rest.
@@ -148,6 +148,17 @@ pub spec fn keeps_loads(was: Game, now: Game) -> Bool {
   was.loads.size <= now.loads.size and every at, load in was.loads { now.loads[at] == load }
 }
 
+// The loads are as they were, and hold the very same basins, wherever those now come in the list.
+pub spec fn holds_same_loads(was: Game, now: Game) -> Bool {
+  was.loads.size == now.loads.size and every at, load in was.loads {
+    now.loads[at].mat == load.mat
+      and now.loads[at].stack == load.stack
+      and every k, i in load.positions {
+        identical(now.world.bodies[now.loads[at].positions[k]], was.world.bodies[i])
+      }
+  }
+}
+
 // Once he has passed a stack, nothing changes its basins, their nests or its height.
 spec fn keeps_what_passed(was: Game, now: Game) -> Bool {
   every mat: Mat {
@@ -226,6 +237,8 @@ spec fn judges_when_set_down(was: Game, now: Game) -> Bool {
 }
 
 pub fn Game.new(occasion: Occasion, seed: Int) -> Game {
+  claim if occasion is :night(_) { result.order.size == 24 and result.pick_offs_left() == 2 }
+
   world = World()
   survey = Survey(world.basins())
   Game {
@@ -260,10 +273,23 @@ pub fn Game.toss(edit self, aim: Aim) {
   @world.add(toss.launch(pick, aim))
 }
 
-pub fn Game.pick_offs_left(self) -> Size { @occasion.pick_offs() - @pick_offs_made }
+pub fn Game.pick_offs_left(self) -> Size {
+  claim result == if @occasion is :night(_) { 2 - @pick_offs_made } else { 0 }
+
+  @occasion.pick_offs() - @pick_offs_made
+}
 
 // `position` is where a basin comes in the survey's list.
 pub fn Game.can_pick_off(self, position: Int) -> Bool {
+  claim result
+    == (@phase is :aiming | :ready
+      and @occasion is :night(_)
+      and @pick_offs_made < 2
+      and @survey.findings.get(position)?.place is some(:stacked(_, :perched)))
+
+  // Nothing is ever taken back out of a load.
+  claim if result { not @loads.any(load => load.positions.has(position)) }
+
   @phase.is_players_turn()
     and @pick_offs_left() > 0
     and @survey.findings.get(position) is some(found)
@@ -272,6 +298,23 @@ pub fn Game.can_pick_off(self, position: Int) -> Bool {
 
 // Takes a loose basin off its stack, and puts it upright in her hand, ahead of the one she held.
 pub fn Game.pick_off(edit self, position: Int) {
+  claim if (old self).can_pick_off(position) {
+    @phase == :settling
+      and @pick_offs_made == old @pick_offs_made + 1
+      and @waiting()
+        == [Pick { width: (old @world).bodies[position].basin.width, tilt: 0 }]
+          + (old self).waiting()
+      and @world.bodies.size == old @world.bodies.size - 1
+      and every i, body in @world.bodies {
+        identical(body, (old @world).bodies[if i < position { i } else { i + 1 }])
+      }
+  } else {
+    identical(self, old self)
+  }
+
+  claim holds_same_loads(old self, self)
+  claim @trips_left == old @trips_left and @score() == (old self).score()
+
   if not @can_pick_off(position) { return }
   Finding { width, place: :stacked(mat, _), .. } = @survey.findings[position] else {
     panic("a loose basin is in a stack")
@@ -279,15 +322,36 @@ pub fn Game.pick_off(edit self, position: Int) {
 
   @world.remove(position)
   @survey.remove(position)
-  _ = @order.remove(position)
-  @order.insert(@world.bodies.size, Pick { width })
-  @loads =
-    @loads.map(load => Load { ..load, positions: load.positions.map(i => renumbered(i, position)) })
+  @order = requeued(@order, position, @world.bodies.size)
+  @loads = @loads.map(load => load.renumbered(position))
+  prove every i, body in @world.bodies {
+    @loads.count(load => load.positions.has(i)) == if body.basin.is_taken { 1 } else { 0 }
+  } by {
+    spec was = if i < position { i } else { i + 1 }
+    prove identical(body, (old @world).bodies[was])
+    prove @loads.count(load => load.positions.has(i))
+      == (old @loads).count(load => load.positions.has(was))
+  }
+
+  prove @survey.spilled().size == (old @survey).spilled().size
+  prove @loads.sum(load => loads.exact_points(load.stack))
+    == (old @loads).sum(load => loads.exact_points(load.stack))
 
   @pick_offs_made += 1
   @last_trip = none
   @last_pick_off = PickOff { width, mat }
   @phase = :settling
+}
+
+// Moves the basin at `from` later in the order, and turns it upright.
+fn requeued(take order: List<Pick>, from: Int, to: Int) -> List<Pick> {
+  require 0 <= from <= to < order.size
+
+  claim result[to..] == [Pick { width: (old order)[from].width }] + (old order)[to + 1..]
+
+  picked = order.remove(from)
+  order.insert(to, Pick { width: picked.width })
+  order
 }
 
 pub fn Game.can_send(self, mat: Mat) -> Bool {

@@ -41,6 +41,7 @@ pub fn Occasion.pick_offs(self) -> Size {
 // Only Sunday's order depends on the seed.
 pub fn Occasion.order(self, seed: Int) -> List<Pick> {
   claim not result.is_empty()
+  claim if self is :night(_) { result.size == 24 }
 
   match self {
     :evening(day) => day.order(seed)

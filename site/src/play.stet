@@ -33,7 +33,11 @@ pub type Play {
   claim every pub method {
     @take_backs_left <= old @take_backs_left and @game.trips_left <= old @game.trips_left
   }
-  claim every pub method except [pick_off] { game.keeps_loads(old @game, @game) }
+  claim every pub method { game.has_same_basins(old @game, @game) }
+  // Only a pick-off changes how many are left, so no take-back gives one back.
+  claim every pub method except [pick_off] {
+    game.keeps_loads(old @game, @game) and @game.pick_offs_left() == old @game.pick_offs_left()
+  }
 
 pub Play is Json
 
@@ -66,6 +70,15 @@ pub fn Play.send_porter(edit self, mat: Mat) {
 }
 
 pub fn Play.pick_off(edit self, position: Int) {
+  claim if old @game.can_pick_off(position) {
+    @game.pick_offs_left() == old @game.pick_offs_left() - 1 and not @can_take_back()
+  } else {
+    identical(self, old self)
+  }
+
+  claim game.holds_same_loads(old @game, @game)
+  claim @take_backs_left == old @take_backs_left and @game.trips_left == old @game.trips_left
+
   if not @game.can_pick_off(position) { return }
   @history = []
   @game.pick_off(position)
