@@ -96,7 +96,8 @@ The tickets left these open, and they were decided so:
 - Only the chosen basin is picked off, even from the middle of a stack. Whatever it held or propped
   up falls, and settles before the next move. One that falls off is spilled, and costs 2 as usual.
 - A pick-off sets the spin back to none, as a toss does, since another basin has come to hand.
-- A card lists its basins in the order that they were last tossed.
+- A card lists its basins in the order that they were last tossed, which is all that tells two loose
+  ones of one width apart.
 - A night that was kept before there were pick-offs goes on with two.
 - A night's first finished score is a new best, even if it's zero. A tie isn't.
 - A night with no basin tossed has nothing to lose, so it's left without asking. Choosing the night
@@ -171,6 +172,19 @@ panics or never ends, and it stops at the geometry, which is listed under "only 
 - A game has three take-backs. None changes the loads or the trips left, so none reaches back past a
   trip. None can be made while the porter is there, or once he has finished.
 
+**Pick-offs** (`game.stet`, `play.stet` and `world.stet`)
+
+- A basin can be picked off exactly when it's a night, it's the player's turn, fewer than two have
+  been picked off, and the basin is loose. None is ever taken out of a load.
+- Just that basin leaves the stall. It's the next to be tossed, upright, and those that were waiting
+  follow it in their order and at their angles. The porter can't be called until all are tossed.
+- A night starts with 24 basins, and no move or take-back changes how many it has of each width.
+- A night starts with two pick-offs, and an evening has none. Each spends one, and nothing else
+  changes the count, so no take-back gives one back. Nothing can be taken back straight after one.
+  That a reload keeps the count is only tested.
+- A pick-off itself changes no load, and not the score, the trips or the take-backs left. What then
+  falls can still be spilled.
+
 ## What's only tested
 
 - The geometry that those rules take as given: where a basin's corners are, and whether it rests on,
@@ -185,10 +199,12 @@ panics or never ends, and it stops at the geometry, which is listed under "only 
   all fit in three nests.
 - All that the page shows and does: the cards, the picture with its carried stacks, the report,
   the rack, dragging, touch, keys, the question before a night is lost, and saving the stars and
-  bests. So is that a take-back brings back the game as it was before the last toss.
+  bests. So is that a take-back brings back the game as it was before the last toss, and that the
+  basin that's picked off is the one that was pressed on its card.
 - The deals. All 999 are tried, and each has every width twice, at Sunday's angles.
 - That leaving a night and coming back doesn't change how it goes. Rough nights that are saved and
-  read back after every move, mostly in motion, are compared with twins that never were.
+  read back after every move, mostly in motion, are compared with twins that never were. A night that
+  was kept before there were pick-offs is read too.
 
 An evening is played with the sound on, but no test hears it. The only rule that relies on a check
 at run time is that a kept night is sound: as it's read, it's tested against the claims of `Game`,
