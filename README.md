@@ -110,8 +110,13 @@ The tickets left these open, and they were decided so:
 
 ## What's proved
 
-These hold for every arrangement of basins and every game. A proof says nothing about a call that
-panics or never ends, and it stops at the geometry, which is listed under "only tested".
+These hold for every arrangement of basins and every game. They all share three gaps:
+
+- They take the shapes and the physics as given, such as whether one basin rests on another.
+- They don't say that a move ever ends. A toss, pick-off or lift lasts until every basin is still,
+  and nothing proves that the basins settle, or that the code never panics.
+- They cover the moves of one game, and not the page. That a reload or a second tab gets the same
+  night back, with its loads and the trips, take-backs and pick-offs that were left, is only tested.
 
 **Stacks** (`support.stet`, `piles.stet` and `survey.stet`)
 
@@ -123,9 +128,8 @@ panics or never ends, and it stops at the geometry, which is listed under "only 
   that rests on a stack is never spilled, however high it is, unless its center is below the mats or
   a mat is through it.
 - A basin that lies on two stacks, and on no mat, is in the nearer. The proof leaves out basins that
-  are wedged in a ring, each holding up the next, and those that lie on such a ring. They're proved
-  to be in a stack that holds them up. That it's the nearer is only tested, for rings between two
-  neighboring stacks. A ring that joins all three can put a basin in a farther one.
+  are wedged in a ring, each holding up the next, and those that lie on them. For those it's only
+  tested, and a ring that joins all three stacks can put a basin in a farther one.
 - A stack's height is the highest of its basins' tops, or zero if none is above the mat. No corner
   of a basin stands above its top. Turning that into millimeters above the mats is only tested.
 
@@ -134,15 +138,18 @@ panics or never ends, and it stops at the geometry, which is listed under "only 
 - A basin is nested exactly when it rests inside a wider one in the same stack, the same way up,
   with neither upside down, and it doesn't sit on a narrower one.
 - A basin is a lid exactly when it covers another in its own stack, and nothing is nested in a lid.
+  "Covers" means upside down over a narrower one, however far above, and whatever lies between.
 - A basin is a bottom basin exactly when it lies on its stack's mat and is neither nested nor a lid.
+- Any other basin in a stack is loose.
 
 **The porter** (`verdict.stet`, `game.stet` and `world.stet`)
 
-- He passes a stack exactly when it held, isn't empty and is within the game's limit. It's compared
-  with the stall as it was when he last came, and as it was when he picked that stack up.
-- Once he's called, he lifts no stack twice, and doesn't finish while one is untried. A stack is
-  passed, or found too tall at the closing, only after the physics has run through every tick of its
-  lift, and has settled again.
+- He passes a stack exactly when it held, isn't empty and is within the game's limit. To hold, it
+  has to keep the basins that it had when he came, and those that it had when he picked it up.
+- Once he's called, he never lifts a stack that has had its verdict, and doesn't finish while one is
+  untried.
+- A stack is passed, or found too tall at the closing, only after its whole lift, and once
+  everything has settled again.
 - A verdict at the closing never changes once it's given, and nothing changes once he has finished.
 - A basin is carried away exactly when he picked it up in a stack that passed, and it's in only one
   such stack. None of those is above the limit or had a mat through it, and the physics never moves
@@ -155,8 +162,8 @@ panics or never ends, and it stops at the geometry, which is listed under "only 
 
 - No basin is lost, added or tossed out of turn, and the final carried, left and spilled add up to
   the game's basins.
-- Whenever it's the player's turn, and at the end, the stacks and heights come from where the basins
-  are at that moment, and every basin is slower than the speed that counts as still.
+- Whenever it's the player's turn, and at the end, every basin is still, and the stacks and heights
+  come from where the basins are at that moment.
 - The stars follow the rule above, with that evening's goal. None is won unless a stack was passed,
   two are never won with a basin spilled, and carrying or nesting more never costs one. A night wins
   none.
@@ -168,7 +175,8 @@ panics or never ends, and it stops at the geometry, which is listed under "only 
 - Every basin that has landed is in exactly one stack or load, or is spilled.
 - A load is added exactly when a lift passes. No move or take-back changes or removes one.
 - Each time that he comes, other than to close, spends one trip, and he lifts just one stack. The
-  closing spends none, and no trip is ever given back. That a night starts with four is only tested.
+  closing spends none, and no trip is ever given back. That a night starts with four, and that he
+  can be sent to any stack on the player's turn, is only tested.
 - A game has three take-backs. None changes the loads or the trips left, so none reaches back past a
   trip. None can be made while the porter is there, or once he has finished.
 
@@ -181,7 +189,6 @@ panics or never ends, and it stops at the geometry, which is listed under "only 
 - A night starts with 24 basins, and no move or take-back changes how many it has of each width.
 - A night starts with two pick-offs, and an evening has none. Each spends one, and nothing else
   changes the count, so no take-back gives one back. Nothing can be taken back straight after one.
-  That a reload keeps the count is only tested.
 - A pick-off itself changes no load, and not the score, the trips or the take-backs left. What then
   falls can still be spilled.
 
@@ -193,8 +200,8 @@ panics or never ends, and it stops at the geometry, which is listed under "only 
 - The physics: basins follow the arc that was drawn, slide in off a rim, don't end up overlapping,
   and come to rest. A basin rests against a mat's end or slips off it, and the mats don't crush one
   through another. The porter's rocking shakes off a perched basin, and not a well-placed lid, or a
-  basin or nest that stands wholly on its mat. Nothing proves that basins always settle, so Take
-  back works on a basin that's still moving, and Start over works at any time.
+  basin or nest that stands wholly on its mat. If a toss won't settle, it can be taken back while
+  a take-back is left. If a lift or a pick-off won't, the game has to be given up.
 - Each fixed evening, and one of Sunday's deals, can be won with three stars. Generated Sunday deals
   all fit in three nests.
 - All that the page shows and does: the cards, the picture with its carried stacks, the report,
@@ -206,9 +213,9 @@ panics or never ends, and it stops at the geometry, which is listed under "only 
   read back after every move, mostly in motion, are compared with twins that never were. A night that
   was kept before there were pick-offs is read too.
 
-An evening is played with the sound on, but no test hears it. The only rule that relies on a check
-at run time is that a kept night is sound: as it's read, it's tested against the claims of `Game`,
-`World` and `Play`, and is dropped if it breaks one.
+An evening is played with the sound on, but no test hears it. One thing relies on a check at run
+time: a kept night is dropped if it breaks a claim of `Game`, `World` or `Play` as it's read. That
+doesn't catch one that's been edited to get its pick-offs back, or to have other basins.
 
 ## The code
 
