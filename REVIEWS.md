@@ -64,3 +64,69 @@ was seen on the built page in Chromium.
 - Ticket case 6 on a phone's screen, a double tap and a held Enter on Pick off, keys in the dialogs
   and in the night's field, odd night numbers, a frozen tab, and the browser's Back button after
   another tab had played on.
+
+## 2027-01-09, a second look, at 646f5ff
+
+The code is as it was above, so those four bugs stand. This review looked at whether a move is really
+over when it's measured, at games played to win, and at screens of other shapes. The notation is the
+same, and each case was seen on the built page in Chromium, in a fresh browser. Phones and tablets
+were emulated, with touch.
+
+### Bugs, worst first
+
+1. **A night can hang for good with every toss aimed at a mat.** The hangs above were all at the
+   shortest reaches, and in the first a basin had sunk through the ground. This one has neither.
+   - Input: on night 538, 155/187/-35, 251/190/-85, 254/159/0, 255/190/-40, middle, 251/190/-125,
+     354/164/-145, 255/190/-165, 357/148/-115, 255/167/145, 354/160/50, pick off the far 36, 356,
+     middle, 357, 355/190/-125, 252/190/45, 354/173/140, pick off the middle 68, 154/194/0, far,
+     256/190/40, 255/194/80, middle, 152/190/85, 357/190/-160, 355/190/40, 354, 250/190/-40,
+     152/190/-125, 252/190/85, 150/190/40, and call the porter.
+   - Right answer: the third lift ends, and the report comes. README.md says that basins come to rest.
+   - What it did: "The porter tries the far stack." still showed after five minutes, and a minute
+     after a reload. Take back is disabled, so the night has to be given up. Run without the page,
+     the far pile was still swaying by up to a centimeter after half an hour of game time.
+   - It was the only hang in 1,755 generated games.
+2. **A stack is measured while a basin is still sliding, so its card is wrong.**
+   - Input: on night 1, 152 and 133.
+   - Right answer: the 44 slides in, and the near card shows it nested, at 19.8 cm, earning 4.
+     SPEC.md says that heights are measured "from the shapes as they actually settled".
+   - What it did: the 44 froze partway in. The page said "The 44 is loose, not nested. That stack is
+     too tall to carry.", showed 37.3 cm, and offered a pick-off. Then toss 356: nothing touches the
+     near stack, but the 44 goes on sliding, and is nested at 19.8 cm. A player who believes the card
+     wastes a pick-off or a take-back.
+   - It can hide a spill too. On night 1, after 254 and 220/190/-10, "The 44 sits on the middle
+     mat." Toss 356, and that 44 falls to the ground untouched.
+   - In 114 of the 1,755 games, about one in 15, some basin's place or role would have changed if
+     the physics had run three seconds more after a move.
+3. **On a phone held sideways, a swipe can't get past the picture to Toss.**
+   - Input: open the page at 844 × 390, and swipe up to reach the controls.
+   - Right answer: the page scrolls to Toss, or fits, as it does at 932 × 430.
+   - What it did: the picture is 518 px tall, so the first screen shows no mat and no Toss. A swipe
+     from the header scrolled 91 px. Five more, on the picture, scrolled nothing, and moved the reach
+     from 254 to 200. Tapping Market night does jump to the controls, but with all of the picture
+     off the screen. With Toss in sight, the most that shows is the mats and their stools, and not
+     the flight. A swipe on the picture doesn't scroll at 667 × 375 either.
+4. **On an upright tablet, the porter's verdicts are stamped on the buttons.**
+   - Input: at 768 × 1024, on Monday, toss 152, 152, 254, 152 and 254, and call the porter.
+   - Right answer: each "It holds!" is by its stack or on its card, as on a desktop and a phone.
+   - What it did: one lay on Play again, and the other on On to Tuesday. After a night's trip, the
+     verdict lies in the controls, just under Toss. That was so at 641, 700, 768 and 896 px wide.
+
+### For the owner to decide
+
+- **Should the pick-offs left be in sight when one is chosen?** The ticket says to always show them,
+  on a phone too. At 390 × 664, on night 1, toss 152 × 4 and 254. Scrolling just far enough to press
+  Pick off puts the count 140 px above the screen, and it stays there afterward.
+- **Should a double click on Take back spend two?** On Monday, toss 152, 152 and 254, and double-click
+  it. Two tosses are undone, and one take-back is left. Pick off ignores the second click.
+
+### What else was tried, and held
+
+- The 1,755 games were nights and the six fixed evenings, played on the rules without the page. They
+  aimed for the snuggest stack, with errors, and made trips and pick-offs. None panicked. On a trip,
+  no upright nest that stood wholly on its mat fell apart or lost a nested basin, and no stack was
+  said to have fallen apart without moving.
+- Sunday can force the 68, 64 and 60 into one nest. That's 23.0 cm, so it's within the limit.
+- A closing that ends while the help or "Give up night 1?" is open, a browser that refuses storage,
+  a drag let go outside the picture, Caps Lock and Ctrl with the keys, and double clicks on Call the
+  porter and On to Tuesday.
