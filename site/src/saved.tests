@@ -177,6 +177,21 @@ test "a night that was kept before there were pick-offs goes on, with two" {
   expect tab.texts(css(".on-near li")) == ["44", "32 nested"] and in_hand(tab) == ["68"]
 }
 
+// The build before moves had a limit wrote this, 30 seconds into a lift that would never have ended.
+const hung_night: [u8] = embed "night_that_hung.json"
+
+test "a night that was kept while it hung comes to its report" {
+  set_time_limit(3m)
+  tab = open_stall()
+  tab.store(:local, night_key, hung_night.utf8_lossy())
+  tab.click("Market night")
+  expect tab.is_visible("The porter tries the near stack.")
+  expect becomes_true(21s, () => not tab.is_visible("The porter tries the near stack."))
+  expect becomes_true(21s, () => tab.count(css(".report")) == 1)
+  expect tab.texts(css(".report dd")).filter_map(figure => figure.to_int()).sum() == 24
+  expect tab.texts(css(".best dt")) == ["Night 896 best"]
+}
+
 // A night on which every basin has been tossed, as it's kept. A number in the script is a toss at
 // that reach, and a mat's name is a trip.
 fn kept_before_closing(night: Night, script: Str, best: Size?) -> Text {

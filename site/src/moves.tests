@@ -1,0 +1,92 @@
+// When a toss, pick-off, lift or carry is over.
+import ./game { Game, Phase }
+import ./solver { ticks_a_second }
+import ./stall { Mat }
+import ./toss { Aim }
+
+// It's the same all through one move, and differs from the next one's.
+fn at_its_start(phase: Phase) -> Phase {
+  match phase {
+    :lifting(mat, _) => :lifting(mat, 0)
+    :carrying(mat, _) => :carrying(mat, 0)
+    else => phase
+  }
+}
+
+// Plays out the move that's under way, which has 20 seconds, and returns how many it took.
+fn finish_move(edit game: Game) -> F64 {
+  move = at_its_start(game.phase)
+  var ticks = 0
+  while at_its_start(game.phase) == move {
+    expect ticks < 20 * ticks_a_second
+    _ = game.tick()
+    ticks += 1
+  }
+
+  F64(ticks) / F64(ticks_a_second)
+}
+
+fn finish_moves(edit game: Game) {
+  while game.phase.is_moving() { _ = finish_move(edit game) }
+}
+
+// In a script, "152" or "152/190/0" is a toss, "far" is a trip, and "far-36" picks that basin off.
+// A move that isn't offered is skipped.
+fn begin_move(edit game: Game, word: Str) {
+  (name, width) = word.cut('-')
+  if Mat.from_name(name) is some(mat) {
+    wanted = width else return game.send_porter(mat)
+    loose = game.survey.findings.find_where(
+      found => found.is_on(mat) and found.is_loose() and "{found.width}" == wanted
+    )
+    if loose is some(position) { game.pick_off(position) }
+    return
+  }
+
+  match word.split('/').list().filter_map(part => part.to_int()) {
+    [reach] => game.toss(Aim(reach, 190, 0))
+    [reach, arc, spin] => game.toss(Aim(reach, arc, spin))
+    else => panic("it's a toss")
+  }
+}
+
+fn play(edit game: Game, script: Str) {
+  for word in script.words() {
+    begin_move(edit game, word)
+    finish_moves(edit game)
+  }
+}
+
+fn expect_report(edit game: Game) {
+  while game.phase == :aiming { play(edit game, "254") }
+  game.call_porter()
+  finish_moves(edit game)
+  tally = game.tally() else panic("the report has come")
+  expect tally.carried + tally.left + tally.spilled == 24
+}
+
+test "a night that's all heaped short of the near mat comes to its report" {
+  set_time_limit(5m)
+  var game = Game(:night(896), 0)
+  play(edit game, "110 ".repeat(13) + "near " + "110 ".repeat(11))
+  expect_report(edit game)
+}
+
+test "a toss onto a heap ends, and the next basin comes to hand" {
+  set_time_limit(5m)
+  var game = Game(:night(469), 0)
+  play(edit game, "110 ".repeat(23))
+  expect game.phase == :aiming and game.in_hand()?.width == 60
+}
+
+test "a night that ends with a swaying pile comes to its report" {
+  set_time_limit(5m)
+  var game = Game(:night(538), 0)
+  play(edit game, """
+    155/187/-35 251/190/-85 254/159/0 255/190/-40 middle 251/190/-125 354/164/-145 255/190/-165
+    357/148/-115 255/167/145 354/160/50 far-36 356 middle 357 355/190/-125 252/190/45 354/173/140
+    middle-68 154/194/0 far 256/190/40 255/194/80 middle 152/190/85 357/190/-160 355/190/40 354
+    250/190/-40 152/190/-125 252/190/85 150/190/40
+    """)
+  expect_report(edit game)
+}
