@@ -4,12 +4,16 @@ import ./basin { Basin, Width }
 import ./loads { Load }
 import ./occasion { Occasion }
 import ./porter
+import ./solver { ticks_a_second }
 import ./stall { Mat }
 import ./support
 import ./survey { Finding, Survey, height_of }
 import ./toss { Aim, Pick }
 import ./verdict { Inspection, Lifts, Stars, Tally, Verdict }
 import ./world { Hold, Knock, World }
+
+// A move is a toss, a pick-off, a lift or a carry. None lasts more ticks than this.
+const longest_move = 20 * ticks_a_second
 
 // In `ready`, every basin has been tossed and the porter hasn't been called yet. In `settling`, one
 // has just been picked off, and whatever it held is coming to rest.
@@ -45,6 +49,8 @@ pub type Game {
   // The basins in the world, and then those that are waiting to be tossed.
   pub readonly order: List<Pick>,
   pub readonly phase: Phase,
+  // How long the move that's under way has lasted.
+  move_ticks: Size = 0,
   pub readonly world: World,
   // The stall as it was when everything last stood still.
   pub readonly survey: Survey,
@@ -74,7 +80,10 @@ pub type Game {
     @order == old @order and @pick_offs_made == old @pick_offs_made
   }
   claim @pick_offs_made <= @occasion.pick_offs()
-  claim if @phase == :settling { @world.bodies.size < @order.size }
+  claim if @phase is :aiming | :settling { @world.bodies.size < @order.size }
+  // No move outlasts the limit, and each has all of that time.
+  claim @move_ticks < longest_move and (@phase.is_moving() or @move_ticks == 0)
+  claim if @phase is :lifting(_, ticks) | :carrying(_, ticks) { @move_ticks <= ticks }
   // Whenever the player is asked to act, or told the result, the figures are those of the basins as
   // they've settled.
   claim @phase.is_moving() or (@world.is_settled() and @survey == Survey(@world.basins()))
@@ -236,6 +245,27 @@ spec fn judges_when_set_down(was: Game, now: Game) -> Bool {
   }
 }
 
+spec fn is_same_move(was: Phase, now: Phase) -> Bool {
+  match was {
+    :lifting(mat, _) => now is :lifting(same, _) and same == mat
+    :carrying(mat, _) => now is :carrying(same, _) and same == mat
+    else => now == was
+  }
+}
+
+// The most ticks that can pass before it's the player's turn, or the report comes.
+spec fn longest_wait(game: Game) -> Int {
+  untried = Mat.all.count(mat => not game.lifts.has(mat))
+  moves = match game.phase {
+    :aiming | :ready | :finished => 0
+    :flying | :settling => 1
+    :lifting(_, _) => if game.is_closing { 2 * untried } else { 2 }
+    :carrying(_, _) => if game.is_closing { 1 + 2 * untried } else { 1 }
+  }
+
+  moves * longest_move - game.move_ticks
+}
+
 pub fn Game.new(occasion: Occasion, seed: Int) -> Game {
   claim if occasion is :night(_) { result.order.size == 24 and result.pick_offs_left() == 2 }
 
@@ -265,6 +295,8 @@ pub fn Game.in_hand(self) -> Pick? {
 
 // Does nothing unless a basin is in hand, and the stall is still.
 pub fn Game.toss(edit self, aim: Aim) {
+  claim if old @phase == :aiming { @waiting() == (old self).waiting()[1..] }
+
   if @phase != :aiming { return }
   pick = @in_hand() else return
   @phase = :flying
@@ -376,6 +408,8 @@ pub fn Game.send_porter(edit self, mat: Mat) {
 
 // Does nothing until every basin has been tossed.
 pub fn Game.call_porter(edit self) {
+  claim if old @phase == :ready { @is_closing }
+
   if @phase != :ready { return }
   @is_closing = true
   @last_trip = none
@@ -396,8 +430,16 @@ pub fn Game.tick(edit self) -> Knock? {
       and identical(@world, ticked(old @world, (old self).hold()))
   }
 
+  // Every tick counts toward its move's limit, and nobody is kept waiting for ever.
+  claim terminates
+  claim if old @phase.is_moving() {
+    @move_ticks == (if is_same_move(old @phase, @phase) { old @move_ticks + 1 } else { 0 })
+      and 0 <= longest_wait(self) < longest_wait(old self)
+  }
+
   if not @phase.is_moving() { return none }
   knock = @world.tick(hold: @hold())
+  @move_ticks += 1
   if @phase is :lifting(mat, ticks) { @phase = :lifting(mat, ticks + 1) }
   if @phase is :carrying(mat, ticks) {
     @phase = :carrying(mat, ticks + 1)
@@ -417,6 +459,7 @@ fn ticked(take world: World, hold: Hold?) -> World {
 fn Game.take_stock(edit self) {
   require @phase.is_moving() and @world.is_settled()
 
+  @move_ticks = 0
   picked_up = replace(edit @survey, Survey(@world.basins()))
   proof survey.as_many_are_taken(picked_up, @survey, @survey.findings.size)
   if @phase is :lifting(mat, _) {

@@ -177,7 +177,8 @@ test "a night that was kept before there were pick-offs goes on, with two" {
   expect tab.texts(css(".on-near li")) == ["44", "32 nested"] and in_hand(tab) == ["68"]
 }
 
-// The build before moves had a limit wrote this, 30 seconds into a lift that would never have ended.
+// The build before moves had a limit wrote this, 30 seconds into a lift that would never have
+// ended.
 const hung_night: [u8] = embed "night_that_hung.json"
 
 test "a night that was kept while it hung comes to its report" {
