@@ -21,6 +21,9 @@ tried only in Chromium. It needs Node 22.15 or later to run or test.
 - A basin is **nested** only when it rests inside a wider one, the same way up.
 - Every basin that has landed is in exactly one **stack**, on a mat or carried away, or is
   **spilled**. No stack is measured or passed with a mat through one of its basins.
+- A **move** is a toss, a pick-off, a lift or a carry, and none lasts more than **20 seconds** of
+  play. Basins that haven't come to rest by then stop where they are, and are measured and judged
+  there by the usual rules.
 - A stack's **height** is that of its highest point as the shapes settled, to the millimeter.
 - The porter lifts and rocks each stack. He **passes** it if it holds and is within the evening's
   limit. It holds if no basin leaves the mat, or slides down to become a bottom basin. Any other
@@ -113,8 +116,7 @@ The tickets left these open, and they were decided so:
 These hold for every arrangement of basins and every game. They all share three gaps:
 
 - They take the shapes and the physics as given, such as whether one basin rests on another.
-- They don't say that a move ever ends. A toss, pick-off or lift lasts until every basin is still,
-  and nothing proves that the basins settle, or that the code never panics.
+- They don't say that the code never panics.
 - They cover the moves of one game, and not the page. That a reload or a second tab gets the same
   night back, with its loads and the trips, take-backs and pick-offs that were left, is only tested.
 
@@ -160,6 +162,11 @@ These hold for every arrangement of basins and every game. They all share three 
 
 **Any evening or night** (`game.stet`, `verdict.stet` and `world.stet`)
 
+- Every move ends within 20 seconds of play. After a toss, a pick-off, a trip or the call for the
+  porter, the player's turn or the report always comes, and on that turn there's always a basin to
+  toss or the porter to call. That the page's clock drives those ticks is only tested.
+- A move ends only when the basins have settled by themselves, or its 20 seconds are up. Stopping
+  them then moves none.
 - No basin is lost, added or tossed out of turn, and the final carried, left and spilled add up to
   the game's basins.
 - Whenever it's the player's turn, and at the end, every basin is still, and the stacks and heights
@@ -200,8 +207,7 @@ These hold for every arrangement of basins and every game. They all share three 
 - The physics: basins follow the arc that was drawn, slide in off a rim, don't end up overlapping,
   and come to rest. A basin rests against a mat's end or slips off it, and the mats don't crush one
   through another. The porter's rocking shakes off a perched basin, and not a well-placed lid, or a
-  basin or nest that stands wholly on its mat. If a toss won't settle, it can be taken back while
-  a take-back is left. If a lift or a pick-off won't, the game has to be given up.
+  basin or nest that stands wholly on its mat.
 - Each fixed evening, and one of Sunday's deals, can be won with three stars. Generated Sunday deals
   all fit in three nests.
 - All that the page shows and does: the cards, the picture with its carried stacks, the report,

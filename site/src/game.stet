@@ -205,7 +205,7 @@ spec fn counts_trips(was: Game, now: Game) -> Bool {
 spec fn loads_what_passed(was: Game, now: Game) -> Bool {
   :lifting(mat, ticks) = was.phase else return now.loads == was.loads
   if now.phase is :lifting(same, _) and same == mat { return now.loads == was.loads }
-  set_down = ticked(was.world, was.hold())
+  set_down = was.next_world()
   lift = Inspection {
     before: was.before_porter,
     picked_up: was.survey,
@@ -240,8 +240,8 @@ spec fn judges_when_set_down(was: Game, now: Game) -> Bool {
         and lifted == mat
         and ticks >= porter.lift_ticks
         and lift.picked_up == was.survey
-        and ticked(was.world, was.hold()).is_settled()
-        and lift.after == Survey(ticked(was.world, was.hold()).basins()))
+        and was.next_world().is_settled()
+        and lift.after == Survey(was.next_world().basins()))
   }
 }
 
@@ -430,6 +430,11 @@ pub fn Game.tick(edit self) -> Knock? {
       and identical(@world, ticked(old @world, (old self).hold()))
   }
 
+  // A move is over only when the basins have settled by themselves, or its time is up.
+  claim if old @phase.is_moving() and not is_same_move(old @phase, @phase) {
+    ticked(old @world, (old self).hold()).is_settled() or old @move_ticks + 1 == longest_move
+  }
+
   // Every tick counts toward its move's limit, and nobody is kept waiting for ever.
   claim terminates
   claim if old @phase.is_moving() {
@@ -439,7 +444,7 @@ pub fn Game.tick(edit self) -> Knock? {
 
   if not @phase.is_moving() { return none }
   knock = @world.tick(hold: @hold())
-  @move_ticks += 1
+  if @move_ticks + 1 < longest_move { @move_ticks += 1 } else { @world.stop() }
   if @phase is :lifting(mat, ticks) { @phase = :lifting(mat, ticks + 1) }
   if @phase is :carrying(mat, ticks) {
     @phase = :carrying(mat, ticks + 1)
@@ -454,6 +459,17 @@ pub fn Game.tick(edit self) -> Knock? {
 fn ticked(take world: World, hold: Hold?) -> World {
   _ = world.tick(hold: hold)
   world
+}
+
+fn stopped(take world: World) -> World {
+  world.stop()
+  world
+}
+
+// The world after one more tick of the move that's under way.
+spec fn Game.next_world(self) -> World {
+  moved = ticked(@world, @hold())
+  if @move_ticks + 1 == longest_move { stopped(moved) } else { moved }
 }
 
 fn Game.take_stock(edit self) {

@@ -50,12 +50,12 @@ pub type World {
   still_ticks: Int = ticks_to_settle,
 }
   // It never counts as settled while a basin is moving, or until they've all been still for a
-  // while.
+  // while or have been stopped.
   claim @still_ticks >= 0
   claim if @still_ticks > 0 {
     every body in @bodies { body.rim_speed() < still_speed }
   }
-  claim every pub method { @still_ticks <= old @still_ticks + 1 }
+  claim every pub method except [stop] { @still_ticks <= old @still_ticks + 1 }
   // Nothing moves a basin that has been taken, or brings it back. `remove` claims that for itself,
   // since it changes where such a basin comes in the list.
   claim every pub method except [remove] {
@@ -120,6 +120,15 @@ pub fn World.remove(edit self, index: Int) {
 // Where a basin comes in the list, once the one at `removed` is out of it.
 pub fn renumbered(position: Int, removed: Int) -> Int {
   if position > removed { position - 1 } else { position }
+}
+
+// Stops every basin where it is.
+pub fn World.stop(edit self) {
+  claim @is_settled() and @bodies.size == old @bodies.size
+  claim every i, body in old @bodies { identical(@bodies[i].basin, body.basin) }
+
+  @bodies = @bodies.map(body => Body { basin: body.basin })
+  @still_ticks = ticks_to_settle
 }
 
 pub fn World.is_settled(self) -> Bool {
