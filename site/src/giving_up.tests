@@ -1,5 +1,6 @@
 // No unfinished night is lost unless the player agreed to give up that very night.
-import test_tabs { BrowserTab, css, role }
+import random
+import test_tabs { BrowserTab, css, open_tab, role }
 import ./playing { choose_night, open_night, open_stall, play_night, wait_for_turn }
 
 with test_tabs
@@ -29,4 +30,89 @@ test "a question about a night that another tab has replaced closes, and changes
     tab.reload()
     expect_night(tab, 5, 2)
   }
+}
+
+// The night that the browser should have, and the night that each tab's open question would begin.
+data Model { number: Int = 1, tossed: Int = 0, wanted: List<Int?> = [none, none] }
+
+fn Model.begin(edit self, number: Int) { self = Model { number } }
+
+fn Model.ask(edit self, who: Int, number: Int) {
+  if @tossed == 0 { @begin(number) } else { @wanted[who] = number }
+}
+
+fn take_a_step(tab: BrowserTab, who: Int, edit model: Model, edit rng: random.Rng) {
+  if model.wanted[who] is some(number) {
+    if rng.below(3) == 0 {
+      tab.click("No, keep playing")
+      model.wanted[who] = none
+    } else {
+      tab.click("Yes, give it up")
+      model.begin(number)
+    }
+
+    return
+  }
+
+  match rng.below(6) {
+    0 | 1 => {
+      tab.click("Start over")
+      model.ask(who, model.number)
+    }
+    2 => {
+      other = model.number % 3 + 1
+      choose_night(tab, "{other}")
+      model.ask(who, other)
+    }
+    3 => {
+      tab.click("Monday, 0 stars")
+      tab.click("Market night")
+    }
+    else => {
+      play_night(tab, "400")
+      model.tossed += 1
+    }
+  }
+}
+
+test "whatever two tabs do, a night goes only by a yes to a question about that very night" {
+  set_time_limit(3m)
+  tabs = [open_night(), open_night()]
+  var model = Model {}, rng = random.new(each(0..4))
+  for _ in 0..40 {
+    who = rng.below(2)
+    take_a_step(tabs[who], who, edit model, edit rng)
+    for i, tab in tabs {
+      expect_night(tab, model.number, model.tossed)
+      expect is_asking(tab) == (model.wanted[i] is not none)
+    }
+  }
+}
+
+const night_key = "nest-the-basins.night"
+
+// A tab that's frozen, or left by the Back button, can miss what another one saves.
+test "a tab that hasn't heard of a new night can't lose it, whatever is pressed there" {
+  set_time_limit(3m)
+  number = each(1, 5)
+  elsewhere = open_tab("/", browser: "elsewhere")
+  for press in ["Sound", "Market night", "Start over"] { elsewhere.click(press) }
+  choose_night(elsewhere, "{number}")
+  play_night(elsewhere, "152 254")
+
+  tab = open_night()
+  (script, presses) = each<(Str, List<Str>)>(
+    ("152", ["Start over", "Yes, give it up"]),
+    ("", ["Start over"]),
+    ("152", ["Toss"]),
+    ("152", ["Take back (3)"]),
+    ("152", ["Send porter to the near mat"]),
+    ("152", ["Monday, 0 stars", "Market night"]),
+  )
+  play_night(tab, script)
+  tab.store(:local, night_key, elsewhere.stored(:local, night_key), is_heard: false)
+  for press in presses { tab.click(press) }
+  expect_night(tab, number, 2)
+  tab.reload()
+  expect_night(tab, number, 2)
 }
