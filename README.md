@@ -110,6 +110,10 @@ The tickets left these open, and they were decided so:
 - A reload shows a toss or a lift again from its beginning, but never puts a load back.
 - A kept night that can't be read gives way to a fresh night 1.
 - A browser keeps one night. Two tabs that show it follow each other's moves.
+- An unfinished night is lost only if you agree to give up that very night. If another tab replaces
+  it, even with the same number begun again, the question closes and changes nothing. It stays open
+  if the other tab only plays on. A tab that missed the replacement catches up at its next move, in
+  place of making it.
 
 ## What's proved
 
@@ -211,9 +215,11 @@ These hold for every arrangement of basins and every game. They all share three 
 - Each fixed evening, and one of Sunday's deals, can be won with three stars. Generated Sunday deals
   all fit in three nests.
 - All that the page shows and does: the cards, the picture with its carried stacks, the report,
-  the rack, dragging, touch, keys, the question before a night is lost, and saving the stars and
-  bests. So is that a take-back brings back the game as it was before the last toss, and that the
-  basin that's picked off is the one that was pressed on its card.
+  the rack, dragging, touch, keys, and saving the stars and bests. So is that a take-back brings
+  back the game as it was before the last toss, and that the basin that's picked off is the one that
+  was pressed on its card.
+- That no unfinished night is lost unasked. Two tabs take drawn steps beside a model, and a tab that
+  missed the other's save presses each kind of control.
 - The deals. All 999 are tried, and each has every width twice, at Sunday's angles.
 - That leaving a night and coming back doesn't change how it goes. Rough nights that are saved and
   read back after every move, mostly in motion, are compared with twins that never were. A night that

@@ -12,13 +12,18 @@ const take_backs_a_game = 3
 data Turn { game: Game, aim: Aim }
 Turn is Json
 
+// Tells one game from any other, even from the same night begun again.
+pub data PlayId { occasion: Occasion, seed: Int }
+
 pub type Play {
   pub readonly game: Game,
   pub readonly take_backs_left: Int where 0 <= it <= take_backs_a_game,
   history: List<Turn>,
   // The night's best score when this game began, if it had one.
   score_to_beat: Size?,
+  seed: Int = 0,
 }
+  claim every pub method { @id() == (old self).id() }
   claim @history.size <= @take_backs_left
   // No take-back can undo a trip or a pick-off, or a toss that was made before one.
   claim @history.is_empty() or @game.phase is :aiming | :flying | :ready
@@ -49,7 +54,15 @@ pub fn Play.new(occasion: Occasion, seed: Int, score_to_beat: Size? = none) -> P
     take_backs_left: take_backs_a_game,
     history: [],
     score_to_beat,
+    seed,
   }
+}
+
+pub fn Play.id(self) -> PlayId { PlayId { occasion: @game.occasion, seed: @seed } }
+
+// Whether it has been begun and not finished, so that there's something to lose.
+pub fn Play.is_under_way(self) -> Bool {
+  not @game.world.bodies.is_empty() and @game.phase != :finished
 }
 
 pub fn Play.toss(edit self, aim: Aim) {

@@ -3,7 +3,7 @@ import json { Json }
 import storage
 import ./evening { Day }
 import ./night { Night }
-import ./play { Play }
+import ./play { Play, PlayId }
 import ./session
 import ./toss { Aim }
 import ./verdict { Stars }
@@ -47,7 +47,18 @@ live kept =
 // It's none if no night has been played, or the one that was kept can't be read.
 pub fn kept_night() -> Play? { @kept.value?.play }
 
-pub fn keep_night(play: Play) { @kept.set(Kept { play }) }
+// Returns false, and changes nothing, if that would lose another night that's under way and isn't
+// the one that was given up. A tab may not have heard of it yet, so this reads the newest save.
+pub fn keep_night(play: Play, given_up: PlayId? = none) -> Bool {
+  @kept.change((edit newest) => {
+    if newest?.play is some(had) and had.is_under_way() {
+      if had.id() != play.id() and had.id() != given_up { return false }
+    }
+
+    newest = Kept { play }
+    true
+  })
+}
 
 // This is kept apart from the night, since the aim changes at every step of a drag.
 data Bookmark { is_at_night: Bool = false, night_aim: Aim? = none }

@@ -89,6 +89,16 @@ test "a night waits for an evening even when the browser has no room to save it"
   expect standing(tab) == ["9", "3"]
 }
 
+test "a night can be given up for another even when the browser has no room to save that" {
+  tab = open_night()
+  play_night(tab, "152")
+  tab.set_storage_full(true)
+  choose_night(tab, "2")
+  tab.click("Yes, give it up")
+  play_night(tab, "152 254")
+  expect tab.texts(css(".best dt")) == ["Night 2 best"] and tab.count(css(".tossed .basin")) == 2
+}
+
 test "a kept night that can't be read starts afresh, with the stars and bests" {
   set_time_limit(2m)
   tab = open_night()

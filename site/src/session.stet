@@ -5,7 +5,7 @@ import ./evening { Day }
 import ./grips { Drag }
 import ./night { Night }
 import ./occasion { Occasion }
-import ./play { Play }
+import ./play { Play, PlayId }
 import ./saved
 import ./solver { tick_seconds }
 import ./sound
@@ -46,22 +46,22 @@ fn show(take next: Play, next_aim: Aim) {
   @drag = none
 }
 
-pub fn start(occasion: Occasion) {
+pub fn start(occasion: Occasion, given_up: PlayId? = none) {
   // A night that's left for an evening waits just as it is.
   if @is_night and occasion is :evening(_) {
-    saved.keep_night(@play)
+    _ = saved.keep_night(@play)
     saved.set_bookmark(false, @aim)
   }
 
   show(new_play(occasion), first_aim)
-  keep()
+  keep(given_up: given_up)
 }
 
 // A night is kept at each move. The ticks that follow always go the same way, so a reload among
 // them only plays some again.
-fn keep() {
+fn keep(given_up: PlayId? = none) {
   if not @is_night { return }
-  saved.keep_night(@play)
+  if not saved.keep_night(@play, given_up: given_up) { follow_other_tab() }
   saved.set_bookmark(true, @aim)
 }
 
@@ -79,19 +79,27 @@ pub fn follow_other_tab() {
 
 // Waits for the player's say if this would lose a night that has been begun and not finished.
 pub fn ask_to_start(occasion: Occasion) {
-  is_under_way = not @game.world.bodies.is_empty() and @game.phase != :finished
-  if is_under_way and @game.occasion is :night(night) {
-    is_sure = await dialog.confirm(
-      "Give up night {night}?",
-      detail: "It isn't finished, so its loads and its score will be lost.",
-      accept: "Yes, give it up",
-      decline: "No, keep playing",
-      is_destructive: true,
-    )
-    if not is_sure { return }
-  }
+  :night(night) = @game.occasion else return start(occasion)
+  if not @play.is_under_way() { return start(occasion) }
 
-  start(occasion)
+  // The question closes if another tab replaces the night that it's about.
+  asked_about = @play.id()
+  is_sure = await race(() => await ask_to_give_up(night), () => {
+    await until @play.id() != asked_about
+    false
+  })
+
+  if is_sure { start(occasion, given_up: asked_about) }
+}
+
+fn ask_to_give_up(night: Night) -> Bool {
+  await dialog.confirm(
+    "Give up night {night}?",
+    detail: "It isn't finished, so its loads and its score will be lost.",
+    accept: "Yes, give it up",
+    decline: "No, keep playing",
+    is_destructive: true,
+  )
 }
 
 // Choosing the evening that's already under way doesn't throw it away.
