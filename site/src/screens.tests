@@ -46,3 +46,37 @@ test "so is the verdict of a trip" {
     expect_verdict_in_place(tab, "near")
   }
 }
+
+// Widths from a small phone's to a large monitor's, and each side of those where the styles change.
+fn all_widths() -> List<Int> {
+  List.filled_by(17, i => 320 + 100 * i) + [640, 641, 896, 897]
+}
+
+const all_heights = [320, 430, 520, 700, 1200]
+
+test "in any window, each of a closing's verdicts is in its place" {
+  set_time_limit(3m)
+  tab = open_stall()
+  play_night(tab, "152 152 254 356 356")
+  call_porter(tab)
+  expect tab.texts(css(".verdict")) == ["It holds!", "It holds!", "Fell apart"]
+  for width in all_widths() {
+    for height in all_heights {
+      tab.resize(width, height)
+      for mat in ["near", "middle", "far"] { expect_verdict_in_place(tab, mat) }
+    }
+  }
+}
+
+test "in any window, a trip's verdict is in its place, with the reach's handle at that mat" {
+  set_time_limit(3m)
+  (script, mat) = each(("152 near", "near"), ("152 152 356 254 356 far", "far"))
+  tab = open_night()
+  play_night(tab, script)
+  for width in all_widths() {
+    for height in all_heights {
+      tab.resize(width, height)
+      expect_verdict_in_place(tab, mat)
+    }
+  }
+}
