@@ -58,6 +58,8 @@ The brief left these open, and they were decided so:
   against the limit, but stays behind, and isn't in the height that the card keeps.
 - Once he has been called, a verdict is final, and he lifts no mat twice. A basin that ends up on a
   mat whose stack has gone is **left**, and its card lists it apart.
+- A verdict is stamped under its stack where the cards are right below the picture, and is on its
+  card anywhere else. It never covers a control.
 - An unfinished evening isn't kept. A reload, Start over, another evening's button or Market night
   ends it without asking. Only its stars are saved.
 

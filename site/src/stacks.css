@@ -36,27 +36,29 @@ section:has(.offer) { min-height: 9.1rem }
 .send:enabled:hover { background: var(--line) }
 .send:disabled { border-color: var(--line); color: var(--dim) }
 
-/* The porter's word is stamped above the card, on the legs of its stool. */
 .verdict {
-  position: absolute;
-  bottom: calc(100% + min(5vw, 3.9rem));
-  left: 50%;
+  grid-area: 2 / 1 / auto / -1;
+  justify-self: start;
   margin: 0;
   padding: 0.1em 0.6em;
   border-radius: 0.3em;
   background: var(--bad);
   color: var(--night);
-  font-size: clamp(0.7rem, 1.5vw, 1.15rem);
+  font-size: clamp(0.7rem, min(1.5vw, 2.3vh), 1.15rem);
   font-weight: 800;
   white-space: nowrap;
   pointer-events: none;
-  translate: -50%;
-  rotate: -4deg;
 }
 
-/* After a trip, it has to stay clear of the reach's handle. */
-.offer ~ .verdict { bottom: calc(100% + 2.2rem) }
 .verdict.passed { background: var(--good) }
+
+/* Only where the cards are right under the picture, the porter's word is stamped on the stool's legs. */
+@media (width > 56rem) {
+  .verdict { position: absolute; grid-area: auto; bottom: calc(100% + min(5vw, 3.9rem)); left: 50%; translate: -50%; rotate: -4deg }
+
+  /* After a trip, it has to stay clear of the reach's handle. */
+  .offer ~ .verdict { bottom: calc(100% + 2.2rem) }
+}
 
 ul { grid-column: 1 / -1; display: flex; flex-wrap: wrap; align-items: center; gap: 0.25rem; margin: 0; padding: 0; list-style: none }
 li { margin: 0; padding: 0 0.4rem; border: 1.5px solid var(--enamel); border-radius: 0.2rem 0.2rem 0.6rem 0.6rem; font-size: 0.8rem }
@@ -79,6 +81,6 @@ li.nothing { padding: 0; border: 0; color: var(--dim) }
   .stacks { grid-template-columns: repeat(3, 1fr); gap: 0.35rem }
   section { grid-template-columns: 1fr; gap: 0.15rem; padding: 0.35rem 0.45rem }
   .send { width: 100% }
-  .verdict { position: static; justify-self: start; translate: none; rotate: none }
+  .verdict { grid-row: auto }
   .spilled { order: 1; grid-column: 1 / -1; display: flex; gap: 0.6rem; align-items: center; min-height: 2.3rem }
 }
