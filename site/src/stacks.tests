@@ -1,5 +1,5 @@
 import test_tabs { BrowserTab, css, role }
-import ./playing { open_stall, toss_at }
+import ./playing { open_night, open_stall, play_night, toss_at }
 
 with test_tabs
 
@@ -67,4 +67,24 @@ test "a basin that a mat's end goes through is said to be spilled" {
   }
 
   expect said(tab) == ["The 68 is spilled."] and tab.texts(css(".on-far li")) == ["Empty"]
+}
+
+test "a basin that slides in slowly is nested by the player's next turn" {
+  tab = open_night()
+  for script in ["152 133", "356"] {
+    play_night(tab, script)
+    expect tab.texts(css(".on-near :is(.height, .worth, li)"))
+      == ["19.8 cm", "Would earn 4", "60", "44 nested"]
+    expect tab.count(css(".pick-off")) == 0
+  }
+}
+
+test "a basin that tips slowly off its mat is spilled by the player's next turn" {
+  tab = open_night()
+  toss_at(tab, 254)
+  for (reach, spin) in [(220, -10), (356, 0)] {
+    toss_at(tab, reach, spin)
+    expect tab.texts(css(".spilled li")) == ["44"]
+    expect tab.texts(css(".on-middle :is(.height, li)")) == ["19.8 cm", "60"]
+  }
 }
