@@ -1,7 +1,9 @@
 // When a toss, pick-off, lift or carry is over.
+import random
 import ./game { Game, Phase }
 import ./solver { ticks_a_second }
 import ./stall { Mat }
+import ./survey { Survey }
 import ./toss { Aim }
 
 // It's the same all through one move, and differs from the next one's.
@@ -89,4 +91,42 @@ test "a night that ends with a swaying pile comes to its report" {
     250/190/-40 152/190/-125 252/190/85 150/190/40
     """)
   expect_report(edit game)
+}
+
+// Five more seconds of physics change no basin's place or role, and no height by over a millimeter.
+fn expect_at_rest(game: Game) {
+  var world = copy game.world
+  for _ in 0..5 * ticks_a_second { _ = world.tick() }
+  later = Survey(world.basins())
+  expect later.findings.map(found => found.place) == game.survey.findings.map(found => found.place)
+  for mat in Mat.all {
+    expect (later.height(mat) - game.survey.height(mat)).abs() <= 1
+  }
+}
+
+// The tosses are all around one mat, so that many catch a rim or the mat's end.
+test "after a toss, a pick-off or a trip, the basins stay as they were measured" {
+  set_time_limit(5m)
+  var rng = random.new(each(1, 2, 3))
+  for _ in 0..100 {
+    var game = Game(:night(rng.between(1, 999)), 0)
+    for move in 0..6 {
+      match move {
+        4 => game.pick_off(game.survey.findings.find_where(found => found.is_loose()) else continue)
+        5 => game.send_porter(:middle)
+        else => game.toss(Aim(rng.between(214, 294), rng.between(160, 205), rng.between(-170, 170)))
+      }
+
+      finish_moves(edit game)
+      expect_at_rest(game)
+    }
+  }
+}
+
+test "an ordinary toss is over within three seconds" {
+  var game = Game(:night(1), 0)
+  for reach in [152, 152, 152, 254, 254, 356, 254, 152] {
+    game.toss(Aim(reach, 190, 0))
+    expect finish_move(edit game) <= 3.0
+  }
 }
