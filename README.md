@@ -21,9 +21,11 @@ tried only in Chromium. It needs Node 22.15 or later to run or test.
 - A basin is **nested** only when it rests inside a wider one, the same way up.
 - Every basin that has landed is in exactly one **stack**, on a mat or carried away, or is
   **spilled**. No stack is measured or passed with a mat through one of its basins.
-- A **move** is a toss, a pick-off, a lift or a carry, and none lasts more than **20 seconds** of
-  play. Basins that haven't come to rest by then stop where they are, and are measured and judged
-  there by the usual rules.
+- A **move** is a toss, a pick-off, a lift or a carry. It lasts until the basins have **stopped**:
+  no part of any has moved as fast as a fifth of a millimeter a second, for a quarter of a second.
+  An ordinary toss takes about two seconds.
+- No move lasts more than **20 seconds** of play. Basins that haven't come to rest by then stop
+  where they are, and are measured and judged there by the usual rules.
 - A stack's **height** is that of its highest point as the shapes settled, to the millimeter.
 - The porter lifts and rocks each stack. He **passes** it if it holds and is within the evening's
   limit. It holds if no basin leaves the mat, or slides down to become a bottom basin. Any other
@@ -58,6 +60,8 @@ The brief left these open, and they were decided so:
   against the limit, but stays behind, and isn't in the height that the card keeps.
 - Once he has been called, a verdict is final, and he lifts no mat twice. A basin that ends up on a
   mat whose stack has gone is **left**, and its card lists it apart.
+- Each lift and each carry has its own 20 seconds, on a trip as at the closing. A basin that the
+  limit stopped isn't fixed there, and can go on moving in the next move.
 - A verdict is stamped under its stack where the cards are right below the picture, and is on its
   card anywhere else. It never covers a control.
 - An unfinished evening isn't kept. A reload, Start over, another evening's button or Market night
@@ -103,7 +107,9 @@ The tickets left these open, and they were decided so:
 - A pick-off sets the spin back to none, as a toss does, since another basin has come to hand.
 - A card lists its basins in the order that they were last tossed, which is all that tells two loose
   ones of one width apart.
-- A night that was kept before there were pick-offs goes on with two.
+- A night that was kept before there were pick-offs goes on with two. One that was kept before moves
+  had a limit opens with its stacks as they were measured, and a move that was under way gets 20
+  seconds more.
 - A night's first finished score is a new best, even if it's zero. A tie isn't.
 - A night with no basin tossed has nothing to lose, so it's left without asking. Choosing the night
   that's under way changes nothing.
@@ -116,6 +122,13 @@ The tickets left these open, and they were decided so:
   it, even with the same number begun again, the question closes and changes nothing. It stays open
   if the other tab only plays on. A tab that missed the replacement catches up at its next move, in
   place of making it.
+
+## Known limits
+
+- Fallen basins can come to rest lying through one another.
+- With two tabs, a reload can open on the other tab's game. Nothing that's kept is lost.
+- A basin that's almost exactly balanced can count as stopped, and tip in the next move. That was
+  so after one in 16,000 generated moves.
 
 ## What's proved
 
@@ -172,7 +185,7 @@ These hold for every arrangement of basins and every game. They all share three 
   porter, the player's turn or the report always comes, and on that turn there's always a basin to
   toss or the porter to call. That the page's clock drives those ticks is only tested.
 - A move ends only when the basins have settled by themselves, or its 20 seconds are up. Stopping
-  them then moves none.
+  them then moves none. Either way, none is moving as fast as a fifth of a millimeter a second.
 - No basin is lost, added or tossed out of turn, and the final carried, left and spilled add up to
   the game's basins.
 - Whenever it's the player's turn, and at the end, every basin is still, and the stacks and heights
@@ -210,10 +223,12 @@ These hold for every arrangement of basins and every game. They all share three 
 - The geometry that those rules take as given: where a basin's corners are, and whether it rests on,
   sits on, is inside, covers or is the same way up as another, is upside down, or has a mat through
   its wall.
-- The physics: basins follow the arc that was drawn, slide in off a rim, don't end up overlapping,
-  and come to rest. A basin rests against a mat's end or slips off it, and the mats don't crush one
-  through another. The porter's rocking shakes off a perched basin, and not a well-placed lid, or a
-  basin or nest that stands wholly on its mat.
+- The physics: basins follow the arc that was drawn, slide in off a rim, and nearly always come to
+  rest without overlapping. A basin rests against a mat's end or slips off it, and the mats don't
+  crush one through another. The porter's rocking shakes off a perched basin, and not a well-placed
+  lid, or a basin or nest that stands wholly on its mat.
+- That basins which have stopped stay so. In drawn games, five more seconds of physics after each
+  move change no basin's place or role, and no height by over a millimeter.
 - Each fixed evening, and one of Sunday's deals, can be won with three stars. Generated Sunday deals
   all fit in three nests.
 - All that the page shows and does: the cards, the picture with its carried stacks, the report,

@@ -227,8 +227,8 @@ test "a basin that leans on the end of a raised mat comes down with it, and isn'
 
 test "a basin that a mat goes through is spilled, even if it stays hooked on a stack" {
   game = played(:thursday, [
-    Aim(249, 171, 0), Aim(192, 180, 81), Aim(189, 199, -137), Aim(231, 199, -28),
-    Aim(173, 191, -130), Aim(196, 187, -26), Aim(185, 189, 63),
+    Aim(191, 194, -28), Aim(229, 185, 93), Aim(188, 172, -146), Aim(201, 182, -13),
+    Aim(224, 194, -113), Aim(175, 185, 24), Aim(220, 197, 54),
   ])
   expect is_speared(game.world.basins()[5]) and game.survey.findings[5].is_spilled()
   expect_apart(game.world.basins())

@@ -93,6 +93,20 @@ test "a night that ends with a swaying pile comes to its report" {
   expect_report(edit game)
 }
 
+test "an evening's toss or lift that won't settle gets all 20 seconds, and is measured as it lies" {
+  var tossed = Game(:evening(:monday), 0), lifted = Game(:evening(:monday), 0)
+  play(edit tossed, "215/183/7")
+  begin_move(edit tossed, "212/198/-25")
+  expect finish_move(edit tossed) == 20.0 and tossed.in_hand()?.width == 68
+  expect tossed.survey == Survey(tossed.world.basins())
+
+  play(edit lifted, "209/182/-28 182/170/5 230/191/-25 181/172/-29 224/170/22")
+  lifted.call_porter()
+  var seconds = List<F64>()
+  while lifted.phase.is_moving() { seconds.push(finish_move(edit lifted)) }
+  expect seconds.has(20.0) and lifted.tally()?.total() == 5
+}
+
 // Five more seconds of physics change no basin's place or role, and no height by over a millimeter.
 fn expect_at_rest(game: Game) {
   var world = copy game.world

@@ -203,6 +203,18 @@ test "a night that was kept while it hung comes to its report" {
   expect tab.texts(css(".best dt")) == ["Night 896 best"]
 }
 
+// The same build wrote this after 152 and 133 on night 1, when the 44 was still creeping in.
+const creeping_night: [u8] = embed "night_in_mid_slide.json"
+
+test "a night that was kept with a basin still creeping opens as it was, and goes on" {
+  tab = open_stall()
+  tab.store(:local, night_key, creeping_night.utf8_lossy())
+  tab.click("Market night")
+  expect tab.texts(css(".on-near li")) == ["60", "44 loose"] and tab.is_enabled("Take back (3)")
+  toss_at(tab, 356)
+  expect tab.texts(css(".on-near li")) == ["60", "44 nested"]
+}
+
 // A night on which every basin has been tossed, as it's kept. A number in the script is a toss at
 // that reach, and a mat's name is a trip.
 fn kept_before_closing(night: Night, script: Str, best: Size?) -> Text {

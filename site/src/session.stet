@@ -84,10 +84,13 @@ pub fn ask_to_start(occasion: Occasion) {
 
   // The question closes if another tab replaces the night that it's about.
   asked_about = @play.id()
-  is_sure = await race(() => await ask_to_give_up(night), () => {
-    await until @play.id() != asked_about
-    false
-  })
+  is_sure = await race(
+    () => await ask_to_give_up(night),
+    () => {
+      await until @play.id() != asked_about
+      false
+    },
+  )
 
   if is_sure { start(occasion, given_up: asked_about) }
 }

@@ -28,9 +28,13 @@ const rattle_loss = 8.0
 const top_speed = 720.0
 const top_spin = 30.0
 
-// Everything has settled once no rim has moved faster than this, in cm/s, for this long.
-const still_speed = 1.0
+// Everything has settled once no rim has moved faster than this, in cm/s, for this long. It has to
+// be so slow because a basin that's nearly balanced creeps for seconds before it tips.
+const still_speed = 0.02
 const ticks_to_settle = ticks_a_second / 4
+
+// An earlier build counted this speed as still, and a night that it kept has to open.
+const kept_still_speed = 1.0
 
 // `spin` is in radians a second, counterclockwise.
 pub data Body { basin: Basin, velocity: Point = Point.zero(), spin: F64 = 0.0 }
@@ -53,7 +57,12 @@ pub type World {
   // while or have been stopped.
   claim @still_ticks >= 0
   claim if @still_ticks > 0 {
-    every body in @bodies { body.rim_speed() < still_speed }
+    every body in @bodies { body.rim_speed() < kept_still_speed }
+  }
+  claim every pub method {
+    if @still_ticks > 0 {
+      every body in @bodies { body.rim_speed() < still_speed }
+    }
   }
   claim every pub method except [stop] { @still_ticks <= old @still_ticks + 1 }
   // Nothing moves a basin that has been taken, or brings it back. `remove` claims that for itself,
@@ -133,7 +142,7 @@ pub fn World.stop(edit self) {
 
 pub fn World.is_settled(self) -> Bool {
   claim if result {
-    every body in @bodies { body.rim_speed() < still_speed }
+    every body in @bodies { body.rim_speed() < kept_still_speed }
   }
 
   @still_ticks >= ticks_to_settle

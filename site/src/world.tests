@@ -94,9 +94,12 @@ test "basins that have settled stay where they are" {
   for i, basin in world.basins() { expect basin.top().is_near(settled[i].top(), 0.1) }
 }
 
-test "a basin counts as moving if its rim does, at a centimeter a second" {
+test "a basin counts as moving if its rim does, at a fifth of a millimeter a second" {
   basin = Basin { width: 40, center: Point.zero() }
-  for body in [Body { basin, spin: each(-0.06, 0.06) }, Body { basin, velocity: vec2(0.0, -1.2) }] {
+  for body in [
+    Body { basin, spin: each(-0.0012, 0.0012) },
+    Body { basin, velocity: vec2(0.0, -0.024) },
+  ] {
     expect body.rim_speed() > still_speed
   }
 }
