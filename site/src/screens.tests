@@ -1,5 +1,5 @@
 // The page on screens of many shapes.
-import test_tabs { BoundingBox, BrowserTab, css }
+import test_tabs { BoundingBox, BrowserTab, css, open_blank_tab }
 import ./playing { call_porter, open_night, open_stall, play_night, toss_monday_well }
 
 with test_tabs
@@ -79,4 +79,52 @@ test "in any window, a trip's verdict is in its place, with the reach's handle a
       expect_verdict_in_place(tab, mat)
     }
   }
+}
+
+fn open_touch_screen(width: Int, height: Int, is_night: Bool) -> BrowserTab {
+  tab = open_blank_tab()
+  tab.add_touch_screen()
+  tab.resize(width, height)
+  tab.store(:local, "nest-the-basins.sound", "false")
+  tab.visit("/")
+  tab.set_frame_rate(10)
+  if is_night { tab.tap("Market night") }
+  tab
+}
+
+fn window(width: Int, height: Int) -> BoundingBox {
+  BoundingBox { x: 0.0, y: 0.0, width: F64(width), height: F64(height) }
+}
+
+fn sliders(tab: BrowserTab) -> List<Text> { ["Reach", "Arc", "Spin"].map(name => tab.value(name)) }
+
+// Slides a finger between two places in the world, in centimeters.
+fn slide(tab: BrowserTab, from: (F64, F64), to: (F64, F64)) {
+  tab.finger_down(css(".scene"), from.0, -from.1)
+  tab.finger_move(css(".scene"), to.0, -to.1)
+  tab.finger_up()
+}
+
+test "on a phone held sideways, the picture and Toss fit, handles aim and swipes scroll" {
+  set_time_limit(3m)
+  (width, height) = each((844, 390), (667, 375), (932, 430))
+  is_night = each(false, true)
+  (tab, screen) = (open_touch_screen(width, height, is_night), window(width, height))
+  for target in [css(".scene"), "Toss", "Take back (3)", "Start over"] {
+    expect encloses(screen, tab.bounding_box(target))
+  }
+
+  // The finger is a little off each handle, as it would be.
+  slide(tab, (262.0, 50.0), (160.0, 50.0))
+  slide(tab, (100.0, 198.0), (100.0, 168.0))
+  slide(tab, (62.0, 170.0), (122.0, 184.0))
+  expect sliders(tab) == ["152", "160", "225"] and encloses(screen, tab.bounding_box(css("h1")))
+
+  slide(tab, (330.0, 10.0), (330.0, 240.0))
+  expect encloses(screen, tab.bounding_box(css(".on-near")))
+  tab.finger_down(css(".on-near"), 30.0, 30.0)
+  tab.finger_move(css(".on-near"), 30.0, -170.0)
+  tab.finger_up()
+  expect encloses(screen, tab.bounding_box(if is_night { "Night number" } else { css(".goals") }))
+  expect sliders(tab) == ["152", "160", "225"]
 }
