@@ -128,3 +128,17 @@ test "on a phone held sideways, the picture and Toss fit, handles aim and swipes
   expect encloses(screen, tab.bounding_box(if is_night { "Night number" } else { css(".goals") }))
   expect sliders(tab) == ["152", "160", "225"]
 }
+
+test "in any window that a phone could have, or a larger one, the picture and Toss fit together" {
+  set_time_limit(3m)
+  tab = open_touch_screen(1280, 800, each(false, true))
+  play_night(tab, "152 152 152 152")
+  for width in all_widths() {
+    for height in all_heights.filter(it => max(it, width) >= 480) {
+      tab.resize(width, height)
+      (scene, toss) = (tab.bounding_box(css(".scene")), tab.bounding_box("Toss"))
+      expect max(scene.y + scene.height, toss.y + toss.height) - min(scene.y, toss.y) <= F64(height)
+      expect scene.width >= 240.0 and not tab.overflows_horizontally(css("html, .controls"))
+    }
+  }
+}
