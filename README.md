@@ -60,6 +60,9 @@ The brief left these open, and they were decided so:
   against the limit, but stays behind, and isn't in the height that the card keeps.
 - Once he has been called, a verdict is final, and he lifts no mat twice. A basin that ends up on a
   mat whose stack has gone is **left**, and its card lists it apart.
+- On a phone held sideways, or in any window that's small and wider than it's tall, the controls are
+  beside the picture and the cards are below. There a finger on the picture scrolls the page and
+  leaves the aim alone, unless it's on a handle. Elsewhere a press anywhere in the picture aims.
 - Each lift and each carry has its own 20 seconds, on a trip as at the closing. A basin that the
   limit stopped isn't fixed there, and can go on moving in the next move.
 - A verdict is stamped under its stack where the cards are right below the picture, and is on its
@@ -235,6 +238,8 @@ These hold for every arrangement of basins and every game. They all share three 
   the rack, dragging, touch, keys, and saving the stars and bests. So is that a take-back brings
   back the game as it was before the last toss, and that the basin that's picked off is the one that
   was pressed on its card.
+- That the picture and Toss fit on the screen together, and that the verdicts are in their places.
+  About a hundred shapes of window are tried. Phones and their touch are emulated.
 - That no unfinished night is lost unasked. Two tabs take drawn steps beside a model, and a tab that
   missed the other's save presses each kind of control.
 - The deals. All 999 are tried, and each has every width twice, at Sunday's angles.

@@ -41,7 +41,7 @@ dialog.confirm { background: var(--panel); color: var(--cream) }
 
 
 /* A night's cards grow tall, and mustn't take the controls down with them. */
-@media (width > 56rem) {
+@media (width > 56rem) and (height > 32rem) {
   .game.at-night {
     --around-scene: 19.5rem;
     grid-template-areas: "header header" "stage brief" "stage queue" "stage controls" "stage .";
@@ -80,10 +80,37 @@ dialog.confirm { background: var(--panel); color: var(--cream) }
 .size-68 { --enamel: #5570ec }
 
 /* The cards come below the controls, so that no stack is tall enough to push Toss off the screen. */
-@media (max-width: 56rem) {
+@media (max-width: 56rem), (max-height: 32rem) {
   .game { grid-template: "header" "picture" "queue" "controls" "cards" "brief" / minmax(0, 1fr); gap: 0.4rem; padding: 0.5rem }
   .stage { display: contents }
   .picture { grid-area: picture }
   .stacks { grid-area: cards }
   .commentary { position: static; display: grid; align-items: center; min-height: 2.1rem; padding-top: 0.2rem; font-size: 0.85rem; line-height: 1.1 }
+}
+
+/* A phone that's held sideways has the controls beside the picture, which is sized by the height. */
+@media (min-width: 30rem) and (min-aspect-ratio: 1) and ((max-width: 56rem) or (max-height: 32rem)) {
+  .game {
+    --around-scene: 4.5rem;
+    grid-template:
+      "header header" auto
+      "picture queue" auto
+      "picture controls" 1fr
+      "cards cards" auto
+      "brief brief" auto
+      / minmax(0, max(21rem, calc((100dvh - var(--around-scene)) * 1.597))) minmax(min(17rem, 48%), 1fr);
+  }
+
+  .game.at-night { --around-scene: 10rem }
+  .game h1 { font-size: 1.15rem }
+  .game .week { order: 0; flex: 1 1 18rem; width: auto }
+  .game .rack { height: 3.5rem; padding: 0.2rem }
+  .picture { align-self: start }
+  .commentary { position: absolute; min-height: 0; font-size: 0.75rem }
+
+  /* The picture is most of the screen, so a finger scrolls it unless it's on a handle. */
+  @media (pointer: coarse) {
+    .game .scene { pointer-events: none }
+    .game .grasp { display: inline; pointer-events: all }
+  }
 }

@@ -3,7 +3,7 @@
 .slider input { grid-area: 2 / 1 / auto / -1; width: 100%; accent-color: var(--lamp) }
 .reading { justify-self: end; color: var(--dim); font-weight: 400; font-variant-numeric: tabular-nums }
 #go { height: 2.9rem; font-size: 1.1rem; font-weight: 700 }
-.second-thoughts { display: flex; justify-content: space-between; margin-bottom: -0.3rem }
+.second-thoughts { display: flex; flex-wrap: wrap; justify-content: space-between; margin-bottom: -0.3rem }
 
 /* One line for each slider keeps the picture and the Toss button on a phone's screen together. */
 @media (max-width: 56rem), (max-height: 39rem) {

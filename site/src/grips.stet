@@ -12,7 +12,7 @@ pub const dial_radius = 46.0
 const dial_sweep = 72.0
 
 // A press this near a handle takes hold of it.
-const grab_distance = 22.0
+pub const grab_distance = 22.0
 
 pub fn on_dial(spin: Int) -> Point {
   angle = (F64(spin) / F64(fastest_spin) * dial_sweep).to_radians()

@@ -10,9 +10,10 @@ path { fill: none; stroke-linecap: round; stroke-linejoin: round }
 
 .handle { cursor: grab }
 .handle.held { cursor: grabbing }
-.handle circle { fill: var(--lamp); stroke: var(--night); stroke-width: 0.8 }
-.handle:hover circle, .handle.held circle { fill: #fff8e6 }
+.grasp { display: none; fill: none }
+.knob { fill: var(--lamp); stroke: var(--night); stroke-width: 0.8 }
+.handle:hover .knob, .handle.held .knob { fill: #fff8e6 }
 .handle path { stroke: var(--night); stroke-width: 1.1 }
 .handle text { fill: var(--lamp); stroke: var(--night); stroke-width: 1.2; paint-order: stroke; font-size: 5.5px; font-weight: 700; text-anchor: middle }
 
-@media (max-width: 40rem) { .handle > * { scale: 1.6 } }
+@media (max-width: 40rem), (max-height: 32rem) { .handle > :not(.grasp) { scale: 1.6 } }

@@ -1,7 +1,7 @@
 // Draws the toss that the player is about to make.
 import ./basin { Basin }
 import ./enamel { svg_point, svg_points }
-import ./grips { Grip, dial_radius, on_dial }
+import ./grips { Grip, dial_radius, grab_distance, on_dial }
 import ./toss { Aim, fastest_spin }
 
 const ticks_between_dots = 6
@@ -35,7 +35,8 @@ pub view Handles(aim: Aim, held: Grip?) {
       class.held={held == grip}
       transform="translate({svg_point(grip.position(aim))})"
     >
-      <circle r="6"/>
+      <circle class="grasp" r={grab_distance}/>
+      <circle class="knob" r="6"/>
       <path d={symbol(grip)}/>
       <text y={if grip == :reach { 12.5 } else { -8.5 }}>
         {grip.name}

@@ -6,7 +6,7 @@ p, dt { color: var(--dim) }
 dl { display: grid; grid-template-columns: repeat(3, 1fr); gap: 0 }
 dl div { display: flex; flex-direction: column-reverse }
 dd { font-size: 1.5rem; font-weight: 700; line-height: 1.15 }
-footer { display: flex; gap: 0.5rem }
+footer { display: flex; flex-wrap: wrap; gap: 0.5rem }
 footer button { flex: 1; height: 2.9rem; font-weight: 700 }
 
 .stars { display: inline-flex; justify-content: center; gap: 0.1em; color: #69719f }

@@ -19,7 +19,7 @@
 .rod { stroke-width: 0.9 }
 
 @media (max-width: 56rem) { .gauge text { font-size: 8px } }
-@media (max-width: 40rem) { .gauge text { font-size: 14px } }
+@media (max-width: 40rem), (max-height: 32rem) { .gauge text { font-size: 14px } }
 
 .in-hand { animation: arrive 0.25s ease-out }
 @keyframes arrive { from { opacity: 0; translate: -10px 22px } }

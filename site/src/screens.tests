@@ -64,6 +64,7 @@ test "in any window, each of a closing's verdicts is in its place" {
     for height in all_heights {
       tab.resize(width, height)
       for mat in ["near", "middle", "far"] { expect_verdict_in_place(tab, mat) }
+      expect encloses(tab.bounding_box(css(".report")), tab.bounding_box("On to Tuesday"))
     }
   }
 }
@@ -105,6 +106,14 @@ fn slide(tab: BrowserTab, from: (F64, F64), to: (F64, F64)) {
   tab.finger_up()
 }
 
+// It starts so many pixels from an element's top left corner, and ends at the top of the window.
+fn swipe_up(tab: BrowserTab, selector: Str, x: F64, y: F64) {
+  top = tab.bounding_box(css(selector)).y
+  tab.finger_down(css(selector), x, y)
+  tab.finger_move(css(selector), x, 10.0 - top)
+  tab.finger_up()
+}
+
 test "on a phone held sideways, the picture and Toss fit, handles aim and swipes scroll" {
   set_time_limit(3m)
   (width, height) = each((844, 390), (667, 375), (932, 430))
@@ -120,11 +129,10 @@ test "on a phone held sideways, the picture and Toss fit, handles aim and swipes
   slide(tab, (62.0, 170.0), (122.0, 184.0))
   expect sliders(tab) == ["152", "160", "225"] and encloses(screen, tab.bounding_box(css("h1")))
 
-  slide(tab, (330.0, 10.0), (330.0, 240.0))
+  picture = tab.bounding_box(css(".picture"))
+  swipe_up(tab, ".picture", 0.8 * picture.width, picture.height - 20.0)
   expect encloses(screen, tab.bounding_box(css(".on-near")))
-  tab.finger_down(css(".on-near"), 30.0, 30.0)
-  tab.finger_move(css(".on-near"), 30.0, -170.0)
-  tab.finger_up()
+  swipe_up(tab, ".stacks", 30.0, tab.bounding_box(css(".stacks")).height - 10.0)
   expect encloses(screen, tab.bounding_box(if is_night { "Night number" } else { css(".goals") }))
   expect sliders(tab) == ["152", "160", "225"]
 }

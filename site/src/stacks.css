@@ -53,7 +53,7 @@ section:has(.offer) { min-height: 9.1rem }
 .verdict.passed { background: var(--good) }
 
 /* Only where the cards are right under the picture, the porter's word is stamped on the stool's legs. */
-@media (width > 56rem) {
+@media (width > 56rem) and (height > 32rem) {
   .verdict { position: absolute; grid-area: auto; bottom: calc(100% + min(5vw, 3.9rem)); left: 50%; translate: -50%; rotate: -4deg }
 
   /* After a trip, it has to stay clear of the reach's handle. */

@@ -14,7 +14,7 @@ h3 small { color: var(--dim); font: inherit; font-weight: 400 }
 .queue ol { display: grid; grid-template-columns: repeat(3, 1fr); gap: 0.3rem; margin-top: 0.4rem }
 .queue svg { display: block; width: 100%; max-height: 3rem; overflow: visible }
 
-@media (max-width: 56rem) {
+@media (max-width: 56rem), (max-height: 32rem) {
   .week { order: 1; width: 100% }
   .week button { padding-inline: 0 }
   .week .market { width: 3.3rem; line-height: 1.1; white-space: normal }
