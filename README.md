@@ -123,8 +123,8 @@ The tickets left these open, and they were decided so:
 - A browser keeps one night. Two tabs that show it follow each other's moves.
 - An unfinished night is lost only if you agree to give up that very night. If another tab replaces
   it, even with the same number begun again, the question closes and changes nothing. It stays open
-  if the other tab only plays on. A tab that missed the replacement catches up at its next move, in
-  place of making it.
+  if the other tab only plays on. A tab that missed the start of a night that's now under way goes
+  over to that night at its next move, in place of making the move.
 
 ## Known limits
 
@@ -244,8 +244,8 @@ These hold for every arrangement of basins and every game. They all share three 
   missed the other's save presses each kind of control.
 - The deals. All 999 are tried, and each has every width twice, at Sunday's angles.
 - That leaving a night and coming back doesn't change how it goes. Rough nights that are saved and
-  read back after every move, mostly in motion, are compared with twins that never were. A night that
-  was kept before there were pick-offs is read too.
+  read back after every move, mostly in motion, are compared with twins that never were. Nights that
+  earlier builds kept are read too: before pick-offs, in a hung lift, and with a basin creeping.
 
 An evening is played with the sound on, but no test hears it. One thing relies on a check at run
 time: a kept night is dropped if it breaks a claim of `Game`, `World` or `Play` as it's read. That

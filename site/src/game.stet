@@ -455,7 +455,7 @@ pub fn Game.tick(edit self) -> Knock? {
   knock
 }
 
-// A claim can't call a method that edits, so the claims above call this.
+// A claim can't call a method that edits, so the claims call these two.
 fn ticked(take world: World, hold: Hold?) -> World {
   _ = world.tick(hold: hold)
   world
