@@ -2,58 +2,31 @@ import random
 import ./basin { Basin, depth }
 import ./evening { Day }
 import ./gaps
-import ./solver { ticks_a_second }
+import ./scripts { Playable, monday_well, played, rest_of_88, trips_of_88 }
 import ./spears { is_speared }
 
-fn Game.settle(edit self) {
-  for _ in 0..60 * ticks_a_second {
-    if not @phase.is_moving() { return }
-    _ = @tick()
-  }
-
-  panic("the basins never settled")
-}
-
-fn tossed(day: Day, aims: [Aim]) -> Game {
-  var game = Game(:evening(day), 1)
-  for aim in aims {
-    game.toss(aim)
-    game.settle()
-  }
-
-  game
-}
-
-fn played(day: Day, aims: [Aim]) -> Game {
-  var game = tossed(day, aims)
-  game.call_porter()
-  game.settle()
-  game
-}
-
-// Each toss is at the middle of a mat, counted from 0, and with the given spin.
-fn aims(mats: [Int], spins: [Int]) -> List<Aim> {
-  List.filled_by(mats.size, i => Aim(152 + 102 * mats[i], 190, spins[i]))
-}
-
-fn solution(day: Day) -> List<Aim> {
+fn solution(day: Day) -> Str {
   match day {
-    :monday => aims([0, 0, 1, 0, 1], [0, 0, 0, 0, 0])
-    :tuesday => aims([0, 0, 1, 1, 0, 1], [60, -80, -160, 105, -170, -55])
-    :wednesday => aims([0, 1, 0, 2, 1, 0, 2, 1], [0, -160, 50, -40, 85, -140, 0, 125])
-    :thursday => aims([0, 1, 0, 2, 1, 0, 2], [-25, 80, -160, 0, -110, -165, 40])
-    :friday => aims([0, 0, 1, 0, 2, 1, 0, 2], [0, 40, -80, -170, 80, -40, 125, -170])
-    :saturday => aims(
-      [0, 1, 0, 2, 1, 0, 2, 1, 0, 2, 1, 2],
-      [80, 0, -120, -160, 40, -80, 125, -40, -165, -170, 55, -110],
-    )
-    :sunday => aims([0, 1, 0, 0, 1, 1, 0, 1, 1], [120, 0, 0, -40, 40, 0, 85, 0, -125])
+    :monday => monday_well
+    :tuesday => "152/190/60 152/190/-80 254/190/-160 254/190/105 152/190/-170 254/190/-55"
+    :wednesday => "152 254/190/-160 152/190/50 356/190/-40 254/190/85 152/190/-140 356 254/190/125"
+    :thursday => "152/190/-25 254/190/80 152/190/-160 356 254/190/-110 152/190/-165 356/190/40"
+    :friday => """
+      152 152/190/40 254/190/-80 152/190/-170 356/190/80 254/190/-40 152/190/125 356/190/-170
+      """
+    :saturday => """
+      152/190/80 254 152/190/-120 356/190/-160 254/190/40 152/190/-80 356/190/125 254/190/-40
+      152/190/-165 356/190/-170 254/190/55 356/190/-110
+      """
+    :sunday => "152/190/120 254 152 152/190/-40 254/190/40 254 152/190/85 254 254/190/-125"
   }
 }
 
 test "every evening can be won with three stars" {
   set_time_limit(2m)
-  for day in Day.all { expect played(day, solution(day)).stars() == 3 }
+  for day in Day.all {
+    expect played(:evening(day), "{solution(day)} porter").stars() == 3
+  }
 }
 
 test "a second toss, or an early porter, changes nothing" {
@@ -68,14 +41,14 @@ test "a second toss, or an early porter, changes nothing" {
 }
 
 test "the porter has nothing to lift when everything was spilled" {
-  game = played(:monday, List.filled(5, Aim(400, 135, 0)))
+  game = played(:evening(:monday), "400/135/0 ".repeat(5) + "porter")
   expect game.tally() == Tally { carried: 0, left: 0, spilled: 5, nested: 0 }
   expect game.lifts.is_empty()
 }
 
 // Plays a Monday, and gives every verdict that the mat's card shows, in turn.
-fn verdicts_shown(tosses: [Aim], mat: Mat) -> List<Verdict> {
-  var game = tossed(:monday, tosses), shown = List<Verdict>()
+fn verdicts_shown(tosses: Str, mat: Mat) -> List<Verdict> {
+  var game = played(:evening(:monday), tosses), shown = List<Verdict>()
   game.call_porter()
   while game.phase.is_moving() {
     _ = game.tick()
@@ -88,29 +61,22 @@ fn verdicts_shown(tosses: [Aim], mat: Mat) -> List<Verdict> {
 // In each of these games, lifting a later stack once changed the verdict on this one.
 test "a verdict stands, whatever the next lift drops on its stack or knocks off it" {
   set_time_limit(2m)
-  dropped_on = [
-    Aim(157, 190, 42), Aim(342, 190, 25), Aim(349, 190, 36), Aim(251, 190, -25), Aim(148, 190, -44),
-  ]
+  dropped_on = "157/190/42 342/190/25 349/190/36 251/190/-25 148/190/-44"
   expect verdicts_shown(dropped_on, :middle) == [:carried]
 
-  knocked_off = [
-    Aim(161, 190, 41), Aim(249, 190, -12), Aim(354, 190, -21), Aim(154, 190, -10),
-    Aim(269, 190, 18),
-  ]
+  knocked_off = "161/190/41 249/190/-12 354/190/-21 154/190/-10 269/190/18"
   expect verdicts_shown(knocked_off, :middle) == [:carried]
 
-  lowered = [
-    Aim(145, 190, 26), Aim(240, 190, -10), Aim(244, 190, -41), Aim(163, 190, 36), Aim(140, 190, 34),
-  ]
+  lowered = "145/190/26 240/190/-10 244/190/-41 163/190/36 140/190/34"
   expect verdicts_shown(lowered, :near) == [:too_tall]
 }
 
 fn widths(findings: [Finding]) -> List<Int> { findings.map(found => Int(found.width)) }
 
 test "a basin that falls where a stack was passed isn't carried with it" {
-  game = played(:monday, [
-    Aim(368, 190, 21), Aim(370, 190, 22), Aim(370, 190, 48), Aim(249, 190, -46), Aim(349, 190, -18),
-  ])
+  game = played(:evening(:monday), """
+    368/190/21 370/190/22 370/190/48 249/190/-46 349/190/-18 porter
+    """)
   expect widths(game.before_porter.stack(:middle)) == [32] and widths(game.stack(:middle)) == [32]
   expect widths(game.survey.spilled()) == [52]
   expect game.verdict(:middle) == :carried and game.verdict(:far) == :fell_apart
@@ -118,10 +84,10 @@ test "a basin that falls where a stack was passed isn't carried with it" {
 }
 
 test "a basin that tumbles onto a mat while the porter has it isn't carried with its stack" {
-  game = played(:friday, [
-    Aim(271, 184, -80), Aim(398, 148, -115), Aim(343, 142, -275), Aim(387, 191, 120),
-    Aim(180, 191, -30), Aim(359, 138, -215), Aim(110, 148, 115), Aim(279, 192, -360),
-  ])
+  game = played(:evening(:friday), """
+    271/184/-80 398/148/-115 343/142/-275 387/191/120 180/191/-30 359/138/-215 110/148/115
+    279/192/-360 porter
+    """)
   lift = game.lifts.get(:middle) else panic("he lifted it")
   expect lift.picked_up.stack(:middle).size == 3 and lift.after.stack(:middle).size == 4
   expect game.verdict(:middle) == :carried and game.verdict(:far) == :fell_apart
@@ -131,19 +97,17 @@ test "a basin that tumbles onto a mat while the porter has it isn't carried with
 }
 
 test "a stack that's all knocked off its mat before its turn has fallen apart, unlifted" {
-  game = played(:monday, [175, 187, 203, 217, 236].map(reach => Aim(reach, 190, 0)))
+  game = played(:evening(:monday), "175 187 203 217 236 porter")
   expect not game.before_porter.stack(:middle).is_empty() and not game.lifts.has(:middle)
   expect game.verdict(:middle) == :fell_apart and game.verdict(:far) == :empty
 }
 
 test "a lid that slides over the end of its mat in a lift doesn't sink through it" {
-  var game = tossed(:thursday, [
-    Aim(158, 190, -30), Aim(248, 190, 80), Aim(151, 190, -150), Aim(357, 190, 5),
-    Aim(257, 190, -105), Aim(146, 190, 165), Aim(354, 190, 55),
-  ])
+  var game = played(:evening(:thursday), """
+    158/190/-30 248/190/80 151/190/-150 357/190/5 257/190/-105 146/190/165 354/190/55
+    """)
   expect game.height(:near) == 274
-  game.call_porter()
-  game.settle()
+  game.play("porter")
 
   // It has slid until it's hooked over the mat's end, and is low enough that way.
   expect not is_speared(game.world.basins()[5]) and widths(game.stack(:near)) == [40, 28, 68]
@@ -151,15 +115,15 @@ test "a lid that slides over the end of its mat in a lift doesn't sink through i
 }
 
 test "a basin that bounces up from below a mat's end isn't left hanging on it" {
-  game = tossed(:wednesday, [
-    Aim(139, 181, -180), Aim(186, 143, 45), Aim(170, 182, -130), Aim(288, 173, 170),
-  ])
+  game = played(:evening(:wednesday), "139/181/-180 186/143/45 170/182/-130 288/173/170")
   expect not game.world.basins().any(is_speared)
   expect widths(game.survey.spilled()) == [60, 68]
 }
 
 test "a well-placed lid holds" {
-  game = played(:thursday, aims([0, 1, 0, 2, 1, 0, 2], [-25, 80, -165, 0, -110, 165, 40]))
+  game = played(:evening(:thursday), """
+    152/190/-25 254/190/80 152/190/-165 356 254/190/-110 152/190/165 356/190/40 porter
+    """)
   expect game.stack(:near)[2].is_lid() and game.height(:near) == 216
   expect game.tally()?.carried == 7 and game.stars() == 3
 }
@@ -167,13 +131,11 @@ test "a well-placed lid holds" {
 fn wild_game(seed: Int) -> Game {
   var rng = random.new(seed)
   (low, high) = if seed % 2 == 0 { (110, 400) } else { (235, 275) }
-  played(
-    :saturday,
-    List.filled_by(
-      12,
-      _ => Aim(rng.between(low, high), rng.between(135, 205), rng.between(-360, 360)),
-    ),
+  tosses = List.filled_by(
+    12,
+    _ => "{rng.between(low, high)}/{rng.between(135, 205)}/{rng.between(-360, 360)}",
   )
+  played(:evening(:saturday), tosses.join(" ") + " porter")
 }
 
 fn expect_apart(basins: [Basin]) {
@@ -202,34 +164,30 @@ test "wild tosses all come to rest, apart, in sight and as tall as the survey sa
 }
 
 test "a mat that's lowered onto basins gives way, and doesn't crush one through another" {
-  game = played(:monday, [
-    Aim(195, 202, 7), Aim(213, 193, 22), Aim(205, 201, 4), Aim(168, 184, 24), Aim(193, 176, 2),
-  ])
+  game = played(:evening(:monday), "195/202/7 213/193/22 205/201/4 168/184/24 193/176/2 porter")
   expect_apart(game.world.basins())
   expect not game.world.basins().any(is_speared)
 }
 
 test "a basin that's jammed between two mats isn't shot through its neighbor by a knock" {
-  game = played(:wednesday, [
-    Aim(212, 195, 1), Aim(238, 204, -179), Aim(211, 179, 56), Aim(176, 181, -69),
-    Aim(250, 185, 70), Aim(224, 182, -119), Aim(167, 192, 13), Aim(189, 188, 145),
-  ])
+  game = played(:evening(:wednesday), """
+    212/195/1 238/204/-179 211/179/56 176/181/-69 250/185/70 224/182/-119 167/192/13 189/188/145
+    porter
+    """)
   expect_apart(game.world.basins())
 }
 
 test "a basin that leans on the end of a raised mat comes down with it, and isn't run through" {
-  game = played(:monday, [
-    Aim(146, 147, -345), Aim(387, 161, 300), Aim(182, 183, 315), Aim(380, 176, 275),
-    Aim(279, 150, -180),
-  ])
+  game = played(:evening(:monday), """
+    146/147/-345 387/161/300 182/183/315 380/176/275 279/150/-180 porter
+    """)
   expect not is_speared(game.world.basins()[2]) and not game.survey.findings[2].is_spilled()
 }
 
 test "a basin that a mat goes through is spilled, even if it stays hooked on a stack" {
-  game = played(:thursday, [
-    Aim(191, 194, -28), Aim(229, 185, 93), Aim(188, 172, -146), Aim(201, 182, -13),
-    Aim(224, 194, -113), Aim(175, 185, 24), Aim(220, 197, 54),
-  ])
+  game = played(:evening(:thursday), """
+    191/194/-28 229/185/93 188/172/-146 201/182/-13 224/194/-113 175/185/24 220/197/54 porter
+    """)
   expect is_speared(game.world.basins()[5]) and game.survey.findings[5].is_spilled()
   expect_apart(game.world.basins())
 }
@@ -268,10 +226,9 @@ test "in crowded games, even a tangled basin that lies on two stacks is in the n
 }
 
 test "a wedged basin that lies on two stacks is in the nearer, whichever is decided first" {
-  game = tossed(:saturday, [
-    Aim(214, 177, 110), Aim(180, 187, 0), Aim(199, 201, -90), Aim(214, 197, -130),
-    Aim(163, 193, 15), Aim(160, 173, -110), Aim(244, 176, 110),
-  ])
+  game = played(:evening(:saturday), """
+    214/177/110 180/187/0 199/201/-90 214/197/-130 163/193/15 160/173/-110 244/176/110
+    """)
   basins = game.world.basins()
 
   // The 64 lies on the 44 and the 32, and is just on the near side of halfway.
@@ -288,34 +245,15 @@ fn plain_top(basin: Basin) -> F64 {
   10.0 * (basin.center.y + (rises.max() else 0.0) + 0.8 - 58.0)
 }
 
-// Plays on from a script, in which a number is a toss at that reach and a mat's name is a trip.
-fn Game.play(edit self, script: Str) {
-  for word in script.words() {
-    if word.to_int() is some(reach) {
-      @toss(Aim(reach, 190, 0))
-    } else {
-      @send_porter(Mat.from_name(word) else panic("it's a mat"))
-    }
-
-    @settle()
-  }
-}
-
-fn night_one(script: Str) -> Game {
-  var game = Game(:night(1), 0)
-  game.play(script)
-  game
-}
-
 fn Game.earned(self) -> List<Int> { @loads.map(load => loads.points(load.stack)) }
 
 test "a night's two basins of one width don't nest" {
-  game = night_one("152 152 152 near 254 356 356")
+  game = played(:night(1), "152 152 152 near 254 356 356")
   expect widths(game.stack(:far)) == [52, 52] and loads.points(game.stack(:far)) == 2
 }
 
 test "a trip carries away just the stack that he was sent for, and frees its mat" {
-  var game = night_one("152 152 152 254")
+  var game = played(:night(1), "152 152 152 254")
   expect game.score() == 0 and Mat.all.map(mat => game.can_send(mat)) == [true, true, false]
   game.play("far near near")
   expect game.loads.map(load => (widths(load.stack), load.height())) == [([60, 44, 32], 198)]
@@ -324,31 +262,31 @@ test "a trip carries away just the stack that he was sent for, and frees its mat
 }
 
 test "he can't be sent while anything moves, or on an evening" {
-  var game = night_one("152")
+  var game = played(:night(1), "152")
   game.toss(Aim(254, 190, 0))
   expect not game.can_send(:near)
   game.settle()
   game.send_porter(:near)
   expect not game.can_send(:middle) and game.in_hand() is none
-  expect not tossed(:monday, [Aim(152, 190, 0)]).can_send(:near)
+  expect not played(:evening(:monday), "152").can_send(:near)
 }
 
 test "a stack that fell apart on one trip is judged afresh on the next" {
-  var game = night_one("152 152 356 254 356 far")
+  var game = played(:night(1), "152 152 356 254 356 far")
   expect game.last_trip?.lift.verdict(:far) == :fell_apart and game.loads.is_empty()
   game.play("far")
   expect game.last_trip?.lift.verdict(:far) == :too_tall and game.trips_left == 2
 }
 
 test "a stack that failed can be tossed onto, and then carried" {
-  var game = night_one("244 197 181 146 near")
+  var game = played(:night(1), "244 197 181 146 near")
   expect game.loads.is_empty() and widths(game.stack(:near)) == [68]
   game.play("152 near")
   expect game.loads.map(load => widths(load.stack)) == [[68, 52]] and game.trips_left == 2
 }
 
 test "a basin that stays behind on a trip starts its mat's next stack" {
-  var game = night_one("181 169 251 260 150 middle")
+  var game = played(:night(1), "181 169 251 260 150 middle")
   expect game.loads.map(load => widths(load.stack)) == [[32]]
     and widths(game.stack(:middle)) == [68]
   game.play("middle")
@@ -357,29 +295,19 @@ test "a basin that stays behind on a trip starts its mat's next stack" {
 
 test "a whole night has four trips, and then a closing that costs none" {
   set_time_limit(2m)
-  var game = night_one("152 152 152 near 254 254 152 152 152 near 152 254 152 254 middle")
-  game.play("254 152 254 152 254 356 152 near")
+  var game = played(:night(1), trips_of_88)
   expect game.earned() == [9, 9, 16, 25] and game.score() == 59 and not game.can_send(:middle)
-  game.play("356 254 152 356 152")
-  game.call_porter()
-  game.settle()
+  game.play("{rest_of_88} porter")
   expect game.earned() == [9, 9, 16, 25, 4, 16, 9] and game.score() == 88 and game.stars() is none
   expect game.tally() == Tally { carried: 24, left: 0, spilled: 0, nested: 17 }
-}
-
-// Picks off the first loose basin of this width, and lets the rest settle.
-fn Game.pick(edit self, width: Int) {
-  position = @survey.findings.find_where(found => found.is_loose() and found.width == width)
-  @pick_off(position else panic("there's a loose one"))
-  @settle()
 }
 
 fn Game.choices(self) -> List<Int> { List.filled_by(26, i => i - 1).filter(i => @can_pick_off(i)) }
 
 test "a loose basin is picked off into her hand, ahead of the one that she held" {
-  var game = night_one("152 152 152 near 254 254 254")
+  var game = played(:night(1), "152 152 152 near 254 254 254")
   expect game.choices() == [5] and game.pick_offs_left() == 2
-  game.pick(52)
+  game.play("middle-52")
   expect widths(game.stack(:middle)) == [68, 52] and game.height(:middle) == 216
   expect game.waiting()[..4].map(pick => Int(pick.width)) == [52, 36, 24, 64]
   expect game.waiting().size == 19 and game.phase == :aiming
@@ -387,33 +315,28 @@ test "a loose basin is picked off into her hand, ahead of the one that she held"
 }
 
 test "a lid, a spilled basin and a loose one in a load can't be picked off" {
-  var game = night_one("400 152 356")
-  game.toss(Aim(152, 190, 165))
-  game.settle()
+  var game = played(:night(1), "400 152 356 152/190/165")
   expect game.survey.findings[0].is_spilled() and game.survey.findings[3].is_lid()
   expect game.choices().is_empty()
 
   // The 44 lies upside down in the 60, and is low enough to be carried.
-  game = night_one("152")
-  game.toss(Aim(152, 190, 165))
-  game.settle()
+  game = played(:night(1), "152 152/190/165")
   expect game.choices() == [1]
   game.play("near")
   expect game.loads[0].stack[1].is_loose() and game.choices().is_empty()
 }
 
 test "a load keeps its own basins when one that was tossed before them is picked off" {
-  var game = night_one("152 152 152 152 254 356 far middle")
+  var game = played(:night(1), "152 152 152 152 254 356 far middle")
   before = game.loads.map(load => (load.mat, load.stack, game.basins_in(load)))
   expect game.loads.map(load => load.positions) == [[5], [4]]
-  game.pick(68)
-  game.play("356 far")
+  game.play("near-68 356 far")
   expect game.loads[..2].map(load => (load.mat, load.stack, game.basins_in(load))) == before
   expect widths(game.loads[2].stack) == [68] and game.score() == 3
 }
 
 test "what lay in a basin that's picked off has to settle before the next move" {
-  var game = night_one("152 152 152 152 152")
+  var game = played(:night(1), "152 152 152 152 152")
   expect widths(game.stack(:near)) == [60, 44, 32, 68, 52] and game.stack(:near)[4].is_nested()
   game.pick_off(3)
   falling = copy game
@@ -424,13 +347,13 @@ test "what lay in a basin that's picked off has to settle before the next move" 
   game.settle()
   expect game.height(:near) < falling.height(:near) and game.choices() == [3]
 
-  game.pick(52)
+  game.play("near-52")
   expect game.waiting()[..4].map(pick => Int(pick.width)) == [52, 68, 52, 36]
 }
 
 test "nothing can be picked off once the porter is called" {
   set_time_limit(2m)
-  var game = night_one("152 152 152 152 " + "400 400 110 400 ".repeat(5))
+  var game = played(:night(1), "152 152 152 152 " + "400 400 110 400 ".repeat(5))
   expect game.phase == :ready and game.choices().has(3)
   game.call_porter()
   expect game.choices().is_empty()

@@ -3,7 +3,7 @@ import ./playing {
   best_shown, call_porter, choose_night, drawn_pose, in_hand, open_night, open_stall, pick_off,
   pick_offs_left, play_night, standing, toss_at, toss_monday_well, wait_for_turn,
 }
-import ./stall { Mat }
+import ./scripts { Playable, night_of_88 }
 
 with test_tabs
 
@@ -215,30 +215,18 @@ test "a night that was kept with a basin still creeping opens as it was, and goe
   expect tab.texts(css(".on-near li")) == ["60", "44 nested"]
 }
 
-// A night on which every basin has been tossed, as it's kept. A number in the script is a toss at
-// that reach, and a mat's name is a trip.
-fn kept_before_closing(night: Night, script: Str, best: Size?) -> Text {
+// The night as it's kept, once the script has been played.
+fn kept_after(night: Night, script: Str, best: Size?) -> Text {
   var play = Play(:night(night), 0, score_to_beat: best)
-  for word in script.words() {
-    if word.to_int() is some(reach) {
-      play.toss(Aim(reach, 190, 0))
-    } else {
-      play.send_porter(Mat.from_name(word) else panic("it's a mat"))
-    }
-
-    while play.game.phase.is_moving() { _ = play.tick() }
-  }
-
+  play.play(script)
   json.encode(Kept { play })
 }
 
 test "a closing that's reloaded again and again ends as it would have, and betters the best" {
   set_time_limit(3m)
-  script = "152 152 152 near 254 254 152 152 152 near 152 254 152 254 middle "
-    + "254 152 254 152 254 356 152 near 356 254 152 356 152"
   tab = open_stall()
   tab.store(:local, "nest-the-basins.scores", `{"by_night":[[1,87]]}`)
-  tab.store(:local, night_key, kept_before_closing(1, script, 87))
+  tab.store(:local, night_key, kept_after(1, night_of_88, 87))
   tab.click("Market night")
   tab.click("Call the porter")
   for score in ["59", "63", "79"] {
@@ -258,7 +246,7 @@ test "a closing that's reloaded again and again ends as it would have, and bette
 test "the last night's report offers no next one" {
   set_time_limit(3m)
   tab = open_stall()
-  tab.store(:local, night_key, kept_before_closing(999, "400 110 254 ".repeat(8), none))
+  tab.store(:local, night_key, kept_after(999, "400 110 254 ".repeat(8), none))
   tab.click("Market night")
   call_porter(tab)
   expect tab.texts(css(".report button")) == ["Play again"] and tab.is_focused("Play again")
