@@ -1,12 +1,12 @@
 import test_tabs { css, wait }
-import ./playing { drawn_pose, expect_in_sight, open_stall, toss_at, wait_for_turn }
+import ./playing { drawn_pose, expect_in_sight, open_stall, play_in, sliders, wait_for_turn }
 
 with test_tabs
 
 test "a tossed basin is drawn lying on the mat that it was aimed at" {
   tab = open_stall()
   expect tab.texts(css(".in-hand text")) == ["60"]
-  toss_at(tab, 356)
+  play_in(tab, "356")
   expect tab.texts(css(".in-hand text")) == ["44"]
 
   // The mat is 58 up, and a 60 has its center 0.8 + 0.3 × 18.2 above its underside.
@@ -30,20 +30,20 @@ test "the sliders say where the toss will go, and the spin starts afresh for eac
   tab.type("Arc", "160")
   tab.type("Spin", "-45")
   expect tab.texts(css(".reading")) == ["near, 5 cm short", "160 cm high", "45°/s back"]
-  toss_at(tab, 203, spin: 90)
+  play_in(tab, "203/160/90")
   expect tab.texts(css(".reading")) == ["off the mats", "160 cm high", "none"]
 }
 
 test "a flipped basin lands upside down" {
   tab = open_stall()
-  toss_at(tab, 254, spin: 165)
+  play_in(tab, "254/190/165")
   expect drawn_pose(tab, ".tossed .basin").2.is_near(180.0, 0.1)
 }
 
 test "a basin's width is written upright, whichever way up the basin is" {
   tab = open_stall()
   tab.click("Tuesday, 0 stars")
-  toss_at(tab, 254, spin: -100)
+  play_in(tab, "254/190/-100")
   for (basin, degrees) in [(".tossed .basin", -180.0), (".in-hand .basin", 90.0)] {
     expect drawn_pose(tab, basin).2.is_near(degrees, 0.1)
     expect drawn_pose(tab, "{basin} text").2 == -drawn_pose(tab, basin).2
@@ -55,7 +55,7 @@ test "on a phone, the picture and the Toss button fit on the screen together" {
   tab.resize(360, 740)
   button = tab.bounding_box("Toss")
   expect not tab.overflows_horizontally(css("html")) and button.y + button.height <= 740.0
-  for _ in 0..2 { toss_at(tab, 152) }
+  play_in(tab, "152 152")
   expect tab.bounding_box("Toss").y.is_near(button.y, 1.0)
 }
 
@@ -64,7 +64,7 @@ test "on a phone, the picture, Coming next and Toss fit however tall a card grow
   tab = open_stall()
   tab.resize(390, 800)
   tab.click("Saturday, 0 stars")
-  for _ in 0..8 { toss_at(tab, 254) }
+  play_in(tab, "254 ".repeat(8))
   expect tab.count(css(".on-middle li")) >= 5
   expect_in_sight(tab, [".scene", ".queue", "#go"])
   expect not tab.bounding_box(css(".queue")).overlaps(tab.bounding_box(css(".controls")))

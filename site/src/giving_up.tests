@@ -1,7 +1,7 @@
 // No unfinished night is lost unless the player agreed to give up that very night.
 import random
 import test_tabs { BrowserTab, css, open_tab, role }
-import ./playing { choose_night, open_night, open_stall, play_night, wait_for_turn }
+import ./playing { choose_night, night_key, open_night, open_stall, play_in, wait_for_turn }
 
 with test_tabs
 
@@ -16,7 +16,7 @@ fn expect_night(tab: BrowserTab, number: Int, tossed: Int) {
 test "a question about a night that another tab has replaced closes, and changes nothing" {
   set_time_limit(2m)
   first = open_night()
-  play_night(first, "152")
+  play_in(first, "152")
   if each(true, false) { first.click("Start over") } else { choose_night(first, "2") }
   expect first.is_visible("Give up night 1?") and is_asking(first)
 
@@ -24,7 +24,7 @@ test "a question about a night that another tab has replaced closes, and changes
   choose_night(second, "5")
   second.click("Yes, give it up")
   expect not is_asking(first)
-  play_night(second, "152 254")
+  play_in(second, "152 254")
   for tab in [first, second] {
     expect_night(tab, 5, 2)
     tab.reload()
@@ -69,7 +69,7 @@ fn take_a_step(tab: BrowserTab, who: Int, edit model: Model, edit rng: random.Rn
       tab.click("Market night")
     }
     else => {
-      play_night(tab, "400")
+      play_in(tab, "400")
       model.tossed += 1
     }
   }
@@ -89,8 +89,6 @@ test "whatever two tabs do, a night goes only by a yes to a question about that 
   }
 }
 
-const night_key = "nest-the-basins.night"
-
 // A tab that's frozen, or left by the Back button, can miss what another one saves.
 test "a tab that hasn't heard of a new night can't lose it, whatever is pressed there" {
   set_time_limit(3m)
@@ -98,7 +96,7 @@ test "a tab that hasn't heard of a new night can't lose it, whatever is pressed 
   elsewhere = open_tab("/", browser: "elsewhere")
   for press in ["Sound", "Market night", "Start over"] { elsewhere.click(press) }
   choose_night(elsewhere, "{number}")
-  play_night(elsewhere, "152 254")
+  play_in(elsewhere, "152 254")
 
   tab = open_night()
   (script, presses) = each<(Str, List<Str>)>(
@@ -109,7 +107,7 @@ test "a tab that hasn't heard of a new night can't lose it, whatever is pressed 
     ("152", ["Send porter to the near mat"]),
     ("152", ["Monday, 0 stars", "Market night"]),
   )
-  play_night(tab, script)
+  play_in(tab, script)
   tab.store(:local, night_key, elsewhere.stored(:local, night_key), is_heard: false)
   for press in presses { tab.click(press) }
   expect_night(tab, number, 2)

@@ -1,5 +1,6 @@
 import test_tabs { BrowserTab, css, role, wait }
-import ./playing { open_stall, toss_at, toss_monday_well, wait_for_turn }
+import ./playing { open_stall, play_in, wait_for_turn }
+import ./scripts { monday_well }
 
 with test_tabs
 
@@ -105,18 +106,16 @@ fn hold_down(tab: BrowserTab, key: Str) {
 
 test "a space bar that's still down from calling the porter doesn't dismiss his report" {
   tab = open_stall()
-  toss_monday_well(tab)
+  play_in(tab, monday_well)
   hold_down(tab, "space")
   expect tab.is_visible("A perfect closing")
 }
 
 test "holding a key down plays no more of the game than pressing it once" {
   set_time_limit(2m)
-  (key, tosses) = (each("space", "enter", "z"), each(2, 5))
+  (key, script) = (each("space", "enter", "z"), each("152 152", monday_well))
   (pressed, held) = (open_stall(), open_stall())
-  for tab in [pressed, held] {
-    for reach in [152, 152, 254, 152, 254][..tosses] { toss_at(tab, reach) }
-  }
+  for tab in [pressed, held] { play_in(tab, script) }
 
   pressed.press(key)
   hold_down(held, key)

@@ -1,8 +1,9 @@
 import test_tabs { BrowserTab, css, open_tab, role, wait }
 import ./playing {
-  best_shown, call_porter, choose_night, expect_in_sight, in_hand, open_night, open_stall,
-  play_night, standing, toss_at, wait_for_turn,
+  best_shown, choose_night, expect_in_sight, in_hand, open_night, open_stall, play_in, standing,
+  wait_for_turn,
 }
+import ./scripts { rest_of_88, trips_of_88, without_last_move }
 
 with test_tabs
 
@@ -10,13 +11,13 @@ test "a trip turns what a stack would earn into the score, and can't be taken ba
   tab = open_night()
   expect tab.texts(css(".queue text")) == ["44", "32", "68"] and tab.count(css(".landing")) == 0
   expect tab.texts(css(".gauge text")) == ["26 cm"]
-  play_night(tab, "152 152 152")
+  play_in(tab, "152 152 152")
   expect tab.texts(css(".worth")) == ["Would earn 9", "Would earn 0", "Would earn 0"]
   expect standing(tab) == ["0", "4"] and tab.is_enabled("Take back (3)")
   expect tab.is_disabled("Send porter to the middle mat")
     and tab.is_disabled("Send porter to the far mat")
 
-  play_night(tab, "near")
+  play_in(tab, "near")
   expect standing(tab) == ["9", "3"] and in_hand(tab) == ["68"]
   expect tab.texts(css(".on-near li")) == ["Empty"] and tab.count(css(".rod")) == 0
   expect tab.is_visible("He took the near stack, for 9 points.")
@@ -26,23 +27,23 @@ test "a trip turns what a stack would earn into the score, and can't be taken ba
 
 test "a stack that's too tall stays, and each try spends a trip" {
   tab = open_night()
-  play_night(tab, "152 152 152 near 254 254 254")
+  play_in(tab, "152 152 152 near 254 254 254")
   for trips in ["2", "1"] {
-    play_night(tab, "middle")
+    play_in(tab, "middle")
     expect tab.texts(css(".on-middle li")) == ["68", "52 nested", "52 loose"]
     expect tab.texts(css(".verdict")) == ["Too tall"] and standing(tab) == ["9", trips]
     expect tab.is_visible("The middle stack is too tall, so he left it.")
   }
 
-  play_night(tab, "152")
+  play_in(tab, "152")
   expect tab.count(css(".verdict")) == 0 and tab.is_visible("The 36 sits on the near mat.")
 }
 
 test "two basins of one width are both listed and drawn, and neither is nested" {
   tab = open_night()
-  play_night(tab, "152 152 152 near")
+  play_in(tab, "152 152 152 near")
   expect tab.texts(css(".queue text")) == ["52", "52", "36"]
-  play_night(tab, "254 356 356")
+  play_in(tab, "254 356 356")
   expect tab.texts(css(".on-far li")) == ["52", "52 loose"]
   expect tab.texts(css(".on-far .worth")) == ["Would earn 2"]
   expect tab.texts(css(".tossed text")) == ["68", "52", "52"]
@@ -50,17 +51,15 @@ test "two basins of one width are both listed and drawn, and neither is nested" 
 
 test "a spill before the first load still costs 2" {
   tab = open_night()
-  play_night(tab, "152 152 152")
-  toss_at(tab, 110, arc: 135)
+  play_in(tab, "152 152 152 110/135/0")
   expect tab.texts(css(".spilled li")) == ["68"] and standing(tab) == ["0", "4"]
-  play_night(tab, "near")
+  play_in(tab, "near")
   expect standing(tab) == ["7", "3"]
 }
 
 test "taking back a spill gives its points back" {
   tab = open_night()
-  play_night(tab, "152 152 152 near")
-  toss_at(tab, 110, arc: 135)
+  play_in(tab, "152 152 152 near 110/135/0")
   expect standing(tab) == ["7", "3"]
   tab.click("Take back (3)")
   expect standing(tab) == ["9", "3"] and in_hand(tab) == ["68"]
@@ -68,7 +67,7 @@ test "taking back a spill gives its points back" {
 
 test "a key sends the porter, once however long it's held, and only while things are still" {
   tab = open_night()
-  play_night(tab, "152 152 356 254")
+  play_in(tab, "152 152 356 254")
   tab.press("3")
   tab.press("space")
   tab.press("q")
@@ -84,7 +83,7 @@ test "a key sends the porter, once however long it's held, and only while things
 
 test "after a click has sent the porter, the space bar tosses" {
   tab = open_night()
-  play_night(tab, "152 near")
+  play_in(tab, "152 near")
   tab.press("space")
   expect tab.is_visible("Here it comes…")
 }
@@ -92,7 +91,7 @@ test "after a click has sent the porter, the space bar tosses" {
 test "an evening has no trips and no score" {
   tab = open_night()
   tab.click("Monday, 0 stars")
-  toss_at(tab, 152)
+  play_in(tab, "152")
   tab.press("q")
   expect tab.is_visible("The 60 sits on the near mat.")
   expect tab.count(css(".scoreboard, .worth, .send")) == 0
@@ -104,17 +103,16 @@ test "a whole night ends with seven loads in sight and a new best, on a phone to
   tab.store(:local, "nest-the-basins.best", `{"stars":{"monday":2}}`)
   tab.resize(390, 800)
   tab.click("Market night")
-  play_night(tab, "152 152 152 near 254 254 152 152 152 near 152 254 152 254 middle")
-  play_night(tab, "254 152 254 152 254 356 152")
+  play_in(tab, without_last_move(trips_of_88))
   expect_in_sight(tab, [".scoreboard", ".rack", ".scene", ".queue", "#go", ".send"])
-  play_night(tab, "near")
+  play_in(tab, "near")
   expect tab.texts(css(".rack b")) == ["9 pts", "9 pts", "16 pts", "25 pts"]
   tab.press("w")
   expect standing(tab) == ["59", "0"] and tab.count(css(".send:enabled")) == 0
 
-  play_night(tab, "356 254 152 356 152")
+  play_in(tab, rest_of_88)
   expect best_shown(tab) == ["none"]
-  call_porter(tab)
+  play_in(tab, "porter")
   expect tab.texts(css(".report h2, .report p"))
     == ["88 points", "A new best for night 1!", "7 loads: 9 + 9 + 16 + 25 + 4 + 16 + 9."]
   expect tab.texts(css(".report dd")) == ["24", "0", "0"] and standing(tab) == ["88", "0"]
@@ -137,10 +135,10 @@ test "a night with nothing left to lift is still recorded, and only a higher sco
   tab = open_stall()
   tab.store(:local, "nest-the-basins.scores", "\{\"by_night\":[{earlier}]}")
   tab.click("Market night")
-  play_night(tab, "152 near")
+  play_in(tab, "152 near")
 
   // A single heap would grow until it reached a mat.
-  for i in 0..23 { toss_at(tab, [400, 400, 110][i % 3], arc: 135) }
+  for i in 0..23 { play_in(tab, "{[400, 400, 110][i % 3]}/135/0") }
   tab.click("Call the porter")
   expect tab.texts(css(".reckoning")) == ["1 load: 1, less 46 for spills."]
   expect tab.texts(css(".report dd")) == ["1", "0", "23"] and tab.is_visible("0 points")
@@ -152,7 +150,7 @@ test "a night with nothing left to lift is still recorded, and only a higher sco
 
 test "Start over asks before it loses a night, and an unfinished one has no best" {
   tab = open_night()
-  play_night(tab, "152 152 152 near")
+  play_in(tab, "152 152 152 near")
   before = tab.screen()
   tab.click("Start over")
   expect tab.is_visible("Give up night 1?")
@@ -167,7 +165,7 @@ test "Start over asks before it loses a night, and an unfinished one has no best
 
 test "choosing another night asks too, but choosing this one changes nothing" {
   tab = open_night()
-  play_night(tab, "152")
+  play_in(tab, "152")
   before = tab.screen()
   tab.click("Market night")
   choose_night(tab, "1")
@@ -195,7 +193,7 @@ fn opening(browser: Str, night: Str) -> List<Text> {
   for _ in 0..2 {
     seen.extend(tab.texts(css(".in-hand text, .queue text")))
     seen.push(tab.attribute(css(".in-hand .basin"), "transform") else panic("it's placed"))
-    toss_at(tab, 400)
+    play_in(tab, "400")
   }
 
   seen
@@ -234,6 +232,6 @@ test "on a phone, choosing a night brings its picture back into sight" {
 test "random clicks, keys and reloads break nothing at night" {
   set_time_limit(3m)
   tab = open_night()
-  play_night(tab, "152 152 254 near")
+  play_in(tab, "152 152 254 near")
   tab.run_random_steps(60)
 }

@@ -1,4 +1,4 @@
-test "night 1 comes upright, in the ticket's order" {
+test "night 1 comes upright, in its fixed order" {
   expect deal(1).map(pick => "{pick.width}").join(" ")
     == "60 44 32 68 52 52 36 24 64 40 56 28 68 48 60 36 44 64 28 56 32 48 40 24"
   expect deal(1).all(pick => pick.tilt == 0)

@@ -1,8 +1,9 @@
 import test_tabs { BrowserTab, css, role, wait }
 import ./playing {
-  call_porter, choices, choose_night, drawn_pose, expect_in_sight, in_hand, open_night, open_stall,
-  pick_off, pick_offs_left, play_night, standing, toss_at, wait_for_turn,
+  choices, choose_night, drawn_pose, expect_in_sight, in_hand, open_night, open_stall,
+  pick_offs_left, play_in, standing, wait_for_turn,
 }
+import ./scripts { night_of_88, without_last_move }
 
 with test_tabs
 
@@ -16,11 +17,11 @@ fn coming_next(tab: BrowserTab) -> List<Text> { tab.texts(css(".queue small, .qu
 
 test "a loose basin comes to her hand, for a pick-off and nothing else" {
   tab = open_night()
-  play_night(tab, loose_52)
+  play_in(tab, loose_52)
   expect tab.texts(css(".on-middle li")) == ["68", "52 nested", "52 loose"]
   expect choices(tab) == ["52 loose"] and pick_offs_left(tab) == ["2"]
 
-  pick_off(tab, 52, "middle")
+  play_in(tab, "middle-52")
   expect card(tab, "middle") == ["21.6 cm", "Would earn 4", "68", "52 nested"]
   expect tab.texts(css(".tossed text")) == ["68", "52"]
   expect in_hand(tab) == ["52"] and coming_next(tab) == ["18 more", "36", "24", "64"]
@@ -34,8 +35,8 @@ test "a loose basin comes to her hand, for a pick-off and nothing else" {
 test "a pick-off outlasts a reload, a Monday and the take-back of a later toss" {
   set_time_limit(2m)
   tab = open_night()
-  play_night(tab, loose_52)
-  pick_off(tab, 52, "middle")
+  play_in(tab, loose_52)
+  play_in(tab, "middle-52")
   (before, middle) = (tab.screen(), card(tab, "middle"))
   tab.reload()
   tab.set_frame_rate(10)
@@ -43,7 +44,7 @@ test "a pick-off outlasts a reload, a Monday and the take-back of a later toss" 
   tab.click("Market night")
   expect tab.screen() == before
 
-  toss_at(tab, 152)
+  play_in(tab, "152")
   expect card(tab, "near") == ["18.0 cm", "Would earn 1", "52"] and in_hand(tab) == ["36"]
   expect tab.is_visible("The 52 sits on the near mat.")
   tab.click("Take back (3)")
@@ -54,11 +55,11 @@ test "a pick-off outlasts a reload, a Monday and the take-back of a later toss" 
 test "a stack that was too tall is carried once its loose basin is off" {
   set_time_limit(2m)
   tab = open_night()
-  play_night(tab, "{loose_52} middle")
+  play_in(tab, "{loose_52} middle")
   expect tab.texts(css(".verdict")) == ["Too tall"]
-  pick_off(tab, 52, "middle")
+  play_in(tab, "middle-52")
   expect tab.count(css(".verdict")) == 0
-  play_night(tab, "middle")
+  play_in(tab, "middle")
   expect tab.is_visible("He took the middle stack, for 4 points.")
   expect standing(tab) == ["13", "1"] and in_hand(tab) == ["52"]
 }
@@ -66,11 +67,8 @@ test "a stack that was too tall is carried once its loose basin is off" {
 test "there's no third pick-off, even after a reload, until the night is started over" {
   set_time_limit(2m)
   tab = open_night()
-  play_night(tab, loose_52)
-  for _ in 0..2 {
-    pick_off(tab, 52, "middle")
-    toss_at(tab, 254)
-  }
+  play_in(tab, loose_52)
+  for _ in 0..2 { play_in(tab, "middle-52 254") }
 
   for _ in 0..2 {
     expect tab.texts(css(".on-middle li")) == ["68", "52 nested", "52 loose"]
@@ -87,7 +85,7 @@ test "a basin can be picked off by the keyboard alone, and a key that's held doe
   set_time_limit(2m)
   key = each("enter", "space")
   tab = open_night()
-  play_night(tab, "152 152 152 152 254")
+  play_in(tab, "152 152 152 152 254")
   for _ in 0..15 {
     if not tab.is_focused("Pick off the loose 68 on the near mat") { tab.press("shift+tab") }
   }
@@ -112,14 +110,11 @@ test "a basin can be picked off by the keyboard alone, and a key that's held doe
 test "the last basin can be picked off, and has to be tossed before the porter is called" {
   set_time_limit(5m)
   tab = open_night()
-  play_night(tab, "152 152 152 near 254 254 152 152 152 near 152 254 152 254 middle")
-  play_night(tab, "254 152 254 152 254 356 152 near 356 254 152 356")
-  toss_at(tab, 152, spin: 195)
+  play_in(tab, "{without_last_move(night_of_88)} 152/190/195")
   expect tab.texts(css("#go")) == ["Call the porter"] and choices(tab) == ["24 loose"]
-  pick_off(tab, 24, "near")
+  play_in(tab, "near-24")
   expect tab.texts(css("#go")) == ["Toss"] and coming_next(tab).is_empty()
-  toss_at(tab, 152)
-  call_porter(tab)
+  play_in(tab, "152 porter")
   expect tab.texts(css(".report dd")) == ["24", "0", "0"] and standing(tab) == ["88", "0"]
   expect pick_offs_left(tab) == ["1"]
 }
@@ -127,21 +122,20 @@ test "the last basin can be picked off, and has to be tossed before the porter i
 test "it comes to hand upright and without spin, and the one that she held keeps its angle" {
   tab = open_night()
   choose_night(tab, "2")
-  toss_at(tab, 152, spin: -80)
-  toss_at(tab, 152, spin: -40)
+  play_in(tab, "152/190/-80 152/190/-40")
   held = drawn_pose(tab, ".in-hand .basin")
   expect held.2 != 0.0
   tab.type("Spin", "100")
-  pick_off(tab, 64, "near")
+  play_in(tab, "near-64")
   expect drawn_pose(tab, ".in-hand .basin").2 == 0.0 and tab.value("Spin") == "0"
-  toss_at(tab, 254)
+  play_in(tab, "254")
   expect card(tab, "middle") == ["20.7 cm", "Would earn 1", "64"]
   expect in_hand(tab) == ["24"] and drawn_pose(tab, ".in-hand .basin") == held
 }
 
 test "nothing can be picked off while a basin is in the air, or the porter is on a trip" {
   tab = open_night()
-  play_night(tab, "152 152 152 152")
+  play_in(tab, "152 152 152 152")
   tab.press("2")
   for key in ["space", "w"] {
     tab.press(key)
@@ -154,14 +148,14 @@ test "nothing can be picked off while a basin is in the air, or the porter is on
 
 test "an evening has no pick-offs" {
   tab = open_stall()
-  play_night(tab, "152 152 152")
+  play_in(tab, "152 152 152")
   expect tab.texts(css(".on-near li")) == ["60", "44 nested", "68 loose"]
   expect tab.count(css(".pick-off, .pick-offs")) == 0
 }
 
 test "while the stack settles, the basin is already in her hand, and can't be tossed yet" {
   tab = open_night()
-  play_night(tab, "152 152 152 152 152")
+  play_in(tab, "152 152 152 152 152")
   tab.click("Pick off the loose 68 on the near mat")
   tab.press("space")
   expect in_hand(tab) == ["68"] and coming_next(tab) == ["19 more", "52", "36", "24"]
@@ -175,7 +169,7 @@ test "of two loose basins of one width, she takes just the one that's pressed" {
   set_time_limit(2m)
   (chip, height) = each((2, "35.6 cm"), (3, "36.7 cm"))
   tab = open_night()
-  play_night(tab, "400 254 152 400 152 152")
+  play_in(tab, "400 254 152 400 152 152")
   expect card(tab, "near") == ["39.7 cm", "Would earn 3", "32", "52 loose", "52 loose"]
   tab.double_click(css(".on-near li:nth-child({chip}) button"))
   wait_for_turn(tab)
@@ -195,7 +189,7 @@ test "on a phone, the count is in sight, and a loose basin fits its card and can
   choose_night(tab, "999")
   expect not tab.overflows_horizontally(css("html, .scoreboard"))
   choose_night(tab, "1")
-  play_night(tab, "152 152 152 152")
+  play_in(tab, "152 152 152 152")
   expect_in_sight(tab, [".pick-offs", ".scene", "#go"])
   expect not tab.overflows_horizontally(css("html, .on-near"))
   expect tab.bounding_box(css(".pick-off")).height >= 24.0

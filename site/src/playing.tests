@@ -1,5 +1,8 @@
 // What the page tests share.
 import test_tabs { BrowserTab, becomes_true, css, open_tab }
+import ./scripts { read_move }
+
+pub const night_key = "nest-the-basins.night"
 
 // The sound is off, since the simulated browser has none and Chromium is slower.
 pub fn open_stall() -> BrowserTab {
@@ -9,17 +12,41 @@ pub fn open_stall() -> BrowserTab {
   tab
 }
 
+pub fn open_night() -> BrowserTab {
+  tab = open_stall()
+  tab.click("Market night")
+  tab
+}
+
 pub fn wait_for_turn(tab: BrowserTab) {
   expect becomes_true(30s, () => tab.count(css("#go[aria-disabled=true]")) == 0)
 }
 
-// Tosses the basin in hand with the sliders, and waits for it to settle.
-pub fn toss_at(tab: BrowserTab, reach: Int, spin: Int = 0, arc: Int? = none) {
-  tab.type("Reach", "{reach}")
-  if arc is some(height) { tab.type("Arc", "{height}") }
-  tab.type("Spin", "{spin}")
-  tab.click("Toss")
-  wait_for_turn(tab)
+// Makes each move of a script (scripts.tests) with the page's controls, and waits for it to end.
+pub fn play_in(tab: BrowserTab, script: Str) {
+  for word in script.words() {
+    match read_move(word) {
+      :toss(aim) => {
+        tab.type("Reach", "{aim.reach}")
+        if tab.value("Arc") != "{aim.arc}" { tab.type("Arc", "{aim.arc}") }
+        tab.type("Spin", "{aim.spin}")
+        tab.click("Toss")
+        wait_for_turn(tab)
+      }
+      :trip(mat) => {
+        tab.click("Send porter to the {mat.name} mat")
+        wait_for_turn(tab)
+      }
+      :pick_off(mat, width) => {
+        tab.click("Pick off the loose {width} on the {mat.name} mat")
+        wait_for_turn(tab)
+      }
+      :call_porter => {
+        tab.click("Call the porter")
+        expect becomes_true(60s, () => tab.count(css(".report")) == 1)
+      }
+    }
+  }
 }
 
 // The x, the height and the clockwise degrees in a transform such as "translate(1,-2) rotate(3)".
@@ -33,16 +60,6 @@ pub fn drawn_pose(tab: BrowserTab, selector: Str) -> (F64, F64, F64) {
   (x, -y, degrees)
 }
 
-// Nests Monday's five basins on the near and middle mats.
-pub fn toss_monday_well(tab: BrowserTab) {
-  for reach in [152, 152, 254, 152, 254] { toss_at(tab, reach) }
-}
-
-pub fn call_porter(tab: BrowserTab) {
-  tab.click("Call the porter")
-  expect becomes_true(60s, () => tab.count(css(".report")) == 1)
-}
-
 // All that each selector matches is within a 390 by 800 phone's screen, as it's now scrolled.
 pub fn expect_in_sight(tab: BrowserTab, selectors: [Str]) {
   for selector in selectors {
@@ -53,27 +70,14 @@ pub fn expect_in_sight(tab: BrowserTab, selectors: [Str]) {
   }
 }
 
-pub fn open_night() -> BrowserTab {
-  tab = open_stall()
-  tab.click("Market night")
-  tab
-}
-
-// Plays a script, in which a number is a toss at that reach and a mat's name is a trip.
-pub fn play_night(tab: BrowserTab, script: Str) {
-  for word in script.words() {
-    if word.to_int() is some(reach) {
-      toss_at(tab, reach)
-    } else {
-      tab.click("Send porter to the {word} mat")
-      wait_for_turn(tab)
-    }
-  }
-}
-
 pub fn choose_night(tab: BrowserTab, number: Str) {
   tab.type("Night number", number)
   tab.click("Play")
+}
+
+// The reach, the arc and the spin.
+pub fn sliders(tab: BrowserTab) -> List<Text> {
+  ["Reach", "Arc", "Spin"].map(name => tab.value(name))
 }
 
 // The score and the trips left.
@@ -87,8 +91,3 @@ pub fn pick_offs_left(tab: BrowserTab) -> List<Text> { tab.texts(css(".pick-offs
 
 // The basins that can be picked off now.
 pub fn choices(tab: BrowserTab) -> List<Text> { tab.texts(css(".pick-off:enabled")) }
-
-pub fn pick_off(tab: BrowserTab, width: Int, mat: Str) {
-  tab.click("Pick off the loose {width} on the {mat} mat")
-  wait_for_turn(tab)
-}

@@ -1,12 +1,12 @@
 import test_tabs { becomes_true, css }
 import vectors { vec2 }
-import ./playing { drawn_pose, open_night, play_night, wait_for_turn }
+import ./playing { drawn_pose, open_night, play_in, wait_for_turn }
 
 with test_tabs
 
 test "a load goes up to the rack as it was stacked, and leaves nothing in the picture" {
   tab = open_night()
-  play_night(tab, "152 152 152")
+  play_in(tab, "152 152 152")
   expect tab.is_visible("The porter's loads go up here.")
   tab.click("Send porter to the near mat")
   expect becomes_true(5s, () => tab.is_visible("The porter takes the near stack away."))
@@ -14,7 +14,7 @@ test "a load goes up to the rack as it was stacked, and leaves nothing in the pi
   wait_for_turn(tab)
   expect tab.count(css(".shelf, .tossed .basin")) == 0
 
-  play_night(tab, "152 near")
+  play_in(tab, "152 near")
   expect [60, 44, 32].map(width => drawn_pose(tab, ".rack .basin.size-{width}")) == poses
   expect tab.texts(css(".rack text")) == ["60", "44", "32", "68"]
   expect tab.texts(css(".rack span")) == ["19.8 cm", "21.6 cm"]
@@ -27,7 +27,7 @@ test "the rack is clear of the picture, which doesn't move when a load arrives" 
   (width, height) = each((1280, 800), (920, 600), (390, 800))
   tab.resize(width, height)
   scene = tab.bounding_box(css(".scene"))
-  play_night(tab, "152 near")
+  play_in(tab, "152 near")
   expect tab.bounding_box(css(".scene")) == scene
   expect not tab.bounding_box(css(".rack li")).overlaps(scene)
   expect not tab.overflows_horizontally(css("html, .rack li"))

@@ -1,5 +1,6 @@
 import test_tabs { BrowserTab, css, wait }
-import ./playing { call_porter, drawn_pose, open_stall, toss_at, toss_monday_well }
+import ./playing { drawn_pose, open_stall, play_in }
+import ./scripts { monday_well }
 
 with test_tabs
 
@@ -10,7 +11,7 @@ fn stars_shown(tab: BrowserTab) -> Int { tab.count(css(".report .won")) }
 
 test "the porter lifts each stack in turn, with its basins, and then reports" {
   tab = open_stall()
-  toss_monday_well(tab)
+  play_in(tab, monday_well)
   tab.click("Call the porter")
   wait(1300ms)
   expect tab.is_visible("The porter tries the near stack.") and tab.count(css(".verdict")) == 0
@@ -31,8 +32,7 @@ test "the porter lifts each stack in turn, with its basins, and then reports" {
 
 test "a stack that the porter refuses is left, and its nests don't count" {
   tab = open_stall()
-  for reach in [152, 152, 158, 356, 400] { toss_at(tab, reach) }
-  call_porter(tab)
+  play_in(tab, "152 152 158 356 400 porter")
   expect tab.texts(css(".on-near li")) == ["60", "44 nested", "68 loose"]
   expect tab.texts(css(".verdict")) == ["Too tall", "It holds!"]
   expect figures(tab) == ["1", "3", "1"] and stars_shown(tab) == 0
@@ -41,9 +41,9 @@ test "a stack that the porter refuses is left, and its nests don't count" {
 
 test "a wobbly stack is low enough, but falls apart when it's rocked" {
   tab = open_stall()
-  for reach in [152, 152, 254, 356, 356] { toss_at(tab, reach) }
+  play_in(tab, "152 152 254 356 356")
   expect tab.texts(css(".on-far li")) == ["32", "52 loose"] and tab.count(css(".over")) == 0
-  call_porter(tab)
+  play_in(tab, "porter")
   expect tab.texts(css(".verdict")) == ["It holds!", "It holds!", "Fell apart"]
   expect figures(tab) == ["3", "2", "0"] and stars_shown(tab) == 1
   expect tab.is_visible("Some got home") and tab.is_visible("On to Tuesday")
@@ -52,9 +52,9 @@ test "a wobbly stack is low enough, but falls apart when it's rocked" {
 
 test "a stack that holds keeps its verdict when a basin falls on its mat, and that basin is left" {
   tab = open_stall()
-  for reach in [145, 253, 256, 364, 352] { toss_at(tab, reach) }
+  play_in(tab, "145 253 256 364 352")
   expect tab.texts(css(".stacks li")) == ["Nothing", "60", "44", "68 loose", "32", "52"]
-  call_porter(tab)
+  play_in(tab, "porter")
   expect tab.texts(css(".on-near li")) == ["60", "68 left"] and tab.count(css(".over")) == 0
   expect tab.texts(css(".verdict")) == ["It holds!", "Fell apart", "It holds!"]
   expect figures(tab) == ["3", "2", "0"]
@@ -62,8 +62,7 @@ test "a stack that holds keeps its verdict when a basin falls on its mat, and th
 
 test "carrying everything in too few nests earns two stars" {
   tab = open_stall()
-  for reach in [152, 152, 254, 356, 254] { toss_at(tab, reach) }
-  call_porter(tab)
+  play_in(tab, "152 152 254 356 254 porter")
   expect figures(tab) == ["5", "0", "0"] and stars_shown(tab) == 2
   expect tab.is_visible("Carried in nests: 2. The goal was 3.")
   expect tab.is_visible("All carried home") and tab.count(css(".day-monday .won")) == 2
@@ -74,17 +73,16 @@ test "carrying everything in too few nests earns two stars" {
 
 test "a lone basin that lies a little off the middle of its mat is carried" {
   tab = open_stall()
-  for reach in [400, 400, 400, 166, 356] { toss_at(tab, reach) }
+  play_in(tab, "400 400 400 166 356")
   expect tab.texts(css(".on-near li")) == ["32"]
-  call_porter(tab)
+  play_in(tab, "porter")
   expect tab.texts(css(".verdict")) == ["It holds!", "It holds!"]
   expect figures(tab) == ["2", "0", "3"]
 }
 
 test "a passed stack's card doesn't change when the next lift drops a basin on its mat" {
   tab = open_stall()
-  for reach in [152, 254, 254, 152, 356] { toss_at(tab, reach) }
-  call_porter(tab)
+  play_in(tab, "152 254 254 152 356 porter")
   expect tab.texts(css(".on-near .height")) == ["19.8 cm"] and tab.count(css(".on-near .over")) == 0
   expect tab.texts(css(".on-near ul:first-of-type li")) == ["60", "32 nested"]
   expect tab.texts(css(".on-near .left-behind li")) == ["68 left"]
@@ -97,9 +95,10 @@ test "the porter can't knock a basin off a stack that he has passed" {
   set_time_limit(2m)
   tab = open_stall()
   tab.click("Wednesday, 0 stars")
-  reaches = [154, 239, 140, 348, 267, 148, 341, 254]
-  for i, spin in [-15, -140, 25, -35, 95, -145, -10, 90] { toss_at(tab, reaches[i], spin) }
-  call_porter(tab)
+  play_in(tab, """
+    154/190/-15 239/190/-140 140/190/25 348/190/-35 267/190/95 148/190/-145 341/190/-10 254/190/90
+    porter
+    """)
   expect tab.texts(css(".verdict")) == ["It holds!", "It holds!", "It holds!"]
   expect figures(tab) == ["8", "0", "0"] and stars_shown(tab) == 2
   expect tab.is_visible("Carried in nests: 3. The goal was 5.")
@@ -107,8 +106,7 @@ test "the porter can't knock a basin off a stack that he has passed" {
 
 test "a stack that falls apart stays on its mat, and the next is carried away" {
   tab = open_stall()
-  for reach in [254, 152, 152, 254, 152] { toss_at(tab, reach) }
-  call_porter(tab)
+  play_in(tab, "254 152 152 254 152 porter")
   expect tab.texts(css(".verdict")) == ["Fell apart", "It holds!"]
   expect tab.texts(css(".on-near li")) == ["44"]
   expect tab.texts(css(".on-middle li")) == ["60", "32 nested"]

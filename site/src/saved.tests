@@ -1,13 +1,11 @@
 import test_tabs { BrowserTab, becomes_true, css, wait }
 import ./playing {
-  best_shown, call_porter, choose_night, drawn_pose, in_hand, open_night, open_stall, pick_off,
-  pick_offs_left, play_night, standing, toss_at, toss_monday_well, wait_for_turn,
+  best_shown, choose_night, drawn_pose, in_hand, night_key, open_night, open_stall, pick_offs_left,
+  play_in, standing, wait_for_turn,
 }
-import ./scripts { Playable, night_of_88 }
+import ./scripts { Playable, monday_well, night_of_88 }
 
 with test_tabs
-
-const night_key = "nest-the-basins.night"
 
 fn reload(tab: BrowserTab) {
   tab.reload()
@@ -17,7 +15,7 @@ fn reload(tab: BrowserTab) {
 test "a toss or a trip that a reload interrupts ends as it would have, and waits for a Monday" {
   set_time_limit(2m)
   tab = open_night()
-  play_night(tab, "152 152 152 near")
+  play_in(tab, "152 152 152 near")
   tab.type("Reach", "254")
   tab.click("Toss")
   wait(500ms)
@@ -26,7 +24,7 @@ test "a toss or a trip that a reload interrupts ends as it would have, and waits
   expect tab.texts(css(".on-middle li")) == ["68"] and tab.texts(css(".height")) == ["21.6 cm"]
   expect standing(tab) == ["9", "3"] and tab.is_enabled("Take back (3)") and in_hand(tab) == ["52"]
 
-  play_night(tab, "254")
+  play_in(tab, "254")
   tab.click("Send porter to the middle mat")
   wait(2s)
   reload(tab)
@@ -37,8 +35,7 @@ test "a toss or a trip that a reload interrupts ends as it would have, and waits
   tab.type("Spin", "40")
   before = tab.screen()
   tab.click("Monday, 0 stars")
-  toss_monday_well(tab)
-  call_porter(tab)
+  play_in(tab, "{monday_well} porter")
   tab.click("Market night")
   expect tab.screen() == before.replace("Monday, 0 stars", "Monday, 3 stars")
 }
@@ -46,7 +43,7 @@ test "a toss or a trip that a reload interrupts ends as it would have, and waits
 test "a reload keeps the night's number, the aim and the tosses that can be taken back" {
   tab = open_night()
   choose_night(tab, "2")
-  play_night(tab, "152 254 356")
+  play_in(tab, "152 254 356")
   tab.click("Take back (3)")
   tab.type("Arc", "170")
   before = tab.screen()
@@ -58,7 +55,7 @@ test "a reload keeps the night's number, the aim and the tosses that can be take
 
 test "a reload doesn't put a load back on its mat" {
   tab = open_night()
-  play_night(tab, "152")
+  play_in(tab, "152")
   tab.press("q")
   expect becomes_true(5s, () => tab.count(css(".rack li")) == 1)
   reload(tab)
@@ -83,7 +80,7 @@ test "a basin hangs in the air while an evening is visited, even if the page is 
 test "a night waits for an evening even when the browser has no room to save it" {
   tab = open_night()
   tab.set_storage_full(true)
-  play_night(tab, "152 152 152 near")
+  play_in(tab, "152 152 152 near")
   tab.click("Monday, 0 stars")
   tab.click("Market night")
   expect standing(tab) == ["9", "3"]
@@ -91,18 +88,18 @@ test "a night waits for an evening even when the browser has no room to save it"
 
 test "a night can be given up for another even when the browser has no room to save that" {
   tab = open_night()
-  play_night(tab, "152")
+  play_in(tab, "152")
   tab.set_storage_full(true)
   choose_night(tab, "2")
   tab.click("Yes, give it up")
-  play_night(tab, "152 254")
+  play_in(tab, "152 254")
   expect tab.texts(css(".best dt")) == ["Night 2 best"] and tab.count(css(".tossed .basin")) == 2
 }
 
 test "a kept night that can't be read starts afresh, with the stars and bests" {
   set_time_limit(2m)
   tab = open_night()
-  play_night(tab, "152 152 152 near")
+  play_in(tab, "152 152 152 near")
   good = tab.stored(:local, night_key) else panic("it has been kept")
   damaged = each(
     "nonsense",
@@ -122,23 +119,23 @@ test "a kept night that can't be read starts afresh, with the stars and bests" {
   reload(tab)
   expect standing(tab) == ["0", "4"] and in_hand(tab) == ["60"] and tab.value("Reach") == "254"
   expect best_shown(tab) == ["88"] and tab.count(css(".week .won")) == 2
-  play_night(tab, "152 near")
+  play_in(tab, "152 near")
   expect standing(tab) == ["1", "3"]
 }
 
 test "two tabs play one night between them, and neither undoes the other's trip" {
   set_time_limit(2m)
   first = open_night()
-  play_night(first, "152 152")
+  play_in(first, "152 152")
   second = open_stall()
-  play_night(second, "152")
+  play_in(second, "152")
   wait_for_turn(first)
   first.press("q")
   wait(1s)
   second.press("q")
   second.press("z")
   for tab in [first, second] { wait_for_turn(tab) }
-  play_night(second, "254")
+  play_in(second, "254")
   wait_for_turn(first)
   for tab in [first, second] {
     expect standing(tab) == ["9", "3"] and in_hand(tab) == ["52"]
@@ -147,7 +144,7 @@ test "two tabs play one night between them, and neither undoes the other's trip"
 
 test "a pick-off that a reload interrupts is spent, and ends as it would have" {
   tab = open_night()
-  play_night(tab, "152 152 152 152 152")
+  play_in(tab, "152 152 152 152 152")
   tab.click("Pick off the loose 68 on the near mat")
   reload(tab)
   expect pick_offs_left(tab) == ["1"] and in_hand(tab) == ["68"]
@@ -158,13 +155,13 @@ test "a pick-off that a reload interrupts is spent, and ends as it would have" {
 test "two tabs have two pick-offs between them, and neither can take back the other's" {
   set_time_limit(2m)
   first = open_night()
-  play_night(first, "152 152 152 152")
+  play_in(first, "152 152 152 152")
   second = open_stall()
   for (picker, other) in [(first, second), (second, first)] {
-    pick_off(picker, 68, "near")
+    play_in(picker, "near-68")
     other.press("z")
     wait_for_turn(other)
-    toss_at(other, 152)
+    play_in(other, "152")
     wait_for_turn(picker)
   }
 
@@ -183,7 +180,7 @@ test "a night that was kept before there were pick-offs goes on, with two" {
   tab.click("Market night")
   expect standing(tab) == ["1", "3"] and pick_offs_left(tab) == ["2"]
   expect tab.is_enabled("Take back (3)") and in_hand(tab) == ["52"]
-  pick_off(tab, 68, "near")
+  play_in(tab, "near-68")
   expect tab.texts(css(".on-near li")) == ["44", "32 nested"] and in_hand(tab) == ["68"]
 }
 
@@ -211,7 +208,7 @@ test "a night that was kept with a basin still creeping opens as it was, and goe
   tab.store(:local, night_key, creeping_night.utf8_lossy())
   tab.click("Market night")
   expect tab.texts(css(".on-near li")) == ["60", "44 loose"] and tab.is_enabled("Take back (3)")
-  toss_at(tab, 356)
+  play_in(tab, "356")
   expect tab.texts(css(".on-near li")) == ["60", "44 nested"]
 }
 
@@ -248,6 +245,6 @@ test "the last night's report offers no next one" {
   tab = open_stall()
   tab.store(:local, night_key, kept_after(999, "400 110 254 ".repeat(8), none))
   tab.click("Market night")
-  call_porter(tab)
+  play_in(tab, "porter")
   expect tab.texts(css(".report button")) == ["Play again"] and tab.is_focused("Play again")
 }

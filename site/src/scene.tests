@@ -1,5 +1,5 @@
 import test_tabs { BrowserTab, css, wait }
-import ./playing { open_stall, toss_at, wait_for_turn }
+import ./playing { open_stall, play_in, sliders, wait_for_turn }
 
 with test_tabs
 
@@ -12,8 +12,6 @@ fn drag_between(tab: BrowserTab, from: (F64, F64), to: (F64, F64)) {
   point_to(tab, to.0, to.1)
   tab.pointer_up()
 }
-
-fn sliders(tab: BrowserTab) -> List<Text> { ["Reach", "Arc", "Spin"].map(name => tab.value(name)) }
 
 test "each handle drags its own part of the aim, and stops when it's let go" {
   tab = open_stall()
@@ -77,8 +75,7 @@ test "the outline of the landing is where the basin first meets the mat" {
 
 test "the outline of a basin that won't fit stops above the stack" {
   tab = open_stall()
-  toss_at(tab, 356)
-  toss_at(tab, 152)
+  play_in(tab, "356 152")
 
   // The 44's rim is 16.3 above the mat, and the 68's foot is too wide to get far past it.
   expect corners(tab, ".landing").all(corner => corner.1 > 58.0 + 16.0)
@@ -86,7 +83,7 @@ test "the outline of a basin that won't fit stops above the stack" {
 
 test "basins are drawn at their true size, with the narrower in front" {
   tab = open_stall()
-  for reach in [152, 152, 254] { toss_at(tab, reach) }
+  play_in(tab, "152 152 254")
   expect tab.texts(css(".tossed text")) == ["68", "60", "44"]
   expect corners(tab, ".tossed .basin.size-60 .wall")[3..]
     == [(18.0, -5.46), (22.8, -0.91), (29.2, 12.74)]

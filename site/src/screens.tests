@@ -1,6 +1,7 @@
 // The page on screens of many shapes.
 import test_tabs { BoundingBox, BrowserTab, css, open_blank_tab }
-import ./playing { call_porter, open_night, open_stall, play_night, toss_monday_well }
+import ./playing { open_night, open_stall, play_in, sliders }
+import ./scripts { monday_well }
 
 with test_tabs
 
@@ -26,8 +27,7 @@ fn expect_verdict_in_place(tab: BrowserTab, mat: Str) {
 test "Monday's verdicts are by their stacks or on their cards, and cover no control" {
   set_time_limit(2m)
   tab = open_stall()
-  toss_monday_well(tab)
-  call_porter(tab)
+  play_in(tab, "{monday_well} porter")
   expect tab.count(css(".report .won")) == 3 and tab.texts(css(".height")) == ["19.8 cm", "21.6 cm"]
   expect tab.texts(css(".verdict")) == ["It holds!", "It holds!"]
   for width in [390, 641, 768, 896, 1280] {
@@ -39,7 +39,7 @@ test "Monday's verdicts are by their stacks or on their cards, and cover no cont
 test "so is the verdict of a trip" {
   set_time_limit(2m)
   tab = open_night()
-  play_night(tab, "152 152 near")
+  play_in(tab, "152 152 near")
   expect tab.texts(css(".verdict")) == ["It holds!"]
   for width in [390, 641, 768, 896, 1280] {
     tab.resize(width, 1024)
@@ -57,8 +57,7 @@ const all_heights = [320, 430, 520, 700, 1200]
 test "in any window, each of a closing's verdicts is in its place" {
   set_time_limit(3m)
   tab = open_stall()
-  play_night(tab, "152 152 254 356 356")
-  call_porter(tab)
+  play_in(tab, "152 152 254 356 356 porter")
   expect tab.texts(css(".verdict")) == ["It holds!", "It holds!", "Fell apart"]
   for width in all_widths() {
     for height in all_heights {
@@ -73,7 +72,7 @@ test "in any window, a trip's verdict is in its place, with the reach's handle a
   set_time_limit(3m)
   (script, mat) = each(("152 near", "near"), ("152 152 356 254 356 far", "far"))
   tab = open_night()
-  play_night(tab, script)
+  play_in(tab, script)
   for width in all_widths() {
     for height in all_heights {
       tab.resize(width, height)
@@ -96,8 +95,6 @@ fn open_touch_screen(width: Int, height: Int, is_night: Bool) -> BrowserTab {
 fn window(width: Int, height: Int) -> BoundingBox {
   BoundingBox { x: 0.0, y: 0.0, width: F64(width), height: F64(height) }
 }
-
-fn sliders(tab: BrowserTab) -> List<Text> { ["Reach", "Arc", "Spin"].map(name => tab.value(name)) }
 
 // Slides a finger between two places in the world, in centimeters.
 fn slide(tab: BrowserTab, from: (F64, F64), to: (F64, F64)) {
@@ -140,7 +137,7 @@ test "on a phone held sideways, the picture and Toss fit, handles aim and swipes
 test "in any window that a phone could have, or a larger one, the picture and Toss fit together" {
   set_time_limit(3m)
   tab = open_touch_screen(1280, 800, each(false, true))
-  play_night(tab, "152 152 152 152")
+  play_in(tab, "152 152 152 152")
   for width in all_widths() {
     for height in all_heights.filter(it => max(it, width) >= 480) {
       tab.resize(width, height)

@@ -29,6 +29,8 @@ pub const trips_of_88 = """
 pub const rest_of_88 = "356 254 152 356 152"
 pub const night_of_88 = "{trips_of_88} {rest_of_88}"
 
+pub fn without_last_move(script: Str) -> Str { script.cut_last(' ').0 }
+
 pub type Move = toss(Aim) | trip(Mat) | pick_off(mat: Mat, width: Int) | call_porter
 
 pub fn read_move(word: Str) -> Move {

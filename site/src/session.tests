@@ -1,14 +1,15 @@
 import test_tabs { css, wait }
-import ./playing { call_porter, drawn_pose, open_stall, toss_at, toss_monday_well }
+import ./playing { drawn_pose, open_stall, play_in }
+import ./scripts { monday_well }
 
 with test_tabs
 
 test "a toss that's taken back leaves the stall and the aim as they were" {
   tab = open_stall()
   expect tab.is_disabled("Take back (3)")
-  toss_at(tab, 152)
+  play_in(tab, "152")
   pose = drawn_pose(tab, ".tossed .basin")
-  toss_at(tab, 130, spin: 200)
+  play_in(tab, "130/190/200")
   tab.click("Take back (3)")
   expect drawn_pose(tab, ".tossed .basin") == pose and tab.texts(css(".in-hand text")) == ["44"]
   expect tab.value("Reach") == "130" and tab.value("Spin") == "200"
@@ -25,7 +26,7 @@ test "a basin can be taken back in the air, three times an evening" {
     expect tab.count(css(".tossed .basin")) == 0
   }
 
-  toss_at(tab, 254)
+  play_in(tab, "254")
   expect tab.is_disabled("Take back (0)")
   tab.click("Start over")
   expect tab.is_disabled("Take back (3)") and tab.count(css(".tossed .basin")) == 0
@@ -33,7 +34,7 @@ test "a basin can be taken back in the air, three times an evening" {
 
 test "once the porter is called there's no taking back, and starting over sends him away" {
   tab = open_stall()
-  toss_monday_well(tab)
+  play_in(tab, monday_well)
   expect not tab.is_disabled("Take back (3)")
   tab.click("Call the porter")
   wait(1500ms)
@@ -45,11 +46,10 @@ test "once the porter is called there's no taking back, and starting over sends 
 
 test "the key for taking back works until the porter comes, and can't undo his verdicts" {
   tab = open_stall()
-  toss_monday_well(tab)
+  play_in(tab, monday_well)
   tab.press("z")
   expect tab.count(css(".tossed .basin")) == 4
-  toss_at(tab, 254)
-  call_porter(tab)
+  play_in(tab, "254 porter")
   tab.press("z")
   expect tab.texts(css(".verdict")) == ["It holds!", "It holds!"] and tab.count(css(".report")) == 1
 }
@@ -58,7 +58,7 @@ test "a toss lands in the same place at any frame rate" {
   set_time_limit(2m)
   (slow, fast) = (open_stall(), open_stall())
   fast.set_frame_rate(144)
-  toss_at(slow, 240, spin: 70)
-  toss_at(fast, 240, spin: 70)
+  play_in(slow, "240/190/70")
+  play_in(fast, "240/190/70")
   expect drawn_pose(slow, ".tossed .basin") == drawn_pose(fast, ".tossed .basin")
 }

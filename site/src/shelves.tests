@@ -1,5 +1,6 @@
 import test_tabs { BrowserTab, becomes_true, css, wait }
-import ./playing { call_porter, drawn_pose, open_stall, toss_at, toss_monday_well }
+import ./playing { drawn_pose, open_stall, play_in }
+import ./scripts { monday_well }
 
 with test_tabs
 
@@ -8,7 +9,7 @@ fn rise(tab: BrowserTab, mat: Mat) -> F64 { drawn_pose(tab, ".shelf-{mat.name} .
 
 test "a passed stack is seen to go, as it was stacked, before the next is lifted" {
   tab = open_stall()
-  toss_monday_well(tab)
+  play_in(tab, monday_well)
   tab.click("Call the porter")
   expect becomes_true(5s, () => tab.is_visible("The porter takes the near stack away."))
   poses = [60, 44, 32].map(width => drawn_pose(tab, ".shelf-near .basin.size-{width}"))
@@ -33,7 +34,7 @@ test "a passed stack is seen to go, as it was stacked, before the next is lifted
 
 test "starting over while he has a stack in his hands leaves none in the picture" {
   tab = open_stall()
-  toss_monday_well(tab)
+  play_in(tab, monday_well)
   tab.click("Call the porter")
   expect becomes_true(5s, () => tab.count(css(".shelf")) == 1)
   expect tab.is_disabled("Take back (3)")
@@ -47,8 +48,7 @@ test "on a phone, the carried stacks are in the picture, above the mats" {
   tab = open_stall()
   (width, height) = each((360, 740), (340, 600))
   tab.resize(width, height)
-  toss_monday_well(tab)
-  call_porter(tab)
+  play_in(tab, "{monday_well} porter")
   wait(1s)
   expect tab.is_focused("On to Tuesday")
     and tab.bounding_box(css(".report h2")).y < F64(height) - 30.0
@@ -64,8 +64,7 @@ test "on a phone, the carried stacks are in the picture, above the mats" {
 test "no board or stack hangs in front of the moon" {
   set_time_limit(2m)
   tab = open_stall()
-  for reach in [152, 152, 254, 356, 254] { toss_at(tab, reach) }
-  call_porter(tab)
+  play_in(tab, "152 152 254 356 254 porter")
   (shelves, moon) = (tab.bounding_boxes(css(".shelf")), tab.bounding_box(css(".moon")))
   expect shelves.size == 3 and not shelves.any(shelf => shelf.overlaps(moon))
 }

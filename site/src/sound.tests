@@ -1,5 +1,6 @@
 import test_tabs { open_tab }
-import ./playing { call_porter, toss_monday_well }
+import ./playing { play_in }
+import ./scripts { monday_well }
 
 with test_tabs
 
@@ -8,8 +9,7 @@ test "an evening plays through with the sound on, and switching it off is rememb
   tab = open_tab("/")
   tab.set_frame_rate(10)
   expect tab.attribute("Sound", "aria-pressed") == "true"
-  toss_monday_well(tab)
-  call_porter(tab)
+  play_in(tab, "{monday_well} porter")
   expect tab.is_visible("A perfect closing")
 
   tab.click("Sound")

@@ -1,5 +1,5 @@
 import test_tabs { BrowserTab, css, role }
-import ./playing { open_night, open_stall, play_night, toss_at }
+import ./playing { open_night, open_stall, play_in }
 
 with test_tabs
 
@@ -16,12 +16,11 @@ test "the cards start empty, and pressing one aims at its mat" {
 
 test "each basin is listed once, where it settled, with the stack's height" {
   tab = open_stall()
-  toss_at(tab, 152)
+  play_in(tab, "152")
   expect said(tab) == ["The 60 sits on the near mat."]
-  toss_at(tab, 152)
+  play_in(tab, "152")
   expect said(tab) == ["The 44 nests in the 60."]
-  toss_at(tab, 356)
-  toss_at(tab, 400)
+  play_in(tab, "356 400")
   expect said(tab) == ["The 32 is spilled."]
 
   expect tab.texts(css(".stacks li")) == ["32", "60", "44 nested", "Empty", "68"]
@@ -36,15 +35,13 @@ test "each basin is listed once, where it settled, with the stack's height" {
 
 test "a nested basin's own host is named" {
   tab = open_stall()
-  for reach in [152, 152, 254, 152] { toss_at(tab, reach) }
+  play_in(tab, "152 152 254 152")
   expect said(tab) == ["The 32 nests in the 44."]
 }
 
 test "a big basin on a smaller one is loose, and the player is warned of the height" {
   tab = open_stall()
-  toss_at(tab, 356)
-  toss_at(tab, 152)
-  toss_at(tab, 158)
+  play_in(tab, "356 152 158")
   expect tab.texts(css(".on-near li")) == ["44", "68 loose"]
   expect said(tab) == ["The 68 is loose, not nested. That stack is too tall to carry."]
   expect tab.count(css(".on-near .over")) == 1 and tab.count(css(".gauge.over")) == 1
@@ -52,9 +49,7 @@ test "a big basin on a smaller one is loose, and the player is warned of the hei
 
 test "a big basin that's flipped over a smaller one is a lid" {
   tab = open_stall()
-  toss_at(tab, 356)
-  toss_at(tab, 152)
-  toss_at(tab, 152, spin: 165)
+  play_in(tab, "356 152 152/190/165")
   expect said(tab) == ["The 68 makes a lid."]
   expect tab.texts(css(".on-near li")) == ["44", "68 lid"]
 }
@@ -62,17 +57,14 @@ test "a big basin that's flipped over a smaller one is a lid" {
 test "a basin that a mat's end goes through is said to be spilled" {
   tab = open_stall()
   tab.click("Wednesday, 0 stars")
-  for (reach, arc, spin) in [(139, 181, -180), (186, 143, 45), (170, 182, -130), (288, 173, 170)] {
-    toss_at(tab, reach, spin, arc: arc)
-  }
-
+  play_in(tab, "139/181/-180 186/143/45 170/182/-130 288/173/170")
   expect said(tab) == ["The 68 is spilled."] and tab.texts(css(".on-far li")) == ["Empty"]
 }
 
 test "a basin that slides in slowly is nested by the player's next turn" {
   tab = open_night()
   for script in ["152 133", "356"] {
-    play_night(tab, script)
+    play_in(tab, script)
     expect tab.texts(css(".on-near :is(.height, .worth, li)"))
       == ["19.8 cm", "Would earn 4", "60", "44 nested"]
     expect tab.count(css(".pick-off")) == 0
@@ -81,9 +73,9 @@ test "a basin that slides in slowly is nested by the player's next turn" {
 
 test "a basin that tips slowly off its mat is spilled by the player's next turn" {
   tab = open_night()
-  toss_at(tab, 254)
-  for (reach, spin) in [(220, -10), (356, 0)] {
-    toss_at(tab, reach, spin)
+  play_in(tab, "254")
+  for script in ["220/190/-10", "356"] {
+    play_in(tab, script)
     expect tab.texts(css(".spilled li")) == ["44"]
     expect tab.texts(css(".on-middle :is(.height, li)")) == ["19.8 cm", "60"]
   }

@@ -1,18 +1,6 @@
-import math { pi }
 import vectors { vec2 }
-import ./basin { depth, thickness }
+import ./poses { posed, upright, upturned }
 import ./spears { is_speared }
-
-// An upright basin whose underside is `lift` above the mats.
-fn upright(width: Width, x: F64, lift: F64) -> Basin {
-  Basin { width, center: vec2(x, stall.mat_level + lift + thickness / 2.0 + 0.3 * depth(width)) }
-}
-
-// An upside-down basin whose rim is `lift` above the mats.
-fn upturned(width: Width, x: F64, lift: F64) -> Basin {
-  y = stall.mat_level + lift + thickness / 2.0 + 0.7 * depth(width)
-  Basin { width, center: vec2(x, y), angle: pi }
-}
 
 fn places(basins: [Basin]) -> List<Place> { Survey(basins).findings.map(found => found.place) }
 
@@ -25,7 +13,7 @@ test "an empty stall has no stacks" {
 }
 
 test "each basin nests in the one that it rests in, whatever their order in the list" {
-  basins = [upright(30, middle, 3.2), upright(50, middle, 1.6), upright(60, middle, 0.0)]
+  basins = [upright(30, middle, 3.2), upright(50, middle, 1.6), upright(60, middle)]
   expect places(basins)
     == [:stacked(:middle, :nested(1)), :stacked(:middle, :nested(2)), :stacked(:middle, :base)]
 
@@ -35,31 +23,29 @@ test "each basin nests in the one that it rests in, whatever their order in the 
 }
 
 test "a big basin on a small one is perched, and their heights add up" {
-  basins = [upright(30, middle, 0.0), upright(60, middle, 13.2)]
+  basins = [upright(30, middle), upright(60, middle, 13.2)]
   expect places(basins) == [:stacked(:middle, :base), :stacked(:middle, :perched)]
   expect Survey(basins).height(:middle) == 132 + 198
 }
 
 test "a basin isn't nested in one of its own width" {
-  expect places([upright(50, middle, 0.0), upright(50, middle, 3.9)])[1]
-    == :stacked(:middle, :perched)
+  expect places([upright(50, middle), upright(50, middle, 3.9)])[1] == :stacked(:middle, :perched)
 }
 
 test "a basin that's upside down in a wider one isn't nested" {
-  expect places([upright(68, middle, 0.0), upturned(30, middle, 1.6)])[1]
-    == :stacked(:middle, :perched)
+  expect places([upright(68, middle), upturned(30, middle, 1.6)])[1] == :stacked(:middle, :perched)
 }
 
 test "a basin on a smaller one isn't nested in the big one around them both" {
-  basins = [upright(68, middle, 0.0), upright(24, middle, 1.6), upright(44, middle, 13.5)]
+  basins = [upright(68, middle), upright(24, middle, 1.6), upright(44, middle, 13.5)]
   expect basins[2].is_inside(basins[0])
   expect places(basins)[2] == :stacked(:middle, :perched)
 }
 
 test "a wide basin upside down over a narrow one is a lid, and nests nothing" {
-  basins = [upright(30, middle, 0.0), upturned(60, middle, 0.0)]
+  basins = [upright(30, middle), upturned(60, middle)]
   expect places(basins) == [:stacked(:middle, :base), :stacked(:middle, :lid)]
-  expect places([upturned(30, middle, 0.0), upturned(60, middle, 0.0)]) == places(basins)
+  expect places([upturned(30, middle), upturned(60, middle)]) == places(basins)
 }
 
 test "basins on the ground are spilled, even one inside another" {
@@ -70,9 +56,9 @@ test "basins on the ground are spilled, even one inside another" {
 
 test "a basin that bridges two mats is in the nearer stack, with all that it holds" {
   between = (Mat.near.x + middle) / 2.0
-  expect places([upright(68, between + 2.0, 0.0), upright(24, between - 3.0, 1.6)])
+  expect places([upright(68, between + 2.0), upright(24, between - 3.0, 1.6)])
     == [:stacked(:middle, :base), :stacked(:middle, :nested(0))]
-  expect places([upright(68, between - 2.0, 0.0)]) == [:stacked(:near, :base)]
+  expect places([upright(68, between - 2.0)]) == [:stacked(:near, :base)]
 }
 
 test "a tower is one stack to its very top, whatever its order in the list" {
@@ -90,7 +76,7 @@ test "a tower is one stack to its very top, whatever its order in the list" {
 
 test "a basin that lies on two stacks is in the nearer, with all that it holds" {
   between = (Mat.near.x + middle) / 2.0
-  (left, right) = (upturned(30, between - 24.0, 0.0), upturned(30, between + 24.0, 0.0))
+  (left, right) = (upturned(30, between - 24.0), upturned(30, between + 24.0))
   for (aside, mat) in [(2.0, Mat.middle), (-2.0, Mat.near)] {
     (bridge, held) = (upright(68, between + aside, 13.2), upright(24, between - aside, 14.8))
     expect rests_on(bridge, left) and rests_on(bridge, right)
@@ -102,9 +88,9 @@ test "a basin that lies on two stacks is in the nearer, with all that it holds" 
 }
 
 test "a basin is spilled if nothing holds it up, or only a fallen one does" {
-  expect places([upright(60, middle, 0.0), upright(40, middle, 60.0)])[1] == :spilled
+  expect places([upright(60, middle), upright(40, middle, 60.0)])[1] == :spilled
 
-  (fallen, above) = (upturned(60, 203.0, -19.8), upright(30, 203.0, 0.0))
+  (fallen, above) = (upturned(60, 203.0, -19.8), upright(30, 203.0))
   expect rests_on(above, fallen) and places([fallen, above]) == [:spilled, :spilled]
 }
 
@@ -118,22 +104,18 @@ test "a lid that's tipped up nests nothing, though a narrower basin lies on its 
 }
 
 test "an upside-down basin over another stack's basin is no lid, but a bottom basin" {
-  (over, under) = (upturned(68, 190.0, 0.0), upright(24, 221.0, 0.0))
+  (over, under) = (upturned(68, 190.0), upright(24, 221.0))
   expect over.covers(under)
   expect places([over, under]) == [:stacked(:near, :base), :stacked(:middle, :base)]
 }
 
 test "an upside-down basin over a spilled one is no lid" {
-  basins = [upturned(60, middle, 0.0), upright(30, middle, -stall.mat_level)]
+  basins = [upturned(60, middle), upright(30, middle, -stall.mat_level)]
   expect basins[0].covers(basins[1]) and places(basins) == [:stacked(:middle, :base), :spilled]
 }
 
 test "basins side by side are both at the bottom, and one across them isn't" {
-  basins = [
-    upright(24, middle - 15.0, 0.0),
-    upright(24, middle + 15.0, 0.0),
-    upright(50, middle, 11.9),
-  ]
+  basins = [upright(24, middle - 15.0), upright(24, middle + 15.0), upright(50, middle, 11.9)]
   expect places(basins)
     == [:stacked(:middle, :base), :stacked(:middle, :base), :stacked(:middle, :perched)]
 }
@@ -148,13 +130,9 @@ const wedged_pairs: List<(Basin, Basin)> = [
   (posed(40, 215.141, 66.094, -0.07), posed(36, 215.831, 82.686, 48.93)),
 ]
 
-fn posed(width: Width, x: F64, y: F64, degrees: F64) -> Basin {
-  Basin { width, center: vec2(x, y), angle: degrees.to_radians() }
-}
-
 // Moves the basins together until the first touches the floor of a 68 on the middle mat.
 fn set_in_widest(basins: [Basin]) -> List<Basin> {
-  host = upright(68, middle, 0.0)
+  host = upright(68, middle)
   var shift = host.center + vec2(0.0, 30.0) - basins[0].center
   while not rests_on(Basin { ..basins[0], center: basins[0].center + shift }, host) {
     shift.y -= 0.1
@@ -206,7 +184,7 @@ test "a basin that has been taken holds nothing up, and neither props nor hosts 
 
 test "a basin with a mat through its wall is spilled, even if a stack holds it up" {
   // The lid is lowered until it lies on the 40, by when its left wall is through the mat.
-  under = upright(40, middle - 5.0, 0.0)
+  under = upright(40, middle - 5.0)
   var lid = posed(68, middle - 8.0, 100.0, 205.0)
   while not rests_on(lid, under) { lid.center.y -= 0.1 }
   expect is_speared(lid) and places([under, lid]) == [:stacked(:middle, :base), :spilled]

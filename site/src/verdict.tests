@@ -1,10 +1,10 @@
 import vectors { vec2 }
-import ./basin { Basin, Width, depth }
+import ./basin { Basin }
+import ./poses { upright }
 
-// An upright basin whose underside is `lift` above a mat.
-fn on(mat: Mat, width: Width, lift: F64 = 0.0) -> Basin {
-  Basin { width, center: vec2(mat.x, stall.mat_level + lift + 0.8 + 0.3 * depth(width)) }
-}
+const near: F64 = Mat.near.x
+const middle: F64 = Mat.middle.x
+const far: F64 = Mat.far.x
 
 fn lift(before: Survey, after: Survey, limit: Int = 300) -> Inspection {
   Inspection { before, picked_up: before, after, limit }
@@ -21,37 +21,39 @@ fn Inspection.tally(self) -> Tally {
 }
 
 test "a stack that's exactly at the limit is carried" {
-  expect untouched([on(:near, 60)], 198).verdict(:near) == :carried
-  expect untouched([on(:near, 60)], 197).verdict(:near) == :too_tall
-  expect untouched([on(:near, 60)], 198).verdict(:far) == :empty
+  expect untouched([upright(60, near)], 198).verdict(:near) == :carried
+  expect untouched([upright(60, near)], 197).verdict(:near) == :too_tall
+  expect untouched([upright(60, near)], 198).verdict(:far) == :empty
 }
 
 test "a stack that loses a basin has fallen apart, even if the rest is low enough" {
-  before = Survey([on(:near, 30), on(:near, 60, lift: 13.2)])
-  after = Survey([on(:near, 30), on(:near, 60, lift: -stall.mat_level)])
+  before = Survey([upright(30, near), upright(60, near, height: 13.2)])
+  after = Survey([upright(30, near), upright(60, near, height: -stall.mat_level)])
   inspection = lift(before, after)
   expect inspection.verdict(:near) == :fell_apart
   expect inspection.tally() == Tally { carried: 0, left: 1, spilled: 1, nested: 0 }
 }
 
 test "a stack whose top slides down beside it has fallen apart, though nothing left the mat" {
-  before = Survey([on(:near, 24), on(:near, 40, lift: 11.9)])
-  beside = Basin { ..on(:near, 40), center: on(:near, 40).center + vec2(34.0, 0.0) }
-  after = Survey([on(:near, 24), beside])
+  before = Survey([upright(24, near), upright(40, near, height: 11.9)])
+  beside = Basin { ..upright(40, near), center: upright(40, near).center + vec2(34.0, 0.0) }
+  after = Survey([upright(24, near), beside])
   expect before.stack(:near).size == 2 and after.stack(:near).size == 2
   expect lift(before, after).verdict(:near) == :fell_apart
 }
 
 test "nests count only in the stacks that are carried" {
-  low = [on(:near, 40), on(:near, 24, lift: 1.6)]
-  tall = [on(:far, 68), on(:far, 60, lift: 1.6), on(:far, 50, lift: 3.2)]
+  low = [upright(40, near), upright(24, near, height: 1.6)]
+  tall = [upright(68, far), upright(60, far, height: 1.6), upright(50, far, height: 3.2)]
   expect untouched(low[..] + tall, 200).tally()
     == Tally { carried: 2, left: 3, spilled: 0, nested: 1 }
 }
 
 test "a stack has to keep the basins that he found in it, and those that it had when he lifted it" {
-  (whole, less) =
-    (Survey([on(:near, 60), on(:near, 40, lift: 1.6)]), Survey([on(:near, 60), on(:far, 40)]))
+  (whole, less) = (
+    Survey([upright(60, near), upright(40, near, height: 1.6)]),
+    Survey([upright(60, near), upright(40, far)]),
+  )
   expect Inspection { before: whole, picked_up: less, after: less, limit: 300 }.verdict(:near)
     == :fell_apart
   expect Inspection { before: less, picked_up: whole, after: less, limit: 300 }.verdict(:near)
@@ -67,21 +69,22 @@ fn near_only(inspection: Inspection) -> List<Load> {
 }
 
 test "a basin that drops onto a mat after he has taken its stack is left" {
-  loads = near_only(untouched([on(:near, 60), on(:middle, 40)], 300))
-  expect Tally(loads, Survey([taken(on(:near, 60)), on(:near, 40)]))
+  loads = near_only(untouched([upright(60, near), upright(40, middle)], 300))
+  expect Tally(loads, Survey([taken(upright(60, near)), upright(40, near)]))
     == Tally { carried: 1, left: 1, spilled: 0, nested: 0 }
 }
 
 test "a basin that fell onto a stack during its lift adds nothing to what he takes" {
-  before = Survey([on(:near, 30), on(:middle, 60)])
-  inspection = lift(before, Survey([on(:near, 30), on(:near, 60, lift: 13.2)]), limit: 380)
+  before = Survey([upright(30, near), upright(60, middle)])
+  inspection =
+    lift(before, Survey([upright(30, near), upright(60, near, height: 13.2)]), limit: 380)
   expect inspection.verdict(:near) == :carried and inspection.after.height(:near) == 330
   expect inspection.load(:near)?.stack == before.stack(:near)
   expect inspection.tally().left == 1
 }
 
 test "a passed stack's nests are counted as he passed them" {
-  nest = [on(:near, 60), on(:near, 40, lift: 1.6)]
+  nest = [upright(60, near), upright(40, near, height: 1.6)]
   expect Tally(near_only(untouched(nest, 200)), Survey(nest.map(taken)))
     == Tally { carried: 2, left: 0, spilled: 0, nested: 1 }
 }

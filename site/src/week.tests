@@ -1,5 +1,6 @@
 import test_tabs { BrowserTab, css, wait }
-import ./playing { call_porter, open_stall, toss_at, toss_monday_well }
+import ./playing { open_stall, play_in }
+import ./scripts { monday_well }
 
 with test_tabs
 
@@ -12,7 +13,7 @@ test "the queue shows the next three basins, and shortens as they're tossed" {
   expect queue(tab) == ["44", "68", "32"]
   wait(5s)
   expect queue(tab) == ["68", "32", "52"] and tab.texts(css(".queue small")) == ["3 more"]
-  for _ in 0..3 { toss_at(tab, 400) }
+  play_in(tab, "400 ".repeat(3))
   expect tab.count(css(".queue")) == 0 and tab.texts(css(".in-hand text")) == ["52"]
 }
 
@@ -29,7 +30,7 @@ test "another evening starts afresh, even with a basin in the air" {
 
 test "choosing the evening that's under way keeps its basins" {
   tab = open_stall()
-  toss_at(tab, 152)
+  play_in(tab, "152")
   tab.click("Monday, 0 stars")
   expect tab.texts(css(".on-near li")) == ["60"]
 }
@@ -43,12 +44,11 @@ test "the landing is outlined by daylight, and not at dusk" {
 
 test "the best stars outlast a worse game and a reload, which resumes at the next evening" {
   tab = open_stall()
-  toss_monday_well(tab)
-  call_porter(tab)
+  play_in(tab, "{monday_well} porter")
   expect tab.is_focused("On to Tuesday")
   tab.click("Play again")
-  for _ in 0..5 { toss_at(tab, 400) }
-  call_porter(tab)
+  play_in(tab, "400 ".repeat(5))
+  play_in(tab, "porter")
   expect tab.is_visible("A noisy night") and not tab.is_visible("On to Tuesday")
 
   tab.reload()
@@ -62,12 +62,9 @@ test "stars are saved under the evening that won them, and replace a worse score
   tab.reload()
   expect tab.attribute("Wednesday, 0 stars", "aria-pressed") == "true"
   tab.click("Tuesday, 1 star")
-  for (reach, spin) in [(152, 60), (152, -80), (254, -160), (254, 105), (152, -170), (254, -55)] {
-    toss_at(tab, reach, spin)
-  }
-
+  play_in(tab, "152/190/60 152/190/-80 254/190/-160 254/190/105 152/190/-170 254/190/-55")
   expect tab.count(css(".day-tuesday .won")) == 1
-  call_porter(tab)
+  play_in(tab, "porter")
 
   tab.reload()
   expect tab.count(css(".day-monday .won")) == 2 and tab.count(css(".day-tuesday .won")) == 3
