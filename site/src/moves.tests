@@ -1,7 +1,7 @@
 // When a toss, pick-off, lift or carry is over.
 import random
 import ./game { Game }
-import ./scripts { Playable, played }
+import ./scripts { Playable, played, read_move }
 import ./solver { ticks_a_second }
 import ./stall { Mat }
 import ./survey { Survey }
@@ -45,6 +45,15 @@ test "an evening's toss or lift that won't settle gets all 20 seconds, and is me
   var lifted = played(:evening(:monday), "209/182/-28 182/170/5 230/191/-25 181/172/-29 224/170/22")
   lifted.call_porter()
   expect lifted.settle().has(20.0) and lifted.tally()?.total() == 5
+}
+
+test "a pick-off that won't settle gets all 20 seconds, and then the basin can be tossed" {
+  var game = played(:night(1), "211 209 225 200")
+  game.begin(read_move("middle-68"))
+  expect game.settle() == [20.0] and game.phase == :aiming and game.in_hand()?.width == 68
+  expect game.stack(:middle).map(found => (Int(found.width), found.is_nested()))
+    == [(60, false), (44, true), (32, true)]
+  expect game.height(:middle) == 244
 }
 
 // Five more seconds of physics change no basin's place or role, and no height by over a millimeter.

@@ -1,6 +1,6 @@
 import test_tabs { BrowserTab, css, role, wait }
 import ./playing {
-  choices, choose_night, drawn_pose, expect_in_sight, in_hand, open_night, open_stall,
+  card, choices, choose_night, drawn_pose, expect_in_sight, in_hand, open_night, open_stall,
   pick_offs_left, play_in, standing, wait_for_turn,
 }
 import ./scripts { night_of_88, without_last_move }
@@ -8,10 +8,6 @@ import ./scripts { night_of_88, without_last_move }
 with test_tabs
 
 const loose_52 = "152 152 152 near 254 254 254"
-
-fn card(tab: BrowserTab, mat: Str) -> List<Text> {
-  tab.texts(css(".on-{mat} .height, .on-{mat} .worth, .on-{mat} li"))
-}
 
 fn coming_next(tab: BrowserTab) -> List<Text> { tab.texts(css(".queue small, .queue text")) }
 
@@ -174,6 +170,36 @@ test "of two loose basins of one width, she takes just the one that's pressed" {
   tab.double_click(css(".on-near li:nth-child({chip}) button"))
   wait_for_turn(tab)
   expect pick_offs_left(tab) == ["1"] and tab.texts(css(".on-near .height")) == [height]
+}
+
+test "a load and later nests are as they should be when an earlier basin is picked off" {
+  set_time_limit(2m)
+  tab = open_night()
+  play_in(tab, "152 152 152 152 254 356 254 middle near-68 254 356")
+  expect tab.is_visible("The 24 nests in the 52.") and standing(tab) == ["4", "3"]
+  expect tab.texts(css(".rack :is(text, span, b)")) == ["52", "36", "18.0 cm", "4 pts"]
+  expect card(tab, "near") == ["19.8 cm", "Would earn 9", "60", "44 nested", "32 nested"]
+  expect card(tab, "middle") == ["21.6 cm", "Would earn 1", "68"]
+  expect card(tab, "far") == ["18.0 cm", "Would earn 4", "52", "24 nested"]
+  expect in_hand(tab) == ["64"]
+}
+
+test "a basin that falls off after a pick-off is spilled, and costs 2" {
+  tab = open_night()
+  play_in(tab, "157 120 127 130 near-68")
+  expect tab.texts(css(".spilled li")) == ["44"]
+  expect card(tab, "near") == ["19.8 cm", "Would earn 4", "60", "32 nested"]
+  play_in(tab, "near")
+  expect tab.texts(css(".rack b")) == ["4 pts"] and standing(tab) == ["2", "3"]
+}
+
+test "the porter can make a trip while a basin that was picked off last is in her hand" {
+  set_time_limit(5m)
+  tab = open_night()
+  play_in(tab, "152 152 152 152 " + "400 400 110 400 ".repeat(5) + "near-68 near")
+  expect tab.is_visible("He took the near stack, for 9 points.") and standing(tab) == ["0", "3"]
+  expect tab.count(css(".spilled li")) == 16
+  expect in_hand(tab) == ["68"] and tab.texts(css("#go")) == ["Toss"]
 }
 
 test "the help explains pick-offs" {

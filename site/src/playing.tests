@@ -75,6 +75,11 @@ pub fn choose_night(tab: BrowserTab, number: Str) {
   tab.click("Play")
 }
 
+// The height of a mat's stack, what it would earn at night, and its basins.
+pub fn card(tab: BrowserTab, mat: Str) -> List<Text> {
+  tab.texts(css(".on-{mat} .height, .on-{mat} .worth, .on-{mat} li"))
+}
+
 // The reach, the arc and the spin.
 pub fn sliders(tab: BrowserTab) -> List<Text> {
   ["Reach", "Arc", "Spin"].map(name => tab.value(name))

@@ -1,7 +1,7 @@
 import test_tabs { BrowserTab, becomes_true, css, wait }
 import ./playing {
-  best_shown, choose_night, drawn_pose, in_hand, night_key, open_night, open_stall, pick_offs_left,
-  play_in, standing, wait_for_turn,
+  best_shown, card, choose_night, drawn_pose, in_hand, night_key, open_night, open_stall,
+  pick_offs_left, play_in, standing, wait_for_turn,
 }
 import ./scripts { Playable, monday_well, night_of_88 }
 
@@ -210,6 +210,32 @@ test "a night that was kept with a basin still creeping opens as it was, and goe
   expect tab.texts(css(".on-near li")) == ["60", "44 loose"] and tab.is_enabled("Take back (3)")
   play_in(tab, "356")
   expect tab.texts(css(".on-near li")) == ["60", "44 nested"]
+}
+
+// A build that numbered the basins afresh at a pick-off wrote this, with the last toss in the air.
+// It's night 1, after "152 152 152 152 254 356 254 middle near-68 152 356".
+const renumbered_night: [u8] = embed "night_after_pick_off.json"
+
+test "a night that was kept in mid-toss after a pick-off goes on, with its load and take-backs" {
+  set_time_limit(2m)
+  tab = open_stall()
+  tab.store(:local, night_key, renumbered_night.utf8_lossy())
+  tab.click("Market night")
+  wait_for_turn(tab)
+  expect tab.is_visible("The 24 nests in the 52.") and standing(tab) == ["4", "3"]
+  expect tab.texts(css(".rack text")) == ["52", "36"] and pick_offs_left(tab) == ["1"]
+  expect card(tab, "near")
+    == ["44.9 cm", "Would earn 12", "60", "44 nested", "32 nested", "68 loose"]
+  expect tab.is_enabled("Pick off the loose 68 on the near mat")
+
+  for left in [3, 2] { tab.click("Take back ({left})") }
+  expect in_hand(tab) == ["68"] and tab.is_disabled("Take back (1)")
+  expect pick_offs_left(tab) == ["1"]
+
+  play_in(tab, "152 near-68")
+  reload(tab)
+  expect in_hand(tab) == ["68"] and pick_offs_left(tab) == ["0"]
+  expect tab.texts(css(".rack text")) == ["52", "36"] and standing(tab) == ["4", "3"]
 }
 
 // The night as it's kept, once the script has been played.

@@ -1,5 +1,5 @@
 // The page on screens of many shapes.
-import test_tabs { BoundingBox, BrowserTab, css, open_blank_tab }
+import test_tabs { BoundingBox, BrowserTab, css, open_blank_tab, open_tab }
 import ./playing { open_night, open_stall, play_in, sliders }
 import ./scripts { monday_well }
 
@@ -132,6 +132,32 @@ test "on a phone held sideways, the picture and Toss fit, handles aim and swipes
   swipe_up(tab, ".stacks", 30.0, tab.bounding_box(css(".stacks")).height - 10.0)
   expect encloses(screen, tab.bounding_box(if is_night { "Night number" } else { css(".goals") }))
   expect sliders(tab) == ["152", "160", "225"]
+}
+
+// The finger goes by the picture's frame, since the scene in it may not be taking touches.
+fn tap_near_stool(tab: BrowserTab) {
+  (picture, legs) = (tab.bounding_box(css(".picture")), tab.bounding_boxes(css(".legs"))[0])
+  (x, y) = (legs.x + legs.width / 2.0, legs.y + legs.height / 2.0)
+  tab.finger_down(css(".picture"), x - picture.x, y - picture.y)
+  tab.finger_up()
+}
+
+test "a tap away from the handles aims on an upright phone, but sideways only a mouse does" {
+  set_time_limit(2m)
+  sideways = open_touch_screen(844, 390, false)
+  tap_near_stool(sideways)
+  expect sideways.value("Reach") == "254"
+
+  upright = open_touch_screen(390, 800, false)
+  tap_near_stool(upright)
+  expect upright.value("Reach") == "152"
+
+  with_mouse = open_tab("/", browser: "without a touch screen")
+  with_mouse.resize(844, 390)
+  with_mouse.point_at(css(".scene"), 152.0, -30.0)
+  with_mouse.pointer_down()
+  with_mouse.pointer_up()
+  expect with_mouse.value("Reach") == "152"
 }
 
 test "in any window that a phone could have, or a larger one, the picture and Toss fit together" {

@@ -16,6 +16,14 @@ test "a toss that's taken back leaves the stall and the aim as they were" {
   expect tab.texts(css(".stacks li")) == ["Nothing", "60", "Empty", "Empty"]
 }
 
+test "a double click on Take back undoes two tosses" {
+  tab = open_stall()
+  play_in(tab, "152 152 254")
+  tab.double_click("Take back (3)")
+  expect tab.texts(css(".in-hand text")) == ["44"] and tab.count(css(".tossed .basin")) == 1
+  expect tab.is_enabled("Take back (1)")
+}
+
 test "a basin can be taken back in the air, three times an evening" {
   tab = open_stall()
   for left in reverse 1..=3 {

@@ -1,5 +1,5 @@
 import test_tabs { BrowserTab, css, role }
-import ./playing { open_night, open_stall, play_in }
+import ./playing { card, choose_night, open_night, open_stall, play_in }
 
 with test_tabs
 
@@ -54,6 +54,14 @@ test "a big basin that's flipped over a smaller one is a lid" {
   expect tab.texts(css(".on-near li")) == ["44", "68 lid"]
 }
 
+test "an upside-down basin is a lid however far above a narrower one it lies" {
+  tab = open_night()
+  choose_night(tab, "944")
+  play_in(tab, "129 129 129")
+  expect said(tab) == ["The 44 makes a lid. That stack is too tall to carry."]
+  expect card(tab, "near") == ["36.4 cm", "Would earn 3", "24", "56 loose", "44 lid"]
+}
+
 test "a basin that a mat's end goes through is said to be spilled" {
   tab = open_stall()
   tab.click("Wednesday, 0 stars")
@@ -65,8 +73,7 @@ test "a basin that slides in slowly is nested by the player's next turn" {
   tab = open_night()
   for script in ["152 133", "356"] {
     play_in(tab, script)
-    expect tab.texts(css(".on-near :is(.height, .worth, li)"))
-      == ["19.8 cm", "Would earn 4", "60", "44 nested"]
+    expect card(tab, "near") == ["19.8 cm", "Would earn 4", "60", "44 nested"]
     expect tab.count(css(".pick-off")) == 0
   }
 }

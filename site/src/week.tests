@@ -71,6 +71,14 @@ test "stars are saved under the evening that won them, and replace a worse score
   expect tab.count(css(".week .won")) == 5
 }
 
+test "with a star for every evening, the page opens on Sunday" {
+  tab = open_stall()
+  stars = Day.all.map(day => "\"{day.name}\":1").join(",")
+  tab.store(:local, "nest-the-basins.best", "\{\"stars\":\{{stars}}}")
+  tab.reload()
+  expect tab.attribute("Sunday, 1 star", "aria-pressed") == "true"
+}
+
 test "Sunday deals another order each time" {
   tab = open_stall()
   tab.click("Sunday, 0 stars")
