@@ -1,5 +1,6 @@
 // A game of tossing enamel basins so that they settle inside one another.
 import widgets/dialog { ConfirmDialog }
+import ./coming_next { ComingNext }
 import ./controls { Controls }
 import ./help { Help }
 import ./keys
@@ -10,7 +11,7 @@ import ./scene { Scene }
 import ./session
 import ./sound { SoundSwitch }
 import ./stacks { Stacks }
-import ./week { Brief, ComingNext, Week }
+import ./week { Brief, Week }
 import ./words
 
 view Page() {

@@ -40,7 +40,7 @@ pub view Controls() {
       on.click={session.go()}
     >
       match session.game.phase {
-        :aiming | :flying | :settling => "Toss"
+        :aiming | :flying | :picking_off => "Toss"
         :ready => "Call the porter"
         else => if session.game.is_closing { "Will they hold?" } else { "Will it hold?" }
       }

@@ -1,10 +1,10 @@
 // The fewest nests that an order can make is the length of its longest rising run.
-fn fewest_nests(order: [Pick]) -> Int {
+fn fewest_nests(order: [DealtBasin]) -> Int {
   var runs = List<Int>()
-  for i, pick in order {
+  for i, dealt in order {
     var longest = 0
     for j in 0..i {
-      if order[j].width <= pick.width { longest = max(longest, runs[j]) }
+      if order[j].width <= dealt.width { longest = max(longest, runs[j]) }
     }
 
     runs.push(longest + 1)
@@ -22,7 +22,7 @@ test "each fixed evening asks for as many nests as its order allows" {
 
 test "a lucky dip is nine different basins that fit on three mats" (seed: Int) {
   order = Day.sunday.order(seed)
-  expect order.size == 9 and Set.of(order.map(pick => pick.width)).size == 9
+  expect order.size == 9 and Set.of(order.map(dealt => dealt.width)).size == 9
   expect fewest_nests(order) <= 3
 }
 
@@ -31,7 +31,7 @@ expect Day.saturday.next() == Day.sunday and Day.sunday.next() is none
 
 test "no evening has two basins of one width" (seed: Int) {
   for day in Day.all {
-    expect Set.of(day.order(seed).map(pick => pick.width)).size == day.order(seed).size
+    expect Set.of(day.order(seed).map(dealt => dealt.width)).size == day.order(seed).size
   }
 }
 

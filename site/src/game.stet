@@ -8,28 +8,28 @@ import ./solver { ticks_a_second }
 import ./stall { Mat }
 import ./support
 import ./survey { Finding, Survey, height_of }
-import ./toss { Aim, Pick }
-import ./verdict { Inspection, Lifts, Stars, Tally, Verdict }
+import ./toss { Aim, DealtBasin }
+import ./verdict { Lift, Lifts, Stars, Tally, Verdict }
 import ./world { Hold, Knock, World }
 
 // A move is a toss, a pick-off, a lift or a carry. None lasts more ticks than this.
 const longest_move = 20 * ticks_a_second
 
-// In `ready`, every basin has been tossed and the porter hasn't been called yet. In `settling`, one
-// has just been picked off, and whatever it held is coming to rest.
+// In `ready`, every basin has been tossed and the porter hasn't been called yet. In `picking_off`,
+// one has just been taken off its stack, and whatever it held is coming to rest.
 pub type Phase =
   | aiming
   | flying
-  | settling
+  | picking_off
   | ready
   | lifting(mat: Mat, ticks: Size)
   | carrying(mat: Mat, ticks: Size)
   | finished
 
-pub Phase is Json
+pub Phase is Json { picking_off as "settling" }
 
 pub fn Phase.is_moving(self) -> Bool {
-  self is :flying | :settling | :lifting(_, _) | :carrying(_, _)
+  self is :flying | :picking_off | :lifting(_, _) | :carrying(_, _)
 }
 
 pub fn Phase.is_players_turn(self) -> Bool { self is :aiming | :ready }
@@ -37,7 +37,7 @@ pub fn Phase.is_players_turn(self) -> Bool { self is :aiming | :ready }
 fn Phase.has_porter_come(self) -> Bool { self is :lifting(_, _) | :carrying(_, _) | :finished }
 
 // The one stack that he was sent for, and how it fared.
-pub data Trip { mat: Mat, lift: Inspection }
+pub data Trip { mat: Mat, lift: Lift }
 pub Trip is Json
 
 // A loose basin that the helper took back into her hand, and the stack that it was in.
@@ -47,7 +47,7 @@ pub PickOff is Json
 pub type Game {
   pub readonly occasion: Occasion,
   // The basins in the world, and then those that are waiting to be tossed.
-  pub readonly order: List<Pick>,
+  pub readonly order: List<DealtBasin>,
   pub readonly phase: Phase,
   // How long the move that's under way has lasted.
   move_ticks: Size = 0,
@@ -80,7 +80,7 @@ pub type Game {
     @order == old @order and @pick_offs_made == old @pick_offs_made
   }
   claim @pick_offs_made <= @occasion.pick_offs()
-  claim if @phase is :aiming | :settling { @world.bodies.size < @order.size }
+  claim if @phase is :aiming | :picking_off { @world.bodies.size < @order.size }
   // No move outlasts the limit, and each has all of that time.
   claim @move_ticks < longest_move and (@phase.is_moving() or @move_ticks == 0)
   claim if @phase is :lifting(_, ticks) | :carrying(_, ticks) { @move_ticks <= ticks }
@@ -148,7 +148,7 @@ pub Game is Json
 // Between the stall, the loads and the queue, there are as many of each width as there were.
 pub spec fn has_same_basins(was: Game, now: Game) -> Bool {
   was.order.size == now.order.size and every width: Width {
-    was.order.count(pick => pick.width == width) == now.order.count(pick => pick.width == width)
+    was.order.count(dealt => dealt.width == width) == now.order.count(dealt => dealt.width == width)
   }
 }
 
@@ -206,7 +206,7 @@ spec fn loads_what_passed(was: Game, now: Game) -> Bool {
   :lifting(mat, ticks) = was.phase else return now.loads == was.loads
   if now.phase is :lifting(same, _) and same == mat { return now.loads == was.loads }
   set_down = was.next_world()
-  lift = Inspection {
+  lift = Lift {
     before: was.before_porter,
     picked_up: was.survey,
     after: Survey(set_down.basins()),
@@ -258,7 +258,7 @@ spec fn longest_wait(game: Game) -> Int {
   untried = Mat.all.count(mat => not game.lifts.has(mat))
   moves = match game.phase {
     :aiming | :ready | :finished => 0
-    :flying | :settling => 1
+    :flying | :picking_off => 1
     :lifting(_, _) => if game.is_closing { 2 * untried } else { 2 }
     :carrying(_, _) => if game.is_closing { 1 + 2 * untried } else { 1 }
   }
@@ -287,10 +287,10 @@ pub fn Game.new(occasion: Occasion, seed: Int) -> Game {
 }
 
 // The basins that haven't been tossed, starting with the one in hand.
-pub fn Game.waiting(self) -> [Pick] { @order[@world.bodies.size..] }
+pub fn Game.waiting(self) -> [DealtBasin] { @order[@world.bodies.size..] }
 
-pub fn Game.in_hand(self) -> Pick? {
-  if @phase is :aiming | :settling { @order.get(@world.bodies.size) } else { none }
+pub fn Game.in_hand(self) -> DealtBasin? {
+  if @phase is :aiming | :picking_off { @order.get(@world.bodies.size) } else { none }
 }
 
 // Does nothing unless a basin is in hand, and the stall is still.
@@ -298,11 +298,11 @@ pub fn Game.toss(edit self, aim: Aim) {
   claim if old @phase == :aiming { @waiting() == (old self).waiting()[1..] }
 
   if @phase != :aiming { return }
-  pick = @in_hand() else return
+  dealt = @in_hand() else return
   @phase = :flying
   @last_trip = none
   @last_pick_off = none
-  @world.add(toss.launch(pick, aim))
+  @world.add(toss.launch(dealt, aim))
 }
 
 pub fn Game.pick_offs_left(self) -> Size {
@@ -317,7 +317,7 @@ pub fn Game.can_pick_off(self, position: Int) -> Bool {
     == (@phase is :aiming | :ready
       and @occasion is :night(_)
       and @pick_offs_made < 2
-      and @survey.findings.get(position)?.place is some(:stacked(_, :perched)))
+      and @survey.findings.get(position)?.place is some(:stacked(_, :loose)))
 
   // Nothing is ever taken back out of a load.
   claim if result { not @loads.any(load => load.positions.has(position)) }
@@ -331,10 +331,10 @@ pub fn Game.can_pick_off(self, position: Int) -> Bool {
 // Takes a loose basin off its stack, and puts it upright in her hand, ahead of the one she held.
 pub fn Game.pick_off(edit self, position: Int) {
   claim if (old self).can_pick_off(position) {
-    @phase == :settling
+    @phase == :picking_off
       and @pick_offs_made == old @pick_offs_made + 1
       and @waiting()
-        == [Pick { width: (old @world).bodies[position].basin.width, tilt: 0 }]
+        == [DealtBasin { width: (old @world).bodies[position].basin.width, tilt: 0 }]
           + (old self).waiting()
       and @world.bodies.size == old @world.bodies.size - 1
       and every i, body in @world.bodies {
@@ -372,17 +372,17 @@ pub fn Game.pick_off(edit self, position: Int) {
   @pick_offs_made += 1
   @last_trip = none
   @last_pick_off = PickOff { width, mat }
-  @phase = :settling
+  @phase = :picking_off
 }
 
 // Moves the basin at `from` later in the order, and turns it upright.
-fn requeued(take order: List<Pick>, from: Int, to: Int) -> List<Pick> {
+fn requeued(take order: List<DealtBasin>, from: Int, to: Int) -> List<DealtBasin> {
   require 0 <= from <= to < order.size
 
-  claim result[to..] == [Pick { width: (old order)[from].width }] + (old order)[to + 1..]
+  claim result[to..] == [DealtBasin { width: (old order)[from].width }] + (old order)[to + 1..]
 
   picked = order.remove(from)
-  order.insert(to, Pick { width: picked.width })
+  order.insert(to, DealtBasin { width: picked.width })
   order
 }
 
@@ -479,12 +479,7 @@ fn Game.take_stock(edit self) {
   picked_up = replace(edit @survey, Survey(@world.basins()))
   proof survey.as_many_are_taken(picked_up, @survey, @survey.findings.size)
   if @phase is :lifting(mat, _) {
-    lift = Inspection {
-      before: @before_porter,
-      picked_up,
-      after: @survey,
-      limit: @occasion.limit(),
-    }
+    lift = Lift { before: @before_porter, picked_up, after: @survey, limit: @occasion.limit() }
 
     if @is_closing { @lifts[mat] = lift } else { @last_trip = Trip { mat, lift } }
     if lift.load(mat) is some(load) {

@@ -193,8 +193,8 @@ test "a basin that a mat goes through is spilled, even if it stays hooked on a s
 }
 
 // Tosses that are aimed between two mats, where they wedge and bridge.
-fn crowding_aim(pick: Pick, edit rng: random.Rng) -> Aim {
-  Aim(rng.between(160, 250), rng.between(170, 205), rng.between(-30, 30) - pick.tilt * 100 / 112)
+fn crowding_aim(dealt: DealtBasin, edit rng: random.Rng) -> Aim {
+  Aim(rng.between(160, 250), rng.between(170, 205), rng.between(-30, 30) - dealt.tilt * 100 / 112)
 }
 
 // The proof of this rule leaves out tangled basins, so the games have to have some.
@@ -203,8 +203,8 @@ test "in crowded games, even a tangled basin that lies on two stacks is in the n
   var tangled_bridges = 0
   for seed in 0..6 {
     var game = Game(:evening(:saturday), 0), rng = random.new(seed)
-    while game.in_hand() is some(pick) {
-      game.toss(crowding_aim(pick, edit rng))
+    while game.in_hand() is some(dealt) {
+      game.toss(crowding_aim(dealt, edit rng))
       game.settle()
       basins = game.world.basins()
       placings = support.find_stacks(basins)
@@ -309,7 +309,7 @@ test "a loose basin is picked off into her hand, ahead of the one that she held"
   expect game.choices() == [5] and game.pick_offs_left() == 2
   game.play("middle-52")
   expect widths(game.stack(:middle)) == [68, 52] and game.height(:middle) == 216
-  expect game.waiting()[..4].map(pick => Int(pick.width)) == [52, 36, 24, 64]
+  expect game.waiting()[..4].map(dealt => Int(dealt.width)) == [52, 36, 24, 64]
   expect game.waiting().size == 19 and game.phase == :aiming
   expect (game.score(), game.trips_left, game.pick_offs_left()) == (9, 3, 1)
 }
@@ -348,7 +348,7 @@ test "what lay in a basin that's picked off has to settle before the next move" 
   expect game.height(:near) < falling.height(:near) and game.choices() == [3]
 
   game.play("near-52")
-  expect game.waiting()[..4].map(pick => Int(pick.width)) == [52, 68, 52, 36]
+  expect game.waiting()[..4].map(dealt => Int(dealt.width)) == [52, 68, 52, 36]
 }
 
 test "nothing can be picked off once the porter is called" {

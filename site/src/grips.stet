@@ -19,7 +19,7 @@ pub fn on_dial(spin: Int) -> Point {
   hand + vec2(angle.sin(), angle.cos()) * dial_radius
 }
 
-pub fn Grip.position(self, aim: Aim) -> Point {
+pub fn Grip.center(self, aim: Aim) -> Point {
   match self {
     :reach => vec2(F64(aim.reach), mat_level - 16.0)
     :arc => aim.peak()
@@ -33,8 +33,8 @@ pub data Drag { grip: Grip, offset: Point = Point.zero() }
 // Away from the handles, a press in the sky sets the arc and a press lower down sets the reach.
 pub fn grab(aim: Aim, pointer: Point) -> Drag {
   nearest =
-    Grip.all.min_by(grip => (grip.position(aim) - pointer).length()) else panic("there are three")
-  offset = nearest.position(aim) - pointer
+    Grip.all.min_by(grip => (grip.center(aim) - pointer).length()) else panic("there are three")
+  offset = nearest.center(aim) - pointer
   if offset.length() <= grab_distance { return Drag { grip: nearest, offset } }
   Drag { grip: if pointer.y > hand.y { :arc } else { :reach } }
 }

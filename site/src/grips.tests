@@ -1,6 +1,6 @@
 test "taking hold of a handle doesn't change the aim" (any_aim: Aim, grip: Grip) {
   aim = Aim { ..any_aim, spin: any_aim.spin / spin_step * spin_step }
-  pointer = grip.position(aim) + vec2(3.0, -4.0)
+  pointer = grip.center(aim) + vec2(3.0, -4.0)
   expect grab(aim, pointer).moved(aim, pointer) == aim
 }
 

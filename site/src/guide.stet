@@ -28,12 +28,12 @@ pub view Guide(flight: [Basin], is_dusk: Bool) {
 pub view Handles(aim: Aim, held: Grip?) {
   <path class="dial" d={dial_path(-fastest_spin, fastest_spin)}/>
   <path class="dial turned" d={dial_path(min(aim.spin, 0), max(aim.spin, 0))}/>
-  <path class="plumb" d="M {svg_point(Grip.reach.position(aim))} v -16"/>
+  <path class="plumb" d="M {svg_point(Grip.reach.center(aim))} v -16"/>
   for grip in Grip.all {
     <g
       class="handle handle-{grip.name}"
       class.held={held == grip}
-      transform="translate({svg_point(grip.position(aim))})"
+      transform="translate({svg_point(grip.center(aim))})"
     >
       <circle class="grasp" r={grab_distance}/>
       <circle class="knob" r="6"/>

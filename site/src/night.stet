@@ -2,7 +2,7 @@
 import random
 import ./basin { Width }
 import ./evening { all_widths, lucky_tilt }
-import ./toss { Pick }
+import ./toss { DealtBasin }
 
 pub const last_night = 999
 
@@ -13,12 +13,12 @@ const first_night: List<Width> = [
 ]
 
 // Best scores are kept by number, so a night's deal must never change.
-pub fn deal(night: Night) -> List<Pick> {
+pub fn deal(night: Night) -> List<DealtBasin> {
   claim result.size == 24
 
-  if night == 1 { return first_night.map(width => Pick { width }) }
-  var rng = random.new(night), widths = all_widths + all_widths, order = List<Pick>()
+  if night == 1 { return first_night.map(width => DealtBasin { width }) }
+  var rng = random.new(night), widths = all_widths + all_widths, order = List<DealtBasin>()
   rng.shuffle(edit widths)
-  for width in widths { order.push(Pick { width, tilt: lucky_tilt(edit rng) }) }
+  for width in widths { order.push(DealtBasin { width, tilt: lucky_tilt(edit rng) }) }
   order
 }

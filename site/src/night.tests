@@ -1,15 +1,16 @@
 test "night 1 comes upright, in its fixed order" {
-  expect deal(1).map(pick => "{pick.width}").join(" ")
+  expect deal(1).map(dealt => "{dealt.width}").join(" ")
     == "60 44 32 68 52 52 36 24 64 40 56 28 68 48 60 36 44 64 28 56 32 48 40 24"
-  expect deal(1).all(pick => pick.tilt == 0)
+  expect deal(1).all(dealt => dealt.tilt == 0)
 }
 
 test "every night deals each width twice, at Sunday's angles, and no two are alike" {
-  var deals = Set<List<Pick>>()
+  var deals = Set<List<DealtBasin>>()
   for night in 1..=999 {
     order = deal(night)
-    expect order.map(pick => Int(pick.width)).sorted() == List.filled_by(24, i => 24 + 4 * (i / 2))
-    expect order.all(pick => [-135, -90, -45, 0, 45, 90, 135, 180].has(pick.tilt))
+    expect order.map(dealt => Int(dealt.width)).sorted()
+      == List.filled_by(24, i => 24 + 4 * (i / 2))
+    expect order.all(dealt => [-135, -90, -45, 0, 45, 90, 135, 180].has(dealt.tilt))
     deals.add(order)
   }
 
@@ -19,6 +20,6 @@ test "every night deals each width twice, at Sunday's angles, and no two are ali
 expect Night.of(0) is none and Night.of(1000) is none
 
 test "a number deals what it always has, since its best score is kept" {
-  expect deal(2)[..8].map(pick => "{pick.width}/{pick.tilt}").join(" ")
+  expect deal(2)[..8].map(dealt => "{dealt.width}/{dealt.tilt}").join(" ")
     == "48/90 64/45 24/45 32/-90 28/-90 68/0 52/90 44/0"
 }

@@ -2,7 +2,7 @@
 import json { Json }
 import ./evening { Day }
 import ./night { Night }
-import ./toss { Pick }
+import ./toss { DealtBasin }
 
 pub type Occasion = evening(Day) | night(Night)
 pub Occasion is Json
@@ -39,7 +39,7 @@ pub fn Occasion.pick_offs(self) -> Size {
 }
 
 // Only Sunday's order depends on the seed.
-pub fn Occasion.order(self, seed: Int) -> List<Pick> {
+pub fn Occasion.order(self, seed: Int) -> List<DealtBasin> {
   claim not result.is_empty()
   claim if self is :night(_) { result.size == 24 }
 

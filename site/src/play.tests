@@ -72,7 +72,7 @@ test "a rough night that's saved and read back again and again ends just as it w
 
 fn sorted_widths(game: Game) -> List<Int> {
   landed = game.world.basins().map(basin => Int(basin.width))
-  (landed + game.waiting().map(pick => Int(pick.width))).sorted()
+  (landed + game.waiting().map(dealt => Int(dealt.width))).sorted()
 }
 
 // Any basin may be asked for at any moment, so most of the pick-offs that are tried are refused.

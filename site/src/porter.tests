@@ -43,7 +43,7 @@ test "a nest holds, and so does a lid" {
   expect left_after_lift(pile([(48, 0.0, 0.0), (56, 0.0, pi)])) == [48, 56]
 }
 
-test "a big basin that's perched on a small one slides off" {
+test "a big basin that's loose on a small one slides off" {
   expect left_after_lift(pile([(32, 0.0, 0.0), (68, 3.0, 0.0)])) == [32]
 }
 

@@ -1,9 +1,11 @@
 import test_tabs { BrowserTab, becomes_true, css, wait }
+import ./game { Phase }
 import ./playing {
   best_shown, card, choose_night, drawn_pose, in_hand, night_key, open_night, open_stall,
   pick_offs_left, play_in, standing, wait_for_turn,
 }
 import ./scripts { Playable, monday_well, night_of_88 }
+import ./survey { Role }
 
 with test_tabs
 
@@ -236,6 +238,11 @@ test "a night that was kept in mid-toss after a pick-off goes on, with its load 
   reload(tab)
   expect in_hand(tab) == ["68"] and pick_offs_left(tab) == ["0"]
   expect tab.texts(css(".rack text")) == ["52", "36"] and standing(tab) == ["4", "3"]
+}
+
+test "a loose basin and a pick-off are kept under the names that earlier builds gave them" {
+  expect json.try_decode<Role>(`"perched"`) == Role.loose
+  expect json.try_decode<Phase>(`"settling"`) == Phase.picking_off
 }
 
 // The night as it's kept, once the script has been played.

@@ -41,7 +41,7 @@ pub view Scene() {
     <defs><Sheen/></defs>
     <Backdrop is_dusk={@is_dusk}/>
     <Porter phase={session.game.phase} hold={@hold}/>
-    <Helper held={session.game.in_hand()?.in_hand()} is_tossing={session.game.phase == :flying}/>
+    <Helper held={session.game.in_hand()?.as_held()} is_tossing={session.game.phase == :flying}/>
     for mat in Mat.all {
       <Stool x={mat.x}/>
       if @hold?.mat != mat { <Gauge mat={mat}/> }
@@ -49,11 +49,11 @@ pub view Scene() {
     }
     <Shelves/>
     <g class="tossed"><Pile basins={@basins}/></g>
-    if session.game.in_hand() is some(pick) {
+    if session.game.in_hand() is some(dealt) {
       if session.can_aim {
-        <Guide flight={toss.flight(pick, session.aim, @basins)} is_dusk={@is_dusk}/>
+        <Guide flight={toss.flight(dealt, session.aim, @basins)} is_dusk={@is_dusk}/>
       }
-      <g class="in-hand" key={session.game.waiting().size}><Enamel basin={pick.in_hand()}/></g>
+      <g class="in-hand" key={session.game.waiting().size}><Enamel basin={dealt.as_held()}/></g>
       if session.can_aim { <Handles aim={session.aim} held={session.drag?.grip}/> }
     }
   </svg>

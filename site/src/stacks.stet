@@ -87,7 +87,7 @@ view Chips(findings: [Finding], positions: [Int] = [], when_empty: Str) {
   <ul>
     for i, found in findings key i {
       <li class="size-{found.width}" class.nested={found.is_nested()}>
-        if found.place is :stacked(mat, :perched) and positions.get(i) is some(position) {
+        if found.place is :stacked(mat, :loose) and positions.get(i) is some(position) {
           <PickOffButton found={found} mat={mat} position={position}/>
         } else {
           <ChipWords found={found}/>
@@ -133,5 +133,5 @@ table role_word(role: Role) -> Str {
   :base      => "base"
   :nested(_) => "nested"
   :lid       => "lid"
-  :perched   => "loose"
+  :loose     => "loose"
 }

@@ -6,8 +6,8 @@ import ./stall { Mat }
 import ./support { find_stacks, has_fallen, is_pierced, lies_on, mat_beneath, rests_on, sits_on }
 
 // `host` is a position in the list of basins, as it was when they were surveyed.
-pub type Role = base | nested(host: Int) | lid | perched
-pub Role is Json
+pub type Role = base | nested(host: Int) | lid | loose
+pub Role is Json { loose as "perched" }
 
 // A basin has one place, so it can't be in two stacks, or both stacked and spilled. One that's
 // `taken` has been carried away by the porter.
@@ -24,7 +24,7 @@ pub fn Finding.is_taken(self) -> Bool { @place is :taken }
 pub fn Finding.is_base(self) -> Bool { @place is :stacked(_, :base) }
 pub fn Finding.is_lid(self) -> Bool { @place is :stacked(_, :lid) }
 pub fn Finding.is_nested(self) -> Bool { @place is :stacked(_, :nested(_)) }
-pub fn Finding.is_loose(self) -> Bool { @place is :stacked(_, :perched) }
+pub fn Finding.is_loose(self) -> Bool { @place is :stacked(_, :loose) }
 
 // It has a finding for each basin, in the order that they were tossed.
 pub type Survey { pub readonly findings: List<Finding> }
@@ -145,22 +145,22 @@ pub fn Survey.positions(self, mat: Mat) -> List<Int> {
 }
 
 // The survey at the moment when these basins are taken, before the others have moved.
-pub fn Survey.without(self, indexes: [Int]) -> Survey {
+pub fn Survey.without(self, positions: [Int]) -> Survey {
   claim result.findings.size == @findings.size
   claim every i, found in @findings {
-    result.findings[i] == if indexes.has(i) { Finding { ..found, place: :taken } } else { found }
+    result.findings[i] == if positions.has(i) { Finding { ..found, place: :taken } } else { found }
   }
 
   var findings = copy @findings
   for i in 0..findings.size {
-    if indexes.has(i) { findings[i].place = :taken }
+    if positions.has(i) { findings[i].place = :taken }
   }
 
   Survey { findings }
 }
 
 // Leaves out a basin that's been picked off, before the others have moved.
-pub fn Survey.remove(edit self, index: Int) { _ = @findings.remove(index) }
+pub fn Survey.remove(edit self, position: Int) { _ = @findings.remove(position) }
 
 pub fn Survey.spilled(self) -> List<Finding> { @findings.filter(found => found.is_spilled()) }
 
@@ -233,61 +233,65 @@ fn top_of(basin: Basin) -> Int {
   ((basin.top() - stall.mat_level) * 10.0).round().to_int_clamped()
 }
 
-fn place_of(index: Int, basins: [Basin], mats: [Mat?]) -> Place {
+fn place_of(position: Int, basins: [Basin], mats: [Mat?]) -> Place {
   require mats.size == basins.size
 
-  claim if result is :stacked(mat, _) { mats[index] == mat } else { mats[index] is none }
-  claim (result == :taken) == (mats[index] is none and basins[index].is_taken)
+  claim if result is :stacked(mat, _) { mats[position] == mat } else { mats[position] is none }
+  claim (result == :taken) == (mats[position] is none and basins[position].is_taken)
   claim if result is :stacked(_, role) {
     if role is :nested(host) {
-      find_host(index, basins, mats) == host
+      find_host(position, basins, mats) == host
     } else {
-      find_host(index, basins, mats) is none
+      find_host(position, basins, mats) is none
     }
   }
 
   claim if result is :stacked(_, role) {
-    (role == :lid) == is_lid(index, basins, mats)
+    (role == :lid) == is_lid(position, basins, mats)
       and (role == :base)
-        == (mat_beneath(basins[index]) is not none and role is not :nested(_) | :lid)
+        == (mat_beneath(basins[position]) is not none and role is not :nested(_) | :lid)
   }
 
-  mat = mats[index] else return if basins[index].is_taken { :taken } else { :spilled }
-  if find_host(index, basins, mats) is some(host) { return :stacked(mat, :nested(host)) }
-  if is_lid(index, basins, mats) { return :stacked(mat, :lid) }
-  :stacked(mat, if mat_beneath(basins[index]) is none { :perched } else { :base })
+  mat = mats[position] else return if basins[position].is_taken { :taken } else { :spilled }
+  if find_host(position, basins, mats) is some(host) { return :stacked(mat, :nested(host)) }
+  if is_lid(position, basins, mats) { return :stacked(mat, :lid) }
+  :stacked(mat, if mat_beneath(basins[position]) is none { :loose } else { :base })
 }
 
-fn is_lid(index: Int, basins: [Basin], mats: [Mat?]) -> Bool {
+fn is_lid(position: Int, basins: [Basin], mats: [Mat?]) -> Bool {
   require mats.size == basins.size
 
-  claim result == any i, other in basins { mats[i] == mats[index] and basins[index].covers(other) }
+  claim result
+    == any i, other in basins { mats[i] == mats[position] and basins[position].covers(other) }
 
   for i, other in basins {
-    if mats[i] == mats[index] and basins[index].covers(other) { return true }
+    if mats[i] == mats[position] and basins[position].covers(other) { return true }
   }
 
   false
 }
 
-fn find_host(index: Int, basins: [Basin], mats: [Mat?]) -> Int? {
+fn find_host(position: Int, basins: [Basin], mats: [Mat?]) -> Int? {
   require mats.size == basins.size
 
   claim if result is some(host) {
-    0 <= host < basins.size and mats[host] == mats[index] and fits_in(basins[index], basins[host])
+    0 <= host < basins.size
+      and mats[host] == mats[position]
+      and fits_in(basins[position], basins[host])
   }
 
-  claim if sits_on_narrower(basins[index], basins) {
+  claim if sits_on_narrower(basins[position], basins) {
     result is none
   } else {
-    result is not none
-      or every i, host in basins { mats[i] != mats[index] or not fits_in(basins[index], host) }
+    result is not none or every i, host in basins {
+      mats[i] != mats[position] or not fits_in(basins[position], host)
+    }
   }
 
-  basin = basins[index]
+  basin = basins[position]
   if sits_on_narrower(basin, basins) { return none }
   for i, host in basins {
-    if mats[i] == mats[index] and fits_in(basin, host) { return i }
+    if mats[i] == mats[position] and fits_in(basin, host) { return i }
   }
 
   none

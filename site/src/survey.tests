@@ -22,24 +22,24 @@ test "each basin nests in the one that it rests in, whatever their order in the 
   expect Survey(basins).height(:near) == 0
 }
 
-test "a big basin on a small one is perched, and their heights add up" {
+test "a big basin on a small one is loose, and their heights add up" {
   basins = [upright(30, middle), upright(60, middle, 13.2)]
-  expect places(basins) == [:stacked(:middle, :base), :stacked(:middle, :perched)]
+  expect places(basins) == [:stacked(:middle, :base), :stacked(:middle, :loose)]
   expect Survey(basins).height(:middle) == 132 + 198
 }
 
 test "a basin isn't nested in one of its own width" {
-  expect places([upright(50, middle), upright(50, middle, 3.9)])[1] == :stacked(:middle, :perched)
+  expect places([upright(50, middle), upright(50, middle, 3.9)])[1] == :stacked(:middle, :loose)
 }
 
 test "a basin that's upside down in a wider one isn't nested" {
-  expect places([upright(68, middle), upturned(30, middle, 1.6)])[1] == :stacked(:middle, :perched)
+  expect places([upright(68, middle), upturned(30, middle, 1.6)])[1] == :stacked(:middle, :loose)
 }
 
 test "a basin on a smaller one isn't nested in the big one around them both" {
   basins = [upright(68, middle), upright(24, middle, 1.6), upright(44, middle, 13.5)]
   expect basins[2].is_inside(basins[0])
-  expect places(basins)[2] == :stacked(:middle, :perched)
+  expect places(basins)[2] == :stacked(:middle, :loose)
 }
 
 test "a wide basin upside down over a narrow one is a lid, and nests nothing" {
@@ -81,9 +81,9 @@ test "a basin that lies on two stacks is in the nearer, with all that it holds" 
     (bridge, held) = (upright(68, between + aside, 13.2), upright(24, between - aside, 14.8))
     expect rests_on(bridge, left) and rests_on(bridge, right)
     expect places([left, right, bridge, held])[2..]
-      == [:stacked(mat, :perched), :stacked(mat, :nested(2))]
+      == [:stacked(mat, :loose), :stacked(mat, :nested(2))]
     expect places([held, bridge, right, left])[..2]
-      == [:stacked(mat, :nested(1)), :stacked(mat, :perched)]
+      == [:stacked(mat, :nested(1)), :stacked(mat, :loose)]
   }
 }
 
@@ -99,7 +99,7 @@ test "a lid that's tipped up nests nothing, though a narrower basin lies on its 
   for (offset, degrees) in [(vec2(1.0, -17.0), 140.0), (vec2(6.0, -13.0), 110.0)] {
     under = Basin { width: 40, center: lid.center + offset, angle: degrees.to_radians() }
     expect under.is_inside(lid) and under.is_same_way_up(lid) and rests_on(under, lid)
-    expect places([lid, under]) == [:stacked(:middle, :lid), :stacked(:middle, :perched)]
+    expect places([lid, under]) == [:stacked(:middle, :lid), :stacked(:middle, :loose)]
   }
 }
 
@@ -117,7 +117,7 @@ test "an upside-down basin over a spilled one is no lid" {
 test "basins side by side are both at the bottom, and one across them isn't" {
   basins = [upright(24, middle - 15.0), upright(24, middle + 15.0), upright(50, middle, 11.9)]
   expect places(basins)
-    == [:stacked(:middle, :base), :stacked(:middle, :base), :stacked(:middle, :perched)]
+    == [:stacked(:middle, :base), :stacked(:middle, :base), :stacked(:middle, :loose)]
 }
 
 // These pairs come from played games. In each, the narrower basin presses upward on the other's
@@ -153,13 +153,13 @@ test "a basin that rests in its host isn't nested if a narrower one props it up"
   host = posed(64, 260.034, 64.524, 0.0)
   (propped, prop) = (posed(56, 259.172, 69.377, 7.49), posed(44, 279.342, 74.872, 57.44))
   expect places([host, propped])[1] == :stacked(:middle, :nested(0))
-  expect places([host, propped, prop])[1] == :stacked(:middle, :perched)
+  expect places([host, propped, prop])[1] == :stacked(:middle, :loose)
 }
 
 test "a narrower basin that's hooked over the rim, and presses up from outside, counts as a prop" {
   (holder, hook) = (posed(40, 270.020, 78.663, -3.99), posed(24, 252.962, 89.180, -114.42))
   expect not hook.is_inside(holder)
-  expect places(set_in_widest([holder, hook]))[1] == :stacked(:middle, :perched)
+  expect places(set_in_widest([holder, hook]))[1] == :stacked(:middle, :loose)
 }
 
 test "a basin that hangs on the end of a mat is spilled once its center is below it" {

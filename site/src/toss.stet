@@ -41,10 +41,10 @@ pub fn Aim.mat(self) -> Mat? {
 }
 
 // A basin as it comes to hand. `tilt` is in degrees clockwise from upright.
-pub data Pick { width: Width, tilt: Int = 0 }
-pub Pick is Json
+pub data DealtBasin { width: Width, tilt: Int = 0 }
+pub DealtBasin is Json
 
-pub fn Pick.in_hand(self) -> Basin {
+pub fn DealtBasin.as_held(self) -> Basin {
   Basin { width: @width, center: hand, angle: -F64(@tilt).to_radians() }
 }
 
@@ -59,30 +59,34 @@ pub fn Aim.peak(self) -> Point {
   vec2(hand.x + velocity.x * velocity.y / gravity, F64(@arc))
 }
 
-pub fn launch(pick: Pick, aim: Aim) -> Body {
-  // The world applies a whole tick of gravity before it moves anything. Half a tick of extra lift
+pub fn launch(dealt: DealtBasin, aim: Aim) -> Body {
+  // The world applies a whole tick of gravity before it moves anything. Half a tick of extra speed
   // cancels that error, so the basin follows the very arc that was drawn.
-  lift = vec2(0.0, gravity * tick_seconds / 2.0)
-  Body { basin: pick.in_hand(), velocity: aim.velocity() + lift, spin: -F64(aim.spin).to_radians() }
+  boost = vec2(0.0, gravity * tick_seconds / 2.0)
+  Body {
+    basin: dealt.as_held(),
+    velocity: aim.velocity() + boost,
+    spin: -F64(aim.spin).to_radians(),
+  }
 }
 
 // Where the basin will be at each tick, from the hand until it's about to hit something.
-pub fn flight(pick: Pick, aim: Aim, lying: [Basin]) -> List<Basin> {
+pub fn flight(dealt: DealtBasin, aim: Aim, lying: [Basin]) -> List<Basin> {
   fixtures = Mat.all.map(mat => mat.outline()) + [stall.ground]
   obstacles = lying.map(basin => basin.outline()) + fixtures
   var path = List<Basin>()
   loop {
-    next = in_the_air(pick, aim, F64(path.size) * tick_seconds)
+    next = in_the_air(dealt, aim, F64(path.size) * tick_seconds)
     path.push(next)
     if is_blocked(next, obstacles) { return path }
   }
 }
 
-fn in_the_air(pick: Pick, aim: Aim, seconds: F64) -> Basin {
+fn in_the_air(dealt: DealtBasin, aim: Aim, seconds: F64) -> Basin {
   Basin {
-    width: pick.width,
+    width: dealt.width,
     center: hand + aim.velocity() * seconds - vec2(0.0, gravity * seconds * seconds / 2.0),
-    angle: -(F64(pick.tilt) + F64(aim.spin) * seconds).to_radians(),
+    angle: -(F64(dealt.tilt) + F64(aim.spin) * seconds).to_radians(),
   }
 }
 

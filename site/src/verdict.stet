@@ -8,10 +8,10 @@ pub type Verdict = empty | fell_apart | too_tall | carried
 
 // The stall before the porter came, as he picked a stack up, and once he had set it down. `limit`
 // is the greatest height that he'll carry, in millimeters.
-pub data Inspection { before: Survey, picked_up: Survey, after: Survey, limit: Int }
-pub Inspection is Json
+pub data Lift { before: Survey, picked_up: Survey, after: Survey, limit: Int }
+pub Lift is Json
 
-pub fn Inspection.verdict(self, mat: Mat) -> Verdict {
+pub fn Lift.verdict(self, mat: Mat) -> Verdict {
   // Lifting another stack may have knocked basins off this one, or onto it, so both count.
   spec held = has_held(mat, @before, @after) and has_held(mat, @picked_up, @after)
   spec is_low = @after.height(mat) <= @limit
@@ -54,10 +54,10 @@ fn has_held(mat: Mat, earlier: Survey, later: Survey) -> Bool {
 }
 
 // How each stack that he has lifted fared.
-pub type Lifts = Map<Mat, Inspection>
+pub type Lifts = Map<Mat, Lift>
 
 // What he carries away from a mat. A basin that fell onto the stack during its lift isn't in it.
-pub fn Inspection.load(self, mat: Mat) -> Load? {
+pub fn Lift.load(self, mat: Mat) -> Load? {
   claim (result is none) == (@verdict(mat) != :carried)
   claim if result is some(load) {
     load.mat == mat

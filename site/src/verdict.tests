@@ -6,16 +6,16 @@ const near: F64 = Mat.near.x
 const middle: F64 = Mat.middle.x
 const far: F64 = Mat.far.x
 
-fn lift(before: Survey, after: Survey, limit: Int = 300) -> Inspection {
-  Inspection { before, picked_up: before, after, limit }
+fn lift_between(before: Survey, after: Survey, limit: Int = 300) -> Lift {
+  Lift { before, picked_up: before, after, limit }
 }
 
-fn untouched(basins: [Basin], limit: Int) -> Inspection {
-  lift(Survey(basins), Survey(basins), limit)
+fn untouched(basins: [Basin], limit: Int) -> Lift {
+  lift_between(Survey(basins), Survey(basins), limit)
 }
 
 // The figures if every mat had this same lift, and he took what he passed.
-fn Inspection.tally(self) -> Tally {
+fn Lift.tally(self) -> Tally {
   loads = Mat.all.filter_map(mat => @load(mat))
   Tally(loads, @after.without(loads.flat_map(load => load.positions)))
 }
@@ -29,9 +29,9 @@ test "a stack that's exactly at the limit is carried" {
 test "a stack that loses a basin has fallen apart, even if the rest is low enough" {
   before = Survey([upright(30, near), upright(60, near, height: 13.2)])
   after = Survey([upright(30, near), upright(60, near, height: -stall.mat_level)])
-  inspection = lift(before, after)
-  expect inspection.verdict(:near) == :fell_apart
-  expect inspection.tally() == Tally { carried: 0, left: 1, spilled: 1, nested: 0 }
+  lift = lift_between(before, after)
+  expect lift.verdict(:near) == :fell_apart
+  expect lift.tally() == Tally { carried: 0, left: 1, spilled: 1, nested: 0 }
 }
 
 test "a stack whose top slides down beside it has fallen apart, though nothing left the mat" {
@@ -39,7 +39,7 @@ test "a stack whose top slides down beside it has fallen apart, though nothing l
   beside = Basin { ..upright(40, near), center: upright(40, near).center + vec2(34.0, 0.0) }
   after = Survey([upright(24, near), beside])
   expect before.stack(:near).size == 2 and after.stack(:near).size == 2
-  expect lift(before, after).verdict(:near) == :fell_apart
+  expect lift_between(before, after).verdict(:near) == :fell_apart
 }
 
 test "nests count only in the stacks that are carried" {
@@ -54,19 +54,17 @@ test "a stack has to keep the basins that he found in it, and those that it had 
     Survey([upright(60, near), upright(40, near, height: 1.6)]),
     Survey([upright(60, near), upright(40, far)]),
   )
-  expect Inspection { before: whole, picked_up: less, after: less, limit: 300 }.verdict(:near)
+  expect Lift { before: whole, picked_up: less, after: less, limit: 300 }.verdict(:near)
     == :fell_apart
-  expect Inspection { before: less, picked_up: whole, after: less, limit: 300 }.verdict(:near)
+  expect Lift { before: less, picked_up: whole, after: less, limit: 300 }.verdict(:near)
     == :fell_apart
-  expect Inspection { before: less, picked_up: whole, after: whole, limit: 300 }.verdict(:near)
+  expect Lift { before: less, picked_up: whole, after: whole, limit: 300 }.verdict(:near)
     == :carried
 }
 
 fn taken(basin: Basin) -> Basin { Basin { ..basin, is_taken: true } }
 
-fn near_only(inspection: Inspection) -> List<Load> {
-  [inspection.load(:near) else panic("it passed")]
-}
+fn near_only(lift: Lift) -> List<Load> { [lift.load(:near) else panic("it passed")] }
 
 test "a basin that drops onto a mat after he has taken its stack is left" {
   loads = near_only(untouched([upright(60, near), upright(40, middle)], 300))
@@ -76,11 +74,11 @@ test "a basin that drops onto a mat after he has taken its stack is left" {
 
 test "a basin that fell onto a stack during its lift adds nothing to what he takes" {
   before = Survey([upright(30, near), upright(60, middle)])
-  inspection =
-    lift(before, Survey([upright(30, near), upright(60, near, height: 13.2)]), limit: 380)
-  expect inspection.verdict(:near) == :carried and inspection.after.height(:near) == 330
-  expect inspection.load(:near)?.stack == before.stack(:near)
-  expect inspection.tally().left == 1
+  lift =
+    lift_between(before, Survey([upright(30, near), upright(60, near, height: 13.2)]), limit: 380)
+  expect lift.verdict(:near) == :carried and lift.after.height(:near) == 330
+  expect lift.load(:near)?.stack == before.stack(:near)
+  expect lift.tally().left == 1
 }
 
 test "a passed stack's nests are counted as he passed them" {

@@ -1,17 +1,11 @@
 // The choice of evening or night, and the brief for the evening that's being played.
 import icons { Icon }
 import widgets/shortcuts { KeyCaps }
-import ./basin { Basin, Point }
-import ./enamel { Enamel }
 import ./evening { Day }
 import ./keys
 import ./report { StarRow }
 import ./saved
 import ./session
-import ./toss { Pick }
-
-// The helper can see this many basins beyond the one in her hands.
-const basins_in_sight = 3
 
 pub view Week() {
   <nav class="week" aria-label="Evenings">
@@ -58,30 +52,4 @@ pub view Brief(day: Day) {
       <KeyCaps keys="space"/>" tosses, and "<KeyCaps keys="a"/>" "<KeyCaps keys="d"/>" spin."
     </p>
   </section>
-}
-
-pub view ComingNext() {
-  live held = if session.game.in_hand() is none { 0 } else { 1 }
-  live to_come = session.game.waiting()[@held..].list()
-
-  if session.game.phase != :finished {
-    <div class="coming-next">
-      if not @to_come.is_empty() { <Queue picks={@to_come}/> }
-    </div>
-  }
-}
-
-view Queue(picks: [Pick]) {
-  <div class="queue">
-    <h3>"Coming next " <small>"{picks.size} more"</small></h3>
-    <ol>
-      for i, pick in picks[..min(picks.size, basins_in_sight)] key i {
-        <li>
-          <svg viewBox="-36 -17 72 25" role="img" aria-label="{pick.width} cm">
-            <Enamel basin={Basin { width: pick.width, center: Point.zero() }}/>
-          </svg>
-        </li>
-      }
-    </ol>
-  </div>
 }

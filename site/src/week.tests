@@ -1,21 +1,8 @@
-import test_tabs { BrowserTab, css, wait }
+import test_tabs { css, wait }
 import ./playing { open_stall, play_in }
 import ./scripts { monday_well }
 
 with test_tabs
-
-fn queue(tab: BrowserTab) -> List<Text> { tab.texts(css(".queue text")) }
-
-test "the queue shows the next three basins, and shortens as they're tossed" {
-  tab = open_stall()
-  expect queue(tab) == ["44", "68", "32"] and tab.texts(css(".queue small")) == ["4 more"]
-  tab.click("Toss")
-  expect queue(tab) == ["44", "68", "32"]
-  wait(5s)
-  expect queue(tab) == ["68", "32", "52"] and tab.texts(css(".queue small")) == ["3 more"]
-  play_in(tab, "400 ".repeat(3))
-  expect tab.count(css(".queue")) == 0 and tab.texts(css(".in-hand text")) == ["52"]
-}
 
 test "another evening starts afresh, even with a basin in the air" {
   tab = open_stall()
@@ -82,9 +69,9 @@ test "with a star for every evening, the page opens on Sunday" {
 test "Sunday deals another order each time" {
   tab = open_stall()
   tab.click("Sunday, 0 stars")
-  first = queue(tab)
+  first = tab.texts(css(".queue text"))
   tab.click("Start over")
-  expect first.size == 3 and queue(tab) != first
+  expect first.size == 3 and tab.texts(css(".queue text")) != first
 }
 
 test "a damaged save starts the week over" {

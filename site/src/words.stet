@@ -17,7 +17,7 @@ pub fn reckoning(loads: [Load], spilled: Int) -> Text {
 
 pub fn commentary(game: Game) -> Text {
   match game.phase {
-    :aiming | :settling | :ready => last_move(game)
+    :aiming | :picking_off | :ready => last_move(game)
     :flying => "Here it comes…"
     :lifting(mat, _) => "The porter tries the {mat.name} stack."
     :carrying(mat, _) => "The porter takes the {mat.name} stack away."
@@ -55,6 +55,6 @@ fn fate(found: Finding, survey: Survey) -> Text {
     :stacked(mat, :base) => "sits on the {mat.name} mat"
     :stacked(_, :nested(host)) => "nests in the {survey.findings[host].width}"
     :stacked(_, :lid) => "makes a lid"
-    :stacked(_, :perched) => "is loose, not nested"
+    :stacked(_, :loose) => "is loose, not nested"
   }
 }

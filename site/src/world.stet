@@ -87,40 +87,40 @@ pub fn World.add(edit self, body: Body) {
 }
 
 // Takes these basins out of the stall, by their positions in the list.
-pub fn World.take_away(edit self, indexes: [Int]) {
+pub fn World.take_away(edit self, positions: [Int]) {
   claim not @is_settled() and @bodies.size == old @bodies.size
   claim every i, body in old @bodies {
     identical(@bodies[i].basin, Basin {
       ..body.basin,
-      is_taken: body.basin.is_taken or indexes.has(i),
+      is_taken: body.basin.is_taken or positions.has(i),
     })
   }
 
   @still_ticks = 0
   for i in 0..@bodies.size {
-    if indexes.has(i) {
+    if positions.has(i) {
       @bodies[i] = Body { basin: Basin { ..@bodies[i].basin, is_taken: true } }
     }
   }
 }
 
 // Takes one basin out of the list, so each later one comes a place sooner.
-pub fn World.remove(edit self, index: Int) {
-  require 0 <= index < @bodies.size and not @bodies[index].basin.is_taken
+pub fn World.remove(edit self, position: Int) {
+  require 0 <= position < @bodies.size and not @bodies[position].basin.is_taken
 
   claim not @is_settled() and @bodies.size == old @bodies.size - 1
   claim every i, body in old @bodies {
-    i == index or identical(@bodies[renumbered(i, index)], body)
+    i == position or identical(@bodies[renumbered(i, position)], body)
   }
 
-  _ = @bodies.remove(index)
+  _ = @bodies.remove(position)
   @still_ticks = 0
 
   // The other piles keep their pushes, or they would sag for a moment.
   var pushes = Map<(Int, Int, Int), Push>()
   for (first, second, id), push in @pushes {
-    if first == index or second == index { continue }
-    pushes[(renumbered(first, index), renumbered(second, index), id)] = push
+    if first == position or second == position { continue }
+    pushes[(renumbered(first, position), renumbered(second, position), id)] = push
   }
 
   @pushes = pushes

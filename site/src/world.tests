@@ -59,11 +59,11 @@ test "a nest stays a nest, however a narrower basin is dropped into it" (drop: D
 }
 
 test "a big basin on a small one wastes space, or makes a lid" {
-  var perched = World(), lidded = World()
-  perched.drop(36)
-  perched.drop(64)
-  expect perched.places()[1] == :stacked(:middle, :perched)
-  expect Survey(perched.basins()).height(:middle) > 340
+  var loose = World(), lidded = World()
+  loose.drop(36)
+  loose.drop(64)
+  expect loose.places()[1] == :stacked(:middle, :loose)
+  expect Survey(loose.basins()).height(:middle) > 340
 
   lidded.drop(36)
   lidded.drop(64, degrees: 180.0)
