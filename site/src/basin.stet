@@ -15,7 +15,7 @@ pub const thickness = 1.6
 const same_way_cosine = 0.7071
 
 // `center` is the center of mass, and `angle` is in radians counterclockwise from upright. A basin
-// that the porter has taken keeps the place that it had in its stack, but is no longer there.
+// that's been taken, by the porter or in a pick-off, remembers where it lay but is no longer there.
 pub data Basin { width: Width, center: Point, angle: F64 = 0.0, is_taken: Bool = false }
 pub Basin is Json
 

@@ -46,7 +46,8 @@ pub PickOff is Json
 
 pub type Game {
   pub readonly occasion: Occasion,
-  // The basins in the world, and then those that are waiting to be tossed.
+  // The basin of each toss so far, and then those that are waiting. A basin's position is the same
+  // here, in the world and in the survey, and once it's been tossed that never changes.
   pub readonly order: List<DealtBasin>,
   pub readonly phase: Phase,
   // How long the move that's under way has lasted.
@@ -57,6 +58,9 @@ pub type Game {
   // What he has carried away, in the order that he took it.
   pub readonly loads: List<Load>,
   pub readonly trips_left: Size,
+  // The positions that pick-offs left empty. Each of those basins comes again at a later one.
+  pub readonly picked_off: List<Int> = [],
+  // It's more than `picked_off` has if an earlier build, which closed the gaps, made some of them.
   pick_offs_made: Size = 0,
   // These two are forgotten at the player's next move.
   pub readonly last_trip: Trip?,
@@ -77,9 +81,11 @@ pub type Game {
     @occasion == old @occasion and has_same_basins(old self, self)
   }
   claim every pub method except [pick_off] {
-    @order == old @order and @pick_offs_made == old @pick_offs_made
+    @order == old @order
+      and @picked_off == old @picked_off
+      and @pick_offs_made == old @pick_offs_made
   }
-  claim @pick_offs_made <= @occasion.pick_offs()
+  claim @picked_off.size <= @pick_offs_made <= @occasion.pick_offs()
   claim if @phase is :aiming | :picking_off { @world.bodies.size < @order.size }
   // No move outlasts the limit, and each has all of that time.
   claim @move_ticks < longest_move and (@phase.is_moving() or @move_ticks == 0)
@@ -95,17 +101,18 @@ pub type Game {
   claim if @phase == :finished {
     @is_closing and every mat in Mat.all { @lifts.has(mat) or @survey.stack(mat).is_empty() }
   }
-  // A basin has left the stall exactly when it's in a stack that he passed, and it's in only one.
+  // A basin has left the stall exactly when it was picked off, or is in just one load.
   claim every i, found in @survey.findings { found.is_taken() == @world.bodies[i].basin.is_taken }
   // allow(slow-guard): a game has at most 24 basins.
   claim every i, body in @world.bodies {
-    @loads.count(load => load.positions.has(i)) == if body.basin.is_taken { 1 } else { 0 }
+    @loads.count(load => load.positions.has(i)) + @picked_off.count(it => it == i)
+      == if body.basin.is_taken { 1 } else { 0 }
   }
+  claim @picked_off.all(i => 0 <= i < @survey.findings.size)
   claim every load in @loads { load.positions.all(i => 0 <= i < @survey.findings.size) }
-  claim @loads.sum(load => load.stack.size) == @survey.taken().size
+  claim @loads.sum(load => load.stack.size) + @picked_off.size == @survey.taken().size
   claim every load in @loads { load.stack.size == load.positions.size > 0 }
-  // A pick-off renumbers the basins, so it has its own claim that the loads hold what they did.
-  claim every pub method except [pick_off] {
+  claim every pub method {
     keeps_loads(old self, self) and loads_what_passed(old self, self)
   }
   // An evening has no trips, so its loads are those of the closing.
@@ -117,8 +124,9 @@ pub type Game {
         == nests_passed(@lifts, :near) + nests_passed(@lifts, :middle) + nests_passed(@lifts, :far)
   }
   // He never carries off a basin that had a mat through it.
-  claim every body in @world.bodies {
-    if body.basin.is_taken { not support.is_pierced(body.basin) }
+  // allow(slow-guard): a game has at most two pick-offs.
+  claim every i, body in @world.bodies {
+    if body.basin.is_taken and not @picked_off.has(i) { not support.is_pierced(body.basin) }
   }
   // Each stack is compared with the stall as he found it, and held to the game's limit.
   claim every _, lift in @lifts {
@@ -147,25 +155,17 @@ pub Game is Json
 
 // Between the stall, the loads and the queue, there are as many of each width as there were.
 pub spec fn has_same_basins(was: Game, now: Game) -> Bool {
-  was.order.size == now.order.size and every width: Width {
-    was.order.count(dealt => dealt.width == width) == now.order.count(dealt => dealt.width == width)
-  }
+  was.basin_count() == now.basin_count()
+    and every width: Width { was.count_of(width) == now.count_of(width) }
+}
+
+spec fn Game.count_of(self, width: Width) -> Int {
+  @order.count(dealt => dealt.width == width) - @picked_off.count(i => @order[i].width == width)
 }
 
 // A load never changes.
 pub spec fn keeps_loads(was: Game, now: Game) -> Bool {
   was.loads.size <= now.loads.size and every at, load in was.loads { now.loads[at] == load }
-}
-
-// The loads are as they were, and hold the very same basins, wherever those now come in the list.
-pub spec fn holds_same_loads(was: Game, now: Game) -> Bool {
-  was.loads.size == now.loads.size and every at, load in was.loads {
-    now.loads[at].mat == load.mat
-      and now.loads[at].stack == load.stack
-      and every k, i in load.positions {
-        identical(now.world.bodies[now.loads[at].positions[k]], was.world.bodies[i])
-      }
-  }
 }
 
 // Once he has passed a stack, nothing changes its basins, their nests or its height.
@@ -267,7 +267,7 @@ spec fn longest_wait(game: Game) -> Int {
 }
 
 pub fn Game.new(occasion: Occasion, seed: Int) -> Game {
-  claim if occasion is :night(_) { result.order.size == 24 and result.pick_offs_left() == 2 }
+  claim if occasion is :night(_) { result.basin_count() == 24 and result.pick_offs_left() == 2 }
 
   world = World()
   survey = Survey(world.basins())
@@ -285,6 +285,9 @@ pub fn Game.new(occasion: Occasion, seed: Int) -> Game {
     lifts: Map(),
   }
 }
+
+// How many basins the game has. One that's been picked off comes twice in the order.
+pub fn Game.basin_count(self) -> Int { @order.size - @picked_off.size }
 
 // The basins that haven't been tossed, starting with the one in hand.
 pub fn Game.waiting(self) -> [DealtBasin] { @order[@world.bodies.size..] }
@@ -311,7 +314,6 @@ pub fn Game.pick_offs_left(self) -> Size {
   @occasion.pick_offs() - @pick_offs_made
 }
 
-// `position` is where a basin comes in the survey's list.
 pub fn Game.can_pick_off(self, position: Int) -> Bool {
   claim result
     == (@phase is :aiming | :ready
@@ -336,54 +338,30 @@ pub fn Game.pick_off(edit self, position: Int) {
       and @waiting()
         == [DealtBasin { width: (old @world).bodies[position].basin.width, tilt: 0 }]
           + (old self).waiting()
-      and @world.bodies.size == old @world.bodies.size - 1
-      and every i, body in @world.bodies {
-        identical(body, (old @world).bodies[if i < position { i } else { i + 1 }])
-      }
+      and @picked_off == old @picked_off + [position]
+      and @world.bodies.size == old @world.bodies.size
+      and @world.bodies[position].basin.is_taken
   } else {
     identical(self, old self)
   }
 
-  claim holds_same_loads(old self, self)
+  claim every i, body in old @world.bodies { i == position or identical(@world.bodies[i], body) }
+  claim @loads == old @loads
   claim @trips_left == old @trips_left and @score() == (old self).score()
 
   if not @can_pick_off(position) { return }
-  Finding { width, place: :stacked(mat, _), .. } = @survey.findings[position] else {
-    panic("a loose basin is in a stack")
-  }
-
-  @world.remove(position)
-  @survey.remove(position)
-  @order = requeued(@order, position, @world.bodies.size)
-  @loads = @loads.map(load => load.renumbered(position))
-  prove every i, body in @world.bodies {
-    @loads.count(load => load.positions.has(i)) == if body.basin.is_taken { 1 } else { 0 }
-  } by {
-    spec was = if i < position { i } else { i + 1 }
-    prove identical(body, (old @world).bodies[was])
-    prove @loads.count(load => load.positions.has(i))
-      == (old @loads).count(load => load.positions.has(was))
-  }
-
+  :stacked(mat, _) = @survey.findings[position].place else panic("a loose basin is in a stack")
+  width = @order[position].width
+  @world.take_away([position])
+  @survey = @survey.without([position])
+  proof survey.one_more_is_taken(old @survey, @survey, position, @survey.findings.size)
   prove @survey.spilled().size == (old @survey).spilled().size
-  prove @loads.sum(load => loads.exact_points(load.stack))
-    == (old @loads).sum(load => loads.exact_points(load.stack))
-
+  @order.insert(@world.bodies.size, DealtBasin { width })
+  @picked_off.push(position)
   @pick_offs_made += 1
   @last_trip = none
   @last_pick_off = PickOff { width, mat }
   @phase = :picking_off
-}
-
-// Moves the basin at `from` later in the order, and turns it upright.
-fn requeued(take order: List<DealtBasin>, from: Int, to: Int) -> List<DealtBasin> {
-  require 0 <= from <= to < order.size
-
-  claim result[to..] == [DealtBasin { width: (old order)[from].width }] + (old order)[to + 1..]
-
-  picked = order.remove(from)
-  order.insert(to, DealtBasin { width: picked.width })
-  order
 }
 
 pub fn Game.can_send(self, mat: Mat) -> Bool {
@@ -552,7 +530,7 @@ pub fn Game.left_behind(self, mat: Mat) -> List<Finding> {
 pub fn Game.tally(self) -> Tally? {
   claim (result is none) == (@phase != :finished)
   claim if result is some(tally) {
-    tally.total() == @order.size and tally == Tally(@loads, @survey)
+    tally.total() == @basin_count() and tally == Tally(@loads, @survey)
   }
 
   // An evening's report counts just what the cards of the passed stacks list.
@@ -578,11 +556,12 @@ fn nests_passed(lifts: Lifts, mat: Mat) -> Size {
   passed(lifts, mat).count(found => found.is_nested())
 }
 
-// Every basin that has landed is in exactly one stack or load, or is spilled.
+// Every basin that has landed is in exactly one stack or load, or is spilled, until it's picked
+// off.
 pub proof fn each_basin_has_one_place(game: Game) {
   claim every i, found in game.survey.findings {
     Mat.all.count(mat => found.is_on(mat)) + game.loads.count(load => load.positions.has(i))
-      == if found.is_spilled() { 0 } else { 1 }
+      == if found.is_spilled() or game.picked_off.has(i) { 0 } else { 1 }
   }
 }
 
@@ -590,9 +569,9 @@ pub proof fn each_basin_has_one_place(game: Game) {
 pub fn Game.stars(self) -> Stars? {
   claim (result is none) == (@phase != :finished or @occasion is :night(_))
   claim if result is some(stars) and @tally() is some(tally) and @occasion is :evening(day) {
-    (stars >= 1) == (2 * tally.carried >= @order.size)
-      and (stars >= 2) == (tally.carried == @order.size)
-      and (stars == 3) == (tally.carried == @order.size and tally.nested >= day.nests_wanted)
+    (stars >= 1) == (2 * tally.carried >= @basin_count())
+      and (stars >= 2) == (tally.carried == @basin_count())
+      and (stars == 3) == (tally.carried == @basin_count() and tally.nested >= day.nests_wanted)
   }
 
   // No star is won unless the porter passed a stack, and never two with a basin on the ground.

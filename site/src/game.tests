@@ -2,7 +2,7 @@ import random
 import ./basin { Basin, depth }
 import ./evening { Day }
 import ./gaps
-import ./scripts { Playable, monday_well, played, rest_of_88, trips_of_88 }
+import ./scripts { Playable, monday_well, played, read_move, rest_of_88, trips_of_88 }
 import ./spears { is_speared }
 
 fn solution(day: Day) -> Str {
@@ -302,7 +302,7 @@ test "a whole night has four trips, and then a closing that costs none" {
   expect game.tally() == Tally { carried: 24, left: 0, spilled: 0, nested: 17 }
 }
 
-fn Game.choices(self) -> List<Int> { List.filled_by(26, i => i - 1).filter(i => @can_pick_off(i)) }
+fn Game.choices(self) -> List<Int> { List.filled_by(28, i => i - 1).filter(i => @can_pick_off(i)) }
 
 test "a loose basin is picked off into her hand, ahead of the one that she held" {
   var game = played(:night(1), "152 152 152 near 254 254 254")
@@ -335,6 +335,16 @@ test "a load keeps its own basins when one that was tossed before them is picked
   expect widths(game.loads[2].stack) == [68] and game.score() == 3
 }
 
+test "a nested basin names its own host, during a pick-off and in a load that's older" {
+  var game = played(:night(1), "152 152 152 152 254 356 254 middle 356")
+  game.begin(read_move("near-68"))
+  for stack in [game.loads[0].stack, game.stack(:far)] {
+    :stacked(mat, :nested(host)) = stack[1].place else panic("it's nested")
+    expect game.survey.findings[host].width == 52
+    expect mat.distance(game.world.basins()[host].center.x) < 10.0
+  }
+}
+
 test "what lay in a basin that's picked off has to settle before the next move" {
   var game = played(:night(1), "152 152 152 152 152")
   expect widths(game.stack(:near)) == [60, 44, 32, 68, 52] and game.stack(:near)[4].is_nested()
@@ -345,7 +355,7 @@ test "what lay in a basin that's picked off has to settle before the next move" 
   expect game == falling and game.choices().is_empty() and game.in_hand()?.width == 68
   expect widths(game.stack(:near)) == [60, 44, 32, 52] and game.survey.spilled().is_empty()
   game.settle()
-  expect game.height(:near) < falling.height(:near) and game.choices() == [3]
+  expect game.height(:near) < falling.height(:near) and game.choices() == [4]
 
   game.play("near-52")
   expect game.waiting()[..4].map(dealt => Int(dealt.width)) == [52, 68, 52, 36]

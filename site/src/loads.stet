@@ -2,11 +2,12 @@
 import json { Json }
 import ./stall { Mat }
 import ./survey { Finding, height_of }
-import ./world
 
 pub const spill_cost = 2
 
 // A stack as it was when he passed it. `positions` says where its basins come in the game's list.
+// Earlier builds renumbered that list at a pick-off, and not the hosts in `stack`, so those may be
+// wrong in a night that one of them kept. Nothing reads them.
 pub data Load { mat: Mat, positions: List<Int>, stack: List<Finding> }
 pub Load is Json
 
@@ -14,17 +15,6 @@ pub Load is Json
 pub fn Load.height(self) -> Int { height_of(@stack) }
 
 pub fn Load.nested(self) -> Size { @stack.count(found => found.is_nested()) }
-
-// The same load, once some other basin has been picked out of the game's list.
-pub fn Load.renumbered(self, removed: Int) -> Load {
-  require not @positions.has(removed)
-
-  claim every i: Int {
-    result.positions.has(i) == @positions.has(if i < removed { i } else { i + 1 })
-  }
-
-  Load { ..self, positions: @positions.map(i => world.renumbered(i, removed)) }
-}
 
 // What a stack earns if it's carried: its basins, times one more than those that are nested.
 pub fn points(stack: [Finding]) -> Int {

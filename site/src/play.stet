@@ -33,16 +33,17 @@ pub type Play {
       and turn.game.trips_left == @game.trips_left
       and turn.game.loads == @game.loads
       and turn.game.order == @game.order
+      and turn.game.picked_off == @game.picked_off
       and turn.game.pick_offs_left() == @game.pick_offs_left()
   }
   claim every pub method {
     @take_backs_left <= old @take_backs_left and @game.trips_left <= old @game.trips_left
   }
-  claim every pub method { game.has_same_basins(old @game, @game) }
-  // Only a pick-off changes how many are left, so no take-back gives one back.
-  claim every pub method except [pick_off] {
-    game.keeps_loads(old @game, @game) and @game.pick_offs_left() == old @game.pick_offs_left()
+  claim every pub method {
+    game.has_same_basins(old @game, @game) and game.keeps_loads(old @game, @game)
   }
+  // Only a pick-off changes how many are left, so no take-back gives one back.
+  claim every pub method except [pick_off] { @game.pick_offs_left() == old @game.pick_offs_left() }
 
 pub Play is Json
 
@@ -89,7 +90,11 @@ pub fn Play.pick_off(edit self, position: Int) {
     identical(self, old self)
   }
 
-  claim game.holds_same_loads(old @game, @game)
+  claim every i, body in old @game.world.bodies {
+    i == position or identical(@game.world.bodies[i], body)
+  }
+
+  claim @game.loads == old @game.loads
   claim @take_backs_left == old @take_backs_left and @game.trips_left == old @game.trips_left
 
   if not @game.can_pick_off(position) { return }

@@ -71,8 +71,9 @@ test "a rough night that's saved and read back again and again ends just as it w
 }
 
 fn sorted_widths(game: Game) -> List<Int> {
-  landed = game.world.basins().map(basin => Int(basin.width))
-  (landed + game.waiting().map(dealt => Int(dealt.width))).sorted()
+  carried = game.loads.flat_map(load => game.basins_in(load))
+  landed = game.world.basins().filter(basin => not basin.is_taken) + carried
+  (landed.map(basin => Int(basin.width)) + game.waiting().map(dealt => Int(dealt.width))).sorted()
 }
 
 // Any basin may be asked for at any moment, so most of the pick-offs that are tried are refused.
@@ -84,7 +85,7 @@ test "a rough night with pick-offs keeps its basins and loads, and is read back 
     before = copy play.game
     if rng.below(2) == 0 {
       loose = before.survey.findings.find_where(found => found.is_loose())
-      position = if loose is some(first) and rng.below(2) == 0 { first } else { rng.below(24) }
+      position = if loose is some(first) and rng.below(2) == 0 { first } else { rng.below(26) }
       play.pick_off(position)
       twin.pick_off(position)
       if play.game != before {

@@ -111,6 +111,7 @@ test "a kept night that can't be read starts afresh, with the stars and bests" {
     good.replace(`"trips_left":3`, `"trips_left":30`),
     good.replace(`"pick_offs_made":0`, `"pick_offs_made":-1`),
     good.replace(`"pick_offs_made":0`, `"pick_offs_made":3`),
+    good.replace(`"picked_off":[]`, `"picked_off":[0]`),
     good.replace(`{"night":1}`, `{"night":1000}`),
     good.replace(`{"night":1}`, `{"evening":"monday"}`),
   )

@@ -1,4 +1,5 @@
 // The cards under the picture, which list what's in each stack and what's been spilled.
+import ./game { Game }
 import ./keys
 import ./loads { points }
 import ./session
@@ -11,7 +12,10 @@ pub view Stacks() {
   <div class="stacks" on.keydown={keys.keep_space(event)}>
     <section class="spilled">
       <h2>"Spilled"</h2>
-      <Chips findings={session.game.survey.spilled()} when_empty="Nothing"/>
+      <Chips
+        chips={session.game.survey.spilled().map(found => Chip { found })}
+        when_empty="Nothing"
+      />
     </section>
     for mat in Mat.all { <StackCard mat={mat}/> }
   </div>
@@ -20,8 +24,6 @@ pub view Stacks() {
 view StackCard(mat: Mat) {
   live height = session.game.height(mat)
   live left = session.game.left_behind(mat)
-  live has_pick_offs = session.game.pick_offs_left() > 0 and not session.game.is_closing
-  live positions = if @has_pick_offs { session.game.survey.positions(mat) } else { [] }
   live is_aimed_at = session.can_aim and session.aim.mat() == mat
   live verdict = match session.game.last_trip {
     some(trip) if trip.mat == mat => some(trip.lift.verdict(mat))
@@ -48,7 +50,7 @@ view StackCard(mat: Mat) {
       </p>
     }
     if session.is_night { <Offer mat={mat}/> }
-    <Chips findings={session.game.stack(mat)} positions={@positions} when_empty="Empty"/>
+    <Chips chips={chips_on(session.game, mat)} when_empty="Empty"/>
     if @verdict is some(verdict) and verdict != :empty {
       <p class="verdict" class.passed={verdict == :carried}>{verdict_words(verdict)}</p>
     }
@@ -82,19 +84,32 @@ view Offer(mat: Mat) {
   </div>
 }
 
-// Given the basins' `positions` in the game's list, it offers to pick off those that are loose.
-view Chips(findings: [Finding], positions: [Int] = [], when_empty: Str) {
+// A basin on a card, and the pick-off that the card offers for it, if any.
+data Chip { found: Finding, pick_off: (Mat, Int)? = none }
+
+fn chips_on(game: Game, mat: Mat) -> List<Chip> {
+  if game.is_closing or game.pick_offs_left() == 0 {
+    return game.stack(mat).map(found => Chip { found })
+  }
+
+  game.survey.positions(mat).map(position => {
+    found = game.survey.findings[position]
+    if found.is_loose() { Chip { found, pick_off: (mat, position) } } else { Chip { found } }
+  })
+}
+
+view Chips(chips: [Chip], when_empty: Str) {
   <ul>
-    for i, found in findings key i {
-      <li class="size-{found.width}" class.nested={found.is_nested()}>
-        if found.place is :stacked(mat, :loose) and positions.get(i) is some(position) {
-          <PickOffButton found={found} mat={mat} position={position}/>
+    for i, chip in chips key i {
+      <li class="size-{chip.found.width}" class.nested={chip.found.is_nested()}>
+        if chip.pick_off is some((mat, position)) {
+          <PickOffButton found={chip.found} mat={mat} position={position}/>
         } else {
-          <ChipWords found={found}/>
+          <ChipWords found={chip.found}/>
         }
       </li>
     }
-    if findings.is_empty() { <li class="nothing">{when_empty}</li> }
+    if chips.is_empty() { <li class="nothing">{when_empty}</li> }
   </ul>
 }
 

@@ -5,12 +5,12 @@ import ./basin { Basin, Width }
 import ./stall { Mat }
 import ./support { find_stacks, has_fallen, is_pierced, lies_on, mat_beneath, rests_on, sits_on }
 
-// `host` is a position in the list of basins, as it was when they were surveyed.
+// `host` is the position of the basin that it rests in.
 pub type Role = base | nested(host: Int) | lid | loose
 pub Role is Json { loose as "perched" }
 
 // A basin has one place, so it can't be in two stacks, or both stacked and spilled. One that's
-// `taken` has been carried away by the porter.
+// `taken` has been carried away by the porter, or picked off.
 pub type Place = spilled | stacked(mat: Mat, role: Role) | taken
 pub Place is Json
 
@@ -26,7 +26,7 @@ pub fn Finding.is_lid(self) -> Bool { @place is :stacked(_, :lid) }
 pub fn Finding.is_nested(self) -> Bool { @place is :stacked(_, :nested(_)) }
 pub fn Finding.is_loose(self) -> Bool { @place is :stacked(_, :loose) }
 
-// It has a finding for each basin, in the order that they were tossed.
+// It has a finding for each toss, in order. A basin's position is where it comes in that list.
 pub type Survey { pub readonly findings: List<Finding> }
 pub Survey is Json
 
@@ -159,9 +159,6 @@ pub fn Survey.without(self, positions: [Int]) -> Survey {
   Survey { findings }
 }
 
-// Leaves out a basin that's been picked off, before the others have moved.
-pub fn Survey.remove(edit self, position: Int) { _ = @findings.remove(position) }
-
 pub fn Survey.spilled(self) -> List<Finding> { @findings.filter(found => found.is_spilled()) }
 
 pub fn Survey.taken(self) -> List<Finding> { @findings.filter(found => found.is_taken()) }
@@ -207,6 +204,21 @@ pub proof fn a_stack_more_is_taken(earlier: Survey, later: Survey, mat: Mat, fir
     == taken_among(earlier, first) + earlier.findings[..first].count(found => found.is_on(mat))
 
   if first > 0 { a_stack_more_is_taken(earlier, later, mat, first - 1) }
+}
+
+pub proof fn one_more_is_taken(earlier: Survey, later: Survey, position: Int, first: Int) {
+  require 0 <= first <= later.findings.size == earlier.findings.size
+  require earlier.findings.get(position) is some(found) and found.is_loose()
+  require every i, was in earlier.findings {
+    later.findings[i].place == if i == position { Place.taken } else { was.place }
+  }
+
+  claim taken_among(later, first)
+    == taken_among(earlier, first) + if position < first { 1 } else { 0 }
+  claim later.findings[..first].count(it => it.is_spilled())
+    == earlier.findings[..first].count(it => it.is_spilled())
+
+  if first > 0 { one_more_is_taken(earlier, later, position, first - 1) }
 }
 
 // The height of a stack in millimeters, which is that of its highest point.

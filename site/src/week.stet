@@ -44,7 +44,7 @@ pub view Brief(day: Day) {
     <ol class="goals">
       <li><StarRow stars={1}/>"Half of them carried"</li>
       <li>
-        <StarRow stars={2}/>"All {session.game.order.size}, in stacks up to {day.limit / 10} cm"
+        <StarRow stars={2}/>"All {session.game.basin_count()}, in stacks up to {day.limit / 10} cm"
       </li>
       <li><StarRow stars={3}/>"…with {day.nests_wanted} nested"</li>
     </ol>

@@ -65,9 +65,8 @@ pub type World {
     }
   }
   claim every pub method except [stop] { @still_ticks <= old @still_ticks + 1 }
-  // Nothing moves a basin that has been taken, or brings it back. `remove` claims that for itself,
-  // since it changes where such a basin comes in the list.
-  claim every pub method except [remove] {
+  // Nothing moves a basin that has been taken, or brings it back.
+  claim every pub method {
     every i, body in old @bodies {
       if body.basin.is_taken { i < @bodies.size and identical(@bodies[i].basin, body.basin) }
     }
@@ -86,14 +85,15 @@ pub fn World.add(edit self, body: Body) {
   @still_ticks = 0
 }
 
-// Takes these basins out of the stall, by their positions in the list.
+// Takes these basins out of the stall. They keep their positions in the list, and so do the rest.
 pub fn World.take_away(edit self, positions: [Int]) {
   claim not @is_settled() and @bodies.size == old @bodies.size
   claim every i, body in old @bodies {
-    identical(@bodies[i].basin, Basin {
-      ..body.basin,
-      is_taken: body.basin.is_taken or positions.has(i),
-    })
+    if positions.has(i) {
+      identical(@bodies[i].basin, Basin { ..body.basin, is_taken: true })
+    } else {
+      identical(@bodies[i], body)
+    }
   }
 
   @still_ticks = 0
@@ -102,33 +102,6 @@ pub fn World.take_away(edit self, positions: [Int]) {
       @bodies[i] = Body { basin: Basin { ..@bodies[i].basin, is_taken: true } }
     }
   }
-}
-
-// Takes one basin out of the list, so each later one comes a place sooner.
-pub fn World.remove(edit self, position: Int) {
-  require 0 <= position < @bodies.size and not @bodies[position].basin.is_taken
-
-  claim not @is_settled() and @bodies.size == old @bodies.size - 1
-  claim every i, body in old @bodies {
-    i == position or identical(@bodies[renumbered(i, position)], body)
-  }
-
-  _ = @bodies.remove(position)
-  @still_ticks = 0
-
-  // The other piles keep their pushes, or they would sag for a moment.
-  var pushes = Map<(Int, Int, Int), Push>()
-  for (first, second, id), push in @pushes {
-    if first == position or second == position { continue }
-    pushes[(renumbered(first, position), renumbered(second, position), id)] = push
-  }
-
-  @pushes = pushes
-}
-
-// Where a basin comes in the list, once the one at `removed` is out of it.
-pub fn renumbered(position: Int, removed: Int) -> Int {
-  if position > removed { position - 1 } else { position }
 }
 
 // Stops every basin where it is.
@@ -260,10 +233,11 @@ fn Hold.solid(self) -> Solid {
 fn World.find_contacts(self, solids: [Solid], is_lifting: Bool) -> List<Contact> {
   var contacts = List<Contact>()
   for first, body in @bodies {
+    if body.basin.is_taken { continue }
     is_in_front = solids[first].is_in_front_of_mats(solids)
     for second in first + 1..solids.size {
       (one, other) = (solids[first], solids[second])
-      if one.is_taken or other.is_taken { continue }
+      if other.is_taken { continue }
       other_speed = if @bodies.get(second) is some(it) { it.rim_speed() } else { 0.0 }
       within = 0.5 + 1.5 * (body.rim_speed() + other_speed) * tick_seconds
       if (one.mover.center - other.mover.center).length() > one.radius + other.radius + within {

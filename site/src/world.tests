@@ -133,24 +133,25 @@ test "what lay in a basin that's taken drops to the mat, and nothing touches tha
   expect Survey(world.basins()).height(:middle) < 220
 }
 
-test "what lay in a basin that's removed drops into the one below, and nothing else stirs" {
+test "what lay in a basin that's taken from a nest drops into the one below, and nothing else stirs" {
   var world = World()
   for width in [68, 52, 36] { world.drop(Width(width)) }
   bottom = world.basins()[0]
-  world.remove(1)
-  expect world.basins().map(basin => Int(basin.width)) == [68, 36] and not world.is_settled()
+  world.take_away([1])
+  expect not world.is_settled()
   while not world.is_settled() { _ = world.tick() }
-  expect world.places() == [:stacked(:middle, :base), :stacked(:middle, :nested(0))]
+  expect world.places() == [:stacked(:middle, :base), :taken, :stacked(:middle, :nested(0))]
   expect (world.basins()[0].center - bottom.center).length() < 0.1
 }
 
-test "a removed basin's pushes go with it, and the rest stay with the basins that they held" {
+// Otherwise the piles that are left would sag for a moment.
+test "the other basins keep their pushes when one is taken, and its own soon go" {
   var world = World()
   for width in [68, 52, 36] { world.drop(Width(width)) }
   before = copy world.pushes
-  world.remove(0)
-
-  // The 36 in the 52 is all that's left of the pile, since the 68 was what lay on the mat.
-  expect world.pushes.size == before.count((key, _) => key.0 == 1) > 0
-  expect world.pushes.all((key, push) => before.get((key.0 + 1, key.1 + 1, key.2)) == push)
+  world.take_away([0])
+  expect before.any((key, _) => key.0 == 0) and before.any((key, _) => key.0 == 1)
+  expect world.pushes == before
+  _ = world.tick()
+  expect world.pushes.all((key, _) => key.0 == 1) and not world.pushes.is_empty()
 }
