@@ -2,7 +2,7 @@
 import vectors { vec2 }
 import ./basin { Basin, Point, heading }
 import ./enamel { svg_point }
-import ./game { Phase }
+import ./phase { Phase }
 import ./porter
 import ./stall { mat_level, mat_width }
 import ./world { Hold }

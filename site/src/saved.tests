@@ -1,5 +1,5 @@
 import test_tabs { BrowserTab, becomes_true, css, wait }
-import ./game { Phase }
+import ./phase { Phase }
 import ./playing {
   best_shown, card, choose_night, drawn_pose, in_hand, night_key, open_night, open_stall,
   pick_offs_left, play_in, standing, wait_for_turn,

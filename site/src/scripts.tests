@@ -8,8 +8,9 @@
 //
 // A test of the rules calls `played`, or `play` on a Game or a Play. A test of the page calls
 // `play_in`, from playing.tests.
-import ./game { Game, Phase }
+import ./game { Game }
 import ./occasion { Occasion }
+import ./phase { Phase }
 import ./play { Play }
 import ./solver { ticks_a_second }
 import ./stall { Mat }

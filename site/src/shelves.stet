@@ -1,8 +1,8 @@
 // Draws the stacks that the porter has carried away, each on a board that hangs from the awning.
 import vectors { vec2 }
 import ./enamel { Pile, placement }
-import ./game { Phase }
 import ./loads { Load }
+import ./phase { Phase }
 import ./porter
 import ./session
 import ./stall { Mat, mat_level, mat_width, shelf_level }
