@@ -1,5 +1,6 @@
 // A game of tossing enamel basins so that they settle inside one another.
 import widgets/dialog { ConfirmDialog }
+import ./clock { GameClock }
 import ./coming_next { ComingNext }
 import ./controls { Controls }
 import ./help { Help }
@@ -47,5 +48,6 @@ view Page() {
       }
     </div>
     <ConfirmDialog/>
+    <GameClock/>
   </main>
 }

@@ -1,11 +1,14 @@
 // The sliders that aim a toss, and the button that makes it.
 import icons { Icon }
+import ./aiming
+import ./keeping
 import ./keys
+import ./moves
 import ./session
 import ./toss
 
 pub view Controls() {
-  live aim = session.aim
+  live aim = aiming.aim
 
   <section class="controls" aria-label="Your toss">
     <Slider
@@ -14,7 +17,7 @@ pub view Controls() {
       low={toss.nearest_reach}
       high={toss.farthest_reach}
       reading={reach_words(@aim)}
-      on.slide={session.set_aim(reach: value)}
+      on.slide={aiming.set(reach: value)}
     />
     <Slider
       label="Arc"
@@ -22,7 +25,7 @@ pub view Controls() {
       low={toss.lowest_arc}
       high={toss.highest_arc}
       reading="{@aim.arc} cm high"
-      on.slide={session.set_aim(arc: value)}
+      on.slide={aiming.set(arc: value)}
     />
     <Slider
       label="Spin"
@@ -31,13 +34,13 @@ pub view Controls() {
       high={toss.fastest_spin}
       step={toss.spin_step}
       reading={spin_words(@aim.spin)}
-      on.slide={session.set_aim(spin: value)}
+      on.slide={aiming.set(spin: value)}
     />
     <button
       id="go"
       class="primary"
       aria-disabled={session.game.phase.is_moving()}
-      on.click={session.go()}
+      on.click={moves.go()}
     >
       match session.game.phase {
         :aiming | :flying | :picking_off => "Toss"
@@ -55,7 +58,7 @@ view SecondThoughts() {
       class="ghost small"
       disabled={not session.play.can_take_back()}
       on.click={
-        session.take_back()
+        moves.take_back()
         keys.focus_toss_after(event)
       }
     >
@@ -65,7 +68,7 @@ view SecondThoughts() {
     <button
       class="ghost small"
       on.click={
-        await session.ask_to_start(session.game.occasion)
+        await keeping.ask_to_start(session.game.occasion)
         keys.focus_toss_after(event)
       }
     >

@@ -1,5 +1,7 @@
 // The keyboard's shortcuts.
 import widgets/shortcuts { Command, Listener }
+import ./aiming
+import ./moves
 import ./session
 import ./stall { Mat }
 import ./toss { spin_step }
@@ -27,16 +29,16 @@ var listener = Listener()
 
 pub fn press(event: KeyEvent) {
   action = @listener.press(event, commands) else return
-  aim = session.aim
+  aim = aiming.aim
   match action {
     // Holding these keys down mustn't throw away one basin, take-back or trip after another.
-    :go => if not event.repeat { session.go() }
-    :take_back => if not event.repeat { session.take_back() }
-    :send(mat) => if not event.repeat { session.send_porter(mat) }
-    :aim_at(mat) => session.aim_at(mat)
-    :reach(change) => session.set_aim(reach: aim.reach + change)
-    :arc(change) => session.set_aim(arc: aim.arc + change)
-    :spin(change) => session.set_aim(spin: aim.spin + change)
+    :go => if not event.repeat { moves.go() }
+    :take_back => if not event.repeat { moves.take_back() }
+    :send(mat) => if not event.repeat { moves.send_porter(mat) }
+    :aim_at(mat) => aiming.aim_at(mat)
+    :reach(change) => aiming.set(reach: aim.reach + change)
+    :arc(change) => aiming.set(arc: aim.arc + change)
+    :spin(change) => aiming.set(spin: aim.spin + change)
   }
 }
 

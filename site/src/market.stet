@@ -1,5 +1,6 @@
 // The brief for a market night, and how the night stands.
 import widgets/shortcuts { KeyCaps }
+import ./keeping
 import ./keys
 import ./loads { spill_cost }
 import ./night { Night, last_night }
@@ -27,7 +28,7 @@ view Chooser(night: Night) {
   <form
     on.keydown={keys.keep_space(event)}
     on.submit={
-      await session.choose_night(@chosen else return)
+      await keeping.choose_night(@chosen else return)
       @chosen = night
       keys.focus_toss()
       Window.scroll_into_view("picture")

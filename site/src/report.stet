@@ -1,6 +1,7 @@
 // What the player is told once the porter has finished.
 import icons { Icon }
 import ./evening { Day }
+import ./keeping
 import ./keys
 import ./night { Night }
 import ./session
@@ -28,12 +29,12 @@ view EveningReport(day: Day, tally: Tally, stars: Stars) {
   <p>"Carried in nests: {tally.nested}. The goal was {day.nests_wanted}."</p>
   <footer on.keydown={keys.keep_space(event)}>
     if stars > 0 and day.next() is some(next) {
-      <button on.click={session.start(:evening(day))}>"Play again"</button>
-      <button autofocus class="primary" on.click={session.start(:evening(next))}>
+      <button on.click={keeping.start(:evening(day))}>"Play again"</button>
+      <button autofocus class="primary" on.click={keeping.start(:evening(next))}>
         "On to {next.label}"
       </button>
     } else {
-      <button autofocus class="primary" on.click={session.start(:evening(day))}>
+      <button autofocus class="primary" on.click={keeping.start(:evening(day))}>
         "Play again"
       </button>
     }
@@ -47,12 +48,12 @@ view NightReport(night: Night, tally: Tally) {
   <p class="reckoning">{words.reckoning(session.game.loads, tally.spilled)}</p>
   <footer on.keydown={keys.keep_space(event)}>
     if Night.of(night + 1) is some(next) {
-      <button on.click={session.start(:night(night))}>"Play again"</button>
-      <button autofocus class="primary" on.click={session.start(:night(next))}>
+      <button on.click={keeping.start(:night(night))}>"Play again"</button>
+      <button autofocus class="primary" on.click={keeping.start(:night(next))}>
         "On to night {next}"
       </button>
     } else {
-      <button autofocus class="primary" on.click={session.start(:night(night))}>
+      <button autofocus class="primary" on.click={keeping.start(:night(night))}>
         "Play again"
       </button>
     }

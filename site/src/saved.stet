@@ -3,8 +3,7 @@ import json { Json }
 import storage
 import ./evening { Day }
 import ./night { Night }
-import ./play { Play, PlayId }
-import ./session
+import ./play { Play }
 import ./toss { Aim }
 import ./verdict { Stars }
 
@@ -41,20 +40,20 @@ pub fn record_score(night: Night, score: Size) {
 data Kept { play: Play } where play.game.occasion is :night(_)
 Kept is Json
 
+// How often another tab has been heard to save the night.
+pub var nights_heard_of = 0
+
 live kept =
-  storage.slot<Kept?>("nest-the-basins.night", none, on.outside_change: session.follow_other_tab())
+  storage.slot<Kept?>("nest-the-basins.night", none, on.outside_change: @nights_heard_of += 1)
 
 // It's none if no night has been played, or the one that was kept can't be read.
 pub fn kept_night() -> Play? { @kept.value?.play }
 
-// Returns false, and changes nothing, if that would lose another night that's under way and isn't
-// the one that was given up. A tab may not have heard of it yet, so this reads the newest save.
-pub fn keep_night(play: Play, given_up: PlayId? = none) -> Bool {
+// Returns false, and changes nothing, if the kept night isn't one that may go. That's asked of the
+// newest save, which this tab may not have heard of yet.
+pub fn replace_night(play: Play, may_go: pure fn(Play) -> Bool) -> Bool {
   @kept.change((edit newest) => {
-    if newest?.play is some(had) and had.is_under_way() {
-      if had.id() != play.id() and had.id() != given_up { return false }
-    }
-
+    if newest?.play is some(had) and not may_go(had) { return false }
     newest = Kept { play }
     true
   })

@@ -145,6 +145,14 @@ test "two tabs play one night between them, and neither undoes the other's trip"
   }
 }
 
+test "a tab that's hidden follows the other's moves, without waiting for a frame" {
+  hidden = open_night()
+  play_in(hidden, "152")
+  hidden.hide()
+  play_in(open_stall(), "152 near")
+  expect standing(hidden) == ["4", "3"] and in_hand(hidden) == ["32"]
+}
+
 test "a pick-off that a reload interrupts is spent, and ends as it would have" {
   tab = open_night()
   play_in(tab, "152 152 152 152 152")

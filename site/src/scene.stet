@@ -1,5 +1,6 @@
 // The picture of the stall.
 import vectors { vec2 }
+import ./aiming
 import ./basin { Point }
 import ./enamel { Enamel, Pile, Sheen, placement }
 import ./guide { Guide, Handles }
@@ -33,10 +34,10 @@ pub view Scene() {
     viewBox="{left} {-top} {width} {height}"
     role="img"
     aria-label="The stall"
-    on.pointerdown={if event.button == 0 { session.press(in_world(event), event.id) }}
-    on.pointermove={session.move(in_world(event), event.id)}
-    on.pointerup={session.let_go(event.id)}
-    on.pointercancel={session.let_go(event.id)}
+    on.pointerdown={if event.button == 0 { aiming.press(in_world(event), event.id) }}
+    on.pointermove={aiming.slide(in_world(event), event.id)}
+    on.pointerup={aiming.let_go(event.id)}
+    on.pointercancel={aiming.let_go(event.id)}
   >
     <defs><Sheen/></defs>
     <Backdrop is_dusk={@is_dusk}/>
@@ -51,10 +52,10 @@ pub view Scene() {
     <g class="tossed"><Pile basins={@basins}/></g>
     if session.game.in_hand() is some(dealt) {
       if session.can_aim {
-        <Guide flight={toss.flight(dealt, session.aim, @basins)} is_dusk={@is_dusk}/>
+        <Guide flight={toss.flight(dealt, aiming.aim, @basins)} is_dusk={@is_dusk}/>
       }
       <g class="in-hand" key={session.game.waiting().size}><Enamel basin={dealt.as_held()}/></g>
-      if session.can_aim { <Handles aim={session.aim} held={session.drag?.grip}/> }
+      if session.can_aim { <Handles aim={aiming.aim} held={aiming.drag?.grip}/> }
     }
   </svg>
 }

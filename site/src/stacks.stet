@@ -1,7 +1,9 @@
 // The cards under the picture, which list what's in each stack and what's been spilled.
+import ./aiming
 import ./game { Game }
 import ./keys
 import ./loads { points }
+import ./moves
 import ./session
 import ./stall { Mat }
 import ./survey { Finding, Role }
@@ -24,7 +26,7 @@ pub view Stacks() {
 view StackCard(mat: Mat) {
   live height = session.game.height(mat)
   live left = session.game.left_behind(mat)
-  live is_aimed_at = session.can_aim and session.aim.mat() == mat
+  live is_aimed_at = session.can_aim and aiming.aim.mat() == mat
   live verdict = match session.game.last_trip {
     some(trip) if trip.mat == mat => some(trip.lift.verdict(mat))
     else => session.game.verdict(mat)
@@ -37,7 +39,7 @@ view StackCard(mat: Mat) {
         aria-pressed={@is_aimed_at}
         disabled={not session.can_aim}
         on.click={
-          session.aim_at(mat)
+          aiming.aim_at(mat)
           keys.focus_toss_after(event)
         }
       >
@@ -75,7 +77,7 @@ view Offer(mat: Mat) {
       aria-label="Send porter to the {mat.name} mat"
       disabled={not session.game.can_send(mat)}
       on.click={
-        session.send_porter(mat)
+        moves.send_porter(mat)
         keys.focus_toss_after(event)
       }
     >
@@ -127,7 +129,7 @@ view PickOffButton(found: Finding, mat: Mat, position: Int) {
     disabled={not session.game.can_pick_off(position)}
     on.click={
       // A double click's second half mustn't pick off a basin that has moved up into this place.
-      if event.click_count <= 1 { session.pick_off(position) }
+      if event.click_count <= 1 { moves.pick_off(position) }
 
       // The button goes with its basin, so it can't keep the focus even for the keyboard.
       keys.focus_toss()

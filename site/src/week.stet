@@ -2,6 +2,7 @@
 import icons { Icon }
 import widgets/shortcuts { KeyCaps }
 import ./evening { Day }
+import ./keeping
 import ./keys
 import ./report { StarRow }
 import ./saved
@@ -15,7 +16,7 @@ pub view Week() {
         aria-label="{day.label}, {saved.best_stars(day).with_noun("star", "stars")}"
         aria-pressed={session.game.occasion == :evening(day)}
         on.click={
-          session.visit(day)
+          keeping.visit(day)
           keys.focus_toss_after(event)
         }
       >
@@ -27,7 +28,7 @@ pub view Week() {
       class="ghost market"
       aria-pressed={session.is_night}
       on.click={
-        session.visit_night()
+        keeping.visit_night()
         keys.focus_toss_after(event)
       }
     >
