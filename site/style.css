@@ -21,32 +21,35 @@ dialog.confirm { background: var(--panel); color: var(--cream) }
 
 :root:has(.game), body { background: var(--night); color: var(--cream) }
 
-/* The scene's width is limited by the window's height, so that all of the game shows at once. */
+/*
+ * The page has three layouts, and only these lines say which one a window gets. Any sheet asks for
+ * one by name, as in `@container style(--layout: desk)`.
+ *
+ *   desk      The controls are beside the picture, and the cards are right under it.
+ *   upright   Everything is in one column, as on a phone.
+ *   sideways  The controls are beside the picture, and the cards are below them both.
+ *
+ * Two more things cut across the layouts: whether the window is narrow, and whether the picture is
+ * so small that what's in it has to be drawn larger.
+ */
+:root { --layout: upright; --window: wide; --picture: large }
+@media (width >= 30rem) and (aspect-ratio >= 1) { :root { --layout: sideways } }
+@media (width > 56rem) and (height > 32rem) { :root { --layout: desk } }
+@media (width <= 40rem) { :root { --window: narrow; --picture: small } }
+@media (height <= 32rem) { :root { --picture: small } }
+
+/*
+ * Beside the controls, the scene is only as wide as the window's height allows, so that all of the
+ * game shows at once. `--around-scene` is the height that a layout keeps for what's above and below
+ * it. `--scene-shape` is the width of scene.stet's view over its height, 428 / 268.
+ */
 .game {
-  --side: 19.5rem;
-  --around-scene: 13rem;
+  --scene-shape: 1.597;
+  --scene-width: calc((100dvh - var(--around-scene)) * var(--scene-shape));
   display: grid;
-  grid-template:
-    "header header" auto
-    "stage brief" 1fr
-    "stage queue" auto
-    "stage controls" auto
-    / minmax(0, max(32rem, calc((100dvh - var(--around-scene)) * 1.597))) var(--side);
-  gap: 0.75rem 1rem;
   justify-content: center;
-  padding: 0.75rem 1rem;
   background: none;
   color: inherit;
-}
-
-
-/* A night's cards grow tall, and mustn't take the controls down with them. */
-@media (width > 56rem) and (height > 32rem) {
-  .game.at-night {
-    --around-scene: 19.5rem;
-    grid-template-areas: "header header" "stage brief" "stage queue" "stage controls" "stage .";
-    grid-template-rows: auto auto minmax(4.25rem, auto) auto 1fr;
-  }
 }
 
 .game > header { grid-area: header; display: flex; flex-wrap: wrap; align-items: center; gap: 0.5rem 1rem }
@@ -63,7 +66,10 @@ dialog.confirm { background: var(--panel); color: var(--cream) }
 .brief h2 { margin: 0; font: 700 1.6rem/1.15 var(--font-heading); letter-spacing: 0 }
 .brief h2 small { display: block; color: var(--lamp); font: 600 0.75rem/1.6 var(--font-sans); letter-spacing: 0.08em; text-transform: uppercase }
 .brief p { margin: 0; color: var(--dim) }
-@media (max-width: 56rem), (max-height: 44rem), (hover: none) and (pointer: coarse) { .tip { display: none } }
+
+/* The tip about keys needs room, and a keyboard. */
+@container not style(--layout: desk) { .tip { display: none } }
+@media (height <= 44rem), (hover: none) and (pointer: coarse) { .tip { display: none } }
 
 /* Each size has its own glaze. */
 .size-24 { --enamel: #e8589a }
@@ -79,18 +85,45 @@ dialog.confirm { background: var(--panel); color: var(--cream) }
 .size-64 { --enamel: #d6334f }
 .size-68 { --enamel: #5570ec }
 
-/* The cards come below the controls, so that no stack is tall enough to push Toss off the screen. */
-@media (max-width: 56rem), (max-height: 32rem) {
-  .game { grid-template: "header" "picture" "queue" "controls" "cards" "brief" / minmax(0, 1fr); gap: 0.4rem; padding: 0.5rem }
-  .stage { display: contents }
-  .picture { grid-area: picture }
-  .stacks { grid-area: cards }
-  .commentary { position: static; display: grid; align-items: center; min-height: 2.1rem; padding-top: 0.2rem; font-size: 0.85rem; line-height: 1.1 }
+@container style(--layout: desk) {
+  .game {
+    /* The header is about 2.6rem, the cards 6.1 and the gaps 2.75, which leaves room for a card to grow. */
+    --around-scene: 13rem;
+    grid-template:
+      "header header" auto
+      "stage brief" 1fr
+      "stage queue" auto
+      "stage controls" auto
+      / minmax(0, max(32rem, var(--scene-width))) 19.5rem;
+    gap: 0.75rem 1rem;
+    padding: 0.75rem 1rem;
+  }
+
+  /* A night's cards grow tall, and mustn't take the controls down with them. */
+  .game.at-night {
+    /* The rack adds 4.8rem, and the porter's buttons make the cards 3 taller, which uses up that room. */
+    --around-scene: 19.5rem;
+    grid-template-areas: "header header" "stage brief" "stage queue" "stage controls" "stage .";
+    grid-template-rows: auto auto minmax(4.25rem, auto) auto 1fr;
+  }
 }
 
-/* A phone that's held sideways has the controls beside the picture, which is sized by the height. */
-@media (min-width: 30rem) and (min-aspect-ratio: 1) and ((max-width: 56rem) or (max-height: 32rem)) {
+/* The cards come below the controls, so that no stack is tall enough to push Toss off the screen. */
+@container not style(--layout: desk) {
+  .game { gap: 0.4rem; padding: 0.5rem }
+  .stage { display: contents }
+  .picture { grid-area: picture }
+  .commentary { display: grid; align-items: center; padding-top: 0.2rem; line-height: 1.1 }
+}
+
+@container style(--layout: upright) {
+  .game { grid-template: "header" "picture" "queue" "controls" "cards" "brief" / minmax(0, 1fr) }
+  .commentary { position: static; min-height: 2.1rem; font-size: 0.85rem }
+}
+
+@container style(--layout: sideways) {
   .game {
+    /* The header and the gaps are about 4rem. The cards don't count, since they're scrolled to. */
     --around-scene: 4.5rem;
     grid-template:
       "header header" auto
@@ -98,19 +131,12 @@ dialog.confirm { background: var(--panel); color: var(--cream) }
       "picture controls" 1fr
       "cards cards" auto
       "brief brief" auto
-      / minmax(0, max(21rem, calc((100dvh - var(--around-scene)) * 1.597))) minmax(min(17rem, 48%), 1fr);
+      / minmax(0, max(21rem, var(--scene-width))) minmax(min(17rem, 48%), 1fr);
   }
 
+  /* The score's line and the rack add about 5.5rem. */
   .game.at-night { --around-scene: 10rem }
   .game h1 { font-size: 1.15rem }
-  .game .week { order: 0; flex: 1 1 18rem; width: auto }
-  .game .rack { height: 3.5rem; padding: 0.2rem }
   .picture { align-self: start }
-  .commentary { position: absolute; min-height: 0; font-size: 0.75rem }
-
-  /* The picture is most of the screen, so a finger scrolls it unless it's on a handle. */
-  @media (pointer: coarse) {
-    .game .scene { pointer-events: none }
-    .game .grasp { display: inline; pointer-events: all }
-  }
+  .commentary { min-height: 0; font-size: 0.75rem }
 }

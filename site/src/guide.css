@@ -16,4 +16,9 @@ path { fill: none; stroke-linecap: round; stroke-linejoin: round }
 .handle path { stroke: var(--night); stroke-width: 1.1 }
 .handle text { fill: var(--lamp); stroke: var(--night); stroke-width: 1.2; paint-order: stroke; font-size: 5.5px; font-weight: 700; text-anchor: middle }
 
-@media (max-width: 40rem), (max-height: 32rem) { .handle > :not(.grasp) { scale: 1.6 } }
+@container style(--picture: small) { .handle > :not(.grasp) { scale: 1.6 } }
+
+/* Where the scene takes no touches (scene.css), each handle has a ring that does. */
+@container style(--layout: sideways) {
+  @media (pointer: coarse) { .grasp { display: inline; pointer-events: all } }
+}

@@ -12,4 +12,6 @@ b { color: var(--lamp) }
 
 @keyframes arrive-on-rack { from { opacity: 0 } }
 @media (prefers-reduced-motion: reduce) { li { animation: none } }
-@media (max-width: 40rem) { .rack { height: 3.5rem; padding: 0.2rem } li { font-size: 0.7rem } }
+
+@container style(--layout: sideways) or style(--window: narrow) { .rack { height: 3.5rem; padding: 0.2rem } }
+@container style(--window: narrow) { li { font-size: 0.7rem } }

@@ -2,6 +2,11 @@
 
 .scene.aiming { cursor: crosshair; touch-action: none }
 
+/* The picture is most of the screen, so a finger scrolls it unless it's on a handle. */
+@container style(--layout: sideways) {
+  @media (pointer: coarse) { .scene { pointer-events: none } }
+}
+
 .stool rect { fill: #9a5b34 }
 .stool ellipse { fill: #0c0c20; opacity: 0.4 }
 .stool path { fill: none; stroke-linecap: round }
@@ -18,8 +23,8 @@
 .limit { stroke-width: 0.5; stroke-dasharray: 2.5 2; opacity: 0.7 }
 .rod { stroke-width: 0.9 }
 
-@media (max-width: 56rem) { .gauge text { font-size: 8px } }
-@media (max-width: 40rem), (max-height: 32rem) { .gauge text { font-size: 14px } }
+@container not style(--layout: desk) { .gauge text { font-size: 8px } }
+@container style(--picture: small) { .gauge text { font-size: 14px } }
 
 .in-hand { animation: arrive 0.25s ease-out }
 @keyframes arrive { from { opacity: 0; translate: -10px 22px } }

@@ -12,7 +12,7 @@ import ./stall { Mat, mat_level, mat_width }
 import ./toss
 import ./world { Hold }
 
-// The part of the world that's in view.
+// The part of the world that's in view. style.css has its shape too, as `--scene-shape`.
 const left = -14.0
 const top = 250.0
 const width = 428.0

@@ -8,8 +8,10 @@ ol, li { margin: 0; padding: 0 }
 ol { list-style: none }
 .goals li { display: flex; align-items: center; gap: 0.6rem }
 
-@media (max-width: 56rem), (max-height: 32rem) {
-  .week { order: 1; width: 100% }
+@container style(--layout: upright) { .week { order: 1; width: 100% } }
+@container style(--layout: sideways) { .week { flex: 1 1 18rem } }
+
+@container not style(--layout: desk) {
   .week button { padding-inline: 0 }
   .week .market { width: 3.3rem; line-height: 1.1; white-space: normal }
   .market :global(svg) { display: none }
