@@ -18,12 +18,20 @@ test "the keys aim, toss and take back" {
   expect tab.texts(css(".on-far li")) == ["Empty"]
 }
 
+// README.md shows these keys, and what the page says to each.
 test "a whole evening can be played from the keyboard, and the next begun" {
   tab = open_stall()
-  for mat in ["1", "1", "2", "1", "2"] {
+  for (mat, said) in [
+    ("1", "The 60 sits on the near mat."),
+    ("1", "The 44 nests in the 60."),
+    ("2", "The 68 sits on the middle mat."),
+    ("1", "The 32 nests in the 44."),
+    ("2", "The 52 nests in the 68."),
+  ] {
     tab.press(mat)
     tab.press("space")
     wait_for_turn(tab)
+    expect tab.is_visible(said)
   }
 
   tab.press("space")
