@@ -1,6 +1,7 @@
 // Plays out the move that's under way, as the frames go by.
 import ./keeping
 import ./moves
+import ./play { Play }
 import ./session
 import ./solver { tick_seconds }
 import ./sound
@@ -28,14 +29,8 @@ pub view GameClock() {
 
 fn advance(ticks: Int) {
   if not session.game.phase.is_moving() { return }
-  var knocks = List<Knock>()
   loads_before = session.game.loads.size
-  session.change(
-    (edit play) => for _ in 0..ticks {
-      if play.tick() is some(knock) { knocks.push(knock) }
-    }
-  )
-
+  knocks = session.change((edit play) => run_ticks(edit play, ticks))
   if knocks.max_by(knock => knock.speed) is some(hardest) { sound.clang(hardest) }
   moves.record_result()
 
@@ -43,4 +38,13 @@ fn advance(ticks: Int) {
   if session.game.loads.size > loads_before or not session.game.phase.is_moving() {
     keeping.keep_night()
   }
+}
+
+fn run_ticks(edit play: Play, ticks: Int) -> List<Knock> {
+  var knocks = List<Knock>()
+  for _ in 0..ticks {
+    if play.tick() is some(knock) { knocks.push(knock) }
+  }
+
+  knocks
 }

@@ -28,12 +28,12 @@ pub type Game {
   pub readonly world: World,
   // The stall as it was when everything last stood still.
   pub readonly survey: Survey,
-  // What he has carried away, in the order that he took it.
+  // What the porter has carried away, in the order that he took it.
   pub readonly loads: List<Load>,
   pub readonly trips_left: Size,
   // The positions that pick-offs left empty. Each of those basins comes again at a later one.
   pub readonly picked_off: List<Int> = [],
-  // It's more than `picked_off` has if an earlier build, which closed the gaps, made some of them.
+  // This also counts any that an earlier build made, which left no position empty.
   pick_offs_made: Size = 0,
   // These two are forgotten at the player's next move.
   pub readonly last_trip: Trip?,

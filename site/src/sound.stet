@@ -14,7 +14,7 @@ const loudest_speed = 450.0
 live is_on = storage.slot("nest-the-basins.sound", true)
 var audio: AudioContext? = none
 
-// A browser allows sound only after a click or a key press, so each toss calls this.
+// A browser allows sound only after a click or a key press, so the player's moves call this.
 pub fn wake() {
   if @audio is none and @is_on.value and window.supports("AudioContext") { @audio = AudioContext() }
 }

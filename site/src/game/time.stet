@@ -4,9 +4,9 @@ part of game
 // A move is a toss, a pick-off, a lift or a carry. None lasts more ticks than this.
 const longest_move = 20 * ticks_a_second
 
-// This runs two clocks. A phase's `ticks` say where the porter's hands are, and `move_ticks` says
-// how long any move has left. In a lift or a carry they agree, except in a night that was kept
-// before moves had a limit. There he has to go on from where he was, and yet gets all 20 seconds.
+// This runs two clocks. A phase's `ticks` say where the porter's hands are, and `move_ticks`
+// counts any move toward its limit. In a lift or a carry they agree, except in a night that was
+// kept before there was a limit. There he has to go on from where he was, yet gets all 20 seconds.
 pub fn Game.tick(edit self) -> Knock? {
   // Until a lift is over, the physics moves that stack's mat as the porter does.
   claim if old @phase is :lifting(mat, ticks) and ticks < porter.lift_ticks {
