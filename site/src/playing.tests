@@ -1,5 +1,5 @@
 // What the page tests share.
-import test_tabs { BrowserTab, becomes_true, css, open_tab }
+import test_tabs { BoundingBox, BrowserTab, becomes_true, css, open_blank_tab, open_tab }
 import ./scripts { read_move }
 
 pub const night_key = "nest-the-basins.night"
@@ -15,6 +15,17 @@ pub fn open_stall() -> BrowserTab {
 pub fn open_night() -> BrowserTab {
   tab = open_stall()
   tab.click("Market night")
+  tab
+}
+
+pub fn open_touch_screen(width: Int, height: Int, is_night: Bool) -> BrowserTab {
+  tab = open_blank_tab()
+  tab.add_touch_screen()
+  tab.resize(width, height)
+  tab.store(:local, "nest-the-basins.sound", "false")
+  tab.visit("/")
+  tab.set_frame_rate(10)
+  if is_night { tab.tap("Market night") }
   tab
 }
 
@@ -58,6 +69,25 @@ pub fn drawn_pose(tab: BrowserTab, selector: Str) -> (F64, F64, F64) {
   }
 
   (x, -y, degrees)
+}
+
+pub fn encloses(outer: BoundingBox, inner: BoundingBox) -> Bool {
+  outer.x <= inner.x
+    and inner.x + inner.width <= outer.x + outer.width
+    and outer.y <= inner.y
+    and inner.y + inner.height <= outer.y + outer.height
+}
+
+pub fn window(width: Int, height: Int) -> BoundingBox {
+  BoundingBox { x: 0.0, y: 0.0, width: F64(width), height: F64(height) }
+}
+
+// The finger goes by the picture's frame, since the scene in it may not be taking touches.
+pub fn tap_near_stool(tab: BrowserTab) {
+  (picture, legs) = (tab.bounding_box(css(".picture")), tab.bounding_boxes(css(".legs"))[0])
+  (x, y) = (legs.x + legs.width / 2.0, legs.y + legs.height / 2.0)
+  tab.finger_down(css(".picture"), x - picture.x, y - picture.y)
+  tab.finger_up()
 }
 
 // All that each selector matches is within a 390 by 800 phone's screen, as it's now scrolled.

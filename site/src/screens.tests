@@ -1,16 +1,11 @@
 // The page on screens of many shapes.
-import test_tabs { BoundingBox, BrowserTab, css, open_blank_tab, open_tab }
-import ./playing { open_night, open_stall, play_in, sliders }
+import test_tabs { BrowserTab, css, open_tab }
+import ./playing {
+  encloses, open_night, open_stall, open_touch_screen, play_in, sliders, tap_near_stool, window,
+}
 import ./scripts { monday_well }
 
 with test_tabs
-
-fn encloses(outer: BoundingBox, inner: BoundingBox) -> Bool {
-  outer.x <= inner.x
-    and inner.x + inner.width <= outer.x + outer.width
-    and outer.y <= inner.y
-    and inner.y + inner.height <= outer.y + outer.height
-}
 
 // It's on the mat's card, or else in the picture with its middle under that mat.
 fn expect_verdict_in_place(tab: BrowserTab, mat: Str) {
@@ -81,21 +76,6 @@ test "in any window, a trip's verdict is in its place, with the reach's handle a
   }
 }
 
-fn open_touch_screen(width: Int, height: Int, is_night: Bool) -> BrowserTab {
-  tab = open_blank_tab()
-  tab.add_touch_screen()
-  tab.resize(width, height)
-  tab.store(:local, "nest-the-basins.sound", "false")
-  tab.visit("/")
-  tab.set_frame_rate(10)
-  if is_night { tab.tap("Market night") }
-  tab
-}
-
-fn window(width: Int, height: Int) -> BoundingBox {
-  BoundingBox { x: 0.0, y: 0.0, width: F64(width), height: F64(height) }
-}
-
 // Slides a finger between two places in the world, in centimeters.
 fn slide(tab: BrowserTab, from: (F64, F64), to: (F64, F64)) {
   tab.finger_down(css(".scene"), from.0, -from.1)
@@ -132,14 +112,6 @@ test "on a phone held sideways, the picture and Toss fit, handles aim and swipes
   swipe_up(tab, ".stacks", 30.0, tab.bounding_box(css(".stacks")).height - 10.0)
   expect encloses(screen, tab.bounding_box(if is_night { "Night number" } else { css(".goals") }))
   expect sliders(tab) == ["152", "160", "225"]
-}
-
-// The finger goes by the picture's frame, since the scene in it may not be taking touches.
-fn tap_near_stool(tab: BrowserTab) {
-  (picture, legs) = (tab.bounding_box(css(".picture")), tab.bounding_boxes(css(".legs"))[0])
-  (x, y) = (legs.x + legs.width / 2.0, legs.y + legs.height / 2.0)
-  tab.finger_down(css(".picture"), x - picture.x, y - picture.y)
-  tab.finger_up()
 }
 
 test "a tap away from the handles aims on an upright phone, but sideways only a mouse does" {
