@@ -22,8 +22,7 @@ dialog.confirm { background: var(--panel); color: var(--cream) }
 :root:has(.game), body { background: var(--night); color: var(--cream) }
 
 /*
- * The page has three layouts, and only these lines say which one a window gets. Any sheet asks for
- * one by name, as in `@container style(--layout: desk)`.
+ * The page has three layouts.
  *
  *   desk      The controls are beside the picture, and the cards are right under it.
  *   upright   Everything is in one column, as on a phone.
@@ -31,12 +30,20 @@ dialog.confirm { background: var(--panel); color: var(--cream) }
  *
  * Two more things cut across the layouts: whether the window is narrow, and whether the picture is
  * so small that what's in it has to be drawn larger.
+ *
+ * The oldest browsers that the page is meant for can't give a query a name. So a sheet writes the
+ * name in a comment after `@media`, and then that name's query from this table. Sideways and upright
+ * go inside a "not desk" block. styles.tests holds every sheet to all of that.
+ *
+ *   desk           (min-width: 56.002rem) and (min-height: 32.002rem)
+ *   not desk       not all and (min-width: 56.002rem) and (min-height: 32.002rem)
+ *   sideways       (min-width: 30rem) and (min-aspect-ratio: 1/1)
+ *   upright        not all and (min-width: 30rem) and (min-aspect-ratio: 1/1)
+ *   narrow         (max-width: 40rem)
+ *   small picture  (max-width: 40rem), (max-height: 32rem)
+ *
+ * A desk is over 56rem by 32rem. The .002 stands in for `>`, which an older iPhone can't read.
  */
-:root { --layout: upright; --window: wide; --picture: large }
-@media (width >= 30rem) and (aspect-ratio >= 1) { :root { --layout: sideways } }
-@media (width > 56rem) and (height > 32rem) { :root { --layout: desk } }
-@media (width <= 40rem) { :root { --window: narrow; --picture: small } }
-@media (height <= 32rem) { :root { --picture: small } }
 
 /*
  * Beside the controls, the scene is only as wide as the window's height allows, so that all of the
@@ -68,8 +75,11 @@ dialog.confirm { background: var(--panel); color: var(--cream) }
 .brief p { margin: 0; color: var(--dim) }
 
 /* The tip about keys needs room, and a keyboard. */
-@container not style(--layout: desk) { .tip { display: none } }
-@media (height <= 44rem), (hover: none) and (pointer: coarse) { .tip { display: none } }
+@media /* not desk */ not all and (min-width: 56.002rem) and (min-height: 32.002rem) {
+  .tip { display: none }
+}
+
+@media (max-height: 44rem), (hover: none) and (pointer: coarse) { .tip { display: none } }
 
 /* Each size has its own glaze. */
 .size-24 { --enamel: #e8589a }
@@ -85,7 +95,7 @@ dialog.confirm { background: var(--panel); color: var(--cream) }
 .size-64 { --enamel: #d6334f }
 .size-68 { --enamel: #5570ec }
 
-@container style(--layout: desk) {
+@media /* desk */ (min-width: 56.002rem) and (min-height: 32.002rem) {
   .game {
     /* The header is about 2.6rem, the cards 6.1 and the gaps 2.75, which leaves room for a card to grow. */
     --around-scene: 13rem;
@@ -109,34 +119,34 @@ dialog.confirm { background: var(--panel); color: var(--cream) }
 }
 
 /* The cards come below the controls, so that no stack is tall enough to push Toss off the screen. */
-@container not style(--layout: desk) {
+@media /* not desk */ not all and (min-width: 56.002rem) and (min-height: 32.002rem) {
   .game { gap: 0.4rem; padding: 0.5rem }
   .stage { display: contents }
   .picture { grid-area: picture }
   .commentary { display: grid; align-items: center; padding-top: 0.2rem; line-height: 1.1 }
-}
 
-@container style(--layout: upright) {
-  .game { grid-template: "header" "picture" "queue" "controls" "cards" "brief" / minmax(0, 1fr) }
-  .commentary { position: static; min-height: 2.1rem; font-size: 0.85rem }
-}
-
-@container style(--layout: sideways) {
-  .game {
-    /* The header and the gaps are about 4rem. The cards don't count, since they're scrolled to. */
-    --around-scene: 4.5rem;
-    grid-template:
-      "header header" auto
-      "picture queue" auto
-      "picture controls" 1fr
-      "cards cards" auto
-      "brief brief" auto
-      / minmax(0, max(21rem, var(--scene-width))) minmax(min(17rem, 48%), 1fr);
+  @media /* upright */ not all and (min-width: 30rem) and (min-aspect-ratio: 1/1) {
+    .game { grid-template: "header" "picture" "queue" "controls" "cards" "brief" / minmax(0, 1fr) }
+    .commentary { position: static; min-height: 2.1rem; font-size: 0.85rem }
   }
 
-  /* The score's line and the rack add about 5.5rem. */
-  .game.at-night { --around-scene: 10rem }
-  .game h1 { font-size: 1.15rem }
-  .picture { align-self: start }
-  .commentary { min-height: 0; font-size: 0.75rem }
+  @media /* sideways */ (min-width: 30rem) and (min-aspect-ratio: 1/1) {
+    .game {
+      /* The header and the gaps are about 4rem. The cards don't count, since they're scrolled to. */
+      --around-scene: 4.5rem;
+      grid-template:
+        "header header" auto
+        "picture queue" auto
+        "picture controls" 1fr
+        "cards cards" auto
+        "brief brief" auto
+        / minmax(0, max(21rem, var(--scene-width))) minmax(min(17rem, 48%), 1fr);
+    }
+
+    /* The score's line and the rack add about 5.5rem. */
+    .game.at-night { --around-scene: 10rem }
+    .game h1 { font-size: 1.15rem }
+    .picture { align-self: start }
+    .commentary { min-height: 0; font-size: 0.75rem }
+  }
 }

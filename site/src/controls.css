@@ -7,8 +7,8 @@
 .second-thoughts { display: flex; flex-wrap: wrap; justify-content: space-between; margin-bottom: -0.3rem }
 
 /* A desk that's tall enough has room for each slider's words above it. */
-@container style(--layout: desk) {
-  @media (height > 39rem) {
+@media /* desk */ (min-width: 56.002rem) and (min-height: 32.002rem) {
+  @media not all and (max-height: 39rem) {
     .controls { gap: 0.55rem; padding: 0.9rem }
     .slider { grid-template-columns: auto 1fr; align-items: normal; gap: 0.1rem }
     .slider input { grid-area: 2 / 1 / auto / -1 }

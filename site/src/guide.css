@@ -16,9 +16,13 @@ path { fill: none; stroke-linecap: round; stroke-linejoin: round }
 .handle path { stroke: var(--night); stroke-width: 1.1 }
 .handle text { fill: var(--lamp); stroke: var(--night); stroke-width: 1.2; paint-order: stroke; font-size: 5.5px; font-weight: 700; text-anchor: middle }
 
-@container style(--picture: small) { .handle > :not(.grasp) { scale: 1.6 } }
+@media /* small picture */ (max-width: 40rem), (max-height: 32rem) {
+  .handle > :not(.grasp) { scale: 1.6 }
+}
 
 /* Where the scene takes no touches (scene.css), each handle has a ring that does. */
-@container style(--layout: sideways) {
-  @media (pointer: coarse) { .grasp { display: inline; pointer-events: all } }
+@media /* not desk */ not all and (min-width: 56.002rem) and (min-height: 32.002rem) {
+  @media /* sideways */ (min-width: 30rem) and (min-aspect-ratio: 1/1) {
+    @media (pointer: coarse) { .grasp { display: inline; pointer-events: all } }
+  }
 }

@@ -13,5 +13,13 @@ b { color: var(--lamp) }
 @keyframes arrive-on-rack { from { opacity: 0 } }
 @media (prefers-reduced-motion: reduce) { li { animation: none } }
 
-@container style(--layout: sideways) or style(--window: narrow) { .rack { height: 3.5rem; padding: 0.2rem } }
-@container style(--window: narrow) { li { font-size: 0.7rem } }
+@media /* not desk */ not all and (min-width: 56.002rem) and (min-height: 32.002rem) {
+  @media /* sideways */ (min-width: 30rem) and (min-aspect-ratio: 1/1) {
+    .rack { height: 3.5rem; padding: 0.2rem }
+  }
+}
+
+@media /* narrow */ (max-width: 40rem) {
+  .rack { height: 3.5rem; padding: 0.2rem }
+  li { font-size: 0.7rem }
+}

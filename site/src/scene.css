@@ -3,8 +3,10 @@
 .scene.aiming { cursor: crosshair; touch-action: none }
 
 /* The picture is most of the screen, so a finger scrolls it unless it's on a handle. */
-@container style(--layout: sideways) {
-  @media (pointer: coarse) { .scene { pointer-events: none } }
+@media /* not desk */ not all and (min-width: 56.002rem) and (min-height: 32.002rem) {
+  @media /* sideways */ (min-width: 30rem) and (min-aspect-ratio: 1/1) {
+    @media (pointer: coarse) { .scene { pointer-events: none } }
+  }
 }
 
 .stool rect { fill: #9a5b34 }
@@ -23,8 +25,13 @@
 .limit { stroke-width: 0.5; stroke-dasharray: 2.5 2; opacity: 0.7 }
 .rod { stroke-width: 0.9 }
 
-@container not style(--layout: desk) { .gauge text { font-size: 8px } }
-@container style(--picture: small) { .gauge text { font-size: 14px } }
+@media /* not desk */ not all and (min-width: 56.002rem) and (min-height: 32.002rem) {
+  .gauge text { font-size: 8px }
+}
+
+@media /* small picture */ (max-width: 40rem), (max-height: 32rem) {
+  .gauge text { font-size: 14px }
+}
 
 .in-hand { animation: arrive 0.25s ease-out }
 @keyframes arrive { from { opacity: 0; translate: -10px 22px } }

@@ -1,6 +1,9 @@
 /* The columns line up with the helper and the three stools above them. */
 .stacks { display: grid; grid-template-columns: 1.12fr 1fr 1fr 1.07fr; gap: 0.5rem }
-@container not style(--layout: desk) { .stacks { grid-area: cards } }
+
+@media /* not desk */ not all and (min-width: 56.002rem) and (min-height: 32.002rem) {
+  .stacks { grid-area: cards }
+}
 
 section {
   position: relative;
@@ -54,7 +57,7 @@ section:has(.offer) { min-height: 9.1rem }
 .verdict.passed { background: var(--good) }
 
 /* Only where the cards are right under the picture, the porter's word is stamped on the stool's legs. */
-@container style(--layout: desk) {
+@media /* desk */ (min-width: 56.002rem) and (min-height: 32.002rem) {
   .verdict { position: absolute; grid-area: auto; bottom: calc(100% + min(5vw, 3.9rem)); left: 50%; translate: -50%; rotate: -4deg }
 
   /* After a trip, it has to stay clear of the reach's handle. */
@@ -78,7 +81,7 @@ li:has(.pick-off) { display: flex; padding: 0 }
 .left-behind li { border-style: dashed }
 li.nothing { padding: 0; border: 0; color: var(--dim) }
 
-@container style(--window: narrow) {
+@media /* narrow */ (max-width: 40rem) {
   .stacks { grid-template-columns: repeat(3, 1fr); gap: 0.35rem }
   section { grid-template-columns: 1fr; gap: 0.15rem; padding: 0.35rem 0.45rem }
   .send { width: 100% }

@@ -18,7 +18,8 @@ fn sheets() -> List<(Text, Text)> {
 // query's `or`, `<` and `>` are left out, since an older iPhone can play the game so long as it has
 // none.
 const known_words = """
-  @container @import @keyframes @media and not aspect-ratio hover pointer prefers-reduced-motion
+  @container @import @keyframes @media and not hover min-aspect-ratio pointer
+  prefers-reduced-motion
 
   :after :disabled :enabled :has :hover :not :root
 
@@ -127,4 +128,31 @@ test "what's too new is noticed, wherever it is in a sheet" {
     (`p { --tint: color-mix(var(--a), #fff) }`, "color-mix("),
   )
   expect unknown_words(sheet) == [word]
+}
+
+// The head of the block that style.css's table gives this name.
+fn head_named(name: Str) -> Text {
+  rows = main_sheet.lines().filter_map(line => line.strip_prefix(" *   {name}  "))
+  query = rows.first_where(row => row.ends_with(")")) else panic("the table has no such name")
+  "@media /* {name} */ {query.trim()}"
+}
+
+// Removes every comment but those that name a query.
+fn keeping_names(sheet: Str) -> Text {
+  sheet.split_text("@media /*").list().map(strip_comments).join("@media /*")
+}
+
+// A query about the height alone, as for the tip, needs no name.
+test "each query about the window's width or shape has a name, and is as style.css gives it" {
+  outer = ["desk", "not desk", "narrow", "small picture"].map(head_named)
+  inner = ["sideways", "upright"].map(head_named)
+  for (_, sheet) in sheets() {
+    for piece in pieces(keeping_names(sheet)).filter(it => it.text.starts_with("@media")) {
+      if inner.has(piece.text) {
+        expect piece.within == [head_named("not desk")]
+      } else if ["/*", "width", "aspect-ratio"].any(part => piece.text.contains(part)) {
+        expect outer.has(piece.text)
+      }
+    }
+  }
 }

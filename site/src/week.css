@@ -8,11 +8,16 @@ ol, li { margin: 0; padding: 0 }
 ol { list-style: none }
 .goals li { display: flex; align-items: center; gap: 0.6rem }
 
-@container style(--layout: upright) { .week { order: 1; width: 100% } }
-@container style(--layout: sideways) { .week { flex: 1 1 18rem } }
-
-@container not style(--layout: desk) {
+@media /* not desk */ not all and (min-width: 56.002rem) and (min-height: 32.002rem) {
   .week button { padding-inline: 0 }
   .week .market { width: 3.3rem; line-height: 1.1; white-space: normal }
   .market :global(svg) { display: none }
+
+  @media /* upright */ not all and (min-width: 30rem) and (min-aspect-ratio: 1/1) {
+    .week { order: 1; width: 100% }
+  }
+
+  @media /* sideways */ (min-width: 30rem) and (min-aspect-ratio: 1/1) {
+    .week { flex: 1 1 18rem }
+  }
 }
