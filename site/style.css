@@ -81,19 +81,22 @@ dialog.confirm { background: var(--panel); color: var(--cream) }
 
 @media (max-height: 44rem), (hover: none) and (pointer: coarse) { .tip { display: none } }
 
-/* Each size has its own glaze. */
-.size-24 { --enamel: #e8589a }
-.size-28 { --enamel: #f0a01e }
-.size-32 { --enamel: #18a999 }
-.size-36 { --enamel: #8f63d9 }
-.size-40 { --enamel: #e4492f }
-.size-44 { --enamel: #e9bb12 }
-.size-48 { --enamel: #2f8be6 }
-.size-52 { --enamel: #4aa83c }
-.size-56 { --enamel: #ee7325 }
-.size-60 { --enamel: #16a5cc }
-.size-64 { --enamel: #d6334f }
-.size-68 { --enamel: #5570ec }
+/*
+ * Each size has its own enamel. A basin's glaze is 32% of that in #fffaf0, mixed in Oklab, and its
+ * chip is 40% once it's nested. They're written out, since Chrome 109 can't mix colors.
+ */
+.size-24 { --enamel: #e8589a; --glaze: #fdc9d4; --nested: #fcbccd }
+.size-28 { --enamel: #f0a01e; --glaze: #fcdeb8; --nested: #fbd7a9 }
+.size-32 { --enamel: #18a999; --glaze: #c2e0d3; --nested: #b3dacc }
+.size-36 { --enamel: #8f63d9; --glaze: #d9cbec; --nested: #cfbfeb }
+.size-40 { --enamel: #e4492f; --glaze: #fdc5b3; --nested: #fcb8a4 }
+.size-44 { --enamel: #e9bb12; --glaze: #f8e7b9; --nested: #f6e2ab }
+.size-48 { --enamel: #2f8be6; --glaze: #c0d8f0; --nested: #b1cff0 }
+.size-52 { --enamel: #4aa83c; --glaze: #c8e0b8; --nested: #badaaa }
+.size-56 { --enamel: #ee7325; --glaze: #fed0b5; --nested: #fdc6a6 }
+.size-60 { --enamel: #16a5cc; --glaze: #c2dfe6; --nested: #b2d9e3 }
+.size-64 { --enamel: #d6334f; --glaze: #f9bfba; --nested: #f7b1ad }
+.size-68 { --enamel: #5570ec; --glaze: #c5d0f3; --nested: #b6c5f3 }
 
 @media /* desk */ (min-width: 56.002rem) and (min-height: 32.002rem) {
   .game {

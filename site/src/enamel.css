@@ -1,4 +1,4 @@
-.glaze { fill: color-mix(in oklab, var(--enamel) 32%, #fffaf0) }
+.glaze { fill: var(--glaze) }
 .wall { fill: none; stroke: var(--enamel); stroke-width: 1.6; stroke-linejoin: round; stroke-linecap: round }
 .band { stroke: var(--enamel); stroke-width: 0.9; opacity: 0.75 }
 .far-rim { stroke: #1d2a6b; stroke-width: 0.8 }

@@ -67,7 +67,7 @@ section:has(.offer) { min-height: 9.1rem }
 ul { grid-column: 1 / -1; display: flex; flex-wrap: wrap; align-items: center; gap: 0.25rem; margin: 0; padding: 0; list-style: none }
 li { margin: 0; padding: 0 0.4rem; border: 1.5px solid var(--enamel); border-radius: 0.2rem 0.2rem 0.6rem 0.6rem; font-size: 0.8rem }
 li small { color: inherit; font-size: 0.72rem }
-li.nested { background: color-mix(in oklab, var(--enamel) 40%, #fffaf0); color: #1d2a6b }
+li.nested { background: var(--nested); color: #1d2a6b }
 
 /* A basin that can be picked off is a lit button, which lies above the card's own. */
 li:has(.pick-off) { display: flex; padding: 0 }

@@ -1,4 +1,5 @@
 // What the style sheets may use. The other tests run in a new browser, which would accept anything.
+import colors { Color }
 import html/css_syntax { find_outside, is_ident_byte, name_size, skip_token, strip_comments }
 
 const main_sheet: Str = embed "../style.css"
@@ -154,5 +155,24 @@ test "each query about the window's width or shape has a name, and is as style.c
         expect outer.has(piece.text)
       }
     }
+  }
+}
+
+fn size_color(width: Int, name: Str) -> Color {
+  rule = pieces(strip_comments(main_sheet)).filter(it => it.within == [".size-{width}"])
+  value = rule.filter_map(it => it.text.strip_prefix("{name}: ")).first() else panic("it isn't set")
+  colors.parse(value) else panic("it isn't a color")
+}
+
+fn tint(enamel: Color, share: F64) -> Color {
+  (a, b) = (enamel.to_oklab(), colors.rgb(0xff, 0xfa, 0xf0).to_oklab())
+  colors.oklab(b.0 + share * (a.0 - b.0), b.1 + share * (a.1 - b.1), b.2 + share * (a.2 - b.2))
+}
+
+test "each size's glaze and nested chip are tints of its enamel" {
+  for width in 24..=68 by 4 {
+    enamel = size_color(width, "--enamel")
+    expect size_color(width, "--glaze") == tint(enamel, 0.32)
+    expect size_color(width, "--nested") == tint(enamel, 0.4)
   }
 }
