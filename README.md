@@ -13,6 +13,9 @@ The game is a page of HTML and SVG, written in Stet. It needs Node 22.15 or late
     stet prove          # proves the claims
     stet release        # writes the site to site/dist
 
+The page is meant for Safari 16.4, Chrome 109, Firefox 121 and anything newer, and a window gets the
+same layout in each.
+
 Drag the three handles in the picture, or the sliders, to set a toss's reach, arc and spin. Then
 press Toss or the space bar. After the last toss, that button calls the porter. The keys 1, 2 and 3
 aim at the near, middle and far mats, and the **?** button lists the rest.
@@ -154,7 +157,7 @@ you go on. Beside each line is what the page then says.
 ## Known limits
 
 - Stet's pages are experimental, and this one has been tried only in Chromium, where phones and
-  touch were emulated. Its layouts need a browser that has CSS container style queries.
+  touch were emulated.
 - Fallen basins can come to rest lying through one another.
 - A basin that's almost exactly balanced can count as stopped, and tip in the next move. That was
   so after one in 16,000 generated moves.
@@ -220,13 +223,18 @@ can be made straight after a trip or a pick-off, while the porter is there, or o
 - So is all that the browser keeps. Two tabs take random steps beside a model, to see that no night
   is lost unasked. Nights that are saved and read back after every move are compared with twins that
   never were, and four nights that earlier builds kept are opened.
+- No test runs in an old browser. Each word in the page's own style sheets has to be on a list,
+  written by hand, of what the oldest ones know. `stet test --scripts` also plays in each layout
+  with container style queries made unknown.
 
 One thing is checked at run time: a kept night is dropped if it breaks a claim of `Game`, `World` or
 `Play` as it's read. That doesn't catch every edit, such as one that gives it other basins.
 
 ## The code
 
-It's all in `site/src`, apart from `site/style.css`, which names the three layouts.
+It's all in `site/src`, apart from `site/style.css`, which names the three layouts and gives each
+one's media query. A sheet repeats the name with the query, as in `@media /* desk */ …`, so a search
+for the name finds all of a layout's rules.
 
 | Part | Files |
 |-|-|
